@@ -1,0 +1,55 @@
+// The land, and what it does to the air above it.
+import json { Json }
+import ./cell { Cell }
+
+// `height` is how many steps tall a tile is when the player lays it.
+pub table Kind | title: Str   | height: Int {
+  meadow       | "Meadow"     | 0
+  field        | "Dark field" | 0
+  slope        | "Slope"      | 1
+  lake         | "Lake"       | 0
+  cliff        | "Cliff"      | 4
+  ledge        | "Ledge"      | 2
+}
+
+pub Kind is Json
+
+pub data Tile { kind: Kind, height: Int }
+
+pub fn Tile.new(kind: Kind) -> Tile { Tile { kind, height: kind.height } }
+
+// A cell that has no tile is mist, which the chick won't fly into.
+pub data Valley { tiles: Map<Cell, Tile> = Map() }
+
+pub fn Valley.has(self, kind: Kind, cell: Cell) -> Bool {
+  @tiles.get(cell) is some(tile) and tile.kind == kind
+}
+
+pub fn Valley.touches_land(self, cell: Cell) -> Bool {
+  cell.neighbors().any(neighbor => @tiles.has(neighbor))
+}
+
+// The steps that the chick gains over a cell, or loses if it's negative. The flight and the number
+// that's drawn on the tile both come from here.
+pub fn Valley.lift(self, cell: Cell) -> Int {
+  tile = @tiles.get(cell) else return 0
+  is_by_lake = cell.neighbors().any(neighbor => @has(:lake, neighbor))
+  is_under_cliff = @has(:cliff, cell.downwind(:left)) or @has(:cliff, cell.downwind(:right))
+  lift_of(tile.kind, is_by_lake, is_under_cliff)
+}
+
+pub table lift_of(kind: Kind, is_by_lake: Bool, is_under_cliff: Bool) -> Int {
+  :field            | false | _     => 2
+  :field            | true  | _     => 1
+  :slope            | _     | false => 1
+  :slope            | _     | true  => 3
+  :lake             | _     | _     => -3
+  :meadow or :cliff | _     | _     => -1
+  :ledge            | _     | _     => 0
+}
+
+pub proof fn fields_and_slopes_lift_and_lakes_sink(valley: Valley, cell: Cell) {
+  require cell.is_within(Int.max_value())
+  claim (valley.lift(cell) > 0) == (valley.has(:field, cell) or valley.has(:slope, cell))
+  claim (valley.lift(cell) < -1) == valley.has(:lake, cell)
+}
