@@ -8,6 +8,9 @@ pub const lane_count = 7
 pub data Cell { column: Int, lane: Int }
 pub Cell is Json
 
+// A place in the air, so many whole steps above the valley's floor.
+pub data Spot { cell: Cell, height: Int }
+
 // The two ways to go downwind, as the chick sees them.
 pub type Side = left | right
 
