@@ -25,3 +25,25 @@ pub spec fn is_flight(valley: Valley, start: Spot, path: [Spot]) -> Bool {
 pub spec fn clears(valley: Valley, path: [Spot], steps: Int) -> Bool {
   every i in 1..path.size { is_above_ground(valley, path[i], steps) }
 }
+
+// The chick is over a ledge, and no more than two steps above it.
+pub spec fn is_safe_landing(valley: Valley, spot: Spot) -> Bool {
+  valley.tiles.get(spot.cell) is some(tile)
+    and tile.kind == :ledge
+    and spot.height - tile.height <= 2
+}
+
+// A trip is a flight that crosses at least one tile, and then lands safely.
+pub spec fn is_trip(valley: Valley, start: Spot, path: [Spot]) -> Bool {
+  path.size >= 3 and is_flight(valley, start, path) and is_safe_landing(valley, path[path.size - 1])
+}
+
+// The ledge at the end of a trip doesn't count toward its clearance.
+pub spec fn clears_on_the_way(valley: Valley, path: [Spot], steps: Int) -> Bool {
+  every i in 1..path.size - 1 { is_above_ground(valley, path[i], steps) }
+}
+
+pub proof fn goes_downwind(valley: Valley, start: Spot, path: [Spot]) {
+  require is_flight(valley, start, path)
+  claim every i in 0..path.size { path[i].cell.column == start.cell.column + i }
+}

@@ -12,7 +12,7 @@ fn Glide.is_as_good_as(self, other: Glide) -> Bool {
   @end() == other.end() and @clearance >= other.clearance
 }
 
-pub spec fn is_real(valley: Valley, start: Spot, glide: Glide) -> Bool {
+spec fn is_real(valley: Valley, start: Spot, glide: Glide) -> Bool {
   is_flight(valley, start, glide.path) and clears(valley, glide.path, glide.clearance)
 }
 
@@ -34,7 +34,7 @@ spec fn is_followed(valley: Valley, glides: [Glide], glide: Glide, side: Side) -
 }
 
 // Where the chick gets to by turning to this side, and how much room it has under it there.
-fn step(valley: Valley, from: Spot, side: Side) -> (Spot, Int)? {
+pub fn step(valley: Valley, from: Spot, side: Side) -> (Spot, Int)? {
   cell = from.cell.downwind(side)
   tile = try valley.tiles.get(cell)
   height = from.height + valley.lift(cell)
