@@ -1,31 +1,34 @@
 // Reads a valley that's drawn as text. Each line is a lane, and each word is a cell: a dot for
-// mist, or a kind's first letter, followed by its height if that isn't the usual one.
+// mist, or a kind's letter, followed by its height if that isn't the usual one. A small letter is a
+// tile that's dealt to the player, shown where it could be laid.
 //
 //       M   C6
-//     L4  F   .
+//     L4  f   .
 import ./cell { Cell }
 import ./valley { Kind, Tile, Valley }
 
-pub data Chart { valley: Valley = Valley {}, column_count: Int = 0 }
+pub data Placement { kind: Kind, cell: Cell }
+
+pub data Chart { valley: Valley = Valley {}, dealt: List<Placement> = [], column_count: Int = 0 }
 
 // W is for water, since L is taken.
 table kind_for(letter: u8) -> Kind? {
-  'M'  => :meadow
-  'F'  => :field
-  'S'  => :slope
-  'W'  => :lake
-  'C'  => :cliff
-  'L'  => :ledge
-  else => none
+  'M' or 'm' => :meadow
+  'F' or 'f' => :field
+  'S' or 's' => :slope
+  'W' or 'w' => :lake
+  'C' or 'c' => :cliff
+  'L' or 'l' => :ledge
+  else       => none
 }
 
 pub fn Chart.read(drawing: Str) -> Chart {
   var chart = Chart {}
   for lane, line in drawing.lines() {
     for index, word in line.words().list() {
-      column = 2 * index + (lane + 1) % 2
-      chart.column_count = max(chart.column_count, column + 1)
-      if word != "." { chart.add(Cell { column, lane }, word) }
+      if word != "." {
+        chart.add(Cell { column: 2 * index + (lane + 1) % 2, lane }, word)
+      }
     }
   }
 
@@ -34,5 +37,10 @@ pub fn Chart.read(drawing: Str) -> Chart {
 
 fn Chart.add(edit self, cell: Cell, word: Str) {
   kind = kind_for(word[0]) else panic("a chart has an unknown tile")
-  @valley.tiles[cell] = Tile { kind, height: word[1..].to_int() else kind.height }
+  @column_count = max(@column_count, cell.column + 1)
+  if word[0] is 'a'..='z' {
+    @dealt.push(Placement { kind, cell })
+  } else {
+    @valley.tiles[cell] = Tile { kind, height: word[1..].to_int() else kind.height }
+  }
 }

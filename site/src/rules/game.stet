@@ -1,0 +1,143 @@
+// One crossing of a valley: the tiles that are laid, and the chick's trips from ledge to ledge.
+import json { Json }
+import ./canopy { canopy_from }
+import ./cell { Cell, Spot }
+import ./flight { is_trip }
+import ./level { Level }
+import ./route { Route, best_route }
+import ./valley { Kind, Tile, Valley }
+
+pub const feathers_per_trip = 3
+pub const feathers_per_spring = 6
+
+pub type Move = lay(kind: Kind, cell: Cell) | pick_up(cell: Cell) | leap
+pub Move is Json
+
+pub table Refusal | message: Str {
+  crossed         | "The chick is already across."
+  outside         | "That's outside the valley."
+  taken           | "There's land there already."
+  none_left       | "You have none of those left."
+  adrift          | "A new tile has to share an edge with the land."
+  crowded         | "Two ledges can't share an edge."
+  dead_end        | "The chick couldn't get to the eyrie from a ledge there."
+  rooted          | "You can only pick up tiles that you've laid since the last leap."
+  no_route        | "The chick won't leap until it has a route to a safe ledge."
+}
+
+pub type Game {
+  pub readonly level: Level,
+  pub readonly valley: Valley,
+  pub readonly perch: Cell,
+  pub readonly hand: List<Kind>,
+  // The tiles that have been laid since the last leap, which can still be picked up.
+  pub readonly loose: List<Cell> = [],
+  pub readonly trips: Size = 0,
+  pub readonly feathers: Size = 0,
+}
+  // The chick is never left anywhere but on a ledge.
+  claim @valley.has(:ledge, @perch)
+  claim not @loose.has(@perch)
+
+pub fn Game.new(level: Level) -> Game {
+  Game { level, valley: level.valley, perch: level.nest, hand: level.deal(0) }
+}
+
+// A saved game is its moves. If one of them is refused, as it may be in a save that was edited, the
+// game stops short of it.
+pub fn Game.replay(level: Level, moves: [Move]) -> Game {
+  var game = Game(level)
+  for move in moves {
+    game.play(move) catch _ { break }
+  }
+
+  game
+}
+
+pub fn Game.play(edit self, move: Move) {
+  match move {
+    :lay(kind, cell) => @lay(kind, cell)
+    :pick_up(cell) => @pick_up(cell)
+    :leap => @leap()
+  }
+}
+
+pub fn Game.is_crossed(self) -> Bool { @perch == @level.eyrie }
+
+// How many steps above its perch the chick gets by jumping.
+pub fn Game.spring(self) -> Int { 1 + @feathers / feathers_per_spring }
+
+pub fn Game.launch(self) -> Spot {
+  Spot { cell: @perch, height: @valley.tiles[@perch].height + @spring() }
+}
+
+pub fn Game.canopy(self) -> Map<Cell, Int> { canopy_from(@valley, @launch()) }
+
+pub fn Game.route(self) -> Route? { best_route(@valley, @launch()) }
+
+pub fn Game.refusal_to_lay(self, kind: Kind, cell: Cell) -> Refusal? {
+  if @is_crossed() { return :crossed }
+  if not cell.is_within(@level.column_count()) { return :outside }
+  if @valley.tiles.has(cell) { return :taken }
+  if not @hand.has(kind) { return :none_left }
+  if not @valley.touches_land(cell) { return :adrift }
+  if kind != :ledge { return none }
+  if cell.neighbors().any(neighbor => @valley.has(:ledge, neighbor)) { return :crowded }
+  if not @level.leads_to_eyrie(cell) { return :dead_end }
+  none
+}
+
+fn Game.lay(edit self, kind: Kind, cell: Cell) {
+  claim if fails { identical(self, old self) }
+  claim if succeeds {
+    @valley.has(kind, cell) and is_permutation(@hand + [kind], old @hand)
+  }
+
+  claim every other, tile in old @valley.tiles { @valley.tiles.get(other) == tile }
+
+  if @refusal_to_lay(kind, cell) is some(refusal) { fail refusal }
+  _ = @hand.remove(@hand.find(kind) else fail Refusal.none_left)
+  @valley.tiles[cell] = Tile(kind)
+  @loose.push(cell)
+}
+
+fn Game.pick_up(edit self, cell: Cell) {
+  claim if fails { identical(self, old self) }
+  claim if succeeds {
+    not @valley.tiles.has(cell) and @hand == old (@hand + [@valley.tiles[cell].kind])
+  }
+
+  if not @loose.has(cell) { fail Refusal.rooted }
+  tile = @valley.tiles.swap_remove(cell) else fail Refusal.rooted
+  @loose.retain(other => other != cell)
+  @hand.push(tile.kind)
+}
+
+fn Game.leap(edit self) {
+  // The chick leaps when it has a route and only then, and it goes where that route does.
+  claim succeeds == ((old self).route() is not none)
+  claim if (old self).route() is some(route) { @perch == route.landing().cell }
+  claim if fails { identical(self, old self) }
+
+  // It never falls short or hits anything, and it never comes back to a ledge that it has been on.
+  claim if succeeds {
+    any path: List<Spot> {
+      is_trip(old @valley, old @launch(), path) and path[path.size - 1].cell == @perch
+    }
+  }
+
+  claim if succeeds { @perch.column > old @perch.column }
+
+  // Each trip earns tiles and feathers.
+  claim if succeeds {
+    @hand.size > old @hand.size and @feathers == old @feathers + 3
+  }
+
+  route = @route() else fail Refusal.no_route
+  earned = @level.deal(@trips + 1)
+  @hand.append(earned)
+  @perch = route.landing().cell
+  @loose.clear()
+  @trips += 1
+  @feathers += feathers_per_trip
+}
