@@ -54,6 +54,11 @@ pub fn Game.replay(level: Level, moves: [Move]) -> Game {
   game
 }
 
+// The moves of the level's own way across.
+pub fn known_crossing(level: Level) -> List<Move> {
+  level.stages.flat_map(stage => stage.map(tile => Move.lay(tile.kind, tile.cell)) + [Move.leap])
+}
+
 pub fn Game.play(edit self, move: Move) {
   match move {
     :lay(kind, cell) => @lay(kind, cell)
@@ -63,6 +68,8 @@ pub fn Game.play(edit self, move: Move) {
 }
 
 pub fn Game.is_crossed(self) -> Bool { @perch == @level.eyrie }
+
+pub fn Game.plumes_caught(self) -> Int { @level.valley.plumes.size - @valley.plumes.size }
 
 // How many steps above its perch the chick gets by jumping.
 pub fn Game.spring(self) -> Int { 1 + @feathers / feathers_per_spring }
@@ -137,6 +144,7 @@ fn Game.leap(edit self) {
   earned = @level.deal(@trips + 1)
   @hand.append(earned)
   @perch = route.landing().cell
+  @valley.plumes.retain(plume => not route.path.has(plume))
   @loose.clear()
   @trips += 1
   @feathers += feathers_per_trip

@@ -9,21 +9,23 @@ pub const longest_drop = 2
 
 // The path runs from the top of the leap to just above a ledge. `clearance` is the least room that
 // the chick has over the tiles in between.
-pub data Route { path: List<Spot>, clearance: Int } where path.size >= 3
+pub data Route { path: List<Spot>, clearance: Int, plumes: Int } where path.size >= 3
 
 pub fn Route.landing(self) -> Spot { @path[@path.size - 1] }
 
-// Of two routes with the same clearance, the chick takes the shorter.
+// Of two routes with the same clearance, the chick takes the shorter, and then the one with more
+// plumes.
 fn Route.is_better_than(self, other: Route) -> Bool {
   if @clearance != other.clearance { return @clearance > other.clearance }
-  @path.size < other.path.size
+  if @path.size != other.path.size { return @path.size < other.path.size }
+  @plumes > other.plumes
 }
 
 // The route that ends this glide on a ledge to one side, if there's a safe one there.
 fn land(valley: Valley, glide: Glide, side: Side) -> Route? {
   (spot, drop) = try step(valley, glide.end(), side)
   if glide.path.size < 2 or drop > longest_drop or not valley.has(:ledge, spot.cell) { return none }
-  Route { path: glide.path + [spot], clearance: glide.clearance }
+  Route { path: glide.path + [spot], clearance: glide.clearance, plumes: glide.plumes }
 }
 
 fn keep_better(edit best: Route?, take found: Route?) {

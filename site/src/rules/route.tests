@@ -43,6 +43,12 @@ test "with equal clearance, the chick stops at the nearer ledge" {
   expect route_in(drawing, 5)?.landing() == spot(2, 1, 4)
 }
 
+test "a plume settles a tie, but doesn't outweigh clearance" {
+  expect route_in("M\nL4 M\nM*4 L2", 5)?.path[1] == spot(1, 2, 4)
+  expect route_in("M\nL4 M\nM*5 L2", 5)?.path[1] == spot(1, 0, 4)
+  expect route_in("M\nL4 M\nC3*4 L2", 5)?.path[1] == spot(1, 0, 4)
+}
+
 test "the route has the most clearance of all the trips" (seed: u32) {
   valley = crowded_valley(seed)
   var clearances = List<Int>()

@@ -4,12 +4,12 @@ import ./flight { clears, is_flight, is_step }
 import ./valley { Valley }
 
 // `clearance` is the least room that the chick has had under it since it leapt.
-pub data Glide { path: List<Spot>, clearance: Int } where path.size >= 1
+pub data Glide { path: List<Spot>, clearance: Int, plumes: Int = 0 } where path.size >= 1
 
 pub fn Glide.end(self) -> Spot { @path[@path.size - 1] }
 
 fn Glide.is_as_good_as(self, other: Glide) -> Bool {
-  @end() == other.end() and @clearance >= other.clearance
+  @end() == other.end() and @clearance >= other.clearance and @plumes >= other.plumes
 }
 
 spec fn is_real(valley: Valley, start: Spot, glide: Glide) -> Bool {
@@ -46,7 +46,11 @@ fn follow(valley: Valley, edit glides: List<Glide>, at: Size, side: Side) {
   require at < glides.size
 
   (spot, room) = step(valley, glides[at].end(), side) else return
-  next = Glide { path: glides[at].path + [spot], clearance: min(glides[at].clearance, room) }
+  next = Glide {
+    path: glides[at].path + [spot],
+    clearance: min(glides[at].clearance, room),
+    plumes: glides[at].plumes + valley.plumes.count(plume => plume == spot),
+  }
 
   // The glides are in order of length, so only a later one can end in the same column.
   if not glides[at..].any(other => other.is_as_good_as(next)) { glides.push(next) }

@@ -1,6 +1,6 @@
 // The land, and what it does to the air above it.
 import json { Json }
-import ./cell { Cell }
+import ./cell { Cell, Spot }
 
 // `height` is how many steps tall a tile is when the player lays it.
 pub table Kind | title: Str   | height: Int {
@@ -18,8 +18,9 @@ pub data Tile { kind: Kind, height: Int }
 
 pub fn Tile.new(kind: Kind) -> Tile { Tile { kind, height: kind.height } }
 
-// A cell that has no tile is mist, which the chick won't fly into.
-pub data Valley { tiles: Map<Cell, Tile> = Map() }
+// A cell that has no tile is mist, which the chick won't fly into. Golden plumes hang in the air,
+// and are caught by gliding through them at just their height.
+pub data Valley { tiles: Map<Cell, Tile> = Map(), plumes: List<Spot> = [] }
 
 pub fn Valley.has(self, kind: Kind, cell: Cell) -> Bool {
   @tiles.get(cell) is some(tile) and tile.kind == kind
