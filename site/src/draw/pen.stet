@@ -120,9 +120,11 @@ pub fn Pen.dot(self, middle: Point, radius: F64, color: Str) {
   @oval(middle, radius, radius, color)
 }
 
+pub fn Pen.width_of(self, words: Str) -> F64 { @context.measure_text(words).width }
+
 // Words on a rounded patch of color.
 pub fn Pen.label(self, middle: Point, words: Str, ink: Str, paper: Str) {
-  reach = max(0.1, @context.measure_text(words).width / 2.0 - 4.0)
+  reach = max(0.1, @width_of(words) / 2.0 - 4.0)
   @line([middle.moved(-reach, 0.0), middle.moved(reach, 0.0)], paper, 18.0)
   @context.fill_style = ink
   @context.fill_text(words, middle.x, middle.y + 1.0)

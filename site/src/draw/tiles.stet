@@ -11,7 +11,8 @@ const rock_foot = 34.0
 
 const floor = diamond(Point {})
 
-pub fn draw_tile(pen: Pen, valley: Valley, cell: Cell, seconds: F64) {
+// Whatever is on a tile's floor or stands above it.
+pub fn draw_features(pen: Pen, valley: Valley, cell: Cell, seconds: F64) {
   Tile { kind, height } = valley.tiles.get(cell) else return
   seed = cell.column * 7 + cell.lane
   match kind {
@@ -27,7 +28,16 @@ pub fn draw_tile(pen: Pen, valley: Valley, cell: Cell, seconds: F64) {
   if lift > 0 or kind == :lake { draw_draft(pen, lift, seed, seconds) }
 }
 
-fn draw_ground(pen: Pen, color: Str) {
+pub fn draw_floor(pen: Pen, valley: Valley, cell: Cell) {
+  tile = valley.tiles.get(cell) else return
+  color = match tile.kind {
+    :meadow | :ledge => ["#93c36b", "#9cc970", "#8bbd69"][(cell.column + cell.lane) % 3]
+    :field => "#54362f"
+    :slope => "#a9bd62"
+    :lake => "#7cc7dc"
+    :cliff => "#86ad70"
+  }
+
   [left, _, right, front] = floor
   pen.polygon([left, front, front.moved(0.0, 16.0), left.moved(0.0, 16.0)], "#77688a")
   pen.polygon([front, right, right.moved(0.0, 16.0), front.moved(0.0, 16.0)], "#a3878a")
@@ -43,8 +53,7 @@ fn somewhere(seed: Int, index: Int) -> Point {
   on_tile(1.5 * scatter(seed, index) - 0.75, 1.5 * scatter(seed, index + 50) - 0.75)
 }
 
-pub fn draw_meadow(pen: Pen, seed: Int) {
-  draw_ground(pen, ["#93c36b", "#9cc970", "#8bbd69"][seed % 3])
+fn draw_meadow(pen: Pen, seed: Int) {
   for i in 0..4 {
     root = somewhere(seed, i)
     pen.line([root.moved(-3.0, -4.0), root, root.moved(2.0, -5.0)], "#689f52", 1.3)
@@ -60,7 +69,6 @@ pub fn draw_meadow(pen: Pen, seed: Int) {
 }
 
 fn draw_field(pen: Pen) {
-  draw_ground(pen, "#54362f")
   for row in 0..5 {
     across = F64(row - 2) * 0.36
     (from, to) = (on_tile(-0.8, across), on_tile(0.8, across))
@@ -71,7 +79,6 @@ fn draw_field(pen: Pen) {
 
 // A ramp that rises toward one of its downwind edges.
 fn draw_slope(pen: Pen, faces_front: Bool = false) {
-  draw_ground(pen, "#a9bd62")
   [left, back, right, front] = floor
   (low, high) = if faces_front { (back, front) } else { (front, back) }
   (near, far) = (high.raised(1.7), right.raised(1.7))
@@ -86,7 +93,6 @@ fn draw_slope(pen: Pen, faces_front: Bool = false) {
 }
 
 fn draw_lake(pen: Pen, seed: Int, seconds: F64) {
-  draw_ground(pen, "#7cc7dc")
   pen.fade(diamond(Point {}, 0.88), -30.0, 30.0, ["#3583bd", "#55b0d4"])
   for i in 0..5 {
     ripple = somewhere(seed, i) * 0.85
@@ -96,7 +102,6 @@ fn draw_lake(pen: Pen, seed: Int, seconds: F64) {
 }
 
 fn draw_cliff(pen: Pen, height: Int, seed: Int) {
-  draw_ground(pen, "#86ad70")
   top = if height >= 6 { "#f4f3fb" } else { "#c0bccb" }
   draw_rock(pen, height, seed, ["#555879", "#696b8b", "#85849f", "#a29db2"], top)
   for (root, size) in [(on_tile(-0.78, -0.6), 1.0), (on_tile(0.55, 0.8), 0.8)] {
@@ -117,7 +122,6 @@ pub fn draw_pine(pen: Pen) {
 }
 
 fn draw_ledge(pen: Pen, height: Int, seed: Int) {
-  draw_ground(pen, "#93c36b")
   draw_rock(pen, height, seed, ["#9f6557", "#bb7c60", "#db9c70", "#efb983"], "#f8dcaa")
   pen.polygon(
     rock_ring(height, height, seed).map(point => point.toward(Point {}.raised(F64(height)), 0.22)),

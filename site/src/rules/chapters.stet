@@ -53,7 +53,7 @@ pub const chapters: List<Chapter> = [
     spares: [:meadow],
     drawing: """
          C7    C5    M     .     .     M     C5    C6
-      L6    .     M     .     l     .     .     .     M
+      L6    .     M     .     l     .     .     .     .
          m     .     .     w*4   f     .     C7    .
       M     W     .     C5    .     M     s*10  w     L4
          W     l     S     .     .     f     .     m
@@ -67,7 +67,7 @@ pub const chapters: List<Chapter> = [
     spares: [:meadow],
     drawing: """
          C6    M     .     C7    .     .     C5    C7
-      M     M     L3    .     C6    L4    .     .     M
+      M     M     L3    .     C6    L4    .     .     .
          F     .     .     s*9   w     f     .     w
       L3    w     .     F     .     .     m     c     L5
          M     .     F     M     .     .     s*10  .
@@ -81,7 +81,7 @@ pub const chapters: List<Chapter> = [
     spares: [:meadow],
     drawing: """
          C7    M     .     .     C6    M     C5    .     C7    .
-      .     W     .     .     f     W     .     .     s*9   f     M
+      .     W     .     .     f     W     .     .     s*9   f     .
          .     .     c     f     W     W     .     c     .     W
       L7    W     s*6   L3    .     W     .     s     .     W     L5
          f     W     .     .     W     f*2   l     .     W     W

@@ -1,0 +1,32 @@
+// The numbers on the picture. They're drawn last, so that no rock hides one.
+import ../rules/cell { Cell, Spot }
+import ../rules/valley { Valley }
+import ../rules/words { tile_sign }
+import ./pen { Pen }
+import ./space { Point, middle_of }
+
+// A tile's lift, and beside it the height that the chick would have there.
+pub fn draw_sign(pen: Pen, valley: Valley, cell: Cell, height: Int?) {
+  paper = match valley.tiles[cell].kind {
+    :field | :slope => "#c9501c"
+    :lake => "#1c5c9c"
+    :ledge => "#7a3f6d"
+    :meadow | :cliff => "#34474ad0"
+  }
+
+  words = tile_sign(valley, cell)
+  pen.at(middle_of(cell).moved(if height is none { 0.0 } else { -9.0 }, 10.0), scale: 0.88, () => {
+    pen.label(Point {}, words, "#ffffff", paper)
+    if height is some(steps) {
+      beside = (pen.width_of(words) + pen.width_of("{steps}")) / 2.0 + 10.0
+      pen.label(Point(beside, 0.0), "{steps}", "#3a2a36", "#ffffff")
+    }
+  })
+}
+
+// A thread from a spot in the air down to the ground, which shows what cell it's over.
+pub fn draw_plumb_line(pen: Pen, valley: Valley, spot: Spot, color: Str) {
+  foot = middle_of(spot.cell, height: valley.tiles.get(spot.cell)?.height else 0)
+  pen.dashed(0.0, () => pen.line([foot, middle_of(spot.cell, height: spot.height)], color, 1.4))
+  pen.oval(foot, 5.0, 3.0, color)
+}

@@ -1,0 +1,19 @@
+// What the page says about the game.
+import ./cell { Cell }
+import ./route { longest_drop }
+import ./valley { Valley }
+
+pub fn signed(steps: Int) -> Text {
+  if steps > 0 { "+{steps}" } else if steps < 0 { "−{-steps}" } else { "0" }
+}
+
+// What's written on a tile. A ledge has no lift, so it shows the heights that the chick can land
+// from.
+pub fn tile_sign(valley: Valley, cell: Cell) -> Text {
+  tile = valley.tiles[cell]
+  match tile.kind {
+    :ledge => "land {tile.height + 1}–{tile.height + longest_drop}"
+    :cliff => "{signed(valley.lift(cell))} ▲{tile.height}"
+    else => signed(valley.lift(cell))
+  }
+}
