@@ -1,6 +1,62 @@
 @import "stet/look";
 
-/* The build works out the page's colors from this one. `stet doc PAGE-PARTS.look` has the other settings, and the classes. */
-@palette { color: #2a5bd7 }
+@palette { color: #7a3f6d; gray: warm }
 
-#valley { display: block; width: 100%; height: 620px }
+:root {
+  --font-heading: "Iowan Old Style", "Palatino Linotype", Palatino, Georgia, serif;
+  --radius: 12px;
+  --ink: #33294a;
+  --night: #2a3757;
+  --paper: #fff8ec;
+  --gold: #ffc933;
+}
+
+.game { display: grid; grid-template: minmax(15rem, 1fr) auto / minmax(0, 1fr); height: 100dvh; color: var(--ink) }
+.view { position: relative; background: #aab4d8 }
+#valley { position: absolute; inset: 0; width: 100%; height: 100%; touch-action: none; outline-offset: -3px }
+.toasts { --toasts-inset: auto 1rem 13rem auto }
+
+/* The heading lies over the sky, and lets clicks through to the valley. */
+.view > header {
+  position: relative;
+  z-index: 1;
+  display: flex;
+  justify-content: space-between;
+  align-items: start;
+  gap: 1rem;
+  padding: 1rem 1.5rem;
+  pointer-events: none;
+}
+.view h1 { font: 600 .72rem var(--font-sans); letter-spacing: .16em; text-transform: uppercase }
+.view h2 { margin: 0; font-size: 2rem; line-height: 1.15 }
+.view hgroup p { max-width: 31rem; margin: 0; color: inherit; line-height: 1.35 }
+
+.dock { display: grid; justify-items: center; align-content: center; gap: .7rem; min-height: 11.5rem; padding: .7rem 1rem; background: var(--night); color: var(--paper) }
+.controls { display: flex; justify-content: center; gap: 1.25rem; width: 100% }
+.hand { display: grid; grid-template-columns: repeat(6, minmax(0, 8.4rem)); gap: .5rem }
+.sample { width: 4.75rem; max-width: 100%; aspect-ratio: 5 / 4 }
+
+.tile {
+  position: relative;
+  display: flex;
+  flex-direction: column;
+  align-items: center;
+  justify-content: start;
+  gap: 0;
+  padding: .4rem .2rem;
+  border-radius: var(--radius);
+  background: #ffffff14;
+  color: inherit;
+  line-height: 1.3;
+  text-align: center;
+  transition: translate .15s, background .15s;
+}
+.tile:hover:enabled { translate: 0 -2px }
+.tile:disabled { opacity: .35 }
+.tile[aria-pressed="true"] { background: var(--paper); color: var(--ink); box-shadow: 0 0 0 2px var(--gold) }
+.tile small { color: inherit; font-size: .7rem; opacity: .85 }
+.tile .count { position: absolute; top: .35rem; right: .35rem; min-width: 1.4rem; border-radius: 1rem; background: var(--gold); color: var(--ink); font-weight: 700; line-height: 1.4rem }
+.tile:disabled .count { background: none; color: inherit }
+
+.actions { display: grid; grid-template-columns: 1fr 1fr; gap: .5rem }
+.actions button { height: auto; border: 0; background: #ffffff1f; color: inherit }

@@ -1,7 +1,44 @@
 import test_tabs { css, open_tab, wait }
+import ./helpers { start }
 
-test "the valley is painted" with test_tabs {
-  tab = open_tab("/")
-  wait(100ms)
-  expect tab.color_at(css("#valley"), 10.0, 10.0).a == 255
+with test_tabs
+
+test "a tile is laid by a click, and picked up by another" {
+  player = start(1)
+  expect player.hand() == "1 1 0 0 0 0"
+  player.touch(3, 2)
+  expect player.hand() == "1 0 0 0 0 0"
+  expect player.tab.attribute("Meadow", "aria-pressed") == "true"
+  player.touch(3, 2)
+  expect player.hand() == "1 1 0 0 0 0"
+  expect player.tab.attribute("Dark field", "aria-pressed") == "true"
+}
+
+test "a mistake costs nothing, and is explained" {
+  player = start(1)
+  player.touch(5, 6)
+  expect player.tab.is_visible("A new tile has to share an edge with the land.")
+  player.touch(2, 3)
+  expect player.tab.is_visible("You can only pick up tiles that you've laid since the last leap.")
+  expect player.hand() == "1 1 0 0 0 0" and player.tab.is_disabled("Undo")
+  for lane in [2, 4, 6] { player.touch(3, lane) }
+  expect player.tab.is_visible("You're out of tiles. Pick one up again, or undo.")
+}
+
+test "a move can be undone after a reload" {
+  player = start(1)
+  player.tab.click("Meadow")
+  player.touch(3, 4)
+  player.tab.reload()
+  expect player.hand() == "0 1 0 0 0 0"
+  player.tab.click("Undo")
+  expect player.hand() == "1 1 0 0 0 0"
+}
+
+test "the game can be played when nothing can be saved" {
+  player = start(1)
+  player.tab.set_storage_full(true)
+  player.touch(3, 2)
+  player.touch(3, 4)
+  expect player.hand() == "0 0 0 0 0 0"
 }

@@ -1,10 +1,12 @@
 // Puts the whole picture together, from the back to the front.
 import extra/gestures { Placement }
-import ../rules/cell { Cell, cells_within }
+import ../rules/cell { Cell, Spot, cells_within }
 import ../rules/game { Game }
-import ./backdrop { Frame, draw_distance, draw_foreground, draw_wind }
+import ../rules/preview { Preview }
 import ./air { draw_canopy, draw_footprint }
+import ./backdrop { Frame, draw_distance, draw_foreground, draw_wind }
 import ./chick { Chick, draw_chick, draw_nest, draw_pennant, draw_plume }
+import ./easing { Easing }
 import ./labels { draw_plumb_line, draw_sign }
 import ./pen { Pen }
 import ./space { Point, diamond, middle_of }
@@ -13,9 +15,11 @@ import ./tiles { draw_features, draw_floor }
 pub data Scene {
   game: read Game,
   canopy: read Map<Cell, Int>,
-  // The canopy's heights as they're drawn, which take a moment to follow the real ones.
-  roof: read Map<Cell, F64>,
+  openings: [Cell],
+  cursor: Cell?,
+  preview: Preview?,
   chick: Chick,
+  easing: read Easing,
   seconds: F64,
 }
 
@@ -23,55 +27,82 @@ pub fn draw_scene(pen: Pen, scene: Scene, camera: Placement, size: Point) {
   (left, top) = camera.point_under(0.0, 0.0)
   (right, bottom) = camera.point_under(size.x, size.y)
   frame = Frame { left, top, right, bottom }
+  cells = cells_within(scene.game.level.column_count())
   pen.at(Point(camera.x, camera.y), scale: camera.scale, () => {
     draw_distance(pen, frame, scene.seconds)
-    draw_land(pen, scene)
+    draw_ground(pen, scene, cells)
+    for cell in cells { draw_standing(pen, scene, cell) }
     draw_foreground(pen, frame)
     draw_wind(pen, frame, scene.seconds)
     draw_air(pen, scene)
   })
 }
 
-fn draw_land(pen: Pen, scene: Scene) {
-  game = scene.game
-  cells = cells_within(game.level.column_count())
+fn draw_ground(pen: Pen, scene: Scene, cells: [Cell]) {
   for cell in cells {
     pen.polygon(diamond(middle_of(cell), size: 0.92), "#ffffff20")
   }
 
   for cell in cells {
-    pen.at(middle_of(cell), () => draw_floor(pen, game.valley, cell))
+    draw_rising(pen, scene, cell, () => draw_floor(pen, scene.game.valley, cell))
   }
 
-  for cell, _ in scene.canopy { draw_footprint(pen, scene.roof, cell) }
-  for cell in cells {
-    pen.at(middle_of(cell), () => draw_features(pen, game.valley, cell, scene.seconds))
-    if cell != game.level.nest and cell != game.level.eyrie { continue }
-    top = middle_of(cell, height: game.valley.tiles[cell].height)
+  for cell in scene.openings {
+    pen.at(middle_of(cell), opacity: 0.8 + 0.2 * (scene.seconds * 3.0).sin(), () => {
+      pen.polygon(diamond(Point {}, size: 0.8), "#ffffff48")
+      pen.dashed(0.0, () => pen.outline(diamond(Point {}, size: 0.8), "#ffffff", 1.8))
+    })
+  }
+
+  for cell, _ in scene.easing.roof { draw_footprint(pen, scene.easing.roof, cell) }
+}
+
+fn draw_rising(pen: Pen, scene: Scene, cell: Cell, draw: fn()) {
+  risen = scene.easing.risen.get(cell) else return
+  pen.at(middle_of(cell).raised(2.0 * (risen - 1.0)), opacity: risen, () => draw())
+}
+
+fn draw_standing(pen: Pen, scene: Scene, cell: Cell) {
+  game = scene.game
+  draw_rising(pen, scene, cell, () => {
+    draw_features(pen, game.valley, cell, scene.seconds)
+    if cell != game.level.nest and cell != game.level.eyrie { return }
+    top = Point {}.raised(F64(game.valley.tiles[cell].height))
     if cell == game.level.eyrie { draw_pennant(pen, top.moved(16.0, -6.0), scene.seconds) }
     draw_nest(pen, top)
+  })
+
+  if scene.preview is some(preview) and preview.cell == cell {
+    pen.at(middle_of(cell).raised(0.4), opacity: 0.7, () => {
+      draw_floor(pen, preview.valley, cell)
+      draw_features(pen, preview.valley, cell, scene.seconds)
+    })
   }
 }
 
 fn draw_air(pen: Pen, scene: Scene) {
-  valley = scene.game.valley
-  draw_canopy(pen, scene.roof, scene.seconds)
-  for cell, _ in valley.tiles {
-    if cell.column > scene.game.perch.column {
-      draw_sign(pen, valley, cell, scene.canopy.get(cell))
-    }
-  }
-
-  for plume in valley.plumes {
-    place = middle_of(plume.cell, height: plume.height)
-    draw_plumb_line(pen, valley, plume, "#c9800f")
-    draw_plume(pen, place, scene.seconds)
-    pen.at(
-      place.moved(-14.0, -15.0),
-      scale: 0.8,
-      () => pen.label(Point {}, "{plume.height}", "#4a3410", "#ffc933"),
-    )
-  }
-
+  draw_canopy(pen, scene.easing.roof, scene.seconds)
+  if scene.cursor is some(cell) { pen.outline(diamond(middle_of(cell)), "#ffffff", 2.5) }
+  for plume in scene.game.valley.plumes { draw_hanging_plume(pen, scene, plume) }
+  draw_signs(pen, scene)
   draw_chick(pen, scene.chick, scene.seconds)
+}
+
+fn draw_hanging_plume(pen: Pen, scene: Scene, plume: Spot) {
+  place = middle_of(plume.cell, height: plume.height)
+  draw_plumb_line(pen, scene.game.valley, plume, "#b36b05")
+  draw_plume(pen, place, scene.seconds)
+  pen.at(place.moved(-14.0, -16.0), scale: 0.88, () => {
+    pen.label(Point {}, "{plume.height}", "#3a2a36", "#ffc933")
+  })
+}
+
+// The chick can't turn back, so the tiles behind it need no signs.
+fn draw_signs(pen: Pen, scene: Scene) {
+  for cell, _ in scene.game.valley.tiles {
+    if cell.column <= scene.game.perch.column { continue }
+    draw_sign(pen, scene.game.valley, cell, scene.canopy.get(cell))
+  }
+
+  if scene.preview is some(preview) { draw_sign(pen, preview.valley, preview.cell, preview.height) }
 }

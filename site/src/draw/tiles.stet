@@ -1,7 +1,7 @@
 // The six kinds of tile. Each is drawn with the middle of its cell's floor at the origin.
 import math { pi }
 import ../rules/cell { Cell }
-import ../rules/valley { Tile, Valley }
+import ../rules/valley { Kind, Tile, Valley }
 import ./pen { Pen }
 import ./space { Point, diamond, fraction, on_tile, scatter }
 
@@ -166,4 +166,13 @@ fn draw_draft(pen: Pen, lift: Int, seed: Int, seconds: F64) {
       pen.line([Point(-4.0, 0.0), Point(0.0, point), Point(4.0, 0.0)], color, 1.8)
     })
   }
+}
+
+// A tile by itself, as on a card.
+pub fn draw_sample(pen: Pen, kind: Kind) {
+  cell = Cell { column: 0, lane: 1 }
+  var valley = Valley {}
+  valley.tiles[cell] = Tile(kind)
+  draw_floor(pen, valley, cell)
+  draw_features(pen, valley, cell, 0.0)
 }

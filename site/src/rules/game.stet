@@ -32,6 +32,7 @@ pub type Game {
   pub readonly hand: List<Kind>,
   // The tiles that have been laid since the last leap, which can still be picked up.
   pub readonly loose: List<Cell> = [],
+  pub readonly moves: List<Move> = [],
   pub readonly trips: Size = 0,
   pub readonly feathers: Size = 0,
 }
@@ -65,6 +66,8 @@ pub fn Game.play(edit self, move: Move) {
     :pick_up(cell) => @pick_up(cell)
     :leap => @leap()
   }
+
+  @moves.push(move)
 }
 
 pub fn Game.is_crossed(self) -> Bool { @perch == @level.eyrie }

@@ -1,7 +1,7 @@
 // What the page says about the game.
 import ./cell { Cell }
 import ./route { longest_drop }
-import ./valley { Valley }
+import ./valley { Kind, Valley }
 
 pub fn signed(steps: Int) -> Text {
   if steps > 0 { "+{steps}" } else if steps < 0 { "−{-steps}" } else { "0" }
@@ -16,4 +16,13 @@ pub fn tile_sign(valley: Valley, cell: Cell) -> Text {
     :cliff => "{signed(valley.lift(cell))} ▲{tile.height}"
     else => signed(valley.lift(cell))
   }
+}
+
+pub table kind_summary(kind: Kind) -> Str {
+  :meadow => "−1"
+  :field  => "+2, or +1 by a lake"
+  :slope  => "+1, or +3 up a cliff"
+  :lake   => "−3"
+  :cliff  => "−1, and 4 tall"
+  :ledge  => "Land from 3 or 4"
 }

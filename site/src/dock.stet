@@ -1,0 +1,54 @@
+// The bar along the bottom, which has the player's tiles.
+import browser
+import icons { Icon }
+import ./draw/pen { Pen }
+import ./draw/space { Point }
+import ./draw/tiles { draw_sample }
+import ./rules/valley { Kind }
+import ./rules/words { kind_summary }
+import ./session
+
+pub view Dock() {
+  <footer class="dock">
+    <div class="controls">
+      <div class="hand" role="group" aria-label="Your tiles">
+        for kind in Kind.all { <Card kind={kind}/> }
+      </div>
+      <div class="actions">
+        <button disabled={not session.can_undo} on.click={session.undo()}>
+          <Icon name={icons.undo_2}/>"Undo"
+        </button>
+      </div>
+    </div>
+  </footer>
+}
+
+view Card(kind: Kind) {
+  live count = session.game.hand.count(other => other == kind)
+
+  <button
+    class="plain tile"
+    aria-label={kind.title}
+    aria-description="{@count} left. {kind_summary(kind)}"
+    aria-pressed={session.held == kind}
+    disabled={@count == 0}
+    on.click={session.choose(kind)}
+  >
+    <Sample kind={kind}/>
+    <span class="count">{@count}</span>
+    <strong>{kind.title}</strong>
+    <small>{kind_summary(kind)}</small>
+  </button>
+}
+
+pub view Sample(kind: Kind) {
+  <canvas class="sample" aria-hidden="true" on.mount={await paint_sample(element, kind)}></canvas>
+}
+
+fn paint_sample(canvas: HTMLCanvasElement, kind: Kind) {
+  _ = await Window.next_frame()
+  pen = Pen.on(canvas) else return
+  width = F64(canvas.client_width)
+  foot = Point(width / 2.0, width * (0.36 + 0.04 * F64(kind.height)))
+  pen.at(foot, scale: width / (120.0 + 8.0 * F64(kind.height)), () => draw_sample(pen, kind))
+}

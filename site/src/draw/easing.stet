@@ -1,0 +1,21 @@
+// What the picture remembers between frames, so that changes don't appear all at once.
+import ../rules/cell { Cell }
+import ../rules/game { Game }
+
+pub data Easing {
+  // The canopy's heights as they're drawn. A cell that's out of reach is dropped at once.
+  roof: Map<Cell, F64> = Map(),
+  // How far each tile has risen out of the mist, from 0 to 1.
+  risen: Map<Cell, F64> = Map(),
+}
+
+pub fn Easing.advance(edit self, game: Game, canopy: Map<Cell, Int>, seconds: F64) {
+  @roof = Map.of(
+    canopy.keys(),
+    cell => (cell, ease(@roof.get(cell) else 0.0, F64(canopy[cell]), seconds)),
+  )
+  @risen =
+    Map.of(game.valley.tiles.keys(), cell => (cell, ease(@risen.get(cell) else 0.0, 1.0, seconds)))
+}
+
+pub fn ease(from: F64, to: F64, seconds: F64) -> F64 { to + (from - to) * (-9.0 * seconds).exp() }

@@ -1,0 +1,40 @@
+// Steps and questions that the page tests share.
+import test_tabs { BrowserTab, css, open_blank_tab, wait }
+import ./draw/camera { framing }
+import ./draw/space { Point, middle_of }
+import ./rules/cell { Cell }
+import ./rules/journey { ValleyNumber, level_of }
+
+pub const canvas = css("#valley")
+
+pub data Player { tab: BrowserTab, number: ValleyNumber }
+
+pub fn start(number: ValleyNumber) -> Player {
+  tab = open_blank_tab()
+  tab.store(:local, "journey", "\{\"current\":{number}}")
+  tab.set_frame_rate(4)
+  tab.visit("/")
+  wait(1s)
+  Player { tab, number }
+}
+
+// Where a point of the picture is on the canvas, while the whole valley is in view.
+pub fn Player.locate(self, point: Point) -> Point {
+  box = @tab.bounding_box(canvas)
+  camera = framing(level_of(@number), Point(box.width, box.height), Point {})
+  (point * camera.scale).moved(camera.x, camera.y)
+}
+
+pub fn Player.point_at(self, column: Int, lane: Int) {
+  place = @locate(middle_of(Cell { column, lane }))
+  @tab.point_at(canvas, place.x, place.y)
+}
+
+pub fn Player.touch(self, column: Int, lane: Int) {
+  @point_at(column, lane)
+  @tab.pointer_down()
+  @tab.pointer_up()
+}
+
+// How many meadows, fields, slopes, lakes, cliffs and ledges the cards show.
+pub fn Player.hand(self) -> Text { @tab.texts(css(".tile .count")).join(" ") }

@@ -1,0 +1,77 @@
+// The canvas: its frames, and the pointer on it.
+import browser
+import extra/gestures { Placement }
+import ./draw/camera { cell_at, framing }
+import ./draw/chick { Chick }
+import ./draw/easing { Easing }
+import ./draw/pen { Pen }
+import ./draw/scene { Scene, draw_scene }
+import ./draw/space { Point, middle_of }
+import ./rules/cell { Cell }
+import ./rules/preview { openings_for, preview_of }
+import ./session
+
+var size = Point(1.0, 1.0)
+var cursor: Cell? = none
+
+live camera: Placement = framing(session.game.level, @size, middle_of(session.game.perch))
+
+live openings = if session.held is some(kind) {
+  openings_for(session.game, kind)
+} else {
+  List<Cell>()
+}
+
+live preview = if (session.held, @cursor) is (some(kind), some(cell)) {
+  preview_of(session.game, kind, cell)
+} else {
+  none
+}
+
+fn cell_under(event: PointerEvent) -> Cell? {
+  (x, y) = @camera.point_under(event.x, event.y)
+  cell_at(session.game, Point(x, y))
+}
+
+fn animate(canvas: HTMLCanvasElement) {
+  var easing = Easing {}, seconds = 0.0
+  var last_frame = await Window.next_frame()
+  loop {
+    now = await Window.next_frame()
+    elapsed = (now - last_frame) / 1000.0
+    last_frame = now
+    seconds += elapsed
+    easing.advance(session.game, session.canopy, elapsed)
+    @size = Point(F64(canvas.client_width), F64(canvas.client_height))
+    paint(Pen.on(canvas) else return, easing, seconds)
+  }
+}
+
+fn paint(pen: Pen, easing: Easing, seconds: F64) {
+  game = session.game
+  place = middle_of(game.perch, height: game.valley.tiles[game.perch].height)
+  scene = Scene {
+    game,
+    canopy: session.canopy,
+    openings: @openings,
+    cursor: @cursor,
+    preview: @preview,
+    chick: Chick { place, pose: :perched, feathers: game.feathers, plumes: game.plumes_caught() },
+    easing,
+    seconds,
+  }
+
+  draw_scene(pen, scene, @camera, @size)
+}
+
+pub view Stage() {
+  <canvas
+    id="valley"
+    role="img"
+    aria-label="The valley"
+    on.mount={await animate(element)}
+    on.pointermove={@cursor = cell_under(event)}
+    on.pointerleave={@cursor = none}
+    on.click={if cell_under(event) is some(cell) { session.touch(cell) }}
+  ></canvas>
+}
