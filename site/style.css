@@ -25,13 +25,19 @@
   align-items: start;
   gap: 1rem;
   padding: 1rem 1.5rem;
+  background: linear-gradient(#fbe9dcb0 55%, #fbe9dc00);
   pointer-events: none;
 }
 .view h1 { font: 600 .72rem var(--font-sans); letter-spacing: .16em; text-transform: uppercase }
-.view h2 { margin: 0; font-size: 2rem; line-height: 1.15 }
+.view h2 { margin: 0; font: 700 2rem / 1.15 var(--font-heading) }
 .view hgroup p { max-width: 31rem; margin: 0; color: inherit; line-height: 1.35 }
+.corner { display: flex; flex-wrap: wrap; justify-content: end; gap: .4rem; pointer-events: auto }
+.corner > * { height: 2.25rem; border: 0; border-radius: 2rem; background: #fff8ecd8; color: inherit }
+.tally { display: inline-flex; align-items: center; gap: .4rem; padding: 0 .85rem; font-weight: 600; white-space: nowrap }
+.plumes svg { color: #a8650c; fill: var(--gold) }
 
 .dock { display: grid; justify-items: center; align-content: center; gap: .7rem; min-height: 11.5rem; padding: .7rem 1rem; background: var(--night); color: var(--paper) }
+.advice { margin: 0; font-size: 1rem; text-align: center }
 .controls { display: flex; justify-content: center; gap: 1.25rem; width: 100% }
 .hand { display: grid; grid-template-columns: repeat(6, minmax(0, 8.4rem)); gap: .5rem }
 .sample { width: 4.75rem; max-width: 100%; aspect-ratio: 5 / 4 }
@@ -60,3 +66,5 @@
 
 .actions { display: grid; grid-template-columns: 1fr 1fr; gap: .5rem }
 .actions button { height: auto; border: 0; background: #ffffff1f; color: inherit }
+.dock .go { grid-column: 1 / -1; min-height: 3.2rem; padding-inline: 1.5rem; font: 700 1.35rem var(--font-heading) }
+.dock .go:enabled { background: var(--gold); color: var(--ink); box-shadow: 0 0 1.5rem #ffc93360 }

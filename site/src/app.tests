@@ -42,3 +42,47 @@ test "the game can be played when nothing can be saved" {
   player.touch(3, 4)
   expect player.hand() == "0 0 0 0 0 0"
 }
+
+test "the chick leaps only once it has a route, and the trip earns tiles and feathers" {
+  player = start(1)
+  expect player.advice()
+    == "The chick will leap to height 5. Lay tiles to stretch its canopy to a ledge."
+  player.tab.click("Meadow")
+  player.touch(3, 4)
+  expect player.tab.is_disabled("Leap")
+  player.touch(3, 2)
+  expect player.advice()
+    == "Ready to leap: 5 → 4 → 3 → 5 → 5, with 3 steps of clearance and 1 plume."
+  expect player.tallies() == ["0 feathers · leap +1", "0 of 3 plumes"]
+  player.leap()
+  expect player.advice()
+    .starts_with("That earned 5 tiles and 3 feathers! The chick will leap to height 4.")
+  expect player.tallies() == ["3 feathers · leap +1", "1 of 3 plumes"]
+  expect player.hand() == "3 2 0 0 0 0"
+  player.tab.click("Undo")
+  expect player.tallies() == ["0 feathers · leap +1", "0 of 3 plumes"]
+  expect player.hand() == "0 0 0 0 0 0"
+}
+
+test "the land can't change under a flight, and a reload finishes it" {
+  player = start(1)
+  player.touch(3, 2)
+  player.tab.double_click("Leap")
+  player.touch(3, 2)
+  player.touch(3, 4)
+  expect player.advice() == "Gliding…" and player.tab.is_disabled("Undo")
+  player.tab.reload()
+  expect player.hand() == "4 2 0 0 0 0"
+}
+
+test "an undo in another tab calls a flight off" {
+  player = start(1)
+  player.touch(3, 2)
+  other = open_tab("/")
+  player.tab.click("Leap")
+  other.click("Undo")
+  expect player.advice().starts_with("Ready to leap")
+  other.close()
+  player.leap()
+  expect player.tallies()[0] == "3 feathers · leap +1"
+}

@@ -4,17 +4,24 @@ import icons { Icon }
 import ./draw/pen { Pen }
 import ./draw/space { Point }
 import ./draw/tiles { draw_sample }
+import ./rules/advice { advice_for }
 import ./rules/valley { Kind }
 import ./rules/words { kind_summary }
 import ./session
 
 pub view Dock() {
   <footer class="dock">
+    <p class="advice" role="status">
+      if session.is_flying { "Gliding…" } else { {advice_for(session.game)} }
+    </p>
     <div class="controls">
       <div class="hand" role="group" aria-label="Your tiles">
         for kind in Kind.all { <Card kind={kind}/> }
       </div>
       <div class="actions">
+        <button class="go" disabled={not session.can_leap} on.click={session.leap()}>
+          <Icon name={icons.wind}/>"Leap"
+        </button>
         <button disabled={not session.can_undo} on.click={session.undo()}>
           <Icon name={icons.undo_2}/>"Undo"
         </button>
@@ -49,6 +56,10 @@ fn paint_sample(canvas: HTMLCanvasElement, kind: Kind) {
   _ = await Window.next_frame()
   pen = Pen.on(canvas) else return
   width = F64(canvas.client_width)
-  foot = Point(width / 2.0, width * (0.36 + 0.04 * F64(kind.height)))
-  pen.at(foot, scale: width / (120.0 + 8.0 * F64(kind.height)), () => draw_sample(pen, kind))
+  foot = Point(width / 2.0, width * (if kind.height == 0 { 0.38 } else { 0.5 }))
+  pen.at(
+    foot,
+    scale: width / if kind.height == 0 { 120.0 } else { 160.0 },
+    () => draw_sample(pen, kind),
+  )
 }

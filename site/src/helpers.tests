@@ -1,5 +1,5 @@
 // Steps and questions that the page tests share.
-import test_tabs { BrowserTab, css, open_blank_tab, wait }
+import test_tabs { BrowserTab, becomes_true, css, open_blank_tab, wait }
 import ./draw/camera { framing }
 import ./draw/space { Point, middle_of }
 import ./rules/cell { Cell }
@@ -38,3 +38,12 @@ pub fn Player.touch(self, column: Int, lane: Int) {
 
 // How many meadows, fields, slopes, lakes, cliffs and ledges the cards show.
 pub fn Player.hand(self) -> Text { @tab.texts(css(".tile .count")).join(" ") }
+
+pub fn Player.advice(self) -> Text { @tab.texts(css(".advice")).join("") }
+
+pub fn Player.tallies(self) -> List<Text> { @tab.texts(css(".tally")) }
+
+pub fn Player.leap(self) {
+  @tab.click("Leap")
+  expect becomes_true(10s, () => @advice() != "Gliding…")
+}

@@ -1,17 +1,41 @@
 // What the page knows, and everything that the player can do to it.
 import storage
 import widgets/toasts
-import ./rules/cell { Cell }
-import ./rules/game { Move }
+import ./rules/canopy { canopy_from }
+import ./rules/cell { Cell, Spot }
+import ./rules/game { Game, Move }
 import ./rules/journey { Journey }
 import ./rules/valley { Kind }
 
-live saved = storage.slot("journey", Journey {})
+const tiles_per_second = 2.4
+
+live saved = storage.slot("journey", Journey {}, on.outside_change: stop_flying())
 var chosen = Kind.field
+var game_at_leap: Game? = none
+
+// How many tiles the chick has flown. It's -1 on the perch, and 0 at the top of the leap.
+pub var progress = 0.0
 
 pub live journey = @saved.value
-pub live game = @journey.game()
-pub live canopy = @game.canopy()
+live saved_game = @journey.game()
+
+// A leap is saved at once, but the game is shown as it was until the chick has landed.
+pub live game: Game = @game_at_leap else @saved_game
+pub live is_flying = @game_at_leap is not none
+pub live route = @game.route()
+
+live spots_flown = @progress.floor().to_int_clamped(0, (@route?.path.size else 1) - 1) + 1
+
+live flown: List<Spot> = if @is_flying and @route is some(route) {
+  route.path[..@spots_flown]
+} else {
+  []
+}
+
+// The canopy is what the chick could reach from where it is now, so it shrinks during a flight.
+pub live canopy = canopy_from(@game.valley, @flown.last() else @game.launch())
+pub live plumes_left = @game.valley.plumes.filter(plume => not @flown.has(plume))
+pub live plumes_caught = @game.level.valley.plumes.size - @plumes_left.size
 
 // The tile that a click lays. When one kind runs out, another takes its place.
 pub live held: Kind? = if @game.hand.has(@chosen) {
@@ -20,7 +44,8 @@ pub live held: Kind? = if @game.hand.has(@chosen) {
   Kind.all.first_where(kind => @game.hand.has(kind))
 }
 
-pub live can_undo = not @game.moves.is_empty()
+pub live can_undo = not @is_flying and not @game.moves.is_empty()
+pub live can_leap = not @is_flying and @route is not none
 
 pub fn choose(kind: Kind) {
   if @game.hand.has(kind) { @chosen = kind }
@@ -28,6 +53,7 @@ pub fn choose(kind: Kind) {
 
 // Lays the held tile on a cell, or picks up the loose one that's there.
 pub fn touch(cell: Cell) {
+  if @is_flying or @game.is_crossed() { return }
   if @game.valley.tiles.get(cell)?.kind is some(kind) {
     if play(:pick_up(cell)) { @chosen = kind }
   } else if @held is some(kind) {
@@ -42,6 +68,31 @@ pub fn undo() {
   count = @game.moves.size - 1
   @saved.change(it => it.rewind_to(count))
 }
+
+pub fn leap() {
+  if not @can_leap { return }
+  before = copy @game
+  if not play(:leap) { return }
+  @progress = -1.0
+  @game_at_leap = before
+}
+
+task fly {
+  run while @is_flying
+
+  var last_frame = await Window.next_frame()
+  while @progress < F64(@route?.path.size else 0) {
+    now = await Window.next_frame()
+
+    // A hidden tab gets no frames, and the chick waits for it.
+    @progress += min(now - last_frame, 250.0) / 1000.0 * tiles_per_second
+    last_frame = now
+  }
+
+  stop_flying()
+}
+
+fn stop_flying() { @game_at_leap = none }
 
 // Returns false, and tells the player why, if the move is refused.
 fn play(move: Move) -> Bool {

@@ -2,8 +2,8 @@
 import browser
 import extra/gestures { Placement }
 import ./draw/camera { cell_at, framing }
-import ./draw/chick { Chick }
 import ./draw/easing { Easing }
+import ./draw/motion { flying_chick, resting_chick }
 import ./draw/pen { Pen }
 import ./draw/scene { Scene, draw_scene }
 import ./draw/space { Point, middle_of }
@@ -16,13 +16,10 @@ var cursor: Cell? = none
 
 live camera: Placement = framing(session.game.level, @size, middle_of(session.game.perch))
 
-live openings = if session.held is some(kind) {
-  openings_for(session.game, kind)
-} else {
-  List<Cell>()
-}
+live to_lay = if session.is_flying { none } else { session.held }
+live openings = if @to_lay is some(kind) { openings_for(session.game, kind) } else { List<Cell>() }
 
-live preview = if (session.held, @cursor) is (some(kind), some(cell)) {
+live preview = if (@to_lay, @cursor) is (some(kind), some(cell)) {
   preview_of(session.game, kind, cell)
 } else {
   none
@@ -49,14 +46,21 @@ fn animate(canvas: HTMLCanvasElement) {
 
 fn paint(pen: Pen, easing: Easing, seconds: F64) {
   game = session.game
-  place = middle_of(game.perch, height: game.valley.tiles[game.perch].height)
+  chick = if session.is_flying and session.route is some(route) {
+    flying_chick(game, route, session.progress)
+  } else {
+    resting_chick(game, session.can_leap, seconds)
+  }
+
   scene = Scene {
     game,
     canopy: session.canopy,
     openings: @openings,
     cursor: @cursor,
     preview: @preview,
-    chick: Chick { place, pose: :perched, feathers: game.feathers, plumes: game.plumes_caught() },
+    route: session.route,
+    plumes: session.plumes_left,
+    chick,
     easing,
     seconds,
   }

@@ -1,5 +1,9 @@
 // The canopy, drawn as a tent of silk whose roof is as high as the chick can be.
 import ../rules/cell { Cell }
+import ../rules/game { Game }
+import ../rules/route { Route }
+import ./labels { draw_plumb_line }
+import ./motion { place_along }
 import ./pen { Pen }
 import ./space { Point, diamond, middle_of }
 
@@ -21,8 +25,8 @@ pub fn draw_canopy(pen: Pen, heights: Map<Cell, F64>, seconds: F64) {
     peak = middle_of(cell).raised(height)
     for edge, neighbor in cell.neighbors() {
       next = (edge + 1) % 4
-      sheen = 0.27 + 0.07 * (seconds * 1.5 - F64(cell.column) + F64(edge) * 1.6).sin()
-      pen.polygon([peak, roof[edge], roof[next]], "rgb(255 232 150 / {sheen.to_fixed(2)})")
+      sheen = 0.34 + 0.08 * (seconds * 1.5 - F64(cell.column) + F64(edge) * 1.6).sin()
+      pen.polygon([peak, roof[edge], roof[next]], "rgb(255 222 178 / {sheen.to_fixed(2)})")
       if heights.has(neighbor) {
         pen.line([roof[edge], roof[next]], "#fff6d038", 1.0)
       } else {
@@ -49,4 +53,16 @@ fn around(cell: Cell) -> List<Cell> {
     column: cell.column + x,
     lane: cell.lane + y,
   })
+}
+
+// The route as a line of dashes through the air, with a thread down to each tile that it crosses.
+pub fn draw_route(pen: Pen, game: Game, route: Route, seconds: F64) {
+  curve = List.filled_by((route.path.size - 1) * 8 + 1, i => place_along(game, route, F64(i) / 8.0))
+  pen.line(curve, "#d6455d", 6.0)
+  pen.dashed(-seconds * 24.0, () => pen.line(curve, "#ffffff", 2.5))
+  for spot in route.path[1..] {
+    draw_plumb_line(pen, game.valley, spot, "#d6455d")
+    pen.dot(middle_of(spot.cell, height: spot.height), 5.5, "#d6455d")
+    pen.dot(middle_of(spot.cell, height: spot.height), 3.0, "#ffffff")
+  }
 }

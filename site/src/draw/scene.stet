@@ -3,7 +3,8 @@ import extra/gestures { Placement }
 import ../rules/cell { Cell, Spot, cells_within }
 import ../rules/game { Game }
 import ../rules/preview { Preview }
-import ./air { draw_canopy, draw_footprint }
+import ../rules/route { Route }
+import ./air { draw_canopy, draw_footprint, draw_route }
 import ./backdrop { Frame, draw_distance, draw_foreground, draw_wind }
 import ./chick { Chick, draw_chick, draw_nest, draw_pennant, draw_plume }
 import ./easing { Easing }
@@ -18,6 +19,8 @@ pub data Scene {
   openings: [Cell],
   cursor: Cell?,
   preview: Preview?,
+  route: Route?,
+  plumes: [Spot],
   chick: Chick,
   easing: read Easing,
   seconds: F64,
@@ -83,7 +86,8 @@ fn draw_standing(pen: Pen, scene: Scene, cell: Cell) {
 fn draw_air(pen: Pen, scene: Scene) {
   draw_canopy(pen, scene.easing.roof, scene.seconds)
   if scene.cursor is some(cell) { pen.outline(diamond(middle_of(cell)), "#ffffff", 2.5) }
-  for plume in scene.game.valley.plumes { draw_hanging_plume(pen, scene, plume) }
+  if scene.route is some(route) { draw_route(pen, scene.game, route, scene.seconds) }
+  for plume in scene.plumes { draw_hanging_plume(pen, scene, plume) }
   draw_signs(pen, scene)
   draw_chick(pen, scene.chick, scene.seconds)
 }
@@ -101,8 +105,14 @@ fn draw_hanging_plume(pen: Pen, scene: Scene, plume: Spot) {
 fn draw_signs(pen: Pen, scene: Scene) {
   for cell, _ in scene.game.valley.tiles {
     if cell.column <= scene.game.perch.column { continue }
-    draw_sign(pen, scene.game.valley, cell, scene.canopy.get(cell))
+    draw_sign(pen, scene.game.valley, cell, height_to_show(scene, cell))
   }
 
   if scene.preview is some(preview) { draw_sign(pen, preview.valley, preview.cell, preview.height) }
+}
+
+// The chick's height along its route, and elsewhere the most that it could have.
+fn height_to_show(scene: Scene, cell: Cell) -> Int? {
+  highest = try scene.canopy.get(cell)
+  scene.route?.path.first_where(spot => spot.cell == cell)?.height else highest
 }

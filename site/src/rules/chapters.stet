@@ -10,7 +10,7 @@ pub const chapters: List<Chapter> = [
     lesson: "The chick loses a step over each meadow. Dark fields warm the air, and lift it by two.",
     spares: [:meadow],
     drawing: """
-         C5    .     M     C5    C6
+         C5    .     M     C6    .
       M     M     .     M     .
          M     f*5   .     .     L4
       L4    M     L3    .     f*6

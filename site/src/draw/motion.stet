@@ -1,0 +1,54 @@
+// Where the chick is drawn. A flight's progress is counted in tiles, and is 0 at the top of the
+// leap.
+import ../rules/cell { Cell }
+import ../rules/game { Game }
+import ../rules/route { Route }
+import ./chick { Chick }
+import ./space { Point, middle_of }
+
+pub fn resting_chick(game: Game, has_route: Bool, seconds: F64) -> Chick {
+  chick = Chick {
+    place: summit(game, game.perch),
+    pose: if has_route { :eager } else { :perched },
+    feathers: game.feathers,
+    plumes: game.plumes_caught(),
+  }
+
+  if not game.is_crossed() { return chick }
+  hover = Point(12.0 * (seconds * 0.9).sin(), -34.0 + 12.0 * (seconds * 1.8).sin())
+  Chick { ..chick, place: chick.place + hover, pose: :flapping, tilt: -0.25 }
+}
+
+pub fn flying_chick(game: Game, route: Route, progress: F64) -> Chick {
+  place = place_along(game, route, progress)
+  ahead = place_along(game, route, progress + 0.3) - place
+  Chick {
+    place,
+    pose: :gliding,
+    tilt: (ahead.y / 50.0).clamp(-0.45, 0.45),
+    feathers: game.feathers,
+    plumes: game.plumes_caught(),
+  }
+}
+
+// A smooth curve from the perch, through every spot of the route, and down onto the ledge.
+pub fn place_along(game: Game, route: Route, progress: F64) -> Point {
+  index = progress.floor().to_int_clamped(-1, route.path.size)
+  t = progress - F64(index)
+  before = waypoint(game, route, index - 1)
+  from = waypoint(game, route, index)
+  to = waypoint(game, route, index + 1)
+  after = waypoint(game, route, index + 2)
+  bend = (from * 2.0 - before - to).toward(to * 2.0 - from - after, t)
+  from.toward(to, t) + bend * (t * (1.0 - t) / 2.0)
+}
+
+fn waypoint(game: Game, route: Route, index: Int) -> Point {
+  if index < 0 { return summit(game, game.perch) }
+  spot = route.path.get(index) else return summit(game, route.landing().cell)
+  middle_of(spot.cell, height: spot.height)
+}
+
+fn summit(game: Game, cell: Cell) -> Point {
+  middle_of(cell, height: game.valley.tiles[cell].height)
+}

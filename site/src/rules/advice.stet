@@ -1,0 +1,46 @@
+// A sentence that says where the chick would go, or why it's staying put.
+import ./game { Game, Move, feathers_per_trip }
+import ./route { Route, longest_drop }
+import ./search { glides_from }
+
+pub fn advice_for(game: Game) -> Text {
+  if game.is_crossed() { return "The chick is across, and has learned to flap!" }
+  if not game.level.leads_to_eyrie(game.perch) {
+    return "The eyrie can't be reached from this ledge. Undo the leap."
+  }
+
+  news = if game.moves.last() == some(Move.leap) { earnings(game) } else { "" }
+  news + outlook(game)
+}
+
+fn earnings(game: Game) -> Text {
+  tiles = game.level.deal(game.trips).size.with_noun("tile", "tiles")
+  "That earned {tiles} and {feathers_per_trip} feathers! "
+}
+
+fn outlook(game: Game) -> Text {
+  if game.route() is some(route) { return describe(route) }
+  if overshoot(game) is some(steps) {
+    return "The chick would come in {steps.with_noun("step", "steps")} too high to land. Lakes and meadows bring it down."
+  }
+
+  if game.hand.is_empty() {
+    return "There's no route yet, and no tiles are left. Pick some up again, or undo."
+  }
+
+  "The chick will leap to height {game.launch().height}. Lay tiles to stretch its canopy to a ledge."
+}
+
+fn describe(route: Route) -> Text {
+  heights = route.path.map(spot => "{spot.height}").join(" → ")
+  plumes = if route.plumes == 0 { "no plumes" } else { route.plumes.with_noun("plume", "plumes") }
+  "Ready to leap: {heights}, with {route.clearance.with_noun("step", "steps")} of clearance and {plumes}."
+}
+
+// By how much the nearest miss is too high, if the chick can get over a ledge at all.
+fn overshoot(game: Game) -> Int? {
+  glides_from(game.valley, game.launch())
+    .filter(glide => glide.path.size >= 3 and game.valley.has(:ledge, glide.end().cell))
+    .map(glide => glide.end().height - game.valley.tiles[glide.end().cell].height - longest_drop)
+    .min()
+}
