@@ -68,3 +68,17 @@
 .actions button { height: auto; border: 0; background: #ffffff1f; color: inherit }
 .dock .go { grid-column: 1 / -1; min-height: 3.2rem; padding-inline: 1.5rem; font: 700 1.35rem var(--font-heading) }
 .dock .go:enabled { background: var(--gold); color: var(--ink); box-shadow: 0 0 1.5rem #ffc93360 }
+
+.ending { display: flex; flex-wrap: wrap; justify-content: center; align-items: center; gap: .5rem 2.5rem }
+.ending .plumes svg { width: 3.5rem; height: 3.5rem; stroke-width: 1.2 }
+.ending button { min-height: 2.4rem }
+.plumes { display: inline-flex }
+.plumes .missed svg { color: #8d8aa0; fill: none }
+
+dialog { background: var(--paper) }
+dialog h2 { font: 700 1.5rem var(--font-heading) }
+.atlas { display: grid; gap: .2rem; padding: 0; list-style: none }
+.atlas li { display: flex; align-items: center; gap: 1rem; margin: 0 }
+.atlas button { flex: 1; justify-content: start; color: var(--ink); font: 600 1.1rem var(--font-heading) }
+.atlas button[aria-current="true"] { background: #ffc93350 }
+.atlas svg { width: 1.4rem; height: 1.4rem }

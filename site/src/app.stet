@@ -1,4 +1,5 @@
 // A Valley for Fledglings: build a valley that a griffin chick can glide across.
+import widgets/dialog
 import widgets/toasts
 import widgets/tooltips
 import ./dock { Dock }
@@ -12,6 +13,7 @@ view Page() {
       <Stage/>
     </div>
     <Dock/>
+    <dialog.ConfirmDialog/>
     <toasts.ToastList/>
     <tooltips.Tooltips/>
   </main>

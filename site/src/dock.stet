@@ -1,6 +1,7 @@
 // The bar along the bottom, which has the player's tiles.
 import browser
 import icons { Icon }
+import ./atlas { Plumes }
 import ./draw/pen { Pen }
 import ./draw/space { Point }
 import ./draw/tiles { draw_sample }
@@ -8,26 +9,44 @@ import ./rules/advice { advice_for }
 import ./rules/valley { Kind }
 import ./rules/words { kind_summary }
 import ./session
+import ./rules/journey { ValleyNumber }
 
 pub view Dock() {
   <footer class="dock">
     <p class="advice" role="status">
       if session.is_flying { "Gliding…" } else { {advice_for(session.game)} }
     </p>
-    <div class="controls">
-      <div class="hand" role="group" aria-label="Your tiles">
-        for kind in Kind.all { <Card kind={kind}/> }
-      </div>
-      <div class="actions">
-        <button class="go" disabled={not session.can_leap} on.click={session.leap()}>
-          <Icon name={icons.wind}/>"Leap"
-        </button>
-        <button disabled={not session.can_undo} on.click={session.undo()}>
-          <Icon name={icons.undo_2}/>"Undo"
-        </button>
-      </div>
-    </div>
+    if session.game.is_crossed() { <Ending/> } else { <Controls/> }
   </footer>
+}
+
+view Controls() {
+  <div class="controls">
+    <div class="hand" role="group" aria-label="Your tiles">
+      for kind in Kind.all { <Card kind={kind}/> }
+    </div>
+    <div class="actions">
+      <button class="go" disabled={not session.can_leap} on.click={session.leap()}>
+        <Icon name={icons.wind}/>"Leap"
+      </button>
+      <button disabled={not session.can_undo} on.click={session.undo()}>
+        <Icon name={icons.undo_2}/>"Undo"
+      </button>
+    </div>
+  </div>
+}
+
+view Ending() {
+  <div class="ending">
+    <Plumes count={session.plumes_caught}/>
+    <div class="actions">
+      if ValleyNumber.of(session.journey.current + 1) is some(next) {
+        <button class="go" autofocus on.click={session.open(next)}>"Next valley"</button>
+      }
+      <button on.click={session.undo()}><Icon name={icons.undo_2}/>"Undo"</button>
+      <button on.click={session.start_again()}><Icon name={icons.rotate_ccw}/>"Replay"</button>
+    </div>
+  </div>
 }
 
 view Card(kind: Kind) {

@@ -1,10 +1,12 @@
 // The valley's name and the chick's feathers, which lie over the sky.
 import icons { Icon }
+import ./atlas { Atlas }
 import ./rules/game { feathers_per_spring }
 import ./rules/journey { lesson_of, name_of }
 import ./session
 
 pub view Heading() {
+  var shows_atlas = false
   live number = session.journey.current
 
   <header>
@@ -24,6 +26,24 @@ pub view Heading() {
         <Icon name={icons.feather}/>
         "{session.plumes_caught} of {session.game.level.valley.plumes.size} plumes"
       </span>
+      <button
+        class="icon"
+        aria-label="Start again"
+        data-tip="Start again"
+        disabled={session.game.moves.is_empty()}
+        on.click={session.start_again()}
+      >
+        <Icon name={icons.rotate_ccw}/>
+      </button>
+      <button
+        class="icon"
+        aria-label="Choose a valley"
+        data-tip="Choose a valley"
+        on.click={@shows_atlas = true}
+      >
+        <Icon name={icons.map}/>
+      </button>
     </div>
   </header>
+  if @shows_atlas { <Atlas on.close={@shows_atlas = false}/> }
 }

@@ -3,6 +3,7 @@ import test_tabs { BrowserTab, becomes_true, css, open_blank_tab, wait }
 import ./draw/camera { framing }
 import ./draw/space { Point, middle_of }
 import ./rules/cell { Cell }
+import ./rules/game { Move }
 import ./rules/journey { ValleyNumber, level_of }
 
 pub const canvas = css("#valley")
@@ -46,4 +47,17 @@ pub fn Player.tallies(self) -> List<Text> { @tab.texts(css(".tally")) }
 pub fn Player.leap(self) {
   @tab.click("Leap")
   expect becomes_true(10s, () => @advice() != "Gliding…")
+}
+
+pub fn Player.play(self, moves: [Move]) {
+  for move in moves {
+    match move {
+      :lay(kind, cell) => {
+        @tab.click(kind.title)
+        @touch(cell.column, cell.lane)
+      }
+      :pick_up(cell) => @touch(cell.column, cell.lane)
+      :leap => @leap()
+    }
+  }
 }

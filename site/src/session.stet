@@ -1,10 +1,11 @@
 // What the page knows, and everything that the player can do to it.
 import storage
+import widgets/dialog
 import widgets/toasts
 import ./rules/canopy { canopy_from }
 import ./rules/cell { Cell, Spot }
 import ./rules/game { Game, Move }
-import ./rules/journey { Journey }
+import ./rules/journey { Journey, ValleyNumber }
 import ./rules/valley { Kind }
 
 const tiles_per_second = 2.4
@@ -67,6 +68,29 @@ pub fn undo() {
   if not @can_undo { return }
   count = @game.moves.size - 1
   @saved.change(it => it.rewind_to(count))
+}
+
+pub action start_again() {
+  skip if running
+
+  number = @journey.current
+  if not await dialog.confirm(
+    "Start this valley again?",
+    detail: "The chick goes back to its nest, and your tiles are cleared away.",
+    accept: "Clear it",
+  ) {
+    return
+  }
+
+  // Another tab may have moved on to a different valley while the question was up.
+  if number != @journey.current { return }
+  stop_flying()
+  @saved.change(it => it.rewind_to(0))
+}
+
+pub fn open(number: ValleyNumber) {
+  stop_flying()
+  @saved.change(it => it.current = number)
 }
 
 pub fn leap() {

@@ -1,6 +1,7 @@
 // The canvas: its frames, and the pointer on it.
 import browser
 import extra/gestures { Placement }
+import ./draw/bloom { land_to_draw }
 import ./draw/camera { cell_at, framing }
 import ./draw/easing { Easing }
 import ./draw/motion { flying_chick, resting_chick }
@@ -16,8 +17,14 @@ var cursor: Cell? = none
 
 live camera: Placement = framing(session.game.level, @size, middle_of(session.game.perch))
 
+live land = land_to_draw(session.game)
 live to_lay = if session.is_flying { none } else { session.held }
-live openings = if @to_lay is some(kind) { openings_for(session.game, kind) } else { List<Cell>() }
+
+live openings = if @to_lay is some(kind) and not session.can_leap {
+  openings_for(session.game, kind)
+} else {
+  List<Cell>()
+}
 
 live preview = if (@to_lay, @cursor) is (some(kind), some(cell)) {
   preview_of(session.game, kind, cell)
@@ -38,7 +45,7 @@ fn animate(canvas: HTMLCanvasElement) {
     elapsed = (now - last_frame) / 1000.0
     last_frame = now
     seconds += elapsed
-    easing.advance(session.game, session.canopy, elapsed)
+    easing.advance(@land, session.canopy, elapsed)
     @size = Point(F64(canvas.client_width), F64(canvas.client_height))
     paint(Pen.on(canvas) else return, easing, seconds)
   }
@@ -54,6 +61,7 @@ fn paint(pen: Pen, easing: Easing, seconds: F64) {
 
   scene = Scene {
     game,
+    land: @land,
     canopy: session.canopy,
     openings: @openings,
     cursor: @cursor,

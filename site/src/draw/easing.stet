@@ -1,6 +1,6 @@
 // What the picture remembers between frames, so that changes don't appear all at once.
 import ../rules/cell { Cell }
-import ../rules/game { Game }
+import ../rules/valley { Valley }
 
 pub data Easing {
   // The canopy's heights as they're drawn. A cell that's out of reach is dropped at once.
@@ -9,13 +9,12 @@ pub data Easing {
   risen: Map<Cell, F64> = Map(),
 }
 
-pub fn Easing.advance(edit self, game: Game, canopy: Map<Cell, Int>, seconds: F64) {
+pub fn Easing.advance(edit self, land: Valley, canopy: Map<Cell, Int>, seconds: F64) {
   @roof = Map.of(
     canopy.keys(),
     cell => (cell, ease(@roof.get(cell) else 0.0, F64(canopy[cell]), seconds)),
   )
-  @risen =
-    Map.of(game.valley.tiles.keys(), cell => (cell, ease(@risen.get(cell) else 0.0, 1.0, seconds)))
+  @risen = Map.of(land.tiles.keys(), cell => (cell, ease(@risen.get(cell) else 0.0, 1.0, seconds)))
 }
 
 pub fn ease(from: F64, to: F64, seconds: F64) -> F64 { to + (from - to) * (-9.0 * seconds).exp() }

@@ -15,7 +15,7 @@ pub fn resting_chick(game: Game, has_route: Bool, seconds: F64) -> Chick {
   }
 
   if not game.is_crossed() { return chick }
-  hover = Point(12.0 * (seconds * 0.9).sin(), -34.0 + 12.0 * (seconds * 1.8).sin())
+  hover = Point(-24.0 + 24.0 * (seconds * 0.9).sin(), -58.0 + 12.0 * (seconds * 1.8).sin())
   Chick { ..chick, place: chick.place + hover, pose: :flapping, tilt: -0.25 }
 }
 

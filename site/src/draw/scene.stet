@@ -4,8 +4,10 @@ import ../rules/cell { Cell, Spot, cells_within }
 import ../rules/game { Game }
 import ../rules/preview { Preview }
 import ../rules/route { Route }
+import ../rules/valley { Valley }
 import ./air { draw_canopy, draw_footprint, draw_route }
 import ./backdrop { Frame, draw_distance, draw_foreground, draw_wind }
+import ./bloom { draw_petals }
 import ./chick { Chick, draw_chick, draw_nest, draw_pennant, draw_plume }
 import ./easing { Easing }
 import ./labels { draw_plumb_line, draw_sign }
@@ -15,6 +17,7 @@ import ./tiles { draw_features, draw_floor }
 
 pub data Scene {
   game: read Game,
+  land: read Valley,
   canopy: read Map<Cell, Int>,
   openings: [Cell],
   cursor: Cell?,
@@ -37,7 +40,13 @@ pub fn draw_scene(pen: Pen, scene: Scene, camera: Placement, size: Point) {
     for cell in cells { draw_standing(pen, scene, cell) }
     draw_foreground(pen, frame)
     draw_wind(pen, frame, scene.seconds)
-    draw_air(pen, scene)
+    if scene.game.is_crossed() {
+      draw_petals(pen, middle_of(scene.game.level.eyrie), scene.seconds)
+    } else {
+      draw_air(pen, scene)
+    }
+
+    draw_chick(pen, scene.chick, scene.seconds)
   })
 }
 
@@ -47,7 +56,7 @@ fn draw_ground(pen: Pen, scene: Scene, cells: [Cell]) {
   }
 
   for cell in cells {
-    draw_rising(pen, scene, cell, () => draw_floor(pen, scene.game.valley, cell))
+    draw_rising(pen, scene, cell, () => draw_floor(pen, scene.land, cell))
   }
 
   for cell in scene.openings {
@@ -55,6 +64,10 @@ fn draw_ground(pen: Pen, scene: Scene, cells: [Cell]) {
       pen.polygon(diamond(Point {}, size: 0.8), "#ffffff48")
       pen.dashed(0.0, () => pen.outline(diamond(Point {}, size: 0.8), "#ffffff", 1.8))
     })
+  }
+
+  for plume in scene.plumes {
+    pen.outline(diamond(middle_of(plume.cell), size: 0.45), "#e9a416", 2.0)
   }
 
   for cell, _ in scene.easing.roof { draw_footprint(pen, scene.easing.roof, cell) }
@@ -68,7 +81,7 @@ fn draw_rising(pen: Pen, scene: Scene, cell: Cell, draw: fn()) {
 fn draw_standing(pen: Pen, scene: Scene, cell: Cell) {
   game = scene.game
   draw_rising(pen, scene, cell, () => {
-    draw_features(pen, game.valley, cell, scene.seconds)
+    draw_features(pen, scene.land, cell, scene.seconds)
     if cell != game.level.nest and cell != game.level.eyrie { return }
     top = Point {}.raised(F64(game.valley.tiles[cell].height))
     if cell == game.level.eyrie { draw_pennant(pen, top.moved(16.0, -6.0), scene.seconds) }
@@ -89,7 +102,6 @@ fn draw_air(pen: Pen, scene: Scene) {
   if scene.route is some(route) { draw_route(pen, scene.game, route, scene.seconds) }
   for plume in scene.plumes { draw_hanging_plume(pen, scene, plume) }
   draw_signs(pen, scene)
-  draw_chick(pen, scene.chick, scene.seconds)
 }
 
 fn draw_hanging_plume(pen: Pen, scene: Scene, plume: Spot) {

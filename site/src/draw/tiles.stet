@@ -19,7 +19,7 @@ pub fn draw_features(pen: Pen, valley: Valley, cell: Cell, seconds: F64) {
     :meadow => draw_meadow(pen, seed)
     :field => draw_field(pen)
     :slope => draw_slope(pen, faces_front: valley.has(:cliff, cell.downwind(:right)))
-    :lake => draw_lake(pen, seed, seconds)
+    :lake => draw_lake(pen, valley, cell, seed, seconds)
     :cliff => draw_cliff(pen, height, seed)
     :ledge => draw_ledge(pen, height, seed)
   }
@@ -34,7 +34,7 @@ pub fn draw_floor(pen: Pen, valley: Valley, cell: Cell) {
     :meadow | :ledge => ["#93c36b", "#9cc970", "#8bbd69"][(cell.column + cell.lane) % 3]
     :field => "#54362f"
     :slope => "#a9bd62"
-    :lake => "#7cc7dc"
+    :lake => "#459ccb"
     :cliff => "#86ad70"
   }
 
@@ -60,7 +60,10 @@ fn draw_meadow(pen: Pen, seed: Int) {
     pen.dot(somewhere(seed, i + 10), 1.7, ["#fffaf0", "#ffe27a", "#f7b7cd"][i % 3])
   }
 
-  if scatter(seed, 20) < 0.5 {
+  if scatter(seed, 20) > 0.7 {
+    pen.at(on_tile(0.6, -0.45), () => draw_pine(pen))
+    pen.at(on_tile(0.65, 0.1), scale: 0.7, () => draw_pine(pen))
+  } else if scatter(seed, 20) < 0.35 {
     bush = on_tile(0.5, scatter(seed, 21) - 0.5)
     pen.oval(bush.moved(-3.0, 2.0), 11.0, 4.0, "#2f5a3a40")
     pen.dot(bush.moved(-4.0, -2.0), 5.5, "#4d8a4d")
@@ -92,8 +95,17 @@ fn draw_slope(pen: Pen, faces_front: Bool = false) {
   pen.line([near, far], "#f3f0b4", 2.0)
 }
 
-fn draw_lake(pen: Pen, seed: Int, seconds: F64) {
-  pen.fade(diamond(Point {}, 0.88), -30.0, 30.0, ["#3583bd", "#55b0d4"])
+fn draw_lake(pen: Pen, valley: Valley, cell: Cell, seed: Int, seconds: F64) {
+  pen.glow(Point {}, 42.0, 23.0, "#2f7ab8")
+
+  // Lakes that touch run together, with no shore between them.
+  shore = diamond(Point {}, size: 0.95)
+  for edge, neighbor in cell.neighbors() {
+    if not valley.has(:lake, neighbor) {
+      pen.line([shore[edge], shore[(edge + 1) % 4]], "#9fdbe6", 3.0)
+    }
+  }
+
   for i in 0..5 {
     ripple = somewhere(seed, i) * 0.85
     reach = 4.0 + 3.0 * (seconds * 1.3 + F64(i + seed)).sin()
@@ -109,7 +121,7 @@ fn draw_cliff(pen: Pen, height: Int, seed: Int) {
   }
 }
 
-pub fn draw_pine(pen: Pen) {
+fn draw_pine(pen: Pen) {
   pen.line([Point {}, Point(0.0, -8.0)], "#54362f", 2.5)
   for tier in [0.0, 1.0, 2.0] {
     (foot, reach) = (Point(0.0, -4.0 - 7.0 * tier), 9.0 - 2.0 * tier)
