@@ -1,7 +1,6 @@
 // The list of valleys, with how well each has been crossed.
 import icons { Icon }
 import widgets/dialog
-import ./rules/chapters { chapters }
 import ./rules/journey { ValleyNumber, name_of }
 import ./session
 
@@ -9,7 +8,7 @@ pub view Atlas(on.close) {
   <dialog.Dialog aria-label="Valleys" on.close={on.close()}>
     <h2>"Valleys"</h2>
     <ol class="atlas">
-      for number in 1..=chapters.size {
+      for number in 1..=session.journey.last_listed() {
         <Entry
           number={number}
           on.open={

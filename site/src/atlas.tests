@@ -15,7 +15,7 @@ test "a crossing leads on to the next valley, and is recorded in the list" {
   expect player.tab.texts(css("h2")) == ["2. Cool Water"] and player.hand() == "1 0 0 2 0 0"
   player.tab.click("Choose a valley")
   expect player.tab.name_of(css(".atlas li:first-child .plumes")) == "Crossed with 3 plumes"
-  expect player.tab.count(css(".atlas li"), showing: "Not crossed yet") == 6
+  expect player.tab.count(css(".atlas li"), showing: "Not crossed yet") == 7
 }
 
 test "each valley keeps its own tiles, even if it's left in the middle of a flight" {

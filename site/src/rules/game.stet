@@ -72,10 +72,14 @@ pub fn Game.play(edit self, move: Move) {
 
 pub fn Game.is_crossed(self) -> Bool { @perch == @level.eyrie }
 
+pub fn Game.is_perfect(self) -> Bool { @is_crossed() and @valley.plumes.is_empty() }
+
 pub fn Game.plumes_caught(self) -> Int { @level.valley.plumes.size - @valley.plumes.size }
 
 // How many steps above its perch the chick gets by jumping.
-pub fn Game.spring(self) -> Int { 1 + @feathers / feathers_per_spring }
+pub fn spring_with(feathers: Int) -> Int { 1 + feathers / feathers_per_spring }
+
+pub fn Game.spring(self) -> Int { spring_with(@feathers) }
 
 pub fn Game.launch(self) -> Spot {
   Spot { cell: @perch, height: @valley.tiles[@perch].height + @spring() }

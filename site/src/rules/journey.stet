@@ -4,24 +4,41 @@ import ./chapters { chapters }
 import ./chart { Chart }
 import ./game { Game, Move }
 import ./level { Level }
+import ./wild { wild_level, wild_name }
 
-pub type ValleyNumber = Int where 1 <= it <= 7
+// The wild valleys follow the chapters, and there's one for each of their 77 names.
+pub const first_wild = chapters.size + 1
+pub const last_valley = 84
+
+pub type ValleyNumber = Int where 1 <= it <= last_valley
 
 // `most_plumes` is none until the valley has been crossed, and outlasts starting it again.
 pub data Visit { moves: List<Move> = [], most_plumes: Int? = none }
 pub Visit is Json
 
-pub data Journey { current: ValleyNumber = 1, visits: Map<Int, Visit> = Map() }
+pub data Journey { current: ValleyNumber = 1, visits: Map<ValleyNumber, Visit> = Map() }
 pub Journey is Json
 
 pub fn level_of(number: ValleyNumber) -> Level {
-  chapter = chapters[number - 1]
+  chapter = chapters.get(number - 1) else return wild_level(number)
   Level(Chart.read(chapter.drawing), chapter.spares)
 }
 
-pub fn name_of(number: ValleyNumber) -> Text { chapters[number - 1].name }
+pub fn name_of(number: ValleyNumber) -> Text {
+  chapter = chapters.get(number - 1) else return wild_name(number)
+  chapter.name
+}
 
-pub fn lesson_of(number: ValleyNumber) -> Text { chapters[number - 1].lesson }
+pub fn lesson_of(number: ValleyNumber) -> Text {
+  chapters.get(number - 1)?.lesson
+    else "A wild valley. You're dealt enough tiles to cross it with all three plumes."
+}
+
+// The chapters, the wild valleys that have been visited, and the next wild one.
+pub fn Journey.last_listed(self) -> ValleyNumber {
+  furthest = max(@current, @visits.keys().max() else 1)
+  (furthest + 1).clamp(first_wild, last_valley)
+}
 
 pub fn Journey.moves(self) -> List<Move> { @visits.get(@current)?.moves else [] }
 

@@ -1,0 +1,17 @@
+import ./journey { first_wild, last_valley }
+
+test "every wild valley can be crossed with three plumes, and none without laying a tile" {
+  set_time_limit(120s)
+  for number in first_wild..=last_valley {
+    level = wild_level(number)
+    var game = Game(level)
+    for move in known_crossing(level) { game.play(move) }
+    expect game.is_crossed() and game.plumes_caught() == 3
+    expect not Game.replay(level, [:leap, :leap, :leap]).is_crossed()
+  }
+}
+
+// A save has only the valley's number, so a change to the generator would spoil saved games.
+test "a number goes on giving the same valley" {
+  expect wild_level(8).deal(0) == [:slope, :cliff, :slope, :lake, :meadow]
+}
