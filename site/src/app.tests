@@ -86,3 +86,15 @@ test "an undo in another tab calls a flight off" {
   player.leap()
   expect player.tallies()[0] == "3 feathers · leap +1"
 }
+
+test "a hint picks out a tile, and goes once the player has moved" {
+  player = start(2)
+  player.tab.click("Hint")
+  expect player.advice() == "Try a lake on the marked cell."
+  expect player.tab.attribute("Lake", "aria-pressed") == "true"
+  player.touch(3, 2)
+  expect player.advice().starts_with("The chick will leap")
+  player.touch(3, 0)
+  player.tab.click("Hint")
+  expect player.advice() == "The hints know a different way across. Undo 1 move to join it."
+}

@@ -14,7 +14,13 @@ import ./rules/journey { ValleyNumber }
 pub view Dock() {
   <footer class="dock">
     <p class="advice" role="status">
-      if session.is_flying { "Gliding…" } else { {advice_for(session.game)} }
+      if session.is_flying {
+        "Gliding…"
+      } else if session.hint is some(hint) {
+        {hint.message()}
+      } else {
+        {advice_for(session.game)}
+      }
     </p>
     if session.game.is_crossed() { <Ending/> } else { <Controls/> }
   </footer>
@@ -31,6 +37,9 @@ view Controls() {
       </button>
       <button disabled={not session.can_undo} on.click={session.undo()}>
         <Icon name={icons.undo_2}/>"Undo"
+      </button>
+      <button disabled={session.is_flying} on.click={session.ask_for_hint()}>
+        <Icon name={icons.lightbulb}/>"Hint"
       </button>
     </div>
   </div>

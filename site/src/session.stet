@@ -5,6 +5,7 @@ import widgets/toasts
 import ./rules/canopy { canopy_from }
 import ./rules/cell { Cell, Spot }
 import ./rules/game { Game, Move }
+import ./rules/hint { Hint, hint_for }
 import ./rules/journey { Journey, ValleyNumber }
 import ./rules/valley { Kind }
 
@@ -12,6 +13,7 @@ const tiles_per_second = 2.4
 
 live saved = storage.slot("journey", Journey {}, on.outside_change: stop_flying())
 var chosen = Kind.field
+var journey_at_hint: Journey? = none
 var game_at_leap: Game? = none
 
 // How many tiles the chick has flown. It's -1 on the perch, and 0 at the top of the leap.
@@ -47,6 +49,16 @@ pub live held: Kind? = if @game.hand.has(@chosen) {
 
 pub live can_undo = not @is_flying and not @game.moves.is_empty()
 pub live can_leap = not @is_flying and @route is not none
+
+// A hint is about the game as it was when the player asked.
+pub live hint: Hint? = if @journey_at_hint == @journey { hint_for(@game) } else { none }
+pub live hinted_cell: Cell? = if @hint is some(:play(:lay(_, cell))) { cell } else { none }
+
+pub fn ask_for_hint() {
+  if @is_flying or @game.is_crossed() { return }
+  @journey_at_hint = @journey
+  if @hint is some(:play(:lay(kind, _))) { @chosen = kind }
+}
 
 pub fn choose(kind: Kind) {
   if @game.hand.has(kind) { @chosen = kind }
@@ -125,5 +137,6 @@ fn play(move: Move) -> Bool {
     return false
   }
 
+  @journey_at_hint = none
   true
 }

@@ -65,6 +65,7 @@ fn paint(pen: Pen, easing: Easing, seconds: F64) {
     canopy: session.canopy,
     openings: @openings,
     cursor: @cursor,
+    hinted: session.hinted_cell,
     preview: @preview,
     route: session.route,
     plumes: session.plumes_left,

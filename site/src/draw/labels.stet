@@ -3,7 +3,7 @@ import ../rules/cell { Cell, Spot }
 import ../rules/valley { Valley }
 import ../rules/words { tile_sign }
 import ./pen { Pen }
-import ./space { Point, middle_of }
+import ./space { Point, diamond, middle_of }
 
 // A tile's lift, and beside it the height that the chick would have there.
 pub fn draw_sign(pen: Pen, valley: Valley, cell: Cell, height: Int?) {
@@ -29,4 +29,13 @@ pub fn draw_plumb_line(pen: Pen, valley: Valley, spot: Spot, color: Str) {
   foot = middle_of(spot.cell, height: valley.tiles.get(spot.cell)?.height else 0)
   pen.dashed(0.0, () => pen.line([foot, middle_of(spot.cell, height: spot.height)], color, 1.4))
   pen.oval(foot, 5.0, 3.0, color)
+}
+
+// A bobbing arrow over the cell that a hint is about.
+pub fn draw_marker(pen: Pen, cell: Cell, seconds: F64) {
+  pen.outline(diamond(middle_of(cell), size: 0.9), "#d6455d", 4.0)
+  tip = middle_of(cell).moved(0.0, -10.0 + 4.0 * (seconds * 5.0).sin())
+  arrow = [tip, tip.moved(-12.0, -20.0), tip.moved(12.0, -20.0)]
+  pen.polygon(arrow, "#d6455d")
+  pen.outline(arrow, "#ffffff", 2.0)
 }

@@ -10,7 +10,7 @@ import ./backdrop { Frame, draw_distance, draw_foreground, draw_wind }
 import ./bloom { draw_petals }
 import ./chick { Chick, draw_chick, draw_nest, draw_pennant, draw_plume }
 import ./easing { Easing }
-import ./labels { draw_plumb_line, draw_sign }
+import ./labels { draw_marker, draw_plumb_line, draw_sign }
 import ./pen { Pen }
 import ./space { Point, diamond, middle_of }
 import ./tiles { draw_features, draw_floor }
@@ -21,6 +21,7 @@ pub data Scene {
   canopy: read Map<Cell, Int>,
   openings: [Cell],
   cursor: Cell?,
+  hinted: Cell?,
   preview: Preview?,
   route: Route?,
   plumes: [Spot],
@@ -102,6 +103,7 @@ fn draw_air(pen: Pen, scene: Scene) {
   if scene.route is some(route) { draw_route(pen, scene.game, route, scene.seconds) }
   for plume in scene.plumes { draw_hanging_plume(pen, scene, plume) }
   draw_signs(pen, scene)
+  if scene.hinted is some(cell) { draw_marker(pen, cell, scene.seconds) }
 }
 
 fn draw_hanging_plume(pen: Pen, scene: Scene, plume: Spot) {

@@ -56,8 +56,9 @@ pub fn Game.replay(level: Level, moves: [Move]) -> Game {
 }
 
 // The moves of the level's own way across.
-pub fn known_crossing(level: Level) -> List<Move> {
-  level.stages.flat_map(stage => stage.map(tile => Move.lay(tile.kind, tile.cell)) + [Move.leap])
+pub fn known_crossing(level: Level, from_trip: Size = 0) -> List<Move> {
+  stages = level.stages[min(from_trip, level.stages.size)..]
+  stages.flat_map(stage => stage.map(tile => Move.lay(tile.kind, tile.cell)) + [Move.leap])
 }
 
 pub fn Game.play(edit self, move: Move) {
