@@ -82,3 +82,33 @@ dialog h2 { font: 700 1.5rem var(--font-heading) }
 .atlas button { flex: 1; justify-content: start; color: var(--ink); font: 600 1.1rem var(--font-heading) }
 .atlas button[aria-current="true"] { background: #ffc93350 }
 .atlas svg { width: 1.4rem; height: 1.4rem }
+
+@media (max-width: 62rem) {
+  .tile small { display: none }
+}
+
+@media (max-width: 44rem) {
+  .view > header { flex-direction: column; gap: .5rem; padding: .75rem }
+  .view h2 { font-size: 1.5rem }
+  .corner { justify-content: start; font-size: .8rem }
+  .dock { padding: .5rem }
+  .advice { display: grid; align-items: center; min-height: 3.6em; font-size: .85rem; line-height: 1.2 }
+  .controls { flex-direction: column; gap: .6rem }
+  .hand { gap: .3rem }
+  .tile strong { font-size: .66rem; white-space: nowrap }
+  .tile .count { top: -.4rem; right: -.1rem }
+  .controls .actions { grid-template-columns: 1fr 1fr 1.6fr }
+  .controls .go { grid-column: auto; order: 1 }
+  .toasts { --toasts-inset: auto 1rem 14rem auto }
+}
+
+@media (max-height: 32rem) {
+  .view > header { padding: .5rem 1rem }
+  .view h1, .tile strong, .tile small { display: none }
+  .view h2 { font-size: 1.2rem }
+  .view hgroup p, .advice { font-size: .75rem }
+  .corner { flex-wrap: nowrap; font-size: .75rem }
+  .dock { gap: .3rem; min-height: 0; padding: .3rem .5rem }
+  .actions { grid-template-columns: 1fr 1fr 1.4fr }
+  .dock .go { grid-column: auto; order: 1 }
+}

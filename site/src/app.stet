@@ -4,10 +4,11 @@ import widgets/toasts
 import widgets/tooltips
 import ./dock { Dock }
 import ./heading { Heading }
+import ./keys
 import ./stage { Stage }
 
 view Page() {
-  <main class="game light">
+  <main class="game light" on.keydown={keys.press(event)}>
     <div class="view">
       <Heading/>
       <Stage/>

@@ -1,21 +1,16 @@
-// The canvas: its frames, and the pointer on it.
+// The canvas, and the loop that paints it.
 import browser
-import extra/gestures { Placement }
 import ./draw/bloom { land_to_draw }
-import ./draw/camera { cell_at, framing }
 import ./draw/easing { Easing }
 import ./draw/motion { flying_chick, resting_chick }
 import ./draw/pen { Pen }
 import ./draw/scene { Scene, draw_scene }
-import ./draw/space { Point, middle_of }
+import ./draw/space { Point }
+import ./pointing
 import ./rules/cell { Cell }
 import ./rules/preview { openings_for, preview_of }
+import ./rules/words { describe_cell }
 import ./session
-
-var size = Point(1.0, 1.0)
-var cursor: Cell? = none
-
-live camera: Placement = framing(session.game.level, @size, middle_of(session.game.perch))
 
 live land = land_to_draw(session.game)
 live to_lay = if session.is_flying { none } else { session.held }
@@ -26,15 +21,10 @@ live openings = if @to_lay is some(kind) and not session.can_leap {
   List<Cell>()
 }
 
-live preview = if (@to_lay, @cursor) is (some(kind), some(cell)) {
+live preview = if (@to_lay, pointing.cursor) is (some(kind), some(cell)) {
   preview_of(session.game, kind, cell)
 } else {
   none
-}
-
-fn cell_under(event: PointerEvent) -> Cell? {
-  (x, y) = @camera.point_under(event.x, event.y)
-  cell_at(session.game, Point(x, y))
 }
 
 fn animate(canvas: HTMLCanvasElement) {
@@ -44,9 +34,11 @@ fn animate(canvas: HTMLCanvasElement) {
     now = await Window.next_frame()
     elapsed = (now - last_frame) / 1000.0
     last_frame = now
-    seconds += elapsed
+
+    // Stopping this clock stills the wind, the water and everything else that only decorates.
+    if not Window.matches_media("(prefers-reduced-motion: reduce)") { seconds += elapsed }
     easing.advance(@land, session.canopy, elapsed)
-    @size = Point(F64(canvas.client_width), F64(canvas.client_height))
+    pointing.advance(Point(F64(canvas.client_width), F64(canvas.client_height)), elapsed)
     paint(Pen.on(canvas) else return, easing, seconds)
   }
 }
@@ -64,7 +56,7 @@ fn paint(pen: Pen, easing: Easing, seconds: F64) {
     land: @land,
     canopy: session.canopy,
     openings: @openings,
-    cursor: @cursor,
+    cursor: pointing.cursor,
     hinted: session.hinted_cell,
     preview: @preview,
     route: session.route,
@@ -74,17 +66,25 @@ fn paint(pen: Pen, easing: Easing, seconds: F64) {
     seconds,
   }
 
-  draw_scene(pen, scene, @camera, @size)
+  draw_scene(pen, scene, pointing.camera, pointing.size)
 }
 
 pub view Stage() {
   <canvas
     id="valley"
-    role="img"
-    aria-label="The valley"
+    role="application"
+    tabindex="0"
+    aria-label="The valley. Move with the arrow keys, and press Enter to lay a tile or pick it up."
     on.mount={await animate(element)}
-    on.pointermove={@cursor = cell_under(event)}
-    on.pointerleave={@cursor = none}
-    on.click={if cell_under(event) is some(cell) { session.touch(cell) }}
+    on.pointerdown={pointing.press(event)}
+    on.pointermove={pointing.move(event)}
+    on.pointerup={pointing.lift(event)}
+    on.pointercancel={pointing.cancel(event)}
+    on.pointerleave={pointing.leave()}
+    on.wheel={pointing.wheel(event)}
+    on.keydown.enter={if not event.repeat { pointing.touch_cursor() }}
   ></canvas>
+  <p id="cursor" class="sr-only" aria-live="polite">
+    if pointing.cursor is some(cell) { {describe_cell(session.game.valley, session.canopy, cell)} }
+  </p>
 }

@@ -29,6 +29,17 @@ pub fn framing(level: Level, size: Point, focus: Point) -> Placement {
   Placement { x: -start * scale, y: spare * 0.7 - top * scale, scale }
 }
 
+// However far the picture is dragged, the middle of the canvas stays over the valley.
+pub fn kept_in_view(camera: Placement, level: Level, size: Point) -> Placement {
+  middle = size / 2.0
+  length = middle_of(level.eyrie).x * camera.scale
+  Placement {
+    x: camera.x.clamp(middle.x - length, middle.x),
+    y: camera.y.clamp(middle.y - bottom * camera.scale, middle.y - top * camera.scale),
+    scale: camera.scale,
+  }
+}
+
 // The cell that a point of the picture belongs to. Only a rock that can be picked up gets in the
 // way of the ground behind it.
 pub fn cell_at(game: Game, point: Point) -> Cell? {

@@ -26,3 +26,23 @@ pub table kind_summary(kind: Kind) -> Str {
   :cliff  => "−1, and 4 tall"
   :ledge  => "Land from 3 or 4"
 }
+
+// All that the picture shows of one cell, for someone who can't see it.
+pub fn describe_cell(valley: Valley, canopy: Map<Cell, Int>, cell: Cell) -> Text {
+  land = if valley.tiles.get(cell) is some(tile) {
+    "{tile.kind.title}, {tile_sign(valley, cell)}"
+  } else {
+    "Mist"
+  }
+
+  reach = if canopy.get(cell) is some(height) {
+    "Reached at height {height}"
+  } else {
+    "Out of reach"
+  }
+
+  plumes = valley.plumes
+    .filter(plume => plume.cell == cell)
+    .map(plume => " Plume at height {plume.height}.")
+  "Column {cell.column + 1}, lane {cell.lane + 1}. {land}. {reach}.{plumes.join("")}"
+}

@@ -1,0 +1,35 @@
+// The keyboard's shortcuts.
+import widgets/shortcuts { Command, Listener }
+import ./pointing
+import ./rules/valley { Kind }
+import ./session
+
+pub type Order = choose(Kind) | step(across: Int, down: Int) | leap | undo | hint
+
+const commands: List<Command<Order>> = [
+  Command { id: :step(-1, 0), label: "Move left", keys: "left" },
+  Command { id: :step(1, 0), label: "Move right", keys: "right" },
+  Command { id: :step(0, -1), label: "Move back", keys: "up" },
+  Command { id: :step(0, 1), label: "Move forward", keys: "down" },
+  Command { id: :leap, label: "Leap", keys: "l" },
+  Command { id: :undo, label: "Undo", keys: "mod+z" },
+  Command { id: :hint, label: "Hint", keys: "h" },
+]
+  + Kind.all.map(kind => Command {
+    id: Order.choose(kind),
+    label: kind.title,
+    keys: "{Int(kind) + 1}",
+  })
+
+var listener = Listener()
+
+pub fn press(event: KeyEvent) {
+  order = @listener.press(event, commands) else return
+  match order {
+    :choose(kind) => session.choose(kind)
+    :step(across, down) => pointing.step_cursor(across, down)
+    :leap => session.leap()
+    :undo => session.undo()
+    :hint => session.ask_for_hint()
+  }
+}

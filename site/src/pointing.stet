@@ -1,0 +1,98 @@
+// Where the player is looking and pointing, by mouse, finger or keyboard.
+import extra/gestures { Motion, Placement, Pointers }
+import ./draw/camera { cell_at, framing, kept_in_view }
+import ./draw/easing { ease }
+import ./draw/space { Point, half_width }
+import ./rules/cell { Cell, lane_count }
+import ./session
+
+pub var size = Point(1.0, 1.0)
+pub var cursor: Cell? = none
+var pointers = Pointers.new()
+
+// The camera glides toward a column, unless the player has put it somewhere by hand.
+var aimed_column = 0.0
+var shown_column = 0.0
+var moved_camera: Placement? = none
+
+pub live camera: Placement =
+  @moved_camera else framing(session.game.level, @size, Point(@shown_column * half_width, 0.0))
+
+fn aim_at(column: F64) {
+  @aimed_column = column
+  @moved_camera = none
+}
+
+fn put_cursor(cell: Cell) {
+  @cursor = cell
+  aim_at(F64(cell.column - 3))
+}
+
+task follow_chick {
+  restart on session.journey.current, session.game.perch
+
+  aim_at(F64(session.game.perch.column))
+  @cursor = none
+}
+
+task follow_hint {
+  restart on session.hinted_cell
+
+  if session.hinted_cell is some(cell) { put_cursor(cell) }
+}
+
+pub fn advance(canvas_size: Point, seconds: F64) {
+  if canvas_size.x != @size.x { @moved_camera = none }
+  @size = canvas_size
+  if session.is_flying {
+    aim_at(F64(session.game.perch.column) + session.progress - 2.0)
+  }
+
+  @shown_column = ease(@shown_column, @aimed_column, seconds)
+}
+
+fn cell_under(event: PointerEvent) -> Cell? {
+  (x, y) = @camera.point_under(event.x, event.y)
+  cell_at(session.game, Point(x, y))
+}
+
+fn move_camera(motion: Motion) {
+  var moved = copy @camera
+  moved.follow(motion, min_scale: 0.3, max_scale: 3.0)
+  @moved_camera = kept_in_view(moved, session.game.level, @size)
+}
+
+pub fn press(event: PointerEvent) {
+  if event.button == 0 { @pointers.press(event) }
+}
+
+pub fn move(event: PointerEvent) {
+  if @pointers.move(event) is some(motion) { move_camera(motion) }
+  @cursor = if event.touch { none } else { cell_under(event) }
+}
+
+pub fn lift(event: PointerEvent) {
+  if @pointers.lift(event) and cell_under(event) is some(cell) { session.touch(cell) }
+}
+
+pub fn cancel(event: PointerEvent) { @pointers.cancel(event) }
+
+pub fn leave() { @cursor = none }
+
+pub fn wheel(event: PointerEvent) {
+  event.prevent_default()
+  move_camera(gestures.wheel(event))
+}
+
+// Cells in neighboring columns are never in the same lane, so the cursor zigzags as it goes across.
+pub fn step_cursor(across: Int, down: Int) {
+  from = @cursor else session.game.perch
+  zigzag = if from.lane % 2 == 0 and from.lane + 1 < lane_count { 1 } else { -1 }
+  next = Cell { column: from.column + across, lane: from.lane + 2 * down + across.abs() * zigzag }
+  put_cursor(if next.is_within(session.game.level.column_count()) { next } else { from })
+  Window.focus("valley")
+}
+
+pub fn touch_cursor() {
+  if @cursor is some(cell) { session.touch(cell) }
+}

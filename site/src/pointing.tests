@@ -1,0 +1,58 @@
+import test_tabs { css, wait }
+import ./draw/space { middle_of }
+import ./helpers { canvas, start }
+
+with test_tabs
+
+test "a trip can be made by the keyboard alone" {
+  player = start(1)
+  for key in ["right", "right", "right", "1", "2", "6"] { player.tab.press(key) }
+  expect player.tab.texts(css("#cursor"))
+    == ["Column 4, lane 3. Mist. Out of reach. Plume at height 5."]
+  for key in ["l", "enter"] { player.tab.press(key) }
+  expect player.tab.texts(css("#cursor"))
+    == ["Column 4, lane 3. Dark field, +2. Reached at height 5. Plume at height 5."]
+  for key in ["l", "l", "ctrl+z", "h", "enter"] { player.tab.press(key) }
+  wait(4s)
+  expect player.tallies() == ["3 feathers · leap +1", "1 of 3 plumes"]
+  player.tab.press("ctrl+z")
+  expect player.advice().starts_with("Ready to leap")
+}
+
+test "a drag moves the valley and lays nothing, and nor does a right click" {
+  player = start(1)
+  player.point_at(3, 2)
+  player.tab.right_click(canvas)
+  player.tab.pointer_down()
+  player.point_at(5, 2)
+  player.tab.pointer_up()
+  expect player.hand() == "1 1 0 0 0 0"
+  player.touch(5, 2)
+  expect player.advice().starts_with("Ready to leap")
+}
+
+test "a cliff is picked up by a click on its face" {
+  player = start(7)
+  player.tab.click("Cliff")
+  player.touch(2, 3)
+  expect player.hand() == "3 3 1 2 0 2"
+  face = player.locate(middle_of(Cell { column: 2, lane: 3 }, height: 3))
+  player.tab.point_at(canvas, face.x, face.y)
+  player.tab.pointer_down()
+  player.tab.pointer_up()
+  expect player.hand() == "3 3 1 2 1 2"
+}
+
+test "on a phone, a tap lays a tile and an interrupted touch doesn't" {
+  player = start(1)
+  player.tab.resize(390, 800)
+  wait(1s)
+  expect not player.tab.overflows_horizontally(css("html"))
+  place = player.locate(middle_of(Cell { column: 3, lane: 2 }))
+  player.tab.finger_down(canvas, place.x, place.y)
+  player.tab.cancel_touch()
+  expect player.hand() == "1 1 0 0 0 0"
+  player.tab.finger_down(canvas, place.x, place.y)
+  player.tab.finger_up()
+  expect player.advice().starts_with("Ready to leap")
+}
