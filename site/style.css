@@ -82,6 +82,10 @@ dialog h2 { font: 700 1.5rem var(--font-heading) }
 .atlas button { flex: 1; justify-content: start; color: var(--ink); font: 600 1.1rem var(--font-heading) }
 .atlas button[aria-current="true"] { background: #ffc93350 }
 .atlas svg { width: 1.4rem; height: 1.4rem }
+.help { width: min(46rem, 100% - 1.5rem); max-width: none }
+.help h2 { outline: none }
+.help ul { display: grid; grid-template-columns: repeat(auto-fit, minmax(16rem, 1fr)); gap: 0 1rem; padding: 0 }
+.help li { display: grid; grid-template-columns: 4.75rem 1fr; align-items: center; gap: .6rem; margin: 0 }
 
 @media (max-width: 62rem) {
   .tile small { display: none }

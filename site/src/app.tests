@@ -98,3 +98,13 @@ test "a hint picks out a tile, and goes once the player has moved" {
   player.tab.click("Hint")
   expect player.advice() == "The hints know a different way across. Undo 1 move to join it."
 }
+
+test "keys don't reach the game while the help is open" {
+  player = start(1)
+  player.touch(3, 2)
+  player.tab.click("How to play")
+  expect player.tab.count(css(".help li")) == 6
+  player.tab.press("l")
+  player.tab.click("Play")
+  expect player.advice().starts_with("Ready to leap")
+}

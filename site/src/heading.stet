@@ -1,12 +1,14 @@
 // The valley's name and the chick's feathers, which lie over the sky.
 import icons { Icon }
 import ./atlas { Atlas }
+import ./help { Help }
 import ./rules/game { feathers_per_spring }
 import ./rules/journey { lesson_of, name_of }
 import ./session
 
 pub view Heading() {
   var shows_atlas = false
+  var shows_help = false
   live number = session.journey.current
 
   <header>
@@ -43,7 +45,16 @@ pub view Heading() {
       >
         <Icon name={icons.map}/>
       </button>
+      <button
+        class="icon"
+        aria-label="How to play"
+        data-tip="How to play"
+        on.click={@shows_help = true}
+      >
+        "?"
+      </button>
     </div>
   </header>
+  if @shows_help { <Help on.close={@shows_help = false}/> }
   if @shows_atlas { <Atlas on.close={@shows_atlas = false}/> }
 }

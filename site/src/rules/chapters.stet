@@ -7,7 +7,7 @@ pub data Chapter { name: Str, lesson: Str, spares: Spares, drawing: Str }
 pub const chapters: List<Chapter> = [
   Chapter {
     name: "First Leap",
-    lesson: "The chick loses a step over each meadow. Dark fields warm the air, and lift it by two.",
+    lesson: "Get the chick to the red flag. It can only glide, and drops a step over each meadow, so lay a dark field in the mist to lift it.",
     spares: [:meadow],
     drawing: """
          C5    .     M     C6    .

@@ -1,0 +1,57 @@
+// How to play.
+import widgets/dialog
+import widgets/shortcuts { KeyCaps }
+import ./dock { Sample }
+import ./rules/game { feathers_per_spring, feathers_per_trip }
+import ./rules/valley { Kind }
+
+table explanation(kind: Kind) -> Str {
+  :meadow => "Still air. The chick loses 1 step."
+  :field  => "Warm air lifts it 2 steps, or 1 if a lake shares an edge."
+  :slope  => "The wind lifts it 1 step, or 3 if a cliff is just downwind."
+  :lake   => "Cool air sinks it 3 steps."
+  :cliff  => "It loses 1 step, and must still be above the top, marked ▲."
+  :ledge  => "It keeps its height, and can land from 1 or 2 steps above."
+}
+
+pub view Help(on.close) {
+  <dialog.Dialog class="help" aria-label="How to play" on.close={on.close()}>
+    <h2 tabindex="-1" autofocus>"How to play"</h2>
+    <p>
+      "Lay tiles in the mist to get the chick to the eyrie with the red flag. It can't flap, so it "
+      "only glides downwind, over either of the two edges on a tile's right."
+    </p>
+    <ul>
+      for kind in Kind.all {
+        <li>
+          <Sample kind={kind}/><span><strong>"{kind.title}. "</strong>{explanation(kind)}</span>
+        </li>
+      }
+    </ul>
+    <p>
+      <strong>"The canopy "</strong>
+      "covers everywhere that the chick could reach. A number on white is its height on its route, "
+      "or else the highest that it could be there."
+    </p>
+    <p>
+      <strong>"The chick chooses its own route: "</strong>
+      "the one with the most clearance, which is the room under it at the tightest point. Each trip "
+      "earns tiles and {feathers_per_trip} feathers, and every {feathers_per_spring} feathers add a step to its leap."
+    </p>
+    <p>
+      <strong>"Golden plumes "</strong>
+      "are an extra. To catch one, glide over its cell at exactly its height."
+    </p>
+    <p>
+      "Click a tile that you've just laid to pick it up. Drag to look around, and pinch to zoom. "
+      "With a keyboard, the arrows move, "
+      <KeyCaps keys="1"/>
+      " to "
+      <KeyCaps keys="6"/>
+      " choose a tile, "
+      <KeyCaps keys="enter"/> " lays it, " <KeyCaps keys="l"/> " leaps, "
+      <KeyCaps keys="h"/> " gives a hint and " <KeyCaps keys="mod+z"/> " undoes."
+    </p>
+    <footer><button class="primary" on.click={on.close()}>"Play"</button></footer>
+  </dialog.Dialog>
+}
