@@ -108,3 +108,11 @@ test "keys don't reach the game while the help is open" {
   player.tab.click("Play")
   expect player.advice().starts_with("Ready to leap")
 }
+
+test "the sound stays off after a reload" {
+  tab = start(1).tab
+  expect tab.attribute("Sound", "aria-pressed") == "true"
+  tab.click("Sound")
+  tab.reload()
+  expect tab.attribute("Sound", "aria-pressed") == "false"
+}

@@ -5,6 +5,7 @@ import ./help { Help }
 import ./rules/game { feathers_per_spring }
 import ./rules/journey { lesson_of, name_of }
 import ./session
+import ./sound
 
 pub view Heading() {
   var shows_atlas = false
@@ -44,6 +45,15 @@ pub view Heading() {
         on.click={@shows_atlas = true}
       >
         <Icon name={icons.map}/>
+      </button>
+      <button
+        class="icon"
+        aria-label="Sound"
+        data-tip="Sound"
+        aria-pressed={sound.is_on}
+        on.click={sound.toggle()}
+      >
+        <Icon name={if sound.is_on { icons.volume_2 } else { icons.volume_x }}/>
       </button>
       <button
         class="icon"

@@ -8,6 +8,7 @@ import ./rules/game { Game, Move }
 import ./rules/hint { Hint, hint_for }
 import ./rules/journey { Journey, ValleyNumber }
 import ./rules/valley { Kind }
+import ./sound
 
 const tiles_per_second = 2.4
 
@@ -70,7 +71,7 @@ pub fn touch(cell: Cell) {
   if @game.valley.tiles.get(cell)?.kind is some(kind) {
     if play(:pick_up(cell)) { @chosen = kind }
   } else if @held is some(kind) {
-    _ = play(:lay(kind, cell))
+    if play(:lay(kind, cell)) { sound.chime([3 + @game.valley.lift(cell)]) }
   } else {
     toasts.show("You're out of tiles. Pick one up again, or undo.", duration: 3s)
   }
@@ -126,6 +127,15 @@ task fly {
   }
 
   stop_flying()
+  if @game.is_crossed() { sound.chime([5, 7, 8, 10, 12, 13, 15]) } else { sound.chime([5, 8, 10]) }
+}
+
+task sing {
+  restart on @flown
+
+  spot = @flown.last() else return
+  sound.chime([spot.height])
+  if @game.valley.plumes.has(spot) { sound.chime([13, 15]) }
 }
 
 fn stop_flying() { @game_at_leap = none }
