@@ -29,7 +29,7 @@
   pointer-events: none;
 }
 .view h1 { font: 600 .72rem var(--font-sans); letter-spacing: .16em; text-transform: uppercase }
-.view h2 { margin: 0; font: 700 2rem / 1.15 var(--font-heading) }
+.view hgroup h2 { margin: 0; font: 700 2rem / 1.15 var(--font-heading) }
 .view hgroup p { max-width: 31rem; margin: 0; color: inherit; line-height: 1.35 }
 .corner { display: flex; flex-wrap: wrap; justify-content: end; gap: .4rem; pointer-events: auto }
 .corner > * { height: 2.25rem; border: 0; border-radius: 2rem; background: #fff8ecd8; color: inherit }
@@ -93,8 +93,10 @@ dialog h2 { font: 700 1.5rem var(--font-heading) }
 
 @media (max-width: 44rem) {
   .view > header { flex-direction: column; gap: .5rem; padding: .75rem }
-  .view h2 { font-size: 1.5rem }
-  .corner { justify-content: start; font-size: .8rem }
+  .view hgroup h2 { font-size: 1.5rem }
+  .corner { justify-content: start; gap: .25rem; font-size: .75rem }
+  .corner > .icon { width: 2.25rem }
+  .tally { gap: .2rem; padding: 0 .5rem }
   .dock { padding: .5rem }
   .advice { display: grid; align-items: center; min-height: 3.6em; font-size: .85rem; line-height: 1.2 }
   .controls { flex-direction: column; gap: .6rem }
@@ -109,7 +111,7 @@ dialog h2 { font: 700 1.5rem var(--font-heading) }
 @media (max-height: 32rem) {
   .view > header { padding: .5rem 1rem }
   .view h1, .tile strong, .tile small { display: none }
-  .view h2 { font-size: 1.2rem }
+  .view hgroup h2 { font-size: 1.2rem }
   .view hgroup p, .advice { font-size: .75rem }
   .corner { flex-wrap: nowrap; font-size: .75rem }
   .dock { gap: .3rem; min-height: 0; padding: .3rem .5rem }

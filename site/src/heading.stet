@@ -23,7 +23,11 @@ pub view Heading() {
         class="tally"
         data-tip="Every {feathers_per_spring} feathers add a step to the chick's leap."
       >
-        <Icon name={icons.bird}/>"{session.game.feathers} feathers · leap +{session.game.spring()}"
+        <Icon name={icons.bird}/>
+        <span>
+          "{session.game.feathers} feathers"
+          <span class="wide-only">" · leap +{session.game.spring()}"</span>
+        </span>
       </span>
       <span class="tally plumes" data-tip="Glide through a plume, at just its height, to catch it.">
         <Icon name={icons.feather}/>

@@ -8,11 +8,12 @@ import ./draw/scene { Scene, draw_scene }
 import ./draw/space { Point }
 import ./pointing
 import ./rules/cell { Cell }
-import ./rules/preview { openings_for, preview_of }
+import ./rules/preview { heights_to_show, openings_for, preview_of }
 import ./rules/words { describe_cell }
 import ./session
 
 live land = land_to_draw(session.game)
+live heights = heights_to_show(session.canopy, session.route)
 live to_lay = if session.is_flying { none } else { session.held }
 
 live openings = if @to_lay is some(kind) and not session.can_leap {
@@ -54,7 +55,7 @@ fn paint(pen: Pen, easing: Easing, seconds: F64) {
   scene = Scene {
     game,
     land: @land,
-    canopy: session.canopy,
+    heights: @heights,
     openings: @openings,
     cursor: pointing.cursor,
     hinted: session.hinted_cell,

@@ -11,7 +11,7 @@ const top = -210.0
 const bottom = 290.0
 
 // Any smaller and the tiles are too small to read, so a narrow screen shows part of the valley.
-const smallest_fit = 0.75
+const smallest_fit = 0.8
 
 // Shows the whole valley if there's room, and otherwise what's just downwind of `focus`.
 pub fn framing(level: Level, size: Point, focus: Point) -> Placement {

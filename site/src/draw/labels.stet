@@ -24,6 +24,13 @@ pub fn draw_sign(pen: Pen, valley: Valley, cell: Cell, height: Int?) {
   })
 }
 
+// A plume's height, on the cell that it hangs over.
+pub fn draw_plume_sign(pen: Pen, plume: Spot) {
+  pen.at(middle_of(plume.cell).moved(0.0, -7.0), scale: 0.88, () => {
+    pen.label(Point {}, "{plume.height}", "#3a2a36", "#ffc933")
+  })
+}
+
 // A thread from a spot in the air down to the ground, which shows what cell it's over.
 pub fn draw_plumb_line(pen: Pen, valley: Valley, spot: Spot, color: Str) {
   foot = middle_of(spot.cell, height: valley.tiles.get(spot.cell)?.height else 0)

@@ -10,7 +10,7 @@ import ./backdrop { Frame, draw_distance, draw_foreground, draw_wind }
 import ./bloom { draw_petals }
 import ./chick { Chick, draw_chick, draw_nest, draw_pennant, draw_plume }
 import ./easing { Easing }
-import ./labels { draw_marker, draw_plumb_line, draw_sign }
+import ./labels { draw_marker, draw_plumb_line, draw_plume_sign, draw_sign }
 import ./pen { Pen }
 import ./space { Point, diamond, middle_of }
 import ./tiles { draw_features, draw_floor }
@@ -18,7 +18,7 @@ import ./tiles { draw_features, draw_floor }
 pub data Scene {
   game: read Game,
   land: read Valley,
-  canopy: read Map<Cell, Int>,
+  heights: read Map<Cell, Int>,
   openings: [Cell],
   cursor: Cell?,
   hinted: Cell?,
@@ -101,32 +101,23 @@ fn draw_air(pen: Pen, scene: Scene) {
   draw_canopy(pen, scene.easing.roof, scene.seconds)
   if scene.cursor is some(cell) { pen.outline(diamond(middle_of(cell)), "#ffffff", 2.5) }
   if scene.route is some(route) { draw_route(pen, scene.game, route, scene.seconds) }
-  for plume in scene.plumes { draw_hanging_plume(pen, scene, plume) }
+  for plume in scene.plumes {
+    draw_plumb_line(pen, scene.game.valley, plume, "#b36b05")
+    draw_plume(pen, middle_of(plume.cell, height: plume.height), scene.seconds)
+  }
+
   draw_signs(pen, scene)
   if scene.hinted is some(cell) { draw_marker(pen, cell, scene.seconds) }
 }
 
-fn draw_hanging_plume(pen: Pen, scene: Scene, plume: Spot) {
-  place = middle_of(plume.cell, height: plume.height)
-  draw_plumb_line(pen, scene.game.valley, plume, "#b36b05")
-  draw_plume(pen, place, scene.seconds)
-  pen.at(place.moved(-14.0, -16.0), scale: 0.88, () => {
-    pen.label(Point {}, "{plume.height}", "#3a2a36", "#ffc933")
-  })
-}
-
-// The chick can't turn back, so the tiles behind it need no signs.
+// A tile can change its neighbors, so while one is being tried, every sign shows what would be.
 fn draw_signs(pen: Pen, scene: Scene) {
-  for cell, _ in scene.game.valley.tiles {
-    if cell.column <= scene.game.perch.column { continue }
-    draw_sign(pen, scene.game.valley, cell, height_to_show(scene, cell))
+  valley = scene.preview?.valley else scene.game.valley
+  heights = scene.preview?.heights else scene.heights
+  for cell, _ in valley.tiles {
+    // The chick can't turn back, so the tiles behind it need no signs.
+    if cell.column > scene.game.perch.column { draw_sign(pen, valley, cell, heights.get(cell)) }
   }
 
-  if scene.preview is some(preview) { draw_sign(pen, preview.valley, preview.cell, preview.height) }
-}
-
-// The chick's height along its route, and elsewhere the most that it could have.
-fn height_to_show(scene: Scene, cell: Cell) -> Int? {
-  highest = try scene.canopy.get(cell)
-  scene.route?.path.first_where(spot => spot.cell == cell)?.height else highest
+  for plume in scene.plumes { draw_plume_sign(pen, plume) }
 }

@@ -38,7 +38,7 @@ pub const chapters: List<Chapter> = [
     lesson: "A slope lifts the wind by one step, or by three if it has a cliff just downwind.",
     spares: [:meadow],
     drawing: """
-         S     C6    .     S     C5    M     S     C7
+         S     C6    .     S     C5    M     S     .
       M     C*5   .     .     C7    W     .     C5
          s     m     .     s*9   W     .     .     L6
       L2    .     L3    c     .     L3    .     f

@@ -1,0 +1,63 @@
+import test_tabs { TestColor, wait }
+import ./draw/space { middle_of }
+import ./helpers { Player, canvas, start }
+
+with test_tabs
+
+// The first valley, with nothing moving in it.
+fn start_still() -> Player {
+  player = start(1)
+  player.tab.set_reduced_motion(true)
+  player
+}
+
+// The color at a point of the picture, once the pointer has left and everything has settled.
+fn color_at(player: Player, point: Point) -> TestColor {
+  player.tab.hover("Hint")
+  wait(1500ms)
+  place = player.locate(point)
+  player.tab.color_at(canvas, place.x, place.y)
+}
+
+fn ground(column: Int, lane: Int) -> Point { middle_of(Cell { column, lane }) }
+
+test "the canopy is painted over a meadow only while the chick can reach it" {
+  set_time_limit(60s)
+  player = start_still()
+  meadow = ground(5, 0).moved(-20.0, -4.0)
+  bare = color_at(player, meadow)
+  player.touch(4, 1)
+  expect color_at(player, meadow) == bare
+  player.touch(3, 0)
+  expect color_at(player, meadow).r > bare.r + 10
+  player.tab.click("Undo")
+  expect color_at(player, meadow) == bare
+}
+
+test "the route is painted over the tiles that it crosses, at its height" {
+  set_time_limit(60s)
+  player = start_still()
+  red = TestColor { r: 214, g: 69, b: 93, a: 255 }
+  white = TestColor { r: 255, g: 255, b: 255, a: 255 }
+  player.touch(3, 4)
+  expect color_at(player, ground(3, 4)) == red
+  expect color_at(player, ground(2, 1)) != red
+  expect color_at(player, ground(4, 3).raised(5.0)) == white
+  expect color_at(player, ground(4, 3).raised(4.0)) != white
+}
+
+test "a damaged save gives a new game" {
+  player = start(3)
+  player.tab.store(
+    :local,
+    "journey",
+    each(`{"current":0}`, "[", `{"visits":[[1,{"moves":["leap"]}]]}`),
+  )
+  player.tab.reload()
+  expect player.hand() == "1 1 0 0 0 0"
+}
+
+test "random clicks and keys don't break the page" {
+  set_time_limit(120s)
+  start(each(5, 7)).tab.run_random_steps(50)
+}
