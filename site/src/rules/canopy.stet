@@ -22,6 +22,7 @@ pub fn canopy_from(valley: Valley, start: Spot) -> Map<Cell, Int> {
   prove every path: List<Spot> {
     if is_flight(valley, start, path) { reaches(glides, path[path.size - 1], 1) }
   } by {
+    // The search has followed each of the flight's steps in turn.
     nothing_is_missed(valley, start, glides, path, 1)
   }
 
