@@ -31,7 +31,10 @@ pub view Heading() {
       </span>
       <span class="tally plumes" data-tip="Glide through a plume, at just its height, to catch it.">
         <Icon name={icons.feather}/>
-        "{session.plumes_caught} of {session.game.level.valley.plumes.size} plumes"
+        <span>
+          "{session.plumes_caught} of {session.game.level.valley.plumes.size}"
+          <span class="wide-only">" plumes"</span>
+        </span>
       </span>
       <button
         class="icon"
