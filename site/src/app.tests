@@ -1,4 +1,4 @@
-import test_tabs { css, open_tab, wait }
+import test_tabs { becomes_true, css, open_tab, wait }
 import ./helpers { start }
 
 with test_tabs
@@ -115,4 +115,14 @@ test "the sound stays off after a reload" {
   tab.click("Sound")
   tab.reload()
   expect tab.attribute("Sound", "aria-pressed") == "false"
+}
+
+test "in flight, the canopy shrinks behind the chick and a plume counts as it's caught" {
+  player = start(1)
+  player.touch(3, 2)
+  player.point_at(1, 4)
+  expect player.tab.has_text(css("#cursor"), "Reached at height 4.")
+  player.tab.press("l")
+  expect becomes_true(5s, () => player.tallies()[1] == "1 of 3 plumes")
+  expect player.advice() == "Gliding…" and player.tab.has_text(css("#cursor"), "Out of reach.")
 }

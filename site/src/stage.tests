@@ -46,6 +46,15 @@ test "the route is painted over the tiles that it crosses, at its height" {
   expect color_at(player, ground(4, 3).raised(4.0)) != white
 }
 
+test "a tile's sign has a height beside it only if the chick can get there" {
+  set_time_limit(60s)
+  player = start_still()
+  for (column, lane, is_reached) in [(1, 2, true), (2, 1, true), (1, 6, false)] {
+    color = color_at(player, ground(column, lane).moved(12.0, 4.0))
+    expect (color.b > 230) == is_reached
+  }
+}
+
 test "a damaged save gives a new game" {
   player = start(3)
   player.tab.store(

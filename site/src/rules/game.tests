@@ -53,3 +53,9 @@ test "a tile can be picked up until the chick leaps" {
   for move in [Move.lay(:meadow, cell), :leap] { game.play(move) }
   expect game.play(:pick_up(cell)) fails Refusal.rooted
 }
+
+test "a plume is caught only at just its height" {
+  height = each(2, 3, 4)
+  game = Game.replay(Level(Chart.read("M*{height}\nL3 L2"), [:lake]), [:leap])
+  expect game.is_crossed() and (game.plumes_caught() == 1) == (height == 3)
+}
