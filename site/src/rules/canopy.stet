@@ -37,6 +37,6 @@ pub fn canopy_from(valley: Valley, start: Spot) -> Map<Cell, Int> {
   canopy
 }
 
-spec fn is_under(canopy: Map<Cell, Int>, spot: Spot) -> Bool {
+pub spec fn is_under(canopy: Map<Cell, Int>, spot: Spot) -> Bool {
   canopy.get(spot.cell) is some(height) and height >= spot.height
 }

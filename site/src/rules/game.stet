@@ -1,8 +1,8 @@
 // One crossing of a valley: the tiles that are laid, and the chick's trips from ledge to ledge.
 import json { Json }
-import ./canopy { canopy_from }
+import ./canopy { canopy_from, is_under }
 import ./cell { Cell, Spot }
-import ./flight { is_trip }
+import ./flight { clears_on_the_way, is_flight, is_trip }
 import ./level { Level }
 import ./route { Route, best_route }
 import ./valley { Kind, Tile, Valley }
@@ -83,12 +83,49 @@ pub fn spring_with(feathers: Int) -> Int { 1 + feathers / feathers_per_spring }
 pub fn Game.spring(self) -> Int { spring_with(@feathers) }
 
 pub fn Game.launch(self) -> Spot {
+  // The chick jumps one step above its perch, and one more for every six feathers.
+  claim result.cell == @perch
+  claim result.height == @valley.tiles[@perch].height + 1 + @feathers / 6
+
   Spot { cell: @perch, height: @valley.tiles[@perch].height + @spring() }
 }
 
-pub fn Game.canopy(self) -> Map<Cell, Int> { canopy_from(@valley, @launch()) }
+pub fn Game.canopy(self) -> Map<Cell, Int> {
+  // It has just what this chick can reach, over the land as it is now.
+  claim every cell, height in result {
+    any path: List<Spot> {
+      is_flight(@valley, @launch(), path) and path[path.size - 1] == Spot { cell, height }
+    }
+  }
 
-pub fn Game.route(self) -> Route? { best_route(@valley, @launch()) }
+  claim every path: List<Spot> {
+    if is_flight(@valley, @launch(), path) { is_under(result, path[path.size - 1]) }
+  }
+
+  canopy_from(@valley, @launch())
+}
+
+spec fn Game.has_trip(self) -> Bool {
+  any path: List<Spot> { is_trip(@valley, @launch(), path) }
+}
+
+// This is a trip from the chick's perch, and no other keeps more room under it.
+spec fn Game.is_roomiest_trip(self, path: [Spot]) -> Bool {
+  is_trip(@valley, @launch(), path) and every other: List<Spot> {
+    every steps: Size {
+      if is_trip(@valley, @launch(), other) and clears_on_the_way(@valley, other, steps) {
+        clears_on_the_way(@valley, path, steps)
+      }
+    }
+  }
+}
+
+pub fn Game.route(self) -> Route? {
+  claim (result is not none) == @has_trip()
+  claim if result is some(route) { @is_roomiest_trip(route.path) }
+
+  best_route(@valley, @launch())
+}
 
 pub fn Game.refusal_to_lay(self, kind: Kind, cell: Cell) -> Refusal? {
   if @is_crossed() { return :crossed }
@@ -134,13 +171,16 @@ fn Game.leap(edit self) {
   claim if (old self).route() is some(route) { @perch == route.landing().cell }
   claim if fails { identical(self, old self) }
 
-  // It never falls short or hits anything, and it never comes back to a ledge that it has been on.
+  // Whatever `route` says, it never stays put when there's a trip to make. Nor does it fall short,
+  // hit anything or take a tighter way than it has to.
+  claim succeeds == (old self).has_trip()
   claim if succeeds {
     any path: List<Spot> {
-      is_trip(old @valley, old @launch(), path) and path[path.size - 1].cell == @perch
+      (old self).is_roomiest_trip(path) and path[path.size - 1].cell == @perch
     }
   }
 
+  // It never comes back to a ledge that it has been on.
   claim if succeeds { @perch.column > old @perch.column }
 
   // Each trip earns tiles and feathers.
