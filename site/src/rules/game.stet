@@ -39,8 +39,23 @@ pub type Game {
   // The chick is never left anywhere but on a ledge.
   claim @valley.has(:ledge, @perch)
   claim not @loose.has(@perch)
+  // Feathers come only from trips, and a trip is counted just when the chick changes its perch.
+  claim @feathers == 3 * @trips
+  claim every method {
+    @trips == old @trips + if @perch == old @perch { 0 } else { 1 }
+  }
+  // The land that the valley began with is never changed or picked up.
+  claim every method { identical(@level, old @level) }
+  claim every cell, tile in @level.valley.tiles {
+    @valley.tiles.get(cell) == tile and not @loose.has(cell)
+  }
+  claim every cell in @loose { @valley.tiles.has(cell) }
 
 pub fn Game.new(level: Level) -> Game {
+  claim result.perch == level.nest and result.trips == 0 and result.moves.is_empty()
+  claim identical(result.level, level) and identical(result.valley, level.valley)
+  claim result.hand == level.deal(0)
+
   Game { level, valley: level.valley, perch: level.nest, hand: level.deal(0) }
 }
 
@@ -62,6 +77,16 @@ pub fn known_crossing(level: Level, from_trip: Size = 0) -> List<Move> {
 }
 
 pub fn Game.play(edit self, move: Move) {
+  claim succeeds == (old self).allows(move)
+  claim if fails { identical(self, old self) } else { @moves == old @moves + [move] }
+  claim if succeeds {
+    match move {
+      :lay(kind, cell) => has_laid(old self, self, kind, cell)
+      :pick_up(cell) => has_picked_up(old self, self, cell)
+      :leap => has_leapt(old self, self)
+    }
+  }
+
   match move {
     :lay(kind, cell) => @lay(kind, cell)
     :pick_up(cell) => @pick_up(cell)
@@ -69,6 +94,54 @@ pub fn Game.play(edit self, move: Move) {
   }
 
   @moves.push(move)
+}
+
+spec fn Game.allows(self, move: Move) -> Bool {
+  match move {
+    :lay(kind, cell) => @refusal_to_lay(kind, cell) is none
+    :pick_up(cell) => @loose.has(cell)
+    :leap => @has_trip()
+  }
+}
+
+// One tile has gone from the hand to a cell that was mist.
+spec fn has_laid(before: Game, after: Game, kind: Kind, cell: Cell) -> Bool {
+  differ_only_at(before, after, cell)
+    and not before.valley.tiles.has(cell)
+    and after.valley.tiles.get(cell) == Tile { kind, height: kind.height }
+    and after.loose.has(cell)
+    and is_permutation(after.hand + [kind], before.hand)
+}
+
+spec fn has_picked_up(before: Game, after: Game, cell: Cell) -> Bool {
+  differ_only_at(before, after, cell)
+    and not after.valley.tiles.has(cell)
+    and before.valley.tiles.get(cell) is some(tile)
+    and after.hand == before.hand + [tile.kind]
+}
+
+// The chick, its feathers, the plumes and every other cell are as they were.
+spec fn differ_only_at(before: Game, after: Game, cell: Cell) -> Bool {
+  after.perch == before.perch
+    and after.feathers == before.feathers
+    and after.valley.plumes == before.valley.plumes
+    and every other: Cell {
+      if other != cell {
+        after.valley.tiles.get(other) == before.valley.tiles.get(other)
+          and after.loose.has(other) == before.loose.has(other)
+      }
+    }
+}
+
+// The chick is where its route ends, the land is fixed, and the trip has earned the next deal.
+spec fn has_leapt(before: Game, after: Game) -> Bool {
+  before.route() is some(route)
+    and after.perch == route.landing().cell
+    and after.valley.plumes == before.valley.plumes.filter(plume => not route.path.has(plume))
+    and identical(after.valley.tiles, before.valley.tiles)
+    and after.loose.is_empty()
+    and after.hand == before.hand + before.level.deal(after.trips)
+    and after.feathers == before.feathers + 3
 }
 
 pub fn Game.is_crossed(self) -> Bool { @perch == @level.eyrie }
