@@ -30,7 +30,13 @@ pub spec fn Cell.is_just_downwind_of(self, other: Cell) -> Bool {
   @column == other.column + 1 and (@lane == other.lane - 1 or @lane == other.lane + 1)
 }
 
+pub spec fn Cell.shares_edge_with(self, other: Cell) -> Bool {
+  @is_just_downwind_of(other) or other.is_just_downwind_of(self)
+}
+
 pub fn Cell.neighbors(self) -> [Cell; 4] {
+  claim every other: Cell { result.has(other) == @shares_edge_with(other) }
+
   [@upwind(:left), @downwind(:left), @downwind(:right), @upwind(:right)]
 }
 

@@ -98,7 +98,7 @@ pub fn Game.play(edit self, move: Move) {
 
 spec fn Game.allows(self, move: Move) -> Bool {
   match move {
-    :lay(kind, cell) => @refusal_to_lay(kind, cell) is none
+    :lay(kind, cell) => @may_lay(kind, cell)
     :pick_up(cell) => @loose.has(cell)
     :leap => @has_trip()
   }
@@ -200,7 +200,29 @@ pub fn Game.route(self) -> Route? {
   best_route(@valley, @launch())
 }
 
+// A tile from the hand goes in the valley's mist, along an edge of the land. A ledge keeps apart
+// from other ledges, and leaves room for a trip from it to the eyrie.
+spec fn Game.may_lay(self, kind: Kind, cell: Cell) -> Bool {
+  columns_left = @level.eyrie.column - cell.column
+  lanes_across = @level.eyrie.lane - cell.lane
+  is_in_valley = cell.column >= 0
+    and columns_left >= 0
+    and 0 <= cell.lane < 7
+    and (cell.column + cell.lane) % 2 == 1
+  suits_a_ledge = not @valley.has_beside(:ledge, cell)
+    and columns_left >= 2
+    and -columns_left <= lanes_across <= columns_left
+  @perch != @level.eyrie
+    and @hand.has(kind)
+    and is_in_valley
+    and not @valley.tiles.has(cell)
+    and (kind != :ledge or suits_a_ledge)
+    and any other, _ in @valley.tiles { other.shares_edge_with(cell) }
+}
+
 pub fn Game.refusal_to_lay(self, kind: Kind, cell: Cell) -> Refusal? {
+  claim (result is none) == @may_lay(kind, cell)
+
   if @is_crossed() { return :crossed }
   if not cell.is_within(@level.column_count()) { return :outside }
   if @valley.tiles.has(cell) { return :taken }

@@ -16,13 +16,29 @@ pub Kind is Json
 
 pub data Tile { kind: Kind, height: Int }
 
+claim every kind: Kind {
+  kind.height == match kind {
+    :slope => 1
+    :ledge => 2
+    :cliff => 4
+    else => 0
+  }
+}
+
 pub fn Tile.new(kind: Kind) -> Tile { Tile { kind, height: kind.height } }
 
 // A cell that has no tile is mist, which the chick won't fly into. Golden plumes hang in the air,
 // and are caught by gliding through them at just their height.
 pub data Valley { tiles: Map<Cell, Tile> = Map(), plumes: List<Spot> = [] }
 
+// A tile of this kind shares an edge with the cell.
+pub spec fn Valley.has_beside(self, kind: Kind, cell: Cell) -> Bool {
+  any other, tile in @tiles { tile.kind == kind and other.shares_edge_with(cell) }
+}
+
 pub fn Valley.has(self, kind: Kind, cell: Cell) -> Bool {
+  claim result == (@tiles.has(cell) and @tiles[cell].kind == kind)
+
   @tiles.get(cell) is some(tile) and tile.kind == kind
 }
 
@@ -33,6 +49,22 @@ pub fn Valley.touches_land(self, cell: Cell) -> Bool {
 // The steps that the chick gains over a cell, or loses if it's negative. The flight and the number
 // that's drawn on the tile both come from here.
 pub fn Valley.lift(self, cell: Cell) -> Int {
+  // Every flight is defined by this function, so here is the README's table for it to answer to.
+  spec has_cliff_downwind = any other, tile in @tiles {
+    tile.kind == :cliff and other.is_just_downwind_of(cell)
+  }
+
+  claim if @tiles.get(cell)?.kind is some(kind) {
+    result == match kind {
+      :meadow => -1
+      :field => if @has_beside(:lake, cell) { 1 } else { 2 }
+      :slope => if has_cliff_downwind { 3 } else { 1 }
+      :lake => -3
+      :cliff => -1
+      :ledge => 0
+    }
+  }
+
   tile = @tiles.get(cell) else return 0
   is_by_lake = cell.neighbors().any(neighbor => @has(:lake, neighbor))
   is_under_cliff = @has(:cliff, cell.downwind(:left)) or @has(:cliff, cell.downwind(:right))
