@@ -1,4 +1,5 @@
-import ./cell { Cell }
+import crc
+import ./cell { Cell, cells_within }
 import ./game { known_crossing }
 
 test "a valley's best crossing is remembered after it's started again" {
@@ -28,4 +29,34 @@ test "a poorer crossing doesn't replace a better one" {
   for move in moves { journey.play(move) }
   expect journey.game().is_crossed() and journey.game().plumes_caught() == 2
   expect journey.visits[1].most_plumes == 3
+}
+
+// All of a valley that a saved game depends on.
+fn outline(level: Level) -> Text {
+  var text = ""
+  for cell in cells_within(level.column_count()) {
+    text += if level.valley.tiles.get(cell) is some(tile) {
+      "{tile.kind.name}{tile.height} "
+    } else {
+      ". "
+    }
+  }
+
+  for plume in level.valley.plumes {
+    text += "*{plume.cell.column},{plume.cell.lane},{plume.height} "
+  }
+
+  for trips in 0..=level.stages.size {
+    text += level.deal(trips).map(kind => kind.name).join(",") + ";"
+  }
+
+  text
+}
+
+// A save is only moves, so if this fails, someone's saved game may be about to be cut short.
+test "all the valleys are as they were when games were first saved" {
+  set_time_limit(120s)
+  var checksum: u32 = 0
+  for number in 1..=last_valley { checksum = crc.crc32(checksum, outline(level_of(number))) }
+  expect checksum == 3421006231
 }
