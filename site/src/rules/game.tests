@@ -59,3 +59,9 @@ test "a plume is caught only at just its height" {
   game = Game.replay(Level(Chart.read("M*{height}\nL3 L2"), [:lake]), [:leap])
   expect game.is_crossed() and (game.plumes_caught() == 1) == (height == 3)
 }
+
+test "a plume over either ledge is counted in the route, as well as caught" {
+  game = Game(Level(Chart.read(each("M\nL3*4 L2", "M\nL3 L2*3")), [:lake]))
+  expect game.route()?.plumes == 1
+  expect Game.replay(game.level, [:leap]).plumes_caught() == 1
+}

@@ -25,7 +25,11 @@ fn Route.is_better_than(self, other: Route) -> Bool {
 fn land(valley: Valley, glide: Glide, side: Side) -> Route? {
   (spot, drop) = try step(valley, glide.end(), side)
   if glide.path.size < 2 or drop > longest_drop or not valley.has(:ledge, spot.cell) { return none }
-  Route { path: glide.path + [spot], clearance: glide.clearance, plumes: glide.plumes }
+  Route {
+    path: glide.path + [spot],
+    clearance: glide.clearance,
+    plumes: glide.plumes + valley.plumes_at(spot),
+  }
 }
 
 fn keep_better(edit best: Route?, take found: Route?) {

@@ -1,8 +1,8 @@
 import ./chart { Chart }
 import ./model { all_flights, crowded_valley, spot }
 
-fn route_in(drawing: Str, height: Int) -> Route? {
-  best_route(Chart.read(drawing).valley, spot(0, 1, height))
+fn route_in(drawing: Str, height: Int, lane: Int = 1) -> Route? {
+  best_route(Chart.read(drawing).valley, spot(0, lane, height))
 }
 
 test "a ledge is safe only from one or two steps above it, and a cliff never is" {
@@ -47,6 +47,11 @@ test "a plume settles a tie, but doesn't outweigh clearance" {
   expect route_in("M\nL4 M\nM*4 L2", 5)?.path[1] == spot(1, 2, 4)
   expect route_in("M\nL4 M\nM*5 L2", 5)?.path[1] == spot(1, 0, 4)
   expect route_in("M\nL4 M\nC3*4 L2", 5)?.path[1] == spot(1, 0, 4)
+}
+
+test "a plume over a ledge settles a tie between two ledges" {
+  expect route_in(".\n. L3\nM\nL4 L3*4", 5, lane: 3)?.landing() == spot(2, 3, 4)
+  expect route_in(".\n. L3*4\nM\nL4 L3", 5, lane: 3)?.landing() == spot(2, 1, 4)
 }
 
 test "the route has the most clearance of all the trips" (seed: u32) {

@@ -4,7 +4,7 @@ import ./flight { clears, is_flight, is_step }
 import ./valley { Valley }
 
 // `clearance` is the least room that the chick has had under it since it leapt.
-pub data Glide { path: List<Spot>, clearance: Int, plumes: Int = 0 } where path.size >= 1
+pub data Glide { path: List<Spot>, clearance: Int, plumes: Int } where path.size >= 1
 
 pub fn Glide.end(self) -> Spot { @path[@path.size - 1] }
 
@@ -49,7 +49,7 @@ fn follow(valley: Valley, edit glides: List<Glide>, at: Size, side: Side) {
   next = Glide {
     path: glides[at].path + [spot],
     clearance: min(glides[at].clearance, room),
-    plumes: glides[at].plumes + valley.plumes.count(plume => plume == spot),
+    plumes: glides[at].plumes + valley.plumes_at(spot),
   }
 
   // The glides are in order of length, so only a later one can end in the same column.
@@ -68,7 +68,9 @@ pub fn glides_from(valley: Valley, start: Spot) -> List<Glide> {
   claim every glide in result { is_real(valley, start, glide) }
   claim is_complete(valley, start, result)
 
-  var glides: List<Glide> = [Glide { path: [start], clearance: Int.max_value() }]
+  var glides: List<Glide> = [
+    Glide { path: [start], clearance: Int.max_value(), plumes: valley.plumes_at(start) },
+  ]
   var at: Size = 0
   while at < glides.size {
     invariant reaches(glides, start, Int.max_value())

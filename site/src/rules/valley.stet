@@ -42,6 +42,8 @@ pub fn Valley.has(self, kind: Kind, cell: Cell) -> Bool {
   @tiles.get(cell) is some(tile) and tile.kind == kind
 }
 
+pub fn Valley.plumes_at(self, spot: Spot) -> Int { @plumes.count(plume => plume == spot) }
+
 pub fn Valley.touches_land(self, cell: Cell) -> Bool {
   cell.neighbors().any(neighbor => @tiles.has(neighbor))
 }
