@@ -20,7 +20,7 @@ pub fn canopy_from(valley: Valley, start: Spot) -> Map<Cell, Int> {
 
   glides = glides_from(valley, start)
   prove every path: List<Spot> {
-    if is_flight(valley, start, path) { reaches(glides, path[path.size - 1], 1) }
+    if is_flight(valley, start, path) { reaches(glides, path[path.size - 1], 1, 0) }
   } by {
     // The search has followed each of the flight's steps in turn.
     nothing_is_missed(valley, start, glides, path, 1)

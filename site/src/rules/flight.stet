@@ -43,7 +43,38 @@ pub spec fn clears_on_the_way(valley: Valley, path: [Spot], steps: Int) -> Bool 
   every i in 1..path.size - 1 { is_above_ground(valley, path[i], steps) }
 }
 
+// How many plumes the chick catches on a flight.
+pub spec fn plumes_along(plumes: [Spot], path: [Spot]) -> Int {
+  plumes.count(plume => path.has(plume))
+}
+
 pub proof fn goes_downwind(valley: Valley, start: Spot, path: [Spot]) {
   require is_flight(valley, start, path)
   claim every i in 0..path.size { path[i].cell.column == start.cell.column + i }
+}
+
+// The chick is never in the same spot twice, so its plumes can be added up a step at a time.
+pub proof fn plumes_add_up(valley: Valley, start: Spot, path: [Spot], next: Spot) {
+  require is_flight(valley, start, path) and is_step(valley, path[path.size - 1], next)
+  claim plumes_along(valley.plumes, path + [next])
+    == plumes_along(valley.plumes, path) + valley.plumes_at(next)
+
+  goes_downwind(valley, start, path)
+  new_spot_adds_its_plumes(valley.plumes, path, next)
+}
+
+proof fn new_spot_adds_its_plumes(plumes: [Spot], path: [Spot], next: Spot) {
+  require not path.has(next)
+  claim plumes_along(plumes, path + [next])
+    == plumes_along(plumes, path) + plumes.count(plume => plume == next)
+
+  if plumes.size > 0 {
+    new_spot_adds_its_plumes(plumes[..plumes.size - 1], path, next)
+  }
+}
+
+pub proof fn plumes_are_caught_or_left(plumes: [Spot], path: [Spot]) {
+  claim plumes_along(plumes, path) + plumes.filter(plume => not path.has(plume)).size == plumes.size
+
+  if plumes.size > 0 { plumes_are_caught_or_left(plumes[..plumes.size - 1], path) }
 }

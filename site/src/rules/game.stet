@@ -2,9 +2,9 @@
 import json { Json }
 import ./canopy { canopy_from, is_under }
 import ./cell { Cell, Spot }
-import ./flight { clears_on_the_way, is_flight, is_trip }
+import ./flight { clears_on_the_way, is_flight, is_trip, plumes_are_caught_or_left }
 import ./level { Level }
-import ./route { Route, best_route }
+import ./route { Route, best_route, has_true_figures, is_unbeaten }
 import ./valley { Kind, Tile, Valley }
 
 pub const feathers_per_trip = 3
@@ -196,6 +196,8 @@ spec fn Game.is_roomiest_trip(self, path: [Spot]) -> Bool {
 pub fn Game.route(self) -> Route? {
   claim (result is not none) == @has_trip()
   claim if result is some(route) { @is_roomiest_trip(route.path) }
+  claim if result is some(route) { has_true_figures(@valley, route) }
+  claim is_unbeaten(@valley, @launch(), result)
 
   best_route(@valley, @launch())
 }
@@ -275,6 +277,11 @@ fn Game.leap(edit self) {
     }
   }
 
+  // It catches as many plumes as the player was told that it would.
+  claim if (old self).route() is some(route) {
+    @plumes_caught() == old @plumes_caught() + route.plumes
+  }
+
   // It never comes back to a ledge that it has been on.
   claim if succeeds { @perch.column > old @perch.column }
 
@@ -287,6 +294,7 @@ fn Game.leap(edit self) {
   earned = @level.deal(@trips + 1)
   @hand.append(earned)
   @perch = route.landing().cell
+  proof plumes_are_caught_or_left(@valley.plumes, route.path)
   @valley.plumes.retain(plume => not route.path.has(plume))
   @loose.clear()
   @trips += 1

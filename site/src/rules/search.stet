@@ -1,6 +1,6 @@
 // Finds every spot that the chick can glide to, and the roomiest way to get there.
 import ./cell { Side, Spot }
-import ./flight { clears, is_flight, is_step }
+import ./flight { clears, is_flight, is_step, plumes_add_up, plumes_along }
 import ./valley { Valley }
 
 // `clearance` is the least room that the chick has had under it since it leapt.
@@ -12,13 +12,17 @@ fn Glide.is_as_good_as(self, other: Glide) -> Bool {
   @end() == other.end() and @clearance >= other.clearance and @plumes >= other.plumes
 }
 
-spec fn is_real(valley: Valley, start: Spot, glide: Glide) -> Bool {
-  is_flight(valley, start, glide.path) and clears(valley, glide.path, glide.clearance)
+pub spec fn is_real(valley: Valley, start: Spot, glide: Glide) -> Bool {
+  is_flight(valley, start, glide.path)
+    and clears(valley, glide.path, glide.clearance)
+    and glide.plumes == plumes_along(valley.plumes, glide.path)
 }
 
-// One of the glides gets to the spot with at least this much clearance.
-pub spec fn reaches(glides: [Glide], spot: Spot, clearance: Int) -> Bool {
-  any glide in glides { glide.end() == spot and glide.clearance >= clearance }
+// One of the glides gets to the spot with at least this much clearance, and this many plumes.
+pub spec fn reaches(glides: [Glide], spot: Spot, clearance: Int, plumes: Int) -> Bool {
+  any glide in glides {
+    glide.end() == spot and glide.clearance >= clearance and glide.plumes >= plumes
+  }
 }
 
 // If the glide can go on to this side, then the glides have that too.
@@ -28,7 +32,12 @@ spec fn is_followed(valley: Valley, glides: [Glide], glide: Glide, side: Side) -
     if is_this_side
         and is_step(valley, glide.end(), to)
         and valley.tiles.get(to.cell) is some(tile) {
-      reaches(glides, to, min(glide.clearance, to.height - tile.height))
+      reaches(
+        glides,
+        to,
+        min(glide.clearance, to.height - tile.height),
+        glide.plumes + valley.plumes_at(to),
+      )
     }
   }
 }
@@ -58,7 +67,7 @@ fn follow(valley: Valley, edit glides: List<Glide>, at: Size, side: Side) {
 
 // The glides begin with the leap, and none can go anywhere that the others haven't been.
 pub spec fn is_complete(valley: Valley, start: Spot, glides: [Glide]) -> Bool {
-  reaches(glides, start, Int.max_value()) and every glide in glides {
+  reaches(glides, start, Int.max_value(), valley.plumes_at(start)) and every glide in glides {
     is_followed(valley, glides, glide, :left) and is_followed(valley, glides, glide, :right)
   }
 }
@@ -73,10 +82,12 @@ pub fn glides_from(valley: Valley, start: Spot) -> List<Glide> {
   ]
   var at: Size = 0
   while at < glides.size {
-    invariant reaches(glides, start, Int.max_value())
+    invariant every glide in glides { is_real(valley, start, glide) }
+    invariant reaches(glides, start, Int.max_value(), valley.plumes_at(start))
     invariant every i in 0..at { is_followed(valley, glides, glides[i], :left) }
     invariant every i in 0..at { is_followed(valley, glides, glides[i], :right) }
 
+    proof next_plumes_add_up(valley, start, glides[at])
     follow(valley, edit glides, at, :left)
     follow(valley, edit glides, at, :right)
     at += 1
@@ -85,7 +96,18 @@ pub fn glides_from(valley: Valley, start: Spot) -> List<Glide> {
   glides
 }
 
-// A complete search matches any flight that there is, with no less clearance.
+pub proof fn next_plumes_add_up(valley: Valley, start: Spot, glide: Glide) {
+  require is_real(valley, start, glide)
+  claim every to: Spot {
+    if is_step(valley, glide.end(), to) {
+      plumes_along(valley.plumes, glide.path + [to]) == glide.plumes + valley.plumes_at(to)
+    }
+  } by {
+    plumes_add_up(valley, start, glide.path, to)
+  }
+}
+
+// A complete search matches any flight that there is, with no less clearance and no fewer plumes.
 pub proof fn nothing_is_missed(
   valley: Valley,
   start: Spot,
@@ -95,9 +117,16 @@ pub proof fn nothing_is_missed(
 ) {
   require is_complete(valley, start, glides)
   require is_flight(valley, start, path) and clears(valley, path, clearance)
-  claim reaches(glides, path[path.size - 1], min(clearance, Int.max_value()))
+  claim reaches(
+    glides,
+    path[path.size - 1],
+    min(clearance, Int.max_value()),
+    plumes_along(valley.plumes, path),
+  )
 
   if path.size > 1 {
     nothing_is_missed(valley, start, glides, path[..path.size - 1], clearance)
+    plumes_add_up(valley, start, path[..path.size - 1], path[path.size - 1])
+    prove path[..path.size - 1] + [path[path.size - 1]] == path
   }
 }
