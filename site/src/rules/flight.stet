@@ -58,19 +58,6 @@ pub proof fn plumes_add_up(valley: Valley, start: Spot, path: [Spot], next: Spot
   require is_flight(valley, start, path) and is_step(valley, path[path.size - 1], next)
   claim plumes_along(valley.plumes, path + [next])
     == plumes_along(valley.plumes, path) + valley.plumes_at(next)
-
-  goes_downwind(valley, start, path)
-  new_spot_adds_its_plumes(valley.plumes, path, next)
-}
-
-proof fn new_spot_adds_its_plumes(plumes: [Spot], path: [Spot], next: Spot) {
-  require not path.has(next)
-  claim plumes_along(plumes, path + [next])
-    == plumes_along(plumes, path) + plumes.count(plume => plume == next)
-
-  if plumes.size > 0 {
-    new_spot_adds_its_plumes(plumes[..plumes.size - 1], path, next)
-  }
 }
 
 pub proof fn plumes_are_caught_or_left(plumes: [Spot], path: [Spot]) {

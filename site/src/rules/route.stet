@@ -145,7 +145,6 @@ proof fn trip_is_considered(
   approach = path[..path.size - 1]
   nothing_is_missed(valley, start, glides, approach, steps)
   plumes_add_up(valley, start, approach, path[path.size - 1])
-  prove approach + [path[path.size - 1]] == path
   goes_downwind(valley, start, path)
   prove every glide in glides {
     glide.end().cell.column == start.cell.column + glide.path.size - 1

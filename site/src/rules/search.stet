@@ -127,6 +127,5 @@ pub proof fn nothing_is_missed(
   if path.size > 1 {
     nothing_is_missed(valley, start, glides, path[..path.size - 1], clearance)
     plumes_add_up(valley, start, path[..path.size - 1], path[path.size - 1])
-    prove path[..path.size - 1] + [path[path.size - 1]] == path
   }
 }
