@@ -65,3 +65,33 @@ test "a plume over either ledge is counted in the route, as well as caught" {
   expect game.route()?.plumes == 1
   expect Game.replay(game.level, [:leap]).plumes_caught() == 1
 }
+
+// The proofs say nothing about a call that panics or never ends, which these two would notice.
+test "a crossing of thirty trips goes on to the end, with a leap that keeps growing" {
+  var ledges = "", height = 40
+  for trips in 0..=30 {
+    ledges += "L{height} "
+    height += trips / 2 - 1
+  }
+
+  var game = Game(Level(Chart.read("M ".repeat(30) + "\n" + ledges), [:lake]))
+  for trips in 1..=30 {
+    expect game.canopy().has(Cell { column: 2 * trips, lane: 1 })
+    game.play(:leap)
+    expect game.perch.column == 2 * trips and game.feathers == 3 * trips
+  }
+
+  expect game.is_crossed() and game.spring() == 16
+}
+
+test "the search gets through a valley that's longer than any real one, and has no mist" {
+  lanes = List.filled_by(7, lane => if lane == 3 {
+    "L2 " + "F S ".repeat(6) + "L33"
+  } else {
+    "F S M F*9 ".repeat(3) + "F"
+  })
+
+  game = Game(Level(Chart.read(lanes.join("\n")), [:lake]))
+  expect game.canopy().has(game.level.eyrie)
+  expect Game.replay(game.level, [:leap]).is_crossed()
+}

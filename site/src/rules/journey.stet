@@ -44,7 +44,19 @@ pub fn Journey.moves(self) -> List<Move> { @visits.get(@current)?.moves else [] 
 
 pub fn Journey.game(self) -> Game { Game.replay(level_of(@current), @moves()) }
 
+// No other valley's game is touched, and no valley's best crossing gets worse.
+spec fn keeps_progress(before: Journey, after: Journey) -> Bool {
+  after.current == before.current and every number: ValleyNumber {
+    (was, now) = (before.visits.get(number), after.visits.get(number))
+    (number == before.current or now == was)
+      and if was?.most_plumes is some(best) { now?.most_plumes is some(most) and most >= best }
+  }
+}
+
 pub fn Journey.play(edit self, move: Move) {
+  claim if fails { identical(self, old self) } else { @moves() == old @game().moves + [move] }
+  claim keeps_progress(old self, self)
+
   var game = @game()
   game.play(move)
   edit visit = @visits.get_or_insert(@current, Visit {})
@@ -56,6 +68,10 @@ pub fn Journey.play(edit self, move: Move) {
 
 // Takes back every move but the first `count`.
 pub fn Journey.rewind_to(edit self, count: Size) {
+  spec before = old @moves()
+  claim @moves() == before[..min(count, before.size)]
+  claim keeps_progress(old self, self)
+
   if edit @visits.get(@current) is some(visit) {
     visit.moves.truncate(min(count, visit.moves.size))
   }

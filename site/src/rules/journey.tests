@@ -1,6 +1,10 @@
 import crc
+import json
+import random { Rng }
 import ./cell { Cell, cells_within }
 import ./game { known_crossing }
+import ./preview { openings_for }
+import ./valley { Kind }
 
 test "a valley's best crossing is remembered after it's started again" {
   var journey = Journey {}
@@ -29,6 +33,40 @@ test "a poorer crossing doesn't replace a better one" {
   for move in moves { journey.play(move) }
   expect journey.game().is_crossed() and journey.game().plumes_caught() == 2
   expect journey.visits[1].most_plumes == 3
+}
+
+// Mostly a move that gets somewhere, and sometimes one that will be refused.
+fn some_move(edit rng: Rng, game: Game) -> Move {
+  if rng.chance(0.3) { return :leap }
+  if rng.chance(0.2) { return :pick_up(rng.choice(game.loose) else game.perch) }
+  kind = rng.choice(game.hand) else Kind.meadow
+  :lay(kind, rng.choice(openings_for(game, kind)) else game.perch)
+}
+
+test "a save gives back the game that was played, and an undo the one before" (
+  number: ValleyNumber,
+  seed: u32,
+) {
+  set_time_limit(120s)
+  var rng = random.new(seed), journey = Journey { current: number }
+  var game = Game(level_of(number)), earlier = List<Game>()
+  for _ in 0..20 {
+    if rng.chance(0.1) {
+      game = earlier.pop() else continue
+      journey.rewind_to(earlier.size)
+    } else {
+      (move, before) = (some_move(edit rng, game), copy game)
+      game.play(move) catch _ {
+        expect journey.play(move) fails _
+        continue
+      }
+
+      journey.play(move)
+      earlier.push(before)
+    }
+  }
+
+  expect json.decode<Journey>(json.encode(journey)).game() == game
 }
 
 // All of a valley that a saved game depends on.
