@@ -126,3 +126,20 @@ test "in flight, the canopy shrinks behind the chick and a plume counts as it's 
   expect becomes_true(5s, () => player.tallies()[1] == "1 of 3 plumes")
   expect player.advice() == "Gliding…" and player.tab.has_text(css("#cursor"), "Out of reach.")
 }
+
+test "all through a flight, the canopy is worked out from the height that the chick has" {
+  player = start(1)
+  for (column, lane) in [(3, 2), (5, 4)] { player.touch(column, lane) }
+  expect player.cursor() == "Column 6, lane 5. Meadow, −1. Reached at height 4."
+  player.tab.press("l")
+  var frames = 0
+  while player.advice() == "Gliding…" {
+    expect player.cursor() == "Column 6, lane 5. Meadow, −1. Reached at height 4."
+    expect frames < 20
+    wait(250ms)
+    frames += 1
+  }
+
+  expect frames >= 10
+  expect player.tallies()[0] == "3 feathers · leap +1"
+}

@@ -2,7 +2,6 @@
 import storage
 import widgets/dialog
 import widgets/toasts
-import ./rules/canopy { canopy_from }
 import ./rules/cell { Cell, Spot }
 import ./rules/game { Game, Move }
 import ./rules/hint { Hint, hint_for }
@@ -37,9 +36,21 @@ live flown: List<Spot> = if @is_flying and @route is some(route) {
 }
 
 // The canopy is what the chick could reach from where it is now, so it shrinks during a flight.
-pub live canopy = canopy_from(@game.valley, @flown.last() else @game.launch())
+pub live canopy = @game.canopy(aloft: @flown.last())
 pub live plumes_left = @game.valley.plumes.filter(plume => not @flown.has(plume))
 pub live plumes_caught = @game.level.valley.plumes.size - @plumes_left.size
+
+// The canopy starts from the spot that the chick last passed, at just the height that it had there.
+tested claim if @is_flying and @route is some(route) {
+  every i, spot in route.path {
+    if F64(i) <= @progress < F64(i + 1) { @canopy.get(spot.cell) == spot.height }
+  }
+}
+
+// A flight never brings anything under the canopy that was out of reach from the perch.
+tested claim every cell, height in @canopy {
+  @game.canopy().get(cell) is some(most) and height <= most
+}
 
 // The tile that a click lays. When one kind runs out, another takes its place.
 pub live held: Kind? = if @game.hand.has(@chosen) {

@@ -163,19 +163,21 @@ pub fn Game.launch(self) -> Spot {
   Spot { cell: @perch, height: @valley.tiles[@perch].height + @spring() }
 }
 
-pub fn Game.canopy(self) -> Map<Cell, Int> {
-  // It has just what this chick can reach, over the land as it is now.
+// `aloft` is where the chick has got to, if it's in the middle of a flight.
+pub fn Game.canopy(self, aloft: Spot? = none) -> Map<Cell, Int> {
+  // It has just what the chick can reach from where it is, over the land as it is now.
+  spec here = aloft else @launch()
   claim every cell, height in result {
     any path: List<Spot> {
-      is_flight(@valley, @launch(), path) and path[path.size - 1] == Spot { cell, height }
+      is_flight(@valley, here, path) and path[path.size - 1] == Spot { cell, height }
     }
   }
 
   claim every path: List<Spot> {
-    if is_flight(@valley, @launch(), path) { is_under(result, path[path.size - 1]) }
+    if is_flight(@valley, here, path) { is_under(result, path[path.size - 1]) }
   }
 
-  canopy_from(@valley, @launch())
+  canopy_from(@valley, aloft else @launch())
 }
 
 spec fn Game.has_trip(self) -> Bool {
