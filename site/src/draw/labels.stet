@@ -7,6 +7,10 @@ import ./space { Point, diamond, middle_of }
 
 // A tile's lift, and beside it the height that the chick would have there.
 pub fn draw_sign(pen: Pen, valley: Valley, cell: Cell, height: Int?) {
+  claim Pen.label(words: tile_sign(valley, cell)) called
+  claim if height is some(steps) { Pen.label(words: "{steps}") called }
+  claim Pen.label.calls.size == if height is none { 1 } else { 2 }
+
   paper = match valley.tiles[cell].kind {
     :field | :slope => "#c9501c"
     :lake => "#1c5c9c"
@@ -26,6 +30,8 @@ pub fn draw_sign(pen: Pen, valley: Valley, cell: Cell, height: Int?) {
 
 // A plume's height, on the cell that it hangs over.
 pub fn draw_plume_sign(pen: Pen, plume: Spot) {
+  claim Pen.label(words: "{plume.height}") called and Pen.label.calls.size == 1
+
   pen.at(middle_of(plume.cell).moved(0.0, -7.0), scale: 0.88, () => {
     pen.label(Point {}, "{plume.height}", "#3a2a36", "#ffc933")
   })

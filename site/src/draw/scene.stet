@@ -31,6 +31,25 @@ pub data Scene {
 }
 
 pub fn draw_scene(pen: Pen, scene: Scene, camera: Placement, size: Point) {
+  // Signs are read from the land as the player has made it, or as it would be with the tile that's
+  // being tried. Until the chick is across, every tile ahead of it has one, and so does each plume.
+  spec valley = if scene.preview is some(preview) { preview.valley } else { scene.game.valley }
+  spec heights = if scene.preview is some(preview) { preview.heights } else { scene.heights }
+
+  claim before draw_sign(_, land, cell, height) {
+    identical(land, valley) and height == heights.get(cell)
+  }
+
+  claim if not scene.game.is_crossed() {
+    every place, _ in valley.tiles {
+      place.column <= scene.game.perch.column or draw_sign(cell: place) called
+    }
+  }
+
+  claim if not scene.game.is_crossed() {
+    every spot in scene.plumes { draw_plume_sign(plume: spot) called }
+  }
+
   (left, top) = camera.point_under(0.0, 0.0)
   (right, bottom) = camera.point_under(size.x, size.y)
   frame = Frame { left, top, right, bottom }

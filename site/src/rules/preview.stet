@@ -1,5 +1,5 @@
 // What would come of laying a tile, which is shown before the player commits to it.
-import ./cell { Cell, cells_within }
+import ./cell { Cell, Spot, cells_within }
 import ./game { Game }
 import ./route { Route }
 import ./valley { Kind, Valley }
@@ -14,6 +14,15 @@ pub fn preview_of(game: Game, kind: Kind, cell: Cell) -> Preview? {
 
 // The chick's height along its route, and the most that it could have elsewhere under the canopy.
 pub fn heights_to_show(take canopy: Map<Cell, Int>, route: Route?) -> Map<Cell, Int> {
+  claim every cell: Cell { result.has(cell) == canopy.has(cell) }
+  claim every cell, height in result {
+    if route is some(way) and way.path.any(spot => spot.cell == cell) {
+      way.path.has(Spot { cell, height })
+    } else {
+      canopy.get(cell) == height
+    }
+  }
+
   path = route?.path else return canopy
   for spot in path {
     if canopy.has(spot.cell) { canopy[spot.cell] = spot.height }

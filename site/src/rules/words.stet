@@ -1,15 +1,33 @@
 // What the page says about the game.
-import ./cell { Cell }
+import ./cell { Cell, Spot }
+import ./flight { is_step }
 import ./route { longest_drop }
-import ./valley { Kind, Valley }
+import ./valley { Kind, Tile, Valley }
 
 pub fn signed(steps: Int) -> Text {
   if steps > 0 { "+{steps}" } else if steps < 0 { "−{-steps}" } else { "0" }
 }
 
+spec fn says(sign: Str, tile: Tile, gain: Int) -> Bool {
+  match tile.kind {
+    :ledge => gain == 0 and sign == "land {tile.height + 1}–{tile.height + 2}"
+    :cliff => sign == "−{-gain} ▲{tile.height}"
+    else => sign == if gain > 0 { "+{gain}" } else { "−{-gain}" }
+  }
+}
+
 // What's written on a tile. A ledge has no lift, so it shows the heights that the chick can land
 // from.
 pub fn tile_sign(valley: Valley, cell: Cell) -> Text {
+  // However the chick comes to a tile, it gains or loses just what the sign says.
+  claim every from: Spot {
+    every to: Spot {
+      if to.cell == cell and is_step(valley, from, to) {
+        says(result, valley.tiles[cell], to.height - from.height)
+      }
+    }
+  }
+
   tile = valley.tiles[cell]
   match tile.kind {
     :ledge => "land {tile.height + 1}–{tile.height + longest_drop}"
