@@ -3,9 +3,12 @@ import widgets/dialog
 import widgets/toasts
 import widgets/tooltips
 import ./dock { Dock }
+import ./draw/pen { CanvasLettering, Lettering }
 import ./heading { Heading }
 import ./keys
 import ./stage { Stage }
+
+with Lettering = CanvasLettering {}
 
 view Page() {
   <main class="game light" on.keydown={keys.press(event)}>

@@ -5,6 +5,19 @@ import ./space { Point }
 
 pub type Pen { context: CanvasRenderingContext2D }
 
+// Words are painted through a port, since a test can't read them back from pixels.
+pub port Lettering {
+  write(context: CanvasRenderingContext2D, words: Str, x: F64, y: F64)
+}
+
+pub data CanvasLettering {}
+
+pub CanvasLettering is Lettering {
+  fn write(self, context: CanvasRenderingContext2D, words: Str, x: F64, y: F64) {
+    context.fill_text(words, x, y)
+  }
+}
+
 // Sizes the canvas for sharp lines, and returns a pen that measures in the page's pixels.
 pub fn Pen.on(canvas: HTMLCanvasElement) -> Pen? {
   context = try canvas.get_context("2d")
@@ -127,5 +140,5 @@ pub fn Pen.label(self, middle: Point, words: Str, ink: Str, paper: Str) {
   reach = max(0.1, @width_of(words) / 2.0 - 4.0)
   @line([middle.moved(-reach, 0.0), middle.moved(reach, 0.0)], paper, 18.0)
   @context.fill_style = ink
-  @context.fill_text(words, middle.x, middle.y + 1.0)
+  Lettering.write(@context, words, middle.x, middle.y + 1.0)
 }

@@ -1,0 +1,95 @@
+// Reads back the words that the page paints. stage.tests checks where they're painted.
+import browser
+import test_tabs { wait }
+import ./draw/pen { Lettering }
+import ./helpers { start }
+
+type BlankLettering {}
+
+BlankLettering is Lettering {
+  fn write(self, _context: CanvasRenderingContext2D, _words: Str, _x: F64, _y: F64) {}
+}
+
+with test_tabs, Lettering = BlankLettering {}
+
+// The signs a moment later: the valley's own tiles from back to front, then those that were laid,
+// and then the plumes, which end a frame. A height is painted off to one side of its sign.
+fn next_signs() -> Text {
+  first = Lettering.write.calls.size
+  wait(250ms)
+  var signs = List<Text>()
+  for call in Lettering.write.calls[first..] {
+    words = call.args.words
+    if call.args.x > 0.0 {
+      signs[signs.size - 1] += " ({words})"
+      continue
+    }
+
+    if signs.last() is some(last) and is_plume(last) and not is_plume(words) { signs.clear() }
+    signs.push(words)
+  }
+
+  signs.join(", ")
+}
+
+fn is_plume(sign: Str) -> Bool { sign[0].is_digit() }
+
+test "each sign has its tile's lift, and the chick's height if it can get there" {
+  set_time_limit(120s)
+  player = start(1)
+  expect next_signs()
+    == "−1 ▲5, −1, −1 ▲6, −1 (3), −1, −1 (4), land 5–6, −1 (3), land 4–5, −1 (4), −1 (3), −1, −1, −3, "
+      + "5, 6, 5"
+  player.touch(3, 2)
+  expect next_signs()
+    == "−1 ▲5, −1, −1 ▲6, −1 (3), −1, −1 (4), land 5–6, −1 (3), land 4–5 (5), −1 (4), −1 (3), −1, −1, −3, "
+      + "+2 (5), 5, 6, 5"
+}
+
+test "a lake changes the sign on the field beside it, when it's tried and once it's laid" {
+  set_time_limit(120s)
+  player = start(2)
+  before = next_signs()
+  expect before.contains("+2 (10), −3, land 2–3, +2 (8)") and before.ends_with("−1, 6, 6, 7")
+  player.tab.click("Lake")
+  player.point_at(3, 2)
+  tried = next_signs()
+  expect tried == before.replace("+2 (10)", "+1 (9)").replace("6, 6, 7", "−3 (6), 6, 6, 7")
+  player.touch(3, 2)
+  player.tab.hover("Hint")
+  expect next_signs() == tried
+  player.tab.click("Undo")
+  expect next_signs() == before
+}
+
+test "in flight, the heights ahead stay as they were and those behind go" {
+  set_time_limit(120s)
+  player = start(1)
+  player.touch(3, 2)
+  player.tab.click("Leap")
+  var stages = List<Text>()
+  for _ in 0..9 {
+    reached = next_signs().split_text(", ").list().filter(sign => sign.has('(')).join(", ")
+    if stages.last() != reached { stages.push(reached) }
+  }
+
+  expect stages == [
+    "−1 (3), −1 (4), −1 (3), land 4–5 (5), −1 (4), −1 (3), +2 (5)",
+    "−1 (3), −1 (4), −1 (3), land 4–5 (5), +2 (5)",
+    "−1 (3), land 4–5 (5), +2 (5)",
+    "land 4–5 (5), +2 (5)",
+    "land 4–5 (5)",
+  ]
+
+  // Once it has landed, only the tiles ahead and the plumes that are left have signs.
+  wait(1s)
+  expect next_signs() == "−1, −1 ▲6, −1, land 5–6, −1, −3, 6, 5"
+}
+
+test "on the route, a sign has the height that the chick will have, though it could be higher" {
+  set_time_limit(120s)
+  player = start(5)
+  player.touch(3, 2)
+  expect player.advice().starts_with("Ready to leap: 4 → 6 → 5 → 4 → 4,")
+  expect next_signs().contains("land 4–5 (4)")
+}
