@@ -11,12 +11,16 @@ fn start_still() -> Player {
   player
 }
 
+fn color_now(player: Player, point: Point) -> TestColor {
+  place = player.locate(point)
+  player.tab.color_at(canvas, place.x, place.y)
+}
+
 // The color at a point of the picture, once the pointer has left and everything has settled.
 fn color_at(player: Player, point: Point) -> TestColor {
   player.tab.hover("Hint")
   wait(1500ms)
-  place = player.locate(point)
-  player.tab.color_at(canvas, place.x, place.y)
+  color_now(player, point)
 }
 
 fn ground(column: Int, lane: Int) -> Point { middle_of(Cell { column, lane }) }
@@ -53,6 +57,37 @@ test "a tile's sign has a height beside it only if the chick can get there" {
     color = color_at(player, ground(column, lane).moved(12.0, 4.0))
     expect (color.b > 230) == is_reached
   }
+}
+
+// Whether there's fur just above this point, as there is when the chick's feet are at it. It tilts
+// as it flies, so this looks in three places.
+fn shows_chick(player: Player, feet: Point) -> Bool {
+  fur = TestColor { r: 217, g: 145, b: 63, a: 255 }
+  [-12.0, -9.0, -6.0].any(x => color_now(player, feet.moved(x, -12.0)) == fur)
+}
+
+test "the chick is painted on its nest, then at each spot of its route, and then on the ledge" {
+  set_time_limit(120s)
+  player = start_still()
+  (nest, ledge) = (ground(0, 3).raised(4.0), ground(4, 3).raised(3.0))
+  player.touch(3, 2)
+  expect shows_chick(player, nest) and not shows_chick(player, ledge)
+
+  // At this rate, it's over the middle of a tile in every fifth frame.
+  player.tab.set_frame_rate(12)
+  player.tab.click("Leap")
+  route = [(1, 2, 4), (2, 1, 3), (3, 2, 5), (4, 3, 5)]
+  var seen = List<(Int, Int, Int)>()
+  for _ in 0..33 {
+    wait(1s / 12)
+    for spot in route {
+      feet = ground(spot.0, spot.1).raised(F64(spot.2))
+      if seen.last() != spot and shows_chick(player, feet) { seen.push(spot) }
+    }
+  }
+
+  expect seen == route
+  expect shows_chick(player, ledge) and not shows_chick(player, nest)
 }
 
 test "a damaged save gives a new game" {
