@@ -38,6 +38,35 @@ test "the canopy is painted over a meadow only while the chick can reach it" {
   expect color_at(player, meadow) == bare
 }
 
+test "the canopy's roof is painted up to the chick's height, and no higher" {
+  set_time_limit(60s)
+  player = start_still()
+
+  // Over a field here the chick is at 5, and over the meadows after it at 4 and 3.
+  back_corner = ground(5, -1)
+  (under, over) = (back_corner.raised(2.5).moved(4.0, 0.0), back_corner.raised(3.5).moved(4.0, 0.0))
+  player.tab.click("Meadow")
+  player.touch(4, 1)
+  (bare_under, bare_over) = (color_at(player, under), color_now(player, over))
+  player.touch(3, 0)
+  expect color_at(player, under).r > bare_under.r + 10
+  expect color_now(player, over) == bare_over
+}
+
+test "in flight, the canopy is no longer painted over ground that the chick has passed" {
+  set_time_limit(60s)
+  player = start_still()
+  meadow = ground(2, 5).moved(20.0, -4.0)
+  player.touch(3, 2)
+  covered = color_at(player, meadow)
+  player.tab.click("Leap")
+  wait(1500ms)
+  passed = color_now(player, meadow)
+  expect player.advice() == "Gliding…" and covered.r > passed.r + 10
+  wait(2s)
+  expect player.advice() != "Gliding…" and color_now(player, meadow) == passed
+}
+
 test "the route is painted over the tiles that it crosses, at its height" {
   set_time_limit(60s)
   player = start_still()
@@ -57,6 +86,17 @@ test "a tile's sign has a height beside it only if the chick can get there" {
     color = color_at(player, ground(column, lane).moved(12.0, 4.0))
     expect (color.b > 230) == is_reached
   }
+}
+
+test "a tile that's laid gets a sign with writing on it, on its own cell" {
+  set_time_limit(60s)
+  player = start_still()
+  orange = TestColor { r: 201, g: 80, b: 28, a: 255 }
+  sign = ground(5, 4).moved(0.0, 10.0)
+  expect color_at(player, sign.moved(0.0, 6.5)) != orange
+  player.touch(5, 4)
+  expect color_at(player, sign.moved(0.0, 6.5)) == orange
+  expect any x in -6..=6 { color_now(player, sign.moved(F64(x), 0.0)).b > 150 }
 }
 
 // Whether there's fur just above this point, as there is when the chick's feet are at it. It tilts

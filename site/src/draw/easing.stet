@@ -10,6 +10,10 @@ pub data Easing {
 }
 
 pub fn Easing.advance(edit self, land: Valley, canopy: Map<Cell, Int>, seconds: F64) {
+  // Not even for one frame is the canopy drawn over ground that has gone out of reach.
+  claim every cell: Cell { @roof.has(cell) == canopy.has(cell) }
+  claim every cell: Cell { @risen.has(cell) == land.tiles.has(cell) }
+
   @roof = Map.of(
     canopy.keys(),
     cell => (cell, ease(@roof.get(cell) else 0.0, F64(canopy[cell]), seconds)),

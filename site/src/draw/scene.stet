@@ -31,6 +31,12 @@ pub data Scene {
 }
 
 pub fn draw_scene(pen: Pen, scene: Scene, camera: Placement, size: Point) {
+  // The ground is tinted just where the canopy's roof is.
+  claim before draw_footprint(_, _, cell) { scene.easing.roof.has(cell) }
+  claim every place, _ in scene.easing.roof { draw_footprint(cell: place) called }
+  claim before draw_canopy(_, roof, _) { identical(roof, scene.easing.roof) }
+  claim scene.game.is_crossed() or draw_canopy called
+
   // Signs are read from the land as the player has made it, or as it would be with the tile that's
   // being tried. Until the chick is across, every tile ahead of it has one, and so does each plume.
   spec valley = if scene.preview is some(preview) { preview.valley } else { scene.game.valley }
