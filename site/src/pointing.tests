@@ -56,3 +56,10 @@ test "on a phone, a tap lays a tile and an interrupted touch doesn't" {
   player.tab.finger_up()
   expect player.advice().starts_with("Ready to leap")
 }
+
+test "a screen reader is told the height on the sign, where the chick could also be higher" {
+  player = start(5)
+  player.touch(3, 2)
+  player.point_at(4, 1)
+  expect player.cursor() == "Column 5, lane 2. Ledge, land 4–5. Reached at height 4."
+}

@@ -86,6 +86,6 @@ pub view Stage() {
     on.keydown.enter={if not event.repeat { pointing.touch_cursor() }}
   ></canvas>
   <p id="cursor" class="sr-only" aria-live="polite">
-    if pointing.cursor is some(cell) { {describe_cell(session.game.valley, session.canopy, cell)} }
+    if pointing.cursor is some(cell) { {describe_cell(session.game.valley, @heights, cell)} }
   </p>
 }

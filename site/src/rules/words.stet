@@ -46,14 +46,14 @@ pub table kind_summary(kind: Kind) -> Str {
 }
 
 // All that the picture shows of one cell, for someone who can't see it.
-pub fn describe_cell(valley: Valley, canopy: Map<Cell, Int>, cell: Cell) -> Text {
+pub fn describe_cell(valley: Valley, heights: Map<Cell, Int>, cell: Cell) -> Text {
   land = if valley.tiles.get(cell) is some(tile) {
     "{tile.kind.title}, {tile_sign(valley, cell)}"
   } else {
     "Mist"
   }
 
-  reach = if canopy.get(cell) is some(height) {
+  reach = if heights.get(cell) is some(height) {
     "Reached at height {height}"
   } else {
     "Out of reach"
