@@ -63,3 +63,20 @@ test "a screen reader is told the height on the sign, where the chick could also
   player.point_at(4, 1)
   expect player.cursor() == "Column 5, lane 2. Ledge, land 4–5. Reached at height 4."
 }
+
+test "a pinch zooms in and lays nothing, and a tap then finds the cell where it has moved to" {
+  player = start(1)
+  middle = player.locate(middle_of(Cell { column: 4, lane: 3 }))
+  player.tab.finger_down(canvas, middle.x - 60.0, middle.y, finger: 1)
+  player.tab.finger_down(canvas, middle.x + 60.0, middle.y, finger: 2)
+  player.tab.finger_move(canvas, middle.x - 120.0, middle.y, finger: 1)
+  player.tab.finger_move(canvas, middle.x + 120.0, middle.y, finger: 2)
+  for finger in [1, 2] { player.tab.finger_up(finger: finger) }
+  expect player.hand() == "1 1 0 0 0 0"
+
+  // Everything is now twice as far from the middle, so (3, 2) is where (2, 1) was.
+  place = player.locate(middle_of(Cell { column: 2, lane: 1 }))
+  player.tab.finger_down(canvas, place.x, place.y)
+  player.tab.finger_up()
+  expect player.advice().ends_with("with 3 steps of clearance and 1 plume.")
+}
