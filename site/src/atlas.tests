@@ -1,7 +1,8 @@
-import test_tabs { css }
-import ./helpers { start }
+import json
+import test_tabs { css, open_tab, wait }
+import ./helpers { canvas, start }
 import ./rules/game { known_crossing }
-import ./rules/journey { level_of }
+import ./rules/journey { Journey, level_of }
 
 with test_tabs
 
@@ -35,4 +36,51 @@ test "starting again asks first" {
   expect player.hand() == "1 0 0 0 0 0"
   for button in ["Start again", "Clear it"] { player.tab.click(button) }
   expect player.hand() == "1 1 0 0 0 0"
+}
+
+test "a yes to starting again clears nothing if another tab has gone to a different valley" {
+  player = start(1)
+  player.touch(3, 2)
+  player.tab.click("Start again")
+  other = open_tab("/")
+  for button in ["Choose a valley", "Cool Water", "Hint"] { other.click(button) }
+  other.press_in(canvas, "enter")
+  player.tab.click("Clear it")
+  expect player.tab.texts(css("h2")) == ["2. Cool Water"] and player.hand() == "1 0 0 1 0 0"
+  for button in ["Choose a valley", "First Leap"] { player.tab.click(button) }
+  expect player.hand() == "1 0 0 0 0 0"
+}
+
+test "a tab that was asleep catches up with the save before it's played in" {
+  player = start(1)
+  player.tab.hide()
+  player.tab.store(:local, "journey", `{"current":2}`, is_heard: false)
+  player.tab.show()
+  expect player.tab.texts(css("h2")) == ["2. Cool Water"] and player.hand() == "1 0 0 2 0 0"
+}
+
+test "an undo in a tab that was asleep takes back one move, and not all that it missed" {
+  player = start(1)
+  player.touch(3, 2)
+  player.tab.hide()
+  var elsewhere = Journey {}
+  for move in known_crossing(level_of(1)) { elsewhere.play(move) }
+  player.tab.store(:local, "journey", json.encode(elsewhere), is_heard: false)
+  player.tab.show()
+  player.tab.click("Undo")
+  saved = json.decode<Journey>(player.tab.stored(:local, "journey") else "")
+  expect saved.moves().size == elsewhere.moves().size - 1
+}
+
+test "a flight waits while its tab is hidden, and then goes on" {
+  player = start(1)
+  player.touch(3, 2)
+  player.tab.click("Leap")
+  player.tab.hide()
+  wait(1m)
+  player.tab.show()
+  wait(500ms)
+  expect player.advice() == "Gliding…"
+  wait(3s)
+  expect player.tallies() == ["3 feathers · leap +1", "1 of 3 plumes"]
 }

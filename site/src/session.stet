@@ -149,6 +149,15 @@ task sing {
   if @game.valley.plumes.has(spot) { sound.chime([13, 15]) }
 }
 
+// A tab that the browser has frozen doesn't hear what the others save, and an undo there would take
+// back every move that it had missed.
+task catch_up {
+  loop {
+    await Window.wait_for(["visibilitychange", "pageshow"])
+    @saved.read_again()
+  }
+}
+
 fn stop_flying() { @game_at_leap = none }
 
 // Returns false, and tells the player why, if the move is refused.
