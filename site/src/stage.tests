@@ -99,6 +99,52 @@ test "a tile that's laid gets a sign with writing on it, on its own cell" {
   expect any x in -6..=6 { color_now(player, sign.moved(F64(x), 0.0)).b > 150 }
 }
 
+test "a tile is painted where it's laid, and a rock is as tall as its sign says" {
+  set_time_limit(60s)
+  player = start_still()
+  earth = TestColor { r: 84, g: 54, b: 47, a: 255 }
+  snow = TestColor { r: 244, g: 243, b: 251, a: 255 }
+  turf = TestColor { r: 181, g: 207, b: 124, a: 255 }
+  corner = ground(5, 4).moved(51.0, 0.0)
+  expect color_at(player, corner) != earth
+  player.touch(5, 4)
+  expect color_at(player, corner) == earth
+  for (column, lane, height, top) in [(7, 0, 6.0, snow), (4, 3, 3.0, turf)] {
+    for depth in [-7.0, 7.0] {
+      expect color_now(player, ground(column, lane).raised(height).moved(0.0, depth)) == top
+    }
+  }
+}
+
+test "a plume is painted at its height until the chick catches it" {
+  set_time_limit(60s)
+  player = start_still()
+  plume = ground(3, 2).raised(5.0)
+  player.touch(3, 2)
+  expect shows_plume(player, plume)
+  expect not shows_plume(player, plume.raised(-1.0)) and not shows_plume(player, plume.raised(1.0))
+  player.tab.click("Leap")
+  wait(2250ms)
+  expect player.advice() == "Gliding…" and not shows_plume(player, plume)
+  expect shows_plume(player, ground(6, 5).raised(5.0))
+}
+
+fn shows_plume(player: Player, middle: Point) -> Bool {
+  gold = TestColor { r: 255, g: 201, b: 51, a: 255 }
+  any x in -4..=4 { color_now(player, middle.moved(F64(x), 0.0)) == gold }
+}
+
+test "a hint marks its own cell, and the mist is lit where the held tile would help" {
+  set_time_limit(60s)
+  player = start_still()
+  expect color_at(player, ground(3, 6)).r > color_now(player, ground(5, 6)).r + 10
+  red = TestColor { r: 214, g: 69, b: 93, a: 255 }
+  rim = ground(3, 2).moved(50.0, 0.0)
+  expect color_now(player, rim) != red
+  player.tab.click("Hint")
+  expect color_at(player, rim) == red
+}
+
 // Whether there's fur just above this point, as there is when the chick's feet are at it. It tilts
 // as it flies, so this looks in three places.
 fn shows_chick(player: Player, feet: Point) -> Bool {
@@ -118,15 +164,19 @@ test "the chick is painted on its nest, then at each spot of its route, and then
   player.tab.click("Leap")
   route = [(1, 2, 4), (2, 1, 3), (3, 2, 5), (4, 3, 5)]
   var seen = List<(Int, Int, Int)>()
+  var frames_out_of_step = 0
   for _ in 0..33 {
     wait(1s / 12)
     for spot in route {
       feet = ground(spot.0, spot.1).raised(F64(spot.2))
       if seen.last() != spot and shows_chick(player, feet) { seen.push(spot) }
     }
+
+    // The plume is counted as the chick is seen to get to it.
+    if seen.has((3, 2, 5)) != (player.tallies()[1] == "1 of 3 plumes") { frames_out_of_step += 1 }
   }
 
-  expect seen == route
+  expect seen == route and frames_out_of_step <= 2
   expect shows_chick(player, ledge) and not shows_chick(player, nest)
 }
 
