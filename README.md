@@ -30,29 +30,37 @@ The brief leaves some things open, and they're decided like this:
 - **Clearance** is the least room under the chick over the tiles between its two ledges. A tie goes to the shorter route, and then to the one with more plumes.
 - **The chick waits for Leap,** so that you can finish building, but it chooses the route.
 - **A trip earns** tiles and three feathers. The chick jumps one step above its perch, and one more for every six feathers.
-- **A plume** is caught by gliding over its cell at exactly its height.
+- **A plume** is caught by gliding over its cell at exactly its height. One over either of the route's ledges counts too.
 - **A new tile** has to share an edge with the land. A ledge can't share one with another ledge, and has to leave the eyrie downwind of it.
 
 ## What's proved
 
-These hold for any valley, whenever the call returns. That the search ends, and that nothing overflows, is only tested. site/src/rules/flight.stet defines a flight, as whole steps that change by each tile's lift.
+These hold for any valley and after any moves, whenever the call returns. That the search ends, and that nothing panics or overflows, is only tested. site/src/rules/flight.stet defines a flight, as whole steps that change by each tile's lift.
 
-- The canopy never includes unreachable ground: each of its cells can be reached at the height that it gives. It also leaves out nowhere that can be reached, and no flight goes above it.
-- A route is found exactly when there's a trip to a safe ledge. It's such a trip, and no trip to any ledge has more clearance.
-- The chick leaps exactly when it has a route, and lands where that ends. It always rests on a ledge, and each is further downwind than the last.
-- Every trip earns at least one tile, and three feathers.
-- Only fields and slopes lift the chick, they always do, and only lakes sink it by more than a step.
-- Laying a tile takes just that one from your hand and covers no other, and picking it up gives it back. A refused attempt to lay, pick up or leap leaves the game as it was.
+- **The land.** Each tile has the lift in the table, and one that you lay has the height there.
+- **The canopy** never includes unreachable ground: each of its cells can be reached at the height that it gives. It also leaves out nowhere that can be reached, and no flight goes above it. That's from the top of the chick's jump, or in flight from the spot that the page passes in. Passing the right spot is only tested.
+- **The chick leaps** exactly when there's a trip to a safe ledge, and lands where its route ends. No trip has more clearance, and ties go as the rules say. It always rests on a ledge, and each is further downwind than the last.
+- **A leap catches** just the plumes on its route, which is as many as the route counted.
+- **Every trip earns** at least one tile, and three feathers. Nothing else earns a feather, and the chick's jump is as high as the rules say.
+- **A tile can be laid** exactly where the rules allow, and picked up only until the next leap. Either move takes that one tile between your hand and its cell, and leaves the chick, the plumes and every other cell alone. The land that a valley begins with never changes, and a refused move leaves the game as it was.
+- **A move or an undo** never touches another valley's saved game, or lowers a best crossing.
+- **A sign** says just what the chick gains or loses over its tile, or the heights that it can land from.
+- **The picture** is drawn from a scene. Until the chick is across, each of the scene's plumes gets a sign, and so does every tile downwind of the perch, with the height that the scene has for it. The tiles are the game's as they are now, or the preview's if there is one. The ground is tinted under just the cells of the scene's roof, and each update gives that roof just the cells of the canopy. These proofs stop at the calls that draw. What the page puts in the scene, and where the paint goes, are only tested.
 
 ## What's only tested
 
-- The exact numbers in the table, the height that the chick starts from, the ties between routes, where a tile may be laid, and plumes.
-- That all 84 valleys can be crossed with three plumes, and that the hints get there after random play.
-- The page: its counts and messages, the mouse, touch and keyboard, saving, and a second tab.
-- The picture. Tests read a few pixels of the canopy and the route, and check the words that go on the signs, but don't read those back from the canvas. The rest of it was checked by eye. Zooming isn't tested, and nobody has listened to the sound.
+No rule is left to a check at run time.
+
+- That all 84 valleys can be crossed with three plumes, that they haven't changed since games were first saved, and that the hints get there after random play.
+- That a save gives back the game that was played, and an undo the one before.
+- The canopy in flight. After every event of every page test, two claims in session.stet check that it starts at the chick's height, and has nothing that was out of reach from the perch.
+- The page: its counts and messages, the numbers on the cards and in the help, the preview, the mouse, touch, pinching and keyboard, saving, a second tab and one that was asleep.
+- The picture. Tests read back the words that a frame paints: at rest, in a preview and in flight. They follow the chick's path in every valley. In the first valley they read a few pixels each of the chick, the canopy, the route, a sign, a laid tile, two rocks, the plumes and a hint. The scenery was only checked by eye.
+
+The mouse wheel isn't tested, and nobody has listened to the sound.
 
 ## The code
 
-In site/src, rules/ has the game as plain functions, and draw/ paints it. session.stet holds the state, and the other files are the views and the input. A save is a valley's number and the moves made in it, so changing a valley or the generator cuts its saved game short at the first move that no longer works.
+In site/src, rules/ has the game as plain functions, and draw/ paints it. Words are painted through the port `Lettering`, so that a test can read them. session.stet holds the state, and the other files are the views and the input. A save is a valley's number and the moves made in it, so changing a valley or the generator cuts its saved game short at the first move that no longer works.
 
 It uses Stet's look, icons, dialog, toasts, tooltips, shortcuts and extra/gestures. It leaves out extra/zoomable, which would stretch the canvas and not redraw it, and extra/undo, since the saved moves already give an undo that outlasts a reload.
