@@ -49,9 +49,7 @@ These hold for any valley and after any moves, whenever the call returns. That t
 
 ## What's only tested
 
-No rule is left to a check at run time.
-
-- That all 84 valleys can be crossed with three plumes, that they haven't changed since games were first saved, and that the hints get there after random play.
+- That all 84 valleys can be crossed with three plumes, that they haven't changed since games were first saved, and that the hints get there after random play. A wild valley is also checked at run time: it's crossed each time that it's made.
 - That a save gives back the game that was played, and an undo the one before.
 - The canopy in flight. After every event of every page test, two claims in session.stet check that it starts at the chick's height, and has nothing that was out of reach from the perch.
 - The page: its counts and messages, the numbers on the cards and in the help, the preview, the mouse, touch, pinching and keyboard, saving, a second tab and one that was asleep.
