@@ -143,3 +143,14 @@ test "all through a flight, the canopy is worked out from the height that the ch
   expect frames >= 10
   expect player.tallies()[0] == "3 feathers · leap +1"
 }
+
+test "a move outlasts a crash of the browser" {
+  player = start(1)
+  player.touch(3, 2)
+
+  // A test can't kill the browser, so this does what that would: it takes the last minute of
+  // :local.
+  player.tab.store(:local, "journey", none, is_heard: false)
+  player.tab.reload()
+  expect player.hand() == "1 0 0 0 0 0"
+}
