@@ -154,3 +154,19 @@ test "a move outlasts a crash of the browser" {
   player.tab.reload()
   expect player.hand() == "1 0 0 0 0 0"
 }
+
+test "a game that an earlier version saved is carried on, with its other valleys" {
+  player = start(1)
+  older =
+    `{"visits":[[1,{"moves":[{"lay":["field",{"column":3,"lane":2}]}]}],[2,{"most_plumes":2}]]}`
+  player.tab.store(:unsent, "journey", none)
+  player.tab.store(:local, "journey", older)
+  player.tab.reload()
+  wait(1s)
+  expect player.hand() == "1 0 0 0 0 0"
+  player.touch(3, 4)
+  player.tab.reload()
+  expect player.hand() == "0 0 0 0 0 0" and player.tab.stored(:local, "journey") == older
+  player.tab.click("Choose a valley")
+  expect player.tab.name_of(css(".atlas .plumes")) == "Crossed with 2 plumes"
+}

@@ -54,7 +54,7 @@ test "a yes to starting again clears nothing if another tab has gone to a differ
 test "a tab that was asleep catches up with the save before it's played in" {
   player = start(1)
   player.tab.hide()
-  player.tab.store(:local, "journey", `{"current":2}`, is_heard: false)
+  player.tab.store(:unsent, "journey", `{"current":2}`, is_heard: false)
   player.tab.show()
   expect player.tab.texts(css("h2")) == ["2. Cool Water"] and player.hand() == "1 0 0 2 0 0"
 }
@@ -65,10 +65,10 @@ test "an undo in a tab that was asleep takes back one move, and not all that it 
   player.tab.hide()
   var elsewhere = Journey {}
   for move in known_crossing(level_of(1)) { elsewhere.play(move) }
-  player.tab.store(:local, "journey", json.encode(elsewhere), is_heard: false)
+  player.tab.store(:unsent, "journey", json.encode(elsewhere), is_heard: false)
   player.tab.show()
   player.tab.click("Undo")
-  saved = json.decode<Journey>(player.tab.stored(:local, "journey") else "")
+  saved = json.decode<Journey>(player.tab.stored(:unsent, "journey") else "")
   expect saved.moves().size == elsewhere.moves().size - 1
 }
 

@@ -12,9 +12,9 @@ pub data Player { tab: BrowserTab, number: ValleyNumber }
 
 pub fn start(number: ValleyNumber) -> Player {
   tab = open_blank_tab()
-  tab.store(:local, "journey", "\{\"current\":{number}}")
   tab.set_frame_rate(4)
   tab.visit("/")
+  tab.store(:unsent, "journey", "\{\"current\":{number}}")
   wait(1s)
   Player { tab, number }
 }

@@ -11,7 +11,13 @@ import ./sound
 
 const tiles_per_second = 2.4
 
-live saved = storage.slot("journey", Journey {}, on.outside_change: stop_flying())
+// Only the area :unsent outlasts a crash of the browser. Earlier versions saved in :local, so that
+// stands in until something has been saved here.
+live older_save = storage.slot("journey", Journey {})
+
+live saved =
+  storage.slot("journey", @older_save.value, area: :unsent, on.outside_change: stop_flying())
+
 var chosen = Kind.field
 var journey_at_hint: Journey? = none
 var game_at_leap: Game? = none

@@ -183,7 +183,7 @@ test "the chick is painted on its nest, then at each spot of its route, and then
 test "a damaged save gives a new game" {
   player = start(3)
   player.tab.store(
-    :local,
+    :unsent,
     "journey",
     each(`{"current":0}`, "[", `{"visits":[[1,{"moves":["leap"]}]]}`),
   )
