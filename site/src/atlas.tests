@@ -84,3 +84,13 @@ test "a flight waits while its tab is hidden, and then goes on" {
   wait(3s)
   expect player.tallies() == ["3 feathers · leap +1", "1 of 3 plumes"]
 }
+
+test "an undo doesn't clear a valley that another tab has just gone to" {
+  player = start(1)
+  player.touch(3, 2)
+  var elsewhere = Journey { current: 2 }
+  for move in known_crossing(level_of(2)) { elsewhere.play(move) }
+  player.tab.store(:unsent, "journey", json.encode(elsewhere), is_heard: false)
+  player.tab.click("Undo")
+  expect json.decode<Journey>(player.tab.stored(:unsent, "journey") else "") == elsewhere
+}
