@@ -1,6 +1,7 @@
 import json
 import test_tabs { css, open_tab, wait }
 import ./helpers { canvas, start }
+import ./rules/advice { advice_for }
 import ./rules/game { known_crossing }
 import ./rules/journey { Journey, level_of }
 
@@ -93,4 +94,22 @@ test "an undo doesn't clear a valley that another tab has just gone to" {
   player.tab.store(:unsent, "journey", json.encode(elsewhere), is_heard: false)
   player.tab.click("Undo")
   expect json.decode<Journey>(player.tab.stored(:unsent, "journey") else "") == elsewhere
+}
+
+test "whatever is done to a game that's out of date, the tab only catches up with the save" {
+  set_time_limit(120s)
+  player = start(1)
+  player.touch(3, 2)
+  var elsewhere = Journey { current: each(1, 2) }
+  for move in known_crossing(level_of(elsewhere.current))[..2] { elsewhere.play(move) }
+  player.tab.store(:unsent, "journey", json.encode(elsewhere), is_heard: false)
+  match each("lay", "pick up", "start again", "Leap", "Undo") {
+    "lay" => player.touch(3, 4)
+    "pick up" => player.touch(3, 2)
+    "start again" => for button in ["Start again", "Clear it"] { player.tab.click(button) }
+    button => player.tab.click(button)
+  }
+
+  expect json.decode<Journey>(player.tab.stored(:unsent, "journey") else "") == elsewhere
+  expect player.advice() == advice_for(elsewhere.game())
 }
