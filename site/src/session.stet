@@ -95,7 +95,7 @@ pub fn touch(cell: Cell) {
 }
 
 pub fn undo() {
-  if not @can_undo { return }
+  if not @can_undo or not is_up_to_date() { return }
   count = @game.moves.size - 1
   @saved.change(it => it.rewind_to(count))
 }
@@ -113,7 +113,7 @@ pub action start_again() {
   }
 
   // Another tab may have moved on to a different valley while the question was up.
-  if number != @journey.current { return }
+  if number != @journey.current or not is_up_to_date() { return }
   stop_flying()
   @saved.change(it => it.rewind_to(0))
 }
@@ -155,8 +155,7 @@ task sing {
   if @game.valley.plumes.has(spot) { sound.chime([13, 15]) }
 }
 
-// A tab that the browser has frozen doesn't hear what the others save, and an undo there would take
-// back every move that it had missed.
+// A tab that the browser has frozen doesn't hear what the others save.
 task catch_up {
   loop {
     await Window.wait_for(["visibilitychange", "pageshow"])
@@ -166,8 +165,17 @@ task catch_up {
 
 fn stop_flying() { @game_at_leap = none }
 
-// Returns false, and tells the player why, if the move is refused.
+// A change is made to the newest save, but the player meant it for the game that's shown. If those
+// differ, this shows the newer one and returns false.
+fn is_up_to_date() -> Bool {
+  shown = copy @journey
+  @saved.read_again()
+  @journey == shown
+}
+
+// Returns whether the move was made. If the rules refuse it, the player is told why.
 fn play(move: Move) -> Bool {
+  if not is_up_to_date() { return false }
   @saved.change(it => it.play(move)) catch refusal {
     toasts.show(refusal.message, duration: 3s)
     return false
