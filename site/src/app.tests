@@ -170,3 +170,11 @@ test "a game that an earlier version saved is carried on, with its other valleys
   player.tab.click("Choose a valley")
   expect player.tab.name_of(css(".atlas .plumes")) == "Crossed with 2 plumes"
 }
+
+test "a tab that was asleep is silent if the sound was turned off meanwhile" {
+  tab = start(1).tab
+  tab.hide()
+  tab.store(:local, "muted", "true", is_heard: false)
+  tab.show()
+  expect tab.attribute("Sound", "aria-pressed") == "false"
+}
