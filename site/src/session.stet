@@ -160,6 +160,7 @@ task catch_up {
   loop {
     await Window.wait_for(["visibilitychange", "pageshow"])
     @saved.read_again()
+    sound.read_setting_again()
   }
 }
 

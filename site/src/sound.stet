@@ -14,6 +14,8 @@ var audio: AudioContext? = none
 
 pub fn toggle() { @muted.set(@is_on) }
 
+pub fn read_setting_again() { @muted.read_again() }
+
 // Plays the notes for these heights, one after another.
 pub fn chime(heights: [Int]) {
   if not @is_on { return }
