@@ -80,3 +80,15 @@ test "a pinch zooms in and lays nothing, and a tap then finds the cell where it 
   player.tab.finger_up()
   expect player.advice().ends_with("with 3 steps of clearance and 1 plume.")
 }
+
+test "H and then Enter lays the hinted tile" {
+  player = start(1)
+  for key in ["h", "enter"] { player.tab.press(key) }
+  expect player.advice().ends_with("with 3 steps of clearance and 1 plume.")
+}
+
+test "asking for the same hint again goes back to its cell" {
+  player = start(1)
+  for key in ["h", "down", "h"] { player.tab.press(key) }
+  expect player.cursor().starts_with("Column 4, lane 3.")
+}
