@@ -92,3 +92,17 @@ test "asking for the same hint again goes back to its cell" {
   for key in ["h", "down", "h"] { player.tab.press(key) }
   expect player.cursor().starts_with("Column 4, lane 3.")
 }
+
+test "wherever the focus and the cursor were, Enter follows a hint" {
+  set_time_limit(120s)
+  player = start(2)
+  player.tab.click("Lake")
+  player.touch(3, 2)
+  for focused in [canvas, "Undo", "Meadow", "Start again", "Hint"] {
+    for key in ["h", "down"] { player.tab.press(key) }
+    player.tab.press_in(focused, if focused == "Hint" { "enter" } else { "h" })
+    player.tab.press("enter")
+    expect player.cursor().starts_with("Column 5, lane 4. Lake")
+    player.tab.click("Undo")
+  }
+}
