@@ -5,6 +5,7 @@ import ./atlas { Plumes }
 import ./draw/pen { Pen }
 import ./draw/space { Point }
 import ./draw/tiles { draw_sample }
+import ./pointing
 import ./rules/advice { advice_for }
 import ./rules/valley { Kind }
 import ./rules/words { kind_summary }
@@ -38,7 +39,7 @@ view Controls() {
       <button disabled={not session.can_undo} on.click={session.undo()}>
         <Icon name={icons.undo_2}/>"Undo"
       </button>
-      <button disabled={session.is_flying} on.click={session.ask_for_hint()}>
+      <button disabled={session.is_flying} on.click={pointing.show_hint()}>
         <Icon name={icons.lightbulb}/>"Hint"
       </button>
     </div>

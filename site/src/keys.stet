@@ -30,6 +30,6 @@ pub fn press(event: KeyEvent) {
     :step(across, down) => pointing.step_cursor(across, down)
     :leap => session.leap()
     :undo => session.undo()
-    :hint => session.ask_for_hint()
+    :hint => pointing.show_hint()
   }
 }

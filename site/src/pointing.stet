@@ -26,6 +26,7 @@ fn aim_at(column: F64) {
 fn put_cursor(cell: Cell) {
   @cursor = cell
   aim_at(F64(cell.column - 3))
+  Window.focus("valley")
 }
 
 task follow_chick {
@@ -35,9 +36,9 @@ task follow_chick {
   @cursor = none
 }
 
-task follow_hint {
-  restart on session.hinted_cell
-
+// If the hint is to lay a tile, this goes to its cell, so that Enter will lay it.
+pub fn show_hint() {
+  session.ask_for_hint()
   if session.hinted_cell is some(cell) { put_cursor(cell) }
 }
 
@@ -90,7 +91,6 @@ pub fn step_cursor(across: Int, down: Int) {
   zigzag = if from.lane % 2 == 0 and from.lane + 1 < lane_count { 1 } else { -1 }
   next = Cell { column: from.column + across, lane: from.lane + 2 * down + across.abs() * zigzag }
   put_cursor(if next.is_within(session.game.level.column_count()) { next } else { from })
-  Window.focus("valley")
 }
 
 pub fn touch_cursor() {
