@@ -106,3 +106,11 @@ test "wherever the focus and the cursor were, Enter follows a hint" {
     player.tab.click("Undo")
   }
 }
+
+test "the wheel moves the valley, and the cursor stays under the mouse" {
+  player = start(1)
+  player.point_at(3, 2)
+  two_columns = player.locate(middle_of(Cell { column: 2, lane: 0 })) - player.locate(Point {})
+  player.tab.scroll_by(canvas, two_columns.x, 0.0)
+  expect player.cursor().starts_with("Column 6, lane 3.")
+}
