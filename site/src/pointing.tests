@@ -114,3 +114,22 @@ test "the wheel moves the valley, and the cursor stays under the mouse" {
   player.tab.scroll_by(canvas, two_columns.x, 0.0)
   expect player.cursor().starts_with("Column 6, lane 3.")
 }
+
+test "whatever changes under a mouse that's still, the cursor is where a nudge would put it" {
+  set_time_limit(120s)
+  player = start(7)
+  player.tab.click("Cliff")
+  player.touch(2, 3)
+  face = player.locate(middle_of(Cell { column: 2, lane: 3 }, height: 3))
+  player.tab.point_at(canvas, face.x, face.y)
+  match each("wheel", "undo", "resize") {
+    "wheel" => player.tab.scroll_by(canvas, 0.0, 100.0)
+    "undo" => player.tab.press("ctrl+z")
+    else => player.tab.resize(1280, 600)
+  }
+
+  wait(500ms)
+  shown = player.cursor()
+  player.tab.point_at(canvas, face.x + 1.0, face.y)
+  expect shown == player.cursor() and not shown.starts_with("Column 3, lane 4.")
+}
