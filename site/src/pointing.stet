@@ -6,8 +6,11 @@ import ./draw/space { Point, half_width }
 import ./rules/cell { Cell, lane_count }
 import ./session
 
+// A mouse points at a place on the canvas, whichever cell comes to be there.
+type Target = mouse(Point) | cell(Cell)
+
 pub var size = Point(1.0, 1.0)
-pub var cursor: Cell? = none
+var target: Target? = none
 var pointers = Pointers.new()
 
 // The camera glides toward a column, unless the player has put it somewhere by hand.
@@ -18,13 +21,19 @@ var moved_camera: Placement? = none
 pub live camera: Placement =
   @moved_camera else framing(session.game.level, @size, Point(@shown_column * half_width, 0.0))
 
+pub live cursor: Cell? = match @target {
+  some(:mouse(place)) => cell_under(place)
+  some(:cell(cell)) => cell
+  none => none
+}
+
 fn aim_at(column: F64) {
   @aimed_column = column
   @moved_camera = none
 }
 
 fn put_cursor(cell: Cell) {
-  @cursor = cell
+  @target = :cell(cell)
   aim_at(F64(cell.column - 3))
   Window.focus("valley")
 }
@@ -33,7 +42,7 @@ task follow_chick {
   restart on session.journey.current, session.game.perch
 
   aim_at(F64(session.game.perch.column))
-  @cursor = none
+  @target = none
 }
 
 // If the hint is to lay a tile, this goes to its cell, so that Enter will lay it.
@@ -52,8 +61,8 @@ pub fn advance(canvas_size: Point, seconds: F64) {
   @shown_column = ease(@shown_column, @aimed_column, seconds)
 }
 
-fn cell_under(event: PointerEvent) -> Cell? {
-  (x, y) = @camera.point_under(event.x, event.y)
+fn cell_under(place: Point) -> Cell? {
+  (x, y) = @camera.point_under(place.x, place.y)
   cell_at(session.game, Point(x, y))
 }
 
@@ -69,16 +78,18 @@ pub fn press(event: PointerEvent) {
 
 pub fn move(event: PointerEvent) {
   if @pointers.move(event) is some(motion) { move_camera(motion) }
-  @cursor = if event.touch { none } else { cell_under(event) }
+  @target = if event.touch { none } else { :mouse(Point(event.x, event.y)) }
 }
 
 pub fn lift(event: PointerEvent) {
-  if @pointers.lift(event) and cell_under(event) is some(cell) { session.touch(cell) }
+  if @pointers.lift(event) and cell_under(Point(event.x, event.y)) is some(cell) {
+    session.touch(cell)
+  }
 }
 
 pub fn cancel(event: PointerEvent) { @pointers.cancel(event) }
 
-pub fn leave() { @cursor = none }
+pub fn leave() { @target = none }
 
 pub fn wheel(event: PointerEvent) {
   event.prevent_default()
