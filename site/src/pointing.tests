@@ -1,6 +1,6 @@
 import test_tabs { css, wait }
 import ./draw/space { middle_of }
-import ./helpers { canvas, start }
+import ./helpers { Player, canvas, start }
 
 with test_tabs
 
@@ -132,4 +132,18 @@ test "whatever changes under a mouse that's still, the cursor is where a nudge w
   shown = player.cursor()
   player.tab.point_at(canvas, face.x + 1.0, face.y)
   expect shown == player.cursor() and not shown.starts_with("Column 3, lane 4.")
+}
+
+// What the mouse finds this far right of the canvas's middle, in columns as they are with no zoom.
+fn right_of_middle(player: Player, columns: F64) -> Text {
+  box = player.tab.bounding_box(canvas)
+  column = player.locate(middle_of(Cell { column: 1, lane: 0 })) - player.locate(Point {})
+  player.tab.point_at(canvas, box.width / 2.0 + columns * column.x, box.height / 2.0)
+  player.cursor()
+}
+
+test "the keyboard zooms in on the chick" {
+  player = start(1)
+  player.tab.press("+")
+  expect right_of_middle(player, 6.0).starts_with("Column 5, lane 4.")
 }
