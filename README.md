@@ -10,7 +10,7 @@ It's written in Stet. Stet's pages are experimental, and this one has only been 
 
 ## How to play
 
-Choose a tile, and click the mist beside the land to lay it. Click it again to pick it up. When a red route appears, press **Leap**. Drag to look around, and pinch or Ctrl-scroll to zoom. With a keyboard, the arrows move, 1 to 6 choose a tile, Enter lays it, L leaps, H gives a hint and Ctrl+Z undoes. Each move is saved in the browser, where it outlasts a crash.
+Choose a tile, and click the mist beside the land to lay it. Click it again to pick it up. When a red route appears, press **Leap**. Drag to look around, and pinch or Ctrl-scroll to zoom. With a keyboard, the arrows move, + and − zoom, 1 to 6 choose a tile, Enter lays it, L leaps, H gives a hint and Ctrl+Z undoes. Each move is saved in the browser, where it outlasts a crash.
 
 ## The rules
 

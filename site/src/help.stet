@@ -45,6 +45,7 @@ pub view Help(on.close) {
     <p>
       "Click a tile that you've just laid to pick it up. Drag to look around, and pinch to zoom. "
       "With a keyboard, the arrows move, "
+      <KeyCaps keys="plus"/> " and " <KeyCaps keys="-"/> " zoom, "
       <KeyCaps keys="1"/>
       " to "
       <KeyCaps keys="6"/>

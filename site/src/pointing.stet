@@ -1,6 +1,6 @@
 // Where the player is looking and pointing, by mouse, finger or keyboard.
 import extra/gestures { Motion, Placement, Pointers }
-import ./draw/camera { cell_at, framing, kept_in_view }
+import ./draw/camera { cell_at, centered_on, framing, kept_in_view }
 import ./draw/easing { ease }
 import ./draw/space { Point, half_width }
 import ./rules/cell { Cell, lane_count }
@@ -18,8 +18,9 @@ var aimed_column = 0.0
 var shown_column = 0.0
 var moved_camera: Placement? = none
 
-pub live camera: Placement =
-  @moved_camera else framing(session.game.level, @size, Point(@shown_column * half_width, 0.0))
+live gliding_camera = framing(session.game.level, @size, Point(@shown_column * half_width, 0.0))
+pub live camera: Placement = @moved_camera else @gliding_camera
+live is_zoomed = (@camera.scale - @gliding_camera.scale).abs() > 0.01
 
 pub live cursor: Cell? = match @target {
   some(:mouse(place)) => cell_under(place)
@@ -34,8 +35,12 @@ fn aim_at(column: F64) {
 
 fn put_cursor(cell: Cell) {
   @target = :cell(cell)
-  aim_at(F64(cell.column - 3))
   Window.focus("valley")
+  if @is_zoomed {
+    @moved_camera = centered_on(cell, @size, @camera.scale)
+  } else {
+    aim_at(F64(cell.column - 3))
+  }
 }
 
 task follow_chick {
@@ -94,6 +99,12 @@ pub fn leave() { @target = none }
 pub fn wheel(event: PointerEvent) {
   event.prevent_default()
   move_camera(gestures.wheel(event))
+}
+
+pub fn zoom(scale: F64) {
+  cell = @cursor else session.game.perch
+  move_camera(Motion { x: 0.0, y: 0.0, scale })
+  put_cursor(cell)
 }
 
 // Cells in neighboring columns are never in the same lane, so the cursor zigzags as it goes across.

@@ -144,14 +144,14 @@ fn right_of_middle(player: Player, columns: F64) -> Text {
 
 test "the keyboard zooms in on the chick" {
   player = start(1)
-  player.tab.press("+")
+  player.tab.press("=")
   expect right_of_middle(player, 6.0).starts_with("Column 5, lane 4.")
 }
 
 test "at any zoom, the arrows and a hint keep that zoom, and bring their cell to the middle" {
   set_time_limit(120s)
   player = start(1)
-  (zooming, scale) = each(("+", 1.5), ("= =", 2.25), ("+ - -", 1.0 / 1.5))
+  (zooming, scale) = each(("=", 1.5), ("= =", 2.25), ("= - -", 1.0 / 1.5))
   for key in zooming.words() { player.tab.press(key) }
   for _ in 0..2 { player.tab.press("right") }
   expect right_of_middle(player, 4.0 * scale).starts_with("Column 7, lane 4.")

@@ -29,6 +29,11 @@ pub fn framing(level: Level, size: Point, focus: Point) -> Placement {
   Placement { x: -start * scale, y: spare * 0.7 - top * scale, scale }
 }
 
+pub fn centered_on(cell: Cell, size: Point, scale: F64) -> Placement {
+  origin = size / 2.0 - middle_of(cell) * scale
+  Placement { x: origin.x, y: origin.y, scale }
+}
+
 // However far the picture is dragged, the middle of the canvas stays over the valley.
 pub fn kept_in_view(camera: Placement, level: Level, size: Point) -> Placement {
   middle = size / 2.0
