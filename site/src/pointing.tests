@@ -158,3 +158,14 @@ test "at any zoom, the arrows and a hint keep that zoom, and bring their cell to
   player.tab.press("h")
   expect right_of_middle(player, 4.0 * scale).starts_with("Column 8, lane 3.")
 }
+
+test "a ledge is picked up by a click on the back of its top" {
+  player = start(7)
+  player.tab.click("Ledge")
+  player.touch(2, 5)
+  top = player.locate(middle_of(Cell { column: 2, lane: 5 }, height: 2).moved(0.0, -9.0))
+  player.tab.point_at(canvas, top.x, top.y)
+  player.tab.pointer_down()
+  player.tab.pointer_up()
+  expect player.hand() == "3 3 1 2 1 2"
+}
