@@ -1,6 +1,10 @@
 import test_tabs { TestColor, wait }
+import ./draw/camera { cell_at }
 import ./draw/space { middle_of }
 import ./helpers { Player, canvas, start }
+import ./rules/game { Game }
+import ./rules/journey { level_of }
+import ./rules/valley { Kind }
 
 with test_tabs
 
@@ -194,4 +198,39 @@ test "a damaged save gives a new game" {
 test "random clicks and keys don't break the page" {
   set_time_limit(120s)
   start(each(5, 7)).tab.run_random_steps(50)
+}
+
+test "a loose tile takes a click wherever it's painted, and nowhere that it isn't" {
+  set_time_limit(120s)
+  (kind, paints) = each(
+    (Kind.cliff, "555879 696b8b 85849f a29db2 c0bccb"),
+    (Kind.ledge, "9f6557 bb7c60 db9c70 efb983 f8dcaa b5cf7c"),
+    (Kind.slope, "b99774 ccd372"),
+  )
+
+  player = start(7)
+  player.tab.set_reduced_motion(true)
+  cell = Cell { column: 18, lane: 5 }
+  bare = Game(level_of(7))
+  laid = Game.replay(bare.level, [:lay(kind, cell)])
+
+  // These are over the cells behind it.
+  points = List
+    .filled_by(80, i => ground(18, 5).moved(F64(i % 10 * 9 - 40), F64(-9 - i / 10 * 10)))
+    .filter(point => cell_at(bare, point) != cell)
+  _ = color_at(player, points[0])
+  before = points.map(point => color_now(player, point))
+  player.play(laid.moves)
+  _ = color_at(player, points[0])
+  var painted = 0
+  for i, point in points {
+    color = color_now(player, point)
+    if color == before[i] { expect cell_at(laid, point) == cell_at(bare, point) }
+    if paints.contains("{color.r.hex(2)}{color.g.hex(2)}{color.b.hex(2)}") {
+      expect cell_at(laid, point) == cell
+      painted += 1
+    }
+  }
+
+  expect painted >= 5
 }
