@@ -4,7 +4,7 @@ import ../rules/cell { Cell, cells_within }
 import ../rules/game { Game }
 import ../rules/level { Level }
 import ./space { Point, half_depth, half_width, middle_of }
-import ./tiles { rock_top }
+import ./tiles { covers }
 
 // The picture's height, from the top of the sky that's flown in to the valley's near edge.
 const top = -210.0
@@ -45,21 +45,16 @@ pub fn kept_in_view(camera: Placement, level: Level, size: Point) -> Placement {
   }
 }
 
-// The cell that a point of the picture belongs to. Only a rock that can be picked up gets in the
+// The cell that a point of the picture belongs to. Only a tile that can be picked up gets in the
 // way of the ground behind it.
 pub fn cell_at(game: Game, point: Point) -> Cell? {
   cells = cells_within(game.level.column_count())
-  rock = cells.last_where(
-    cell => game.loose.has(cell) and is_on_rock(cell, game.valley.tiles[cell].height, point)
+  standing = cells.last_where(
+    cell => game.loose.has(cell) and covers(game.valley, cell, point - middle_of(cell))
   )
-  if rock is not none { return rock }
+  if standing is not none { return standing }
   cells.first_where(cell => {
     offset = point - middle_of(cell)
     offset.x.abs() / half_width + offset.y.abs() / half_depth <= 1.0
   })
-}
-
-fn is_on_rock(cell: Cell, height: Int, point: Point) -> Bool {
-  summit = middle_of(cell, height: height)
-  (point.x - summit.x).abs() <= rock_top and summit.y <= point.y <= middle_of(cell).y
 }

@@ -17,6 +17,18 @@ pub fn Point.raised(self, steps: F64) -> Point { @moved(0.0, -steps * step_heigh
 
 pub fn Point.toward(self, other: Point, share: F64) -> Point { self + (other - self) * share }
 
+// A line going right from a point that's inside a polygon crosses an odd number of its edges.
+pub fn Point.is_inside(self, corners: [Point]) -> Bool {
+  var crossings = 0
+  for i, from in corners {
+    to = corners[(i + 1) % corners.size]
+    if (from.y > @y) == (to.y > @y) { continue }
+    if @x < from.toward(to, (@y - from.y) / (to.y - from.y)).x { crossings += 1 }
+  }
+
+  crossings % 2 == 1
+}
+
 // The middle of a cell, so many steps above the valley's floor.
 pub fn middle_of(cell: Cell, height: Int = 0) -> Point {
   Point(F64(cell.column) * half_width, F64(cell.lane) * half_depth).raised(F64(height))

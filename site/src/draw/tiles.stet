@@ -6,7 +6,7 @@ import ./pen { Pen }
 import ./space { Point, diamond, fraction, on_tile, scatter }
 
 // Rocks narrow toward the top, so that they hide less of what's behind them.
-pub const rock_top = 25.0
+const rock_top = 25.0
 const rock_foot = 34.0
 
 const floor = diamond(Point {})
@@ -14,11 +14,11 @@ const floor = diamond(Point {})
 // Whatever is on a tile's floor or stands above it.
 pub fn draw_features(pen: Pen, valley: Valley, cell: Cell, seconds: F64) {
   Tile { kind, height } = valley.tiles.get(cell) else return
-  seed = cell.column * 7 + cell.lane
+  seed = seed_of(cell)
   match kind {
     :meadow => draw_meadow(pen, seed)
     :field => draw_field(pen)
-    :slope => draw_slope(pen, faces_front: valley.has(:cliff, cell.downwind(:right)))
+    :slope => draw_slope(pen, valley, cell)
     :lake => draw_lake(pen, valley, cell, seed, seconds)
     :cliff => draw_cliff(pen, height, seed)
     :ledge => draw_ledge(pen, height, seed)
@@ -27,6 +27,24 @@ pub fn draw_features(pen: Pen, valley: Valley, cell: Cell, seconds: F64) {
   lift = valley.lift(cell)
   if lift > 0 or kind == :lake { draw_draft(pen, lift, seed, seconds) }
 }
+
+// Whether a tile's rock or ramp is painted over this point, which is measured from the same origin.
+pub fn covers(valley: Valley, cell: Cell, point: Point) -> Bool {
+  Tile { kind, height } = valley.tiles[cell]
+  match kind {
+    :meadow | :field | :lake => false
+    :slope => {
+      [_, _, right, front] = floor
+      [left, near, far, low] = ramp(valley, cell)
+      point.is_inside([left, near, far, low]) or point.is_inside([front, right, far])
+    }
+    :cliff | :ledge => any layer in 0..=height {
+      point.is_inside(rock_ring(layer, height, seed_of(cell)))
+    }
+  }
+}
+
+fn seed_of(cell: Cell) -> Int { cell.column * 7 + cell.lane }
 
 pub fn draw_floor(pen: Pen, valley: Valley, cell: Cell) {
   tile = valley.tiles.get(cell) else return
@@ -80,11 +98,19 @@ fn draw_field(pen: Pen) {
   }
 }
 
-// A ramp that rises toward one of its downwind edges.
-fn draw_slope(pen: Pen, faces_front: Bool = false) {
+fn rises_to_front(valley: Valley, cell: Cell) -> Bool { valley.has(:cliff, cell.downwind(:right)) }
+
+// The corners of a slope, which rises toward one of its downwind edges.
+fn ramp(valley: Valley, cell: Cell) -> [Point; 4] {
   [left, back, right, front] = floor
-  (low, high) = if faces_front { (back, front) } else { (front, back) }
-  (near, far) = (high.raised(1.7), right.raised(1.7))
+  (low, high) = if rises_to_front(valley, cell) { (back, front) } else { (front, back) }
+  [left, high.raised(1.7), right.raised(1.7), low]
+}
+
+fn draw_slope(pen: Pen, valley: Valley, cell: Cell) {
+  [_, _, right, front] = floor
+  [left, near, far, low] = ramp(valley, cell)
+  faces_front = rises_to_front(valley, cell)
   pen.polygon([front, right, far, if faces_front { near } else { front }], "#b99774")
   if faces_front { pen.polygon([left, front, near], "#8a7068") }
   pen.polygon([left, near, far, low], if faces_front { "#b9c463" } else { "#ccd372" })
