@@ -1,5 +1,5 @@
 import test_tabs { becomes_true, css, open_tab, wait }
-import ./helpers { start }
+import ./helpers { canvas, start }
 
 with test_tabs
 
@@ -177,4 +177,10 @@ test "a tab that was asleep is silent if the sound was turned off meanwhile" {
   tab.store(:local, "muted", "true", is_heard: false)
   tab.show()
   expect tab.attribute("Sound", "aria-pressed") == "false"
+}
+
+test "the advice can be read on a small phone that's on its side" {
+  tab = start(1).tab
+  tab.resize(640, 360)
+  expect not tab.bounding_box(css(".advice")).overlaps(tab.bounding_box(canvas))
 }
