@@ -184,3 +184,18 @@ test "the advice can be read on a small phone that's on its side" {
   tab.resize(640, 360)
   expect not tab.bounding_box(css(".advice")).overlaps(tab.bounding_box(canvas))
 }
+
+test "in a window of any shape, the advice and every control are in view below the valley" {
+  set_time_limit(120s)
+  tab = start(1).tab
+  for width in [320, 568, 700, 720, 1000] {
+    for height in [320, 375, 500, 520, 800] {
+      tab.resize(width, height)
+      valley = tab.bounding_box(canvas)
+      for box in tab.bounding_boxes(css(".advice, .dock button")) {
+        expect box.y >= valley.y + valley.height and box.y + box.height <= F64(height)
+        expect box.x >= 0.0 and box.x + box.width <= F64(width) and box.width >= 32.0
+      }
+    }
+  }
+}
