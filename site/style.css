@@ -11,7 +11,7 @@
   --gold: #ffc933;
 }
 
-.game { display: grid; grid-template: minmax(15rem, 1fr) auto / minmax(0, 1fr); height: 100dvh; color: var(--ink) }
+.game { display: grid; grid-template: minmax(8rem, 1fr) auto / minmax(0, 1fr); height: 100dvh; color: var(--ink) }
 .view { position: relative; background: #aab4d8 }
 #valley { position: absolute; inset: 0; width: 100%; height: 100%; touch-action: none; outline-offset: -3px }
 .toasts { --toasts-inset: auto 1rem 13rem auto }
@@ -114,7 +114,12 @@ dialog h2 { font: 700 1.5rem var(--font-heading) }
   .view hgroup h2 { font-size: 1.2rem }
   .view hgroup p, .advice { font-size: .75rem }
   .corner { flex-wrap: nowrap; font-size: .75rem }
-  .dock { gap: .3rem; min-height: 0; padding: .3rem .5rem }
+  .dock { gap: .3rem; min-height: auto; padding: .3rem .5rem }
   .actions { grid-template-columns: 1fr 1fr 1.4fr }
   .dock .go { grid-column: auto; order: 1 }
+}
+
+@media (max-height: 32rem) and (min-width: 35rem) {
+  .view > header, .controls { flex-direction: row }
+  .advice { min-height: 0 }
 }
