@@ -43,7 +43,8 @@ These hold for any valley and after any moves, whenever the call returns. That t
 - **A leap catches** just the plumes on its route, which is as many as the route counted.
 - **Every trip earns** at least one tile, and three feathers. Nothing else earns a feather, and the chick's jump is as high as the rules say.
 - **A tile can be laid** exactly where the rules allow, and picked up only until the next leap. Either move takes that one tile between your hand and its cell, and leaves the chick, the plumes and every other cell alone. The land that a valley begins with never changes, and a refused move leaves the game as it was.
-- **A move or an undo** never touches another valley's saved game, or lowers a best crossing.
+- **A move or an undo** never touches another valley's saved game, or lowers a best crossing. A game that's recorded counts toward the best only if it's across, and with just the plumes that it caught. The list of valleys runs at least to the last that has a saved game.
+- **A save's moves are replayed** in order, however many there are, up to the first that the rules refuse.
 - **A sign** says just what the chick gains or loses over its tile, or the heights that it can land from.
 - **The picture** is drawn from a scene. Until the chick is across, each of the scene's plumes gets a sign, and so does every tile downwind of the perch, with the height that the scene has for it. The tiles are the game's as they are now, or the preview's if there is one. The ground is tinted under just the cells of the scene's roof, and each update gives that roof just the cells of the canopy. These proofs stop at the calls that draw. What the page puts in the scene, and where the paint goes, are only tested.
 

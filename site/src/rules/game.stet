@@ -62,6 +62,10 @@ pub fn Game.new(level: Level) -> Game {
 // A saved game is its moves. If one of them is refused, as it may be in a save that was edited, the
 // game stops short of it.
 pub fn Game.replay(level: Level, moves: [Move]) -> Game {
+  claim identical(result.level, level)
+  claim result.moves.size <= moves.size and result.moves == moves[..result.moves.size]
+  claim if moves.get(result.moves.size) is some(next) { not result.allows(next) }
+
   var game = Game(level)
   for move in moves {
     game.play(move) catch _ { break }

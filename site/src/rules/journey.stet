@@ -36,6 +36,9 @@ pub fn lesson_of(number: ValleyNumber) -> Text {
 
 // The chapters, the wild valleys that have been visited, and the next wild one.
 pub fn Journey.last_listed(self) -> ValleyNumber {
+  // No saved game is ever left off the list.
+  claim result >= @current and every number, _ in @visits { number <= result }
+
   furthest = max(@current, @visits.keys().max() else 1)
   (furthest + 1).clamp(first_wild, last_valley)
 }
@@ -59,6 +62,16 @@ pub fn Journey.play(edit self, move: Move) {
 
   var game = @game()
   game.play(move)
+  @record(game)
+}
+
+fn Journey.record(edit self, game: Game) {
+  // Only a crossing counts toward the valley's best, and only with the plumes that it caught.
+  spec best = old @visits.get(@current)?.most_plumes
+  spec caught = game.level.valley.plumes.size - game.valley.plumes.size
+  claim @visits.get(@current)?.most_plumes
+    == if game.perch == game.level.eyrie { some(max(caught, best else 0)) } else { best }
+
   edit visit = @visits.get_or_insert(@current, Visit {})
   visit.moves = game.moves
   if game.is_crossed() {
