@@ -27,7 +27,7 @@ The brief leaves some things open, and they're decided like this:
 
 - **The chick only glides downwind,** over either edge on a tile's right, so it can't circle to climb for ever. It stays at least a step above the ground, and keeps out of the mist.
 - **A ledge is safe** if the chick crosses at least one tile, and comes in one or two steps above it. It can't brake, which is what lakes are for.
-- **Clearance** is the least room under the chick over the tiles between its two ledges. A tie goes to the shorter route, and then to the one with more plumes.
+- **Clearance** is the least room under the chick over the tiles between its two ledges. A tie goes to the shorter route, then to the one with more plumes, and then to the first to turn left.
 - **The chick waits for Leap,** so that you can finish building, but it chooses the route.
 - **A trip earns** tiles and three feathers. The chick jumps one step above its perch, and one more for every six feathers.
 - **A plume** is caught by gliding over its cell at exactly its height. One over either of the route's ledges counts too.
@@ -39,7 +39,7 @@ These hold for any valley and after any moves, whenever the call returns. That t
 
 - **The land.** Each tile has the lift in the table, and one that you lay has the height there.
 - **The canopy** never includes unreachable ground: each of its cells can be reached at the height that it gives. It also leaves out nowhere that can be reached, and no flight goes above it. That's from the top of the chick's jump, or in flight from the spot that the page passes in. Passing the right spot is only tested.
-- **The chick leaps** exactly when there's a trip to a safe ledge, and lands where its route ends. No trip has more clearance, and ties go as the rules say. It always rests on a ledge, and each is further downwind than the last.
+- **The chick leaps** exactly when there's a trip to a safe ledge, and lands where its route ends. No trip has more clearance, and ties go by length and then plumes. Turning left is only tested. It always rests on a ledge, and each is further downwind than the last.
 - **A leap catches** just the plumes on its route, which is as many as the route counted.
 - **Every trip earns** at least one tile, and three feathers. Nothing else earns a feather, and the chick's jump is as high as the rules say.
 - **A tile can be laid** exactly where the rules allow, and picked up only until the next leap. Either move takes that one tile between your hand and its cell, and leaves the chick, the plumes and every other cell alone. The land that a valley begins with never changes, and a refused move leaves the game as it was.

@@ -113,3 +113,25 @@ test "whatever is done to a game that's out of date, the tab only catches up wit
   expect json.decode<Journey>(player.tab.stored(:unsent, "journey") else "") == elsewhere
   expect player.advice() == advice_for(elsewhere.game())
 }
+
+test "the list has each valley's own plumes, and ends at the next wild valley" {
+  tab = start(1).tab
+  tab.store(:unsent, "journey", `{"visits":[[1,{"most_plumes":0}],[10,{"most_plumes":2}]]}`)
+  tab.click("Choose a valley")
+  expect tab.count(css(".atlas li")) == 11
+  expect tab.count(css(".atlas li:first-child .missed")) == 3
+  expect tab.count(css(".atlas li:nth-child(10) .missed")) == 1
+}
+
+test "the last valley can be crossed by its hints and the keyboard, and has none after it" {
+  set_time_limit(120s)
+  player = start(84)
+  for move in known_crossing(level_of(84)) {
+    player.tab.press("h")
+    player.tab.press(if move == :leap { "l" } else { "enter" })
+    if move == :leap { wait(5s) }
+  }
+
+  expect player.tallies() == ["9 feathers · leap +2", "3 of 3 plumes"]
+  expect player.tab.texts(css(".ending button")) == ["Undo", "Replay"]
+}

@@ -66,3 +66,10 @@ test "the route has the most clearance of all the trips" (seed: u32) {
 
   expect best_route(valley, spot(0, 3, 4))?.clearance == clearances.max()
 }
+
+// No claim settles this, but a saved leap has to land on the same ledge each time that it's
+// replayed.
+test "of routes that tie in every way, the chick takes the first to turn left" {
+  expect route_in(".\n. L3\nM\nL4 L3", 5, lane: 3)?.landing() == spot(2, 1, 4)
+  expect route_in(".\n. L3\nM\nL4 .\nM\n. L3", 5, lane: 3)?.landing() == spot(2, 1, 4)
+}
