@@ -8,6 +8,12 @@ A puzzle on a canvas. A griffin chick can only glide, so you lay dark fields, sl
 
 It's written in Stet. Stet's pages are experimental, and this one has only been tried in Chromium.
 
+## Questions for the owner
+
+- **Should the canopy shrink sooner in flight?** It's worked out from the last tile whose middle the chick has passed. So for up to 0.4 seconds it still covers the side that the chick has turned away from. It could start from the next tile instead.
+- **Should the player be told when a save can't be used?** One that can't be read gives a new game, or the save of an earlier version, and its text is kept aside. One with a move that the rules refuse stops before that move, and the next move overwrites the rest. Both are silent, and take a hand edit or a change to the game.
+- **Is it enough that the search's end, and the absence of panics, are only tested?** Every valley is built in, so a player can only supply moves. That would change if players could bring their own.
+
 ## How to play
 
 Choose a tile, and click the mist beside the land to lay it. Click it again to pick it up. When a red route appears, press **Leap**. Drag to look around, and pinch or Ctrl-scroll to zoom. With a keyboard, the arrows move, + and − zoom, 1 to 6 choose a tile, Enter lays it, L leaps, H gives a hint and Ctrl+Z undoes. Each move is saved in the browser, where it outlasts a crash.
@@ -43,7 +49,7 @@ These hold for any valley and after any moves, whenever the call returns. That t
 - **A leap catches** just the plumes on its route, which is as many as the route counted.
 - **Every trip earns** at least one tile, and three feathers. Nothing else earns a feather, and the chick's jump is as high as the rules say.
 - **A tile can be laid** exactly where the rules allow, and picked up only until the next leap. Either move takes that one tile between your hand and its cell, and leaves the chick, the plumes and every other cell alone. The land that a valley begins with never changes, and a refused move leaves the game as it was.
-- **A move or an undo** never touches another valley's saved game, or lowers a best crossing. A game that's recorded counts toward the best only if it's across, and with just the plumes that it caught. The list of valleys runs at least to the last that has a saved game.
+- **A move or an undo** never touches any valley but the one that the save has open, or lowers a best crossing. A game that's recorded counts toward the best only if it's across, and with just the plumes that it caught. The list of valleys runs at least to the last that has a saved game.
 - **A save's moves are replayed** in order, however many there are, up to the first that the rules refuse.
 - **A sign** says just what the chick gains or loses over its tile, or the heights that it can land from.
 - **The picture** is drawn from a scene. Until the chick is across, each of the scene's plumes gets a sign, and so does every tile downwind of the perch, with the height that the scene has for it. The tiles are the game's as they are now, or the preview's if there is one. The ground is tinted under just the cells of the scene's roof, and each update gives that roof just the cells of the canopy. These proofs stop at the calls that draw. What the page puts in the scene, and where the paint goes, are only tested.
@@ -53,10 +59,10 @@ These hold for any valley and after any moves, whenever the call returns. That t
 - That all 84 valleys can be crossed with three plumes, that they haven't changed since games were first saved, and that the hints get there after random play. A wild valley is also checked at run time: it's crossed each time that it's made.
 - That a save gives back the game that was played, and an undo the one before.
 - The canopy in flight. After every event of every page test, two claims in session.stet check that it starts at the chick's height, and has nothing that was out of reach from the perch.
-- The page: its counts and messages, the numbers on the cards and in the help, the preview, the mouse, touch, pinching and keyboard, saving, a second tab and one that was asleep.
-- The picture. Tests read back the words that a frame paints: at rest, in a preview and in flight. They follow the chick's path in every valley. In the first valley they read a few pixels each of the chick, the canopy, the route, a sign, a laid tile, two rocks, the plumes and a hint. The scenery was only checked by eye.
+- The page: its counts and messages, the numbers on the cards and in the help, the preview, the mouse and its wheel, touch, pinching and keyboard, small windows, saving, and a second tab. That includes that a tab which is out of date changes no game.
+- The picture. Tests read back the words that a frame paints: at rest, in a preview and in flight. They follow the chick's path in every valley. In the first valley they read a few pixels each of the chick, the canopy, the route, a sign, a laid tile, two rocks, the plumes and a hint. In the seventh they check that a tile is clicked where it's painted. The scenery was only checked by eye.
 
-The mouse wheel isn't tested, and nobody has listened to the sound.
+A real crash, Ctrl with the wheel, the + key and the notes that are played have been tried in Chromium, but have no tests. Nobody has listened to the sound.
 
 ## The code
 
