@@ -8,12 +8,6 @@ A puzzle on a canvas. A griffin chick can only glide, so you lay dark fields, sl
 
 It's written in Stet. Stet's pages are experimental, and this one has only been tried in Chromium.
 
-## Questions for the owner
-
-- **Should the canopy shrink sooner in flight?** It's worked out from the last tile whose middle the chick has passed. So for up to 0.4 seconds it still covers the side that the chick has turned away from. It could start from the next tile instead.
-- **Should the player be told when a save can't be used?** One that can't be read gives a new game, or the save of an earlier version, and its text is kept aside. One with a move that the rules refuse stops before that move, and the next move overwrites the rest. Both are silent, and take a hand edit or a change to the game.
-- **Is it enough that the search's end, and the absence of panics, are only tested?** Every valley is built in, so a player can only supply moves. That would change if players could bring their own.
-
 ## How to play
 
 Choose a tile, and click the mist beside the land to lay it. Click it again to pick it up. When a red route appears, press **Leap**. Drag to look around, and pinch or Ctrl-scroll to zoom. With a keyboard, the arrows move, + and − zoom, 1 to 6 choose a tile, Enter lays it, L leaps, H gives a hint and Ctrl+Z undoes. Each move is saved in the browser, where it outlasts a crash.
@@ -38,6 +32,12 @@ The brief leaves some things open, and they're decided like this:
 - **A trip earns** tiles and three feathers. The chick jumps one step above its perch, and one more for every six feathers.
 - **A plume** is caught by gliding over its cell at exactly its height. One over either of the route's ledges counts too.
 - **A new tile** has to share an edge with the land. A ledge can't share one with another ledge, and has to leave the eyrie downwind of it.
+
+## What the page shows
+
+- **A tile's sign** gives its lift. A cliff's or a slope's ends in its height, as in "+3 ▲1".
+- **A white number** is the most height that the chick could have over that tile.
+- **The route's heights** are on pointed red tags, which hang from the red line. A tile on the route has a white number as well only where the two differ. The preview and the spoken description do the same.
 
 ## What's proved
 
