@@ -1,5 +1,5 @@
 import test_tabs { becomes_true, css, open_tab, wait }
-import ./helpers { canvas, start }
+import ./helpers { canvas, start, two_ways }
 
 with test_tabs
 
@@ -198,4 +198,17 @@ test "in a window of any shape, the advice and every control are in view below t
       }
     }
   }
+}
+
+test "once the chick has turned, the way that it didn't take is out of reach" {
+  player = start(5)
+  player.play(two_ways)
+  player.point_at(10, 5)
+  expect player.cursor() == "Column 11, lane 6. Ledge, land 4–5. Reached at height 5."
+  player.tab.press("l")
+
+  // It's now over the meadow at (2, 1), but hasn't got to its middle.
+  wait(1100ms)
+  expect player.advice() == "Gliding…"
+  expect player.cursor() == "Column 11, lane 6. Ledge, land 4–5. Out of reach."
 }

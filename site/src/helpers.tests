@@ -8,6 +8,12 @@ import ./rules/journey { ValleyNumber, level_of }
 
 pub const canvas = css("#valley")
 
+// In valley 5, these give the chick a long way to its right, and a route that turns left.
+pub const two_ways: List<Move> = [
+  :lay(:field, Cell { column: 2, lane: 3 }),
+  :lay(:lake, Cell { column: 3, lane: 4 }),
+]
+
 pub data Player { tab: BrowserTab, number: ValleyNumber }
 
 pub fn start(number: ValleyNumber) -> Player {
