@@ -53,6 +53,19 @@ tested claim if @is_flying and @route is some(route) {
   }
 }
 
+// The chick can't turn back, or cross more than one lane for each column. So in any frame, all of
+// the canopy is in a wedge that opens downwind from just where the chick is.
+tested claim if @is_flying and @route is some(route) {
+  along = @progress.clamp(0.0, F64(route.path.size - 1))
+  leg = along.floor().to_int_clamped(0, route.path.size - 2)
+  (from, to) = (route.path[leg].cell, route.path[leg + 1].cell)
+  column = F64(@game.perch.column) + along
+  lane = F64(from.lane) + F64(to.lane - from.lane) * (along - F64(leg))
+  every cell, _ in @canopy {
+    (F64(cell.lane) - lane).abs() <= F64(cell.column) - column + 1e-9
+  }
+}
+
 // A flight never brings anything under the canopy that was out of reach from the perch.
 tested claim every cell, height in @canopy {
   @game.canopy().get(cell) is some(most) and height <= most
