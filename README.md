@@ -35,6 +35,7 @@ The brief leaves some things open, and they're decided like this:
 
 ## What the page shows
 
+- **In flight, the canopy** is the perch's until the top of the jump. Once the chick leaves that, or the middle of a tile, it starts from the route's next tile, at the height that the chick will have there. While the chick comes down, it's the ledge alone. The heights that are shown and spoken follow it.
 - **A tile's sign** gives its lift. A cliff's or a slope's ends in its height, as in "+3 ▲1".
 - **A white number** is the most height that the chick could have over that tile.
 - **The route's heights** are on pointed red tags, which hang from the red line. A tile on the route has a white number as well only where the two differ. The preview and the spoken description do the same.
@@ -44,7 +45,7 @@ The brief leaves some things open, and they're decided like this:
 These hold for any valley and after any moves, whenever the call returns. That the search ends, and that nothing panics or overflows, is only tested. site/src/rules/flight.stet defines a flight, as whole steps that change by each tile's lift.
 
 - **The land.** Each tile has the lift in the table, and one that you lay has the height there.
-- **The canopy** never includes unreachable ground: each of its cells can be reached at the height that it gives. It also leaves out nowhere that can be reached, and no flight goes above it. That's from the top of the chick's jump, or in flight from the spot that the page passes in. Passing the right spot is only tested.
+- **The canopy** never includes unreachable ground: each of its cells can be reached at the height that it gives. It also leaves out nowhere that can be reached, and no flight goes above it. That's from the top of the chick's jump, or in flight from the first spot of the route that it hasn't passed. After the last, it's the ledge alone. Counting the spots that it has passed is only tested.
 - **The chick leaps** exactly when there's a trip to a safe ledge, and lands where its route ends. No trip has more clearance, and ties go by length and then plumes. Turning left is only tested. It always rests on a ledge, and each is further downwind than the last.
 - **A leap catches** just the plumes on its route, which is as many as the route counted.
 - **Every trip earns** at least one tile, and three feathers. Nothing else earns a feather, and the chick's jump is as high as the rules say.
@@ -58,7 +59,7 @@ These hold for any valley and after any moves, whenever the call returns. That t
 
 - That all 84 valleys can be crossed with three plumes, that they haven't changed since games were first saved, and that the hints get there after random play. A wild valley is also checked at run time: it's crossed each time that it's made.
 - That a save gives back the game that was played, and an undo the one before.
-- The canopy in flight. After every event of every page test, two claims in session.stet check that it starts at the chick's height, and has nothing that was out of reach from the perch.
+- The canopy in flight. After every event of every page test, three claims in session.stet check that it has the chick's next spot, lies wholly downwind of where the chick is, and has nothing that was out of reach from the perch.
 - The page: its counts and messages, the numbers on the cards and in the help, the preview, the mouse and its wheel, touch, pinching and keyboard, small windows, saving, and a second tab. That includes that a tab which is out of date changes no game.
 - The picture. Tests read back the words that a frame paints: at rest, in a preview and in flight. They follow the chick's path in every valley. In the first valley they read a few pixels each of the chick, the canopy, the route, a sign, a laid tile, two rocks, the plumes and a hint. In the seventh they check that a tile is clicked where it's painted. The scenery was only checked by eye.
 

@@ -130,11 +130,14 @@ test "in flight, the canopy shrinks behind the chick and a plume counts as it's 
 test "all through a flight, the canopy is worked out from the height that the chick has" {
   player = start(1)
   for (column, lane) in [(3, 2), (5, 4)] { player.touch(column, lane) }
-  expect player.cursor() == "Column 6, lane 5. Meadow, −1. Reached at height 4."
+  reached = "Column 6, lane 5. Meadow, −1. Reached at height 4."
+  expect player.cursor() == reached
   player.tab.press("l")
   var frames = 0
   while player.advice() == "Gliding…" {
-    expect player.cursor() == "Column 6, lane 5. Meadow, −1. Reached at height 4."
+    // After 2.1 seconds, the chick starts to come down onto the ledge before this meadow.
+    expect player.cursor()
+      == if frames < 9 { reached } else { "Column 6, lane 5. Meadow, −1. Out of reach." }
     expect frames < 20
     wait(250ms)
     frames += 1

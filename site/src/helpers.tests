@@ -14,6 +14,13 @@ pub const two_ways: List<Move> = [
   :lay(:lake, Cell { column: 3, lane: 4 }),
 ]
 
+// In valley 4, these make a route over the lake, to a ledge that the chick could be higher over.
+pub const over_the_lake: List<Move> = [
+  :lay(:meadow, Cell { column: 1, lane: 2 }),
+  :lay(:meadow, Cell { column: 2, lane: 1 }),
+  :lay(:ledge, Cell { column: 3, lane: 2 }),
+]
+
 pub data Player { tab: BrowserTab, number: ValleyNumber }
 
 pub fn start(number: ValleyNumber) -> Player {

@@ -33,23 +33,29 @@ pub live game: Game = @game_at_leap else @saved_game
 pub live is_flying = @game_at_leap is not none
 pub live route = @game.route()
 
-live spots_flown = @progress.floor().to_int_clamped(0, (@route?.path.size else 1) - 1) + 1
+live spots_passed = @progress.floor().to_int_clamped(-1, (@route?.path.size else 0) - 1) + 1
 
+// The first spot's note and plume come as the chick jumps, and each other's as it gets there.
 live flown: List<Spot> = if @is_flying and @route is some(route) {
-  route.path[..@spots_flown]
+  route.path[..max(1, @spots_passed)]
 } else {
   []
 }
 
 // The canopy is what the chick could reach from where it is now, so it shrinks during a flight.
-pub live canopy = @game.canopy(aloft: @flown.last())
+pub live canopy = if @is_flying and @route is some(route) {
+  @game.canopy_in_flight(route, @spots_passed)
+} else {
+  @game.canopy()
+}
+
 pub live plumes_left = @game.valley.plumes.filter(plume => not @flown.has(plume))
 pub live plumes_caught = @game.level.valley.plumes.size - @plumes_left.size
 
-// The canopy starts from the spot that the chick last passed, at just the height that it had there.
+// The canopy has the spot that the chick is heading for, at just the height that it will have.
 tested claim if @is_flying and @route is some(route) {
   every i, spot in route.path {
-    if F64(i) <= @progress < F64(i + 1) { @canopy.get(spot.cell) == spot.height }
+    if F64(i - 1) <= @progress < F64(i) { @canopy.get(spot.cell) == spot.height }
   }
 }
 

@@ -2,7 +2,7 @@
 import browser
 import test_tabs { wait }
 import ./draw/pen { Lettering }
-import ./helpers { start }
+import ./helpers { over_the_lake, start }
 
 type BlankLettering {}
 
@@ -33,6 +33,17 @@ fn next_signs() -> Text {
 }
 
 fn is_plume(sign: Str) -> Bool { sign[0].is_digit() }
+
+// The signs that have heights, each time that they change in this many frames.
+fn heights_over(frames: Int) -> List<Text> {
+  var stages = List<Text>()
+  for _ in 0..frames {
+    reached = next_signs().split_text(", ").list().filter(sign => sign.has('(')).join(", ")
+    if stages.last() != reached { stages.push(reached) }
+  }
+
+  stages
+}
 
 test "each sign has its tile's lift, and the chick's height if it can get there" {
   set_time_limit(120s)
@@ -67,13 +78,7 @@ test "in flight, the heights ahead stay as they were and those behind go" {
   player = start(1)
   player.touch(3, 2)
   player.tab.click("Leap")
-  var stages = List<Text>()
-  for _ in 0..9 {
-    reached = next_signs().split_text(", ").list().filter(sign => sign.has('(')).join(", ")
-    if stages.last() != reached { stages.push(reached) }
-  }
-
-  expect stages == [
+  expect heights_over(9) == [
     "−1 (3), −1 (4), −1 (3), land 4–5 (5), −1 (4), −1 (3), +2 (5)",
     "−1 (3), −1 (4), −1 (3), land 4–5 (5), +2 (5)",
     "−1 (3), land 4–5 (5), +2 (5)",
@@ -92,4 +97,12 @@ test "on the route, a sign has the height that the chick will have, though it co
   player.touch(3, 2)
   expect player.advice().starts_with("Ready to leap: 4 → 6 → 5 → 4 → 4,")
   expect next_signs().contains("land 4–5 (4)")
+}
+
+test "while the chick comes down, only its ledge has a height" {
+  set_time_limit(120s)
+  player = start(4)
+  player.play(over_the_lake)
+  player.tab.click("Leap")
+  expect heights_over(10)[2..] == ["−1 (1), −1 (2), land 3–4 (3)", "land 3–4 (3)", "−1 (1), −1 (2)"]
 }

@@ -167,21 +167,39 @@ pub fn Game.launch(self) -> Spot {
   Spot { cell: @perch, height: @valley.tiles[@perch].height + @spring() }
 }
 
-// `aloft` is where the chick has got to, if it's in the middle of a flight.
-pub fn Game.canopy(self, aloft: Spot? = none) -> Map<Cell, Int> {
-  // It has just what the chick can reach from where it is, over the land as it is now.
-  spec here = aloft else @launch()
-  claim every cell, height in result {
+// The canopy has just what the chick can reach from this spot, over the land as it is now.
+spec fn Game.is_canopy_from(self, start: Spot, canopy: Map<Cell, Int>) -> Bool {
+  is_reachable = every cell, height in canopy {
     any path: List<Spot> {
-      is_flight(@valley, here, path) and path[path.size - 1] == Spot { cell, height }
+      is_flight(@valley, start, path) and path[path.size - 1] == Spot { cell, height }
     }
   }
 
-  claim every path: List<Spot> {
-    if is_flight(@valley, here, path) { is_under(result, path[path.size - 1]) }
+  is_reachable and every path: List<Spot> {
+    if is_flight(@valley, start, path) { is_under(canopy, path[path.size - 1]) }
+  }
+}
+
+pub fn Game.canopy(self) -> Map<Cell, Int> {
+  claim @is_canopy_from(@launch(), result)
+
+  canopy_from(@valley, @launch())
+}
+
+// `passed` is how many of the route's spots the chick has left. The first is the top of its jump.
+pub fn Game.canopy_in_flight(self, route: Route, passed: Size) -> Map<Cell, Int> {
+  // The chick can't turn between two spots, so its canopy starts from the next. After the last, it
+  // can only come down onto its ledge.
+  claim if passed < route.path.size { @is_canopy_from(route.path[passed], result) }
+  claim if passed >= route.path.size {
+    ledge = route.path[route.path.size - 1]
+    every cell: Cell {
+      result.get(cell) == if cell == ledge.cell { some(ledge.height) } else { none }
+    }
   }
 
-  canopy_from(@valley, aloft else @launch())
+  if route.path.get(passed) is some(next) { return canopy_from(@valley, next) }
+  Map.of([route.landing()], spot => (spot.cell, spot.height))
 }
 
 spec fn Game.has_trip(self) -> Bool {

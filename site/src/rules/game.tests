@@ -1,4 +1,6 @@
+import ../helpers { over_the_lake, two_ways }
 import ./chart { Chart }
+import ./journey { level_of }
 
 const drawing = """
     m   f   m   .
@@ -94,4 +96,26 @@ test "the search gets through a valley that's longer than any real one, and has 
   game = Game(Level(Chart.read(lanes.join("\n")), [:lake]))
   expect game.canopy().has(game.level.eyrie)
   expect Game.replay(game.level, [:leap]).is_crossed()
+}
+
+fn listed(canopy: Map<Cell, Int>) -> List<(Int, Int, Int)> {
+  canopy.map((cell, height) => (cell.column, cell.lane, height)).sorted()
+}
+
+test "in flight, the canopy starts from the next tile of the route" {
+  game = Game.replay(level_of(5), two_ways)
+  route = game.route() else panic("the tiles make a route")
+  expect game.canopy_in_flight(route, 0) == game.canopy() and game.canopy().size == 15
+  from_the_top = listed(game.canopy_in_flight(route, 1))
+  expect from_the_top.size == 13 and from_the_top[0] == (1, 2, 6)
+  expect listed(game.canopy_in_flight(route, 2)) == [(2, 1, 5), (3, 0, 4), (4, 1, 4)]
+}
+
+test "while the chick comes down, the canopy is its ledge alone" {
+  var game = Game.replay(level_of(4), over_the_lake)
+  route = game.route() else panic("the tiles make a route")
+  expect listed(game.canopy_in_flight(route, 3)) == [(3, 2, 3), (4, 1, 2), (5, 0, 1)]
+  expect listed(game.canopy_in_flight(route, 4)) == [(3, 2, 3)]
+  game.play(:leap)
+  expect listed(game.canopy()) == [(3, 2, 3), (4, 1, 2), (5, 0, 1)]
 }
