@@ -68,3 +68,37 @@ test "a valley that's cut short says by how many moves, and keeps its best cross
   player.tab.click("Choose a valley")
   expect player.tab.name_of(css(".atlas .plumes")) == "Crossed with 3 plumes"
 }
+
+// Each of these loses a move or the crossing of the sound save.
+fn some_damaged_save() -> Text {
+  (from, to) = each(
+    ("]]}", "]]"),
+    (`"current":1`, `"current":0`),
+    ("leap", "flap"),
+    ("field", "lake"),
+    ("visits", "visit"),
+    ("moves", "movez"),
+    ("most_plumes", "most"),
+  )
+
+  sound_save().replace(from, to)
+}
+
+test "however a save is damaged, and whichever version wrote it, the player is told" {
+  set_time_limit(120s)
+  damaged = some_damaged_save()
+  player = if each(true, false) { start_with(damaged) } else { start_with(none, older: damaged) }
+  expect notice(player) != ""
+}
+
+test "a tab that hasn't heard of the damage tells the player, and doesn't write over it" {
+  set_time_limit(120s)
+  damaged = some_damaged_save()
+  player = start_with(sound_save())
+  player.tab.store(:unsent, "journey", damaged, is_heard: false)
+  for button in each("Undo", "Choose a valley, First Leap").split_text(", ") {
+    player.tab.click(button)
+  }
+
+  expect notice(player) != "" and player.tab.stored(:unsent, "journey") == damaged
+}
