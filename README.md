@@ -40,6 +40,14 @@ The brief leaves some things open, and they're decided like this:
 - **A white number** is the most height that the chick could have over that tile.
 - **The route's heights** are on pointed red tags, which hang from the red line. A tile on the route has a white number as well only where the two differ. The preview and the spoken description do the same.
 
+## A save that can't all be used
+
+- **If it can't be read,** a notice says so, and whether this is a new game or an earlier version's save. A tab that was already open goes on from its own copy, and says that. The next save keeps the unreadable text aside, under "journey.unread". An earlier version's save is never written to.
+- **If it has a name that the game doesn't know,** the rest is played, and a notice says that part couldn't be read. The next save keeps the text under "journey.replaced".
+- **If the rules refuse a move in the open valley,** the game stops before it, and a notice says how many moves were left out, counting that one. Only a move, an undo or starting again in that valley overwrites them, and its best crossing stays.
+
+A notice is announced to a screen reader, and doesn't block play. It stays until you dismiss it, change the game or open another valley.
+
 ## What's proved
 
 These hold for any valley and after any moves, whenever the call returns. That the search ends, and that nothing panics or overflows, is only tested. site/src/rules/flight.stet defines a flight, as whole steps that change by each tile's lift.
@@ -52,6 +60,7 @@ These hold for any valley and after any moves, whenever the call returns. That t
 - **A tile can be laid** exactly where the rules allow, and picked up only until the next leap. Either move takes that one tile between your hand and its cell, and leaves the chick, the plumes and every other cell alone. The land that a valley begins with never changes, and a refused move leaves the game as it was.
 - **A move or an undo** never touches any valley but the one that the save has open, or lowers a best crossing. A game that's recorded counts toward the best only if it's across, and with just the plumes that it caught. The list of valleys runs at least to the last that has a saved game.
 - **A save's moves are replayed** in order, however many there are, up to the first that the rules refuse.
+- **There's a notice** just when the save was found to be damaged, or the game has fewer moves than were saved. Finding the damage, the notice's words and showing it are only tested.
 - **A sign** says just what the chick gains or loses over its tile, or the heights that it can land from.
 - **The picture** is drawn from a scene. Until the chick is across, each of the scene's plumes gets a sign, and so does every tile downwind of the perch, with the height that the scene has for it. The tiles are the game's as they are now, or the preview's if there is one. The ground is tinted under just the cells of the scene's roof, and each update gives that roof just the cells of the canopy. These proofs stop at the calls that draw. What the page puts in the scene, and where the paint goes, are only tested.
 
@@ -59,6 +68,7 @@ These hold for any valley and after any moves, whenever the call returns. That t
 
 - That all 84 valleys can be crossed with three plumes, that they haven't changed since games were first saved, and that the hints get there after random play. A wild valley is also checked at run time: it's crossed each time that it's made.
 - That a save gives back the game that was played, and an undo the one before.
+- That each kind of damage to a save is told before it's written over. Damage that leaves a sound save, such as one plume count for another, can't be noticed.
 - The canopy in flight. After every event of every page test, three claims in session.stet check that it has the chick's next spot, lies wholly downwind of where the chick is, and has nothing that was out of reach from the perch.
 - The page: its counts and messages, the numbers on the cards and in the help, the preview, the mouse and its wheel, touch, pinching and keyboard, small windows, saving, and a second tab. That includes that a tab which is out of date changes no game.
 - The picture. Tests read back the words that a frame paints: at rest, in a preview and in flight. They follow the chick's path in every valley. In the first valley they read a few pixels each of the chick, the canopy, the route, a sign, a laid tile, two rocks, the plumes and a hint. In the seventh they check that a tile is clicked where it's painted. The scenery was only checked by eye.

@@ -16,6 +16,9 @@
 #valley { position: absolute; inset: 0; width: 100%; height: 100%; touch-action: none; outline-offset: -3px }
 .toasts { --toasts-inset: auto 1rem 13rem auto }
 
+/* A notice about the save stays up, so it's wide and low, to keep off the land and the buttons. */
+.toasts:has([data-kind="warning"]) { --toasts-inset: auto 1rem var(--notice-bottom, 12rem) auto; width: max-content; max-width: calc(100vw - 2rem) }
+
 /* The heading lies over the sky, and lets clicks through to the valley. */
 .view > header {
   position: relative;
@@ -105,7 +108,11 @@ dialog h2 { font: 700 1.5rem var(--font-heading) }
   .tile .count { top: -.4rem; right: -.1rem }
   .controls .actions { grid-template-columns: 1fr 1fr 1.6fr }
   .controls .go { grid-column: auto; order: 1 }
-  .toasts { --toasts-inset: auto 1rem 14rem auto }
+  .toasts { --toasts-inset: auto 1rem 14rem auto; --notice-bottom: 13rem }
+}
+
+@media (max-width: 44rem), (max-height: 32rem) {
+  .toasts [data-kind="warning"] { padding-block: .2rem; font-size: .75rem; line-height: 1.2 }
 }
 
 @media (max-height: 32rem) {
@@ -117,9 +124,11 @@ dialog h2 { font: 700 1.5rem var(--font-heading) }
   .dock { gap: .3rem; min-height: auto; padding: .3rem .5rem }
   .actions { grid-template-columns: 1fr 1fr 1.4fr }
   .dock .go { grid-column: auto; order: 1 }
+  .toasts { --notice-bottom: 7.25rem }
 }
 
 @media (max-height: 32rem) and (min-width: 35rem) {
   .view > header, .controls { flex-direction: row }
   .advice { min-height: 0 }
+  .toasts { --notice-bottom: 5.25rem }
 }

@@ -40,7 +40,7 @@ pub view Heading() {
         class="icon"
         aria-label="Start again"
         data-tip="Start again"
-        disabled={session.game.moves.is_empty()}
+        disabled={session.journey.moves().is_empty()}
         on.click={session.start_again()}
       >
         <Icon name={icons.rotate_ccw}/>

@@ -1,6 +1,6 @@
 // What the player is told about a save that can't all be used.
 import json
-import test_tabs { css, wait }
+import test_tabs { css, open_tab, wait }
 import ./helpers { Player, start }
 import ./rules/cell { Cell }
 import ./rules/game { Move }
@@ -41,9 +41,10 @@ fn start_with(save: Str?, older: Str? = none) -> Player {
   player
 }
 
-// What's showing in the region that a screen reader announces.
+// What's showing in the region that a screen reader announces, less the buttons and their shortcut.
 fn notice(player: Player) -> Text {
-  player.tab.texts(css(".toasts [aria-live], .toasts[aria-live]")).join("").replace(" OK ×", "")
+  shown = player.tab.texts(css(".toasts [aria-live], .toasts[aria-live]")).join("")
+  shown.replace(" F8", "").replace(" OK ×", "")
 }
 
 test "a save that can't be read gives a new game, and says so until a tile is laid" {
@@ -101,4 +102,124 @@ test "a tab that hasn't heard of the damage tells the player, and doesn't write 
   }
 
   expect notice(player) != "" and player.tab.stored(:unsent, "journey") == damaged
+}
+
+test "the notice says what's played in place of a save that can't be read" {
+  set_time_limit(120s)
+  older_save = "Your save couldn't be read, so this is an earlier version's save."
+  the_rest = "Part of your save couldn't be read, so some moves or crossings may be missing."
+  cases: List<(Text?, Text?, Text, Int)> = [
+    (broken_save(), sound_save(), older_save, 3),
+    (broken_save(), save_of(refused_third), "{older_save} {two_left_out}", 3),
+    (broken_save(), broken_save(), new_game, 0),
+    (none, broken_save(), new_game, 0),
+    (sound_save().replace("most_plumes", "most"), none, the_rest, 3),
+  ]
+
+  (save, older, expected, feathers) = cases[each(0..cases.size)]
+  player = start_with(save, older: older)
+  expect notice(player) == expected and player.tallies()[0] == "{feathers} feathers · leap +1"
+  for button in ["Choose a valley", "First Leap"] { player.tab.click(button) }
+  expect notice(player) == expected
+  for button in ["Choose a valley", "Cool Water"] { player.tab.click(button) }
+  expect notice(player) == "" and player.tab.stored(:local, "journey") == older
+  aside = if expected == the_rest { "journey.replaced" } else { "journey.unread" }
+  expect player.tab.stored(:unsent, aside) == save
+}
+
+test "a tab goes on from its own copy of a save that's damaged while it's open" {
+  player = start_with(sound_save())
+  player.tab.store(:unsent, "journey", broken_save())
+  expect notice(player)
+    == "Your save couldn't be read, so this is the game as this tab last had it."
+  other = Player { tab: open_tab("/"), number: 1 }
+  expect notice(other) == new_game
+  player.tab.click("Undo")
+  expect notice(player) == "" and notice(other) == "" and other.hand() == "1 0 0 0 0 0"
+}
+
+test "a first visit and a sound save get no notice, whichever version wrote it" {
+  set_time_limit(120s)
+  cases: List<(Text?, Text?)> = [
+    (none, none), (sound_save(), none), (none, sound_save()), (sound_save(), broken_save()),
+  ]
+  (save, older) = cases[each(0..cases.size)]
+  expect notice(start_with(save, older: older)) == ""
+}
+
+test "a valley that's cut short keeps its moves, and has no notice until it's opened" {
+  player = Player { ..start_with(save_of(refused_third, current: 2)), number: 2 }
+  expect notice(player) == ""
+  player.touch(3, 2)
+  saved = json.decode<Journey>(player.tab.stored(:unsent, "journey") else "")
+  expect saved.moves().size == 1 and saved.visits[1].moves == refused_third
+  for (name, expected) in [
+    ("First Leap", two_left_out),
+    ("Cool Water", ""),
+    ("First Leap", two_left_out),
+  ] {
+    for button in ["Choose a valley", name] { player.tab.click(button) }
+    expect notice(player) == expected
+  }
+}
+
+test "a notice and its save outlast whatever doesn't change the game, until it's dismissed" {
+  set_time_limit(120s)
+  (save, expected, button) =
+    each((broken_save(), new_game, "OK"), (save_of(refused_third), two_left_out, "Dismiss"))
+  player = start_with(save)
+
+  // Each of these is refused, with a toast of its own.
+  for (column, lane) in [(0, 3), (1, 2), (2, 1), (2, 3)] { player.touch(column, lane) }
+  for key in ["h", "l", "1"] { player.tab.press(key) }
+  player.tab.hide()
+  player.tab.show()
+  wait(4s)
+  expect notice(player) == expected
+  player.tab.click(button)
+  player.tab.hide()
+  player.tab.show()
+  expect notice(player) == "" and player.tab.stored(:unsent, "journey") == save
+}
+
+test "a move, an undo or starting again ends the notice, and only they overwrite the moves" {
+  set_time_limit(120s)
+  player = start_with(save_of(refused_third))
+  kept = each(refused_third[..2] + refused_third[3..], refused_third[..1], [])
+  match kept.size {
+    3 => player.play(refused_third[3..])
+    1 => player.tab.click("Undo")
+    else => for button in ["Start again", "Clear it"] { player.tab.click(button) }
+  }
+
+  expect notice(player) == "" and player.tab.stored(:unsent, "journey") == save_of(kept)
+}
+
+test "a valley whose first move is refused can be started again" {
+  player = start_with(save_of([:leap]))
+  expect notice(player).ends_with("so 1 move was left out.")
+  for button in ["Start again", "Clear it"] { player.tab.click(button) }
+  expect notice(player) == "" and player.tab.stored(:unsent, "journey") == save_of([])
+}
+
+test "a move ends the notice even if it can't be saved" {
+  player = start_with(broken_save())
+  player.tab.set_storage_full(true)
+  player.touch(3, 2)
+  expect notice(player) == "" and player.hand() == "1 0 0 0 0 0"
+}
+
+test "in a window of any shape, the longest notice is in view and covers no control" {
+  set_time_limit(120s)
+  tab = start_with(broken_save(), older: save_of(refused_third)).tab
+  for width in [320, 568, 720, 1000] {
+    for height in [320, 500, 520, 800] {
+      tab.resize(width, height)
+      box = tab.bounding_box(css(".toasts [data-kind]"))
+      expect box.x >= 0.0 and box.y >= 0.0 and box.x + box.width <= F64(width)
+      for control in tab.bounding_boxes(css(".corner button, .dock button")) {
+        expect not box.overlaps(control)
+      }
+    }
+  }
 }

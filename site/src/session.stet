@@ -5,7 +5,8 @@ import widgets/toasts
 import ./rules/cell { Cell, Spot }
 import ./rules/game { Game, Move }
 import ./rules/hint { Hint, hint_for }
-import ./rules/journey { Journey, ValleyNumber }
+import ./rules/journey { Journey, ValleyNumber, read_whole }
+import ./rules/notice { StandIn, notice_for }
 import ./rules/valley { Kind }
 import ./sound
 
@@ -18,6 +19,10 @@ live older_save = storage.slot("journey", Journey {})
 live saved =
   storage.slot("journey", @older_save.value, area: :unsent, on.outside_change: stop_flying())
 
+// Those two skip a name that they don't know, with all that's under it. These only notice that.
+live whole_older_save = storage.slot("journey", Journey {}, from_text: read_whole)
+live whole_save = storage.slot("journey", Journey {}, from_text: read_whole, area: :unsent)
+
 var chosen = Kind.field
 var journey_at_hint: Journey? = none
 var game_at_leap: Game? = none
@@ -27,6 +32,27 @@ pub var progress = 0.0
 
 pub live journey = @saved.value
 live saved_game = @journey.game()
+
+live is_unreadable = @saved.is_unreadable or (@saved.found is none and @older_save.is_unreadable)
+
+live is_partly_unreadable =
+  @whole_save.is_unreadable or (@saved.found is none and @whole_older_save.is_unreadable)
+
+live stand_in: StandIn? = if @saved.has_failed {
+  // The player has changed the game since being told, though the damaged text is still there.
+  none
+} else if @is_unreadable and @journey != @older_save.value {
+  // A slot keeps its value if its text is damaged while the page is open.
+  :own_copy
+} else if @is_unreadable {
+  if @older_save.found is none { :new_game } else { :older_save }
+} else if @is_partly_unreadable {
+  :the_rest
+} else {
+  none
+}
+
+live save_notice = notice_for(@stand_in, @journey, @saved_game)
 
 // A leap is saved at once, but the game is shown as it was until the chick has landed.
 pub live game: Game = @game_at_leap else @saved_game
@@ -138,8 +164,10 @@ pub action start_again() {
 }
 
 pub fn open(number: ValleyNumber) {
+  // This writes the save, so the player has to hear of any new damage first.
+  if not is_up_to_date() and @stand_in is not none { return }
   stop_flying()
-  @saved.change(it => it.current = number)
+  if number != @journey.current { @saved.change(it => it.current = number) }
 }
 
 pub fn leap() {
@@ -174,23 +202,36 @@ task sing {
   if @game.valley.plumes.has(spot) { sound.chime([13, 15]) }
 }
 
+// The toast goes when this task restarts, as it does if the game or the open valley changes.
+task tell_of_losses {
+  restart on @save_notice, @journey
+
+  text = @save_notice else return
+  _ = await toasts.show_with_button(text, "OK", kind: :warning, duration: 0s)
+}
+
 // A tab that the browser has frozen doesn't hear what the others save.
 task catch_up {
   loop {
     await Window.wait_for(["visibilitychange", "pageshow"])
-    @saved.read_again()
+    read_save_again()
     sound.read_setting_again()
   }
 }
 
 fn stop_flying() { @game_at_leap = none }
 
-// A change is made to the newest save, but the player meant it for the game that's shown. If those
-// differ, this shows the newer one and returns false.
-fn is_up_to_date() -> Bool {
-  shown = copy @journey
+fn read_save_again() {
   @saved.read_again()
-  @journey == shown
+  @whole_save.read_again()
+}
+
+// A change is made to the newest save, but the player meant it for the game that's shown. If those
+// differ, or the save has since been damaged, this shows that and returns false.
+fn is_up_to_date() -> Bool {
+  shown = (@journey, @stand_in)
+  read_save_again()
+  shown == (@journey, @stand_in)
 }
 
 // Returns whether the move was made. If the rules refuse it, the player is told why.

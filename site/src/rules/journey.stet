@@ -19,6 +19,11 @@ pub Visit is Json
 pub data Journey { current: ValleyNumber = 1, visits: Map<ValleyNumber, Visit> = Map() }
 pub Journey is Json
 
+// Reads a save only if nothing in it has to be skipped.
+pub fn read_whole(text: Str) -> Journey? {
+  json.decode_saved<Journey>(text) catch _ { return none }
+}
+
 pub fn level_of(number: ValleyNumber) -> Level {
   chapter = chapters.get(number - 1) else return wild_level(number)
   Level(Chart.read(chapter.drawing), chapter.spares)
