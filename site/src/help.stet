@@ -8,7 +8,7 @@ import ./rules/valley { Kind }
 table explanation(kind: Kind) -> Str {
   :meadow => "Still air. The chick loses 1 step."
   :field  => "Warm air lifts it 2 steps, or 1 if a lake shares an edge."
-  :slope  => "The wind lifts it 1 step, or 3 if a cliff is just downwind."
+  :slope  => "The wind lifts it 1 step, or 3 if a cliff is just downwind. The slope is 1 tall, marked ▲1, which costs a step of clearance."
   :lake   => "Cool air sinks it 3 steps."
   :cliff  => "It loses 1 step, and must still be above the top, marked ▲."
   :ledge  => "It keeps its height, and can land from 1 or 2 steps above."

@@ -10,9 +10,8 @@ test "the help gives the numbers that the rules use" {
     expect numbers_for(kind) == [-lift_of(kind, false, false)]
   }
 
-  for kind in [Kind.field, :slope] {
-    expect numbers_for(kind) == [lift_of(kind, false, false), lift_of(kind, true, true)]
-  }
-
+  expect numbers_for(:field) == [lift_of(:field, false, false), lift_of(:field, true, true)]
+  expect numbers_for(:slope)
+    == [lift_of(:slope, false, false), lift_of(:slope, true, true), Kind.slope.height]
   expect numbers_for(:ledge) == [1, longest_drop]
 }

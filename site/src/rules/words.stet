@@ -12,6 +12,7 @@ spec fn says(sign: Str, tile: Tile, gain: Int) -> Bool {
   match tile.kind {
     :ledge => gain == 0 and sign == "land {tile.height + 1}–{tile.height + 2}"
     :cliff => sign == "−{-gain} ▲{tile.height}"
+    :slope => sign == "+{gain} ▲{tile.height}"
     else => sign == if gain > 0 { "+{gain}" } else { "−{-gain}" }
   }
 }
@@ -31,7 +32,7 @@ pub fn tile_sign(valley: Valley, cell: Cell) -> Text {
   tile = valley.tiles[cell]
   match tile.kind {
     :ledge => "land {tile.height + 1}–{tile.height + longest_drop}"
-    :cliff => "{signed(valley.lift(cell))} ▲{tile.height}"
+    :cliff | :slope => "{signed(valley.lift(cell))} ▲{tile.height}"
     else => signed(valley.lift(cell))
   }
 }

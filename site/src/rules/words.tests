@@ -1,10 +1,16 @@
 import ./chart { Chart }
+import ./journey { level_of }
 import ./valley { lift_of }
 
 test "each tile's sign has the lift that it gives where it stands" {
   valley = Chart.read("F S F\nL3 W C6 M").valley
   signs = valley.tiles.keys().map(cell => tile_sign(valley, cell))
-  expect signs == ["+1", "+3", "+2", "land 4–5", "−3", "−1 ▲6", "−1"]
+  expect signs == ["+1", "+3 ▲1", "+2", "land 4–5", "−3", "−1 ▲6", "−1"]
+}
+
+test "a slope's sign ends in its height, with or without a cliff downwind" {
+  expect tile_sign(level_of(4).valley, Cell { column: 5, lane: 4 }) == "+3 ▲1"
+  expect tile_sign(Chart.read("S").valley, Cell { column: 1, lane: 0 }) == "+1 ▲1"
 }
 
 test "the cards give the numbers that the rules use" {
