@@ -38,7 +38,7 @@ The brief leaves some things open, and they're decided like this:
 - **In flight, the canopy** is the perch's until the top of the jump. Once the chick leaves that, or the middle of a tile, it starts from the route's next tile, at the height that the chick will have there. While the chick comes down, it's the ledge alone. The heights that are shown and spoken follow it.
 - **A tile's sign** gives its lift. A cliff's or a slope's ends in its height, as in "+3 ▲1".
 - **A white number** is the most height that the chick could have over that tile.
-- **The route's heights** are on pointed red tags, which hang from the red line. A tile on the route has a white number as well only where the two differ. The preview and the spoken description do the same.
+- **The route's heights** are on pointed red tags, which hang from the red line. A tile on the route has a white number as well only where the two differ. The spoken description does the same. So does the preview, whose route is drawn faintly if it's a new one.
 
 ## A save that can't all be used
 
@@ -61,8 +61,9 @@ These hold for any valley and after any moves, whenever the call returns. That t
 - **A move or an undo** never touches any valley but the one that the save has open, or lowers a best crossing. A game that's recorded counts toward the best only if it's across, and with just the plumes that it caught. The list of valleys runs at least to the last that has a saved game.
 - **A save's moves are replayed** in order, however many there are, up to the first that the rules refuse.
 - **There's a notice** just when the save was found to be damaged, or the game has fewer moves than were saved. Finding the damage, the notice's words and showing it are only tested.
-- **A sign** says just what the chick gains or loses over its tile, or the heights that it can land from.
-- **The picture** is drawn from a scene. Until the chick is across, each of the scene's plumes gets a sign, and so does every tile downwind of the perch, with the height that the scene has for it. The tiles are the game's as they are now, or the preview's if there is one. The ground is tinted under just the cells of the scene's roof, and each update gives that roof just the cells of the canopy. These proofs stop at the calls that draw. What the page puts in the scene, and where the paint goes, are only tested.
+- **A sign** says just what the chick gains or loses over its tile, or the heights that it can land from. A cliff's or a slope's also gives its height.
+- **The heights to show** are those of just the canopy's cells: the canopy's own, and the route's where it goes. A tile has a tag just when it has a route's height, and a white number just when the canopy's height isn't on a tag already.
+- **The picture** is drawn from a scene. Until the chick is across, each of the scene's plumes gets a sign, and so does every tile downwind of the perch, with the heights that the scene has for it. The tiles are the game's as they are now, or the preview's if there is one. The ground is tinted under just the cells of the scene's roof, and each update gives that roof just the cells of the canopy. These proofs stop at the calls that draw. What the page puts in the scene, and where the paint goes, are only tested.
 
 ## What's only tested
 
@@ -70,8 +71,8 @@ These hold for any valley and after any moves, whenever the call returns. That t
 - That a save gives back the game that was played, and an undo the one before.
 - That each kind of damage to a save is told before it's written over. Damage that leaves a sound save, such as one plume count for another, can't be noticed.
 - The canopy in flight. After every event of every page test, three claims in session.stet check that it has the chick's next spot, lies wholly downwind of where the chick is, and has nothing that was out of reach from the perch.
-- The page: its counts and messages, the numbers on the cards and in the help, the preview, the mouse and its wheel, touch, pinching and keyboard, small windows, saving, and a second tab. That includes that a tab which is out of date changes no game.
-- The picture. Tests read back the words that a frame paints: at rest, in a preview and in flight. They follow the chick's path in every valley. In the first valley they read a few pixels each of the chick, the canopy, the route, a sign, a laid tile, two rocks, the plumes and a hint. In the seventh they check that a tile is clicked where it's painted. The scenery was only checked by eye.
+- The page: its counts and messages, the numbers on the cards and in the help, the preview, the spoken description, the mouse and its wheel, touch, pinching and keyboard, small windows, saving, and a second tab. That includes that a tab which is out of date changes no game.
+- The picture. Tests read back the words that a frame paints: at rest, in a preview and in flight. They follow the chick's path in every valley. In the first valley they read a few pixels each of the chick, the canopy, the route, a preview's route, a tag, a sign, a laid tile, two rocks, the plumes and a hint. In the seventh they check that a tile is clicked where it's painted. The scenery was only checked by eye.
 
 A real crash, Ctrl with the wheel, the + key and the notes that are played have been tried in Chromium, but have no tests. Nobody has listened to the sound.
 

@@ -30,13 +30,18 @@ pub view Help(on.close) {
     </ul>
     <p>
       <strong>"The canopy "</strong>
-      "covers everywhere that the chick could reach. A number on white is its height on its route, "
-      "or else the highest that it could be there."
+      "covers everywhere that the chick could reach. A number on white is the most height that it "
+      "could have there."
     </p>
     <p>
       <strong>"The chick chooses its own route: "</strong>
       "the one with the most clearance, which is the room under it at the tightest point. Each trip "
       "earns tiles and {feathers_per_trip} feathers, and every {feathers_per_spring} feathers add a step to its leap."
+    </p>
+    <p>
+      <strong>"The red line "</strong>
+      "is that route, and the pointed tags that hang from it give the chick's height over each tile. "
+      "A tile with a tag has a white number too only if the chick could be higher there."
     </p>
     <p>
       <strong>"Golden plumes "</strong>

@@ -1,6 +1,6 @@
 import test_tabs { css, wait }
 import ./draw/space { middle_of }
-import ./helpers { Player, canvas, start }
+import ./helpers { Player, canvas, over_the_lake, start }
 
 with test_tabs
 
@@ -11,7 +11,7 @@ test "a trip can be made by the keyboard alone" {
     == ["Column 4, lane 3. Mist. Out of reach. Plume at height 5."]
   for key in ["l", "enter"] { player.tab.press(key) }
   expect player.tab.texts(css("#cursor"))
-    == ["Column 4, lane 3. Dark field, +2. Reached at height 5. Plume at height 5."]
+    == ["Column 4, lane 3. Dark field, +2. Reached at height 5 on the route. Plume at height 5."]
   for key in ["l", "l", "ctrl+z", "h", "enter"] { player.tab.press(key) }
   wait(4s)
   expect player.tallies() == ["3 feathers · leap +1", "1 of 3 plumes"]
@@ -61,7 +61,23 @@ test "a screen reader is told the height on the sign, where the chick could also
   player = start(5)
   player.touch(3, 2)
   player.point_at(4, 1)
-  expect player.cursor() == "Column 5, lane 2. Ledge, land 4–5. Reached at height 4."
+  expect player.cursor()
+    == "Column 5, lane 2. Ledge, land 4–5. Reached at height 4 on the route, or 7 at most by another way."
+}
+
+test "a screen reader is told which height is the route's, and both only where they differ" {
+  player = start(4)
+  player.play(over_the_lake)
+  for (column, lane, heights) in [
+    (1, 2, "6 on the route"),
+    (2, 3, "3 on the route"),
+    (3, 2, "3 on the route, or 5 at most by another way"),
+    (2, 1, "5"),
+    (4, 1, "4"),
+  ] {
+    player.point_at(column, lane)
+    expect player.cursor().ends_with(". Reached at height {heights}.")
+  }
 }
 
 test "a pinch zooms in and lays nothing, and a tap then finds the cell where it has moved to" {

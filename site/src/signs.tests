@@ -13,7 +13,8 @@ BlankLettering is Lettering {
 with test_tabs, Lettering = BlankLettering {}
 
 // The signs a moment later: the valley's own tiles from back to front, then those that were laid,
-// and then the plumes, which end a frame. A height is painted off to one side of its sign.
+// and then the plumes, which end a frame. A white number is painted to one side of its sign, and is
+// given in (). The route's tag is painted above that, and is given in [].
 fn next_signs() -> Text {
   first = Lettering.write.calls.size
   wait(250ms)
@@ -21,7 +22,7 @@ fn next_signs() -> Text {
   for call in Lettering.write.calls[first..] {
     words = call.args.words
     if call.args.x > 0.0 {
-      signs[signs.size - 1] += " ({words})"
+      signs[signs.size - 1] += if call.args.y < 0.0 { " [{words}]" } else { " ({words})" }
       continue
     }
 
@@ -38,7 +39,8 @@ fn is_plume(sign: Str) -> Bool { sign[0].is_digit() }
 fn heights_over(frames: Int) -> List<Text> {
   var stages = List<Text>()
   for _ in 0..frames {
-    reached = next_signs().split_text(", ").list().filter(sign => sign.has('(')).join(", ")
+    reached =
+      next_signs().split_text(", ").list().filter(sign => sign.has('(') or sign.has('[')).join(", ")
     if stages.last() != reached { stages.push(reached) }
   }
 
@@ -53,8 +55,8 @@ test "each sign has its tile's lift, and the chick's height if it can get there"
       + "5, 6, 5"
   player.touch(3, 2)
   expect next_signs()
-    == "−1 ▲5, −1, −1 ▲6, −1 (3), −1, −1 (4), land 5–6, −1 (3), land 4–5 (5), −1 (4), −1 (3), −1, −1, −3, "
-      + "+2 (5), 5, 6, 5"
+    == "−1 ▲5, −1, −1 ▲6, −1 [3], −1, −1 [4], land 5–6, −1 (3), land 4–5 [5], −1 (4), −1 (3), −1, −1, −3, "
+      + "+2 [5], 5, 6, 5"
 }
 
 test "a lake changes the sign on the field beside it, when it's tried and once it's laid" {
@@ -79,11 +81,11 @@ test "in flight, the heights ahead stay as they were and those behind go" {
   player.touch(3, 2)
   player.tab.click("Leap")
   expect heights_over(9) == [
-    "−1 (3), −1 (4), −1 (3), land 4–5 (5), −1 (4), −1 (3), +2 (5)",
-    "−1 (3), −1 (4), −1 (3), land 4–5 (5), +2 (5)",
-    "−1 (3), land 4–5 (5), +2 (5)",
-    "land 4–5 (5), +2 (5)",
-    "land 4–5 (5)",
+    "−1 [3], −1 [4], −1 (3), land 4–5 [5], −1 (4), −1 (3), +2 [5]",
+    "−1 [3], −1 [4], −1 (3), land 4–5 [5], +2 [5]",
+    "−1 [3], land 4–5 [5], +2 [5]",
+    "land 4–5 [5], +2 [5]",
+    "land 4–5 [5]",
   ]
 
   // Once it has landed, only the tiles ahead and the plumes that are left have signs.
@@ -96,7 +98,7 @@ test "on the route, a sign has the height that the chick will have, though it co
   player = start(5)
   player.touch(3, 2)
   expect player.advice().starts_with("Ready to leap: 4 → 6 → 5 → 4 → 4,")
-  expect next_signs().contains("land 4–5 (4)")
+  expect next_signs().contains("land 4–5 (7) [4]")
 }
 
 test "while the chick comes down, only its ledge has a height" {
@@ -104,5 +106,17 @@ test "while the chick comes down, only its ledge has a height" {
   player = start(4)
   player.play(over_the_lake)
   player.tab.click("Leap")
-  expect heights_over(10)[2..] == ["−1 (1), −1 (2), land 3–4 (3)", "land 3–4 (3)", "−1 (1), −1 (2)"]
+  expect heights_over(10)[2..] == ["−1 (1), −1 (2), land 3–4 [3]", "land 3–4 [3]", "−1 (1), −1 (2)"]
+}
+
+test "the route's heights are on tags, with a white number only where the chick could be higher" {
+  set_time_limit(120s)
+  player = start(4)
+  player.play(over_the_lake[..2])
+  player.point_at(3, 2)
+  expected = "−1 (3), −1 (4), −3 [3], −1 [6], −1 (5), land 3–4 (5) [3]"
+  expect player.tab.is_disabled("Leap") and heights_over(1) == [expected]
+  player.touch(3, 2)
+  expect player.tab.is_enabled("Leap") and heights_over(1) == [expected]
+  expect next_signs().contains(", +3 ▲1, ")
 }

@@ -83,6 +83,31 @@ test "the route is painted over the tiles that it crosses, at its height" {
   expect color_at(player, ground(4, 3).raised(4.0)) != white
 }
 
+test "a tag is tied to the red line, and a plume's sign makes room for it" {
+  set_time_limit(60s)
+  player = start_still()
+  red = TestColor { r: 214, g: 69, b: 93, a: 255 }
+  gold = TestColor { r: 255, g: 201, b: 51, a: 255 }
+  top_of_sign = ground(3, 2).moved(0.0, -13.5)
+  expect color_at(player, top_of_sign) == gold
+  player.touch(3, 2)
+  expect color_at(player, top_of_sign) == red
+  expect color_now(player, top_of_sign.moved(-21.0, 0.0)) == gold
+  expect every steps in 1..=4 { color_now(player, ground(4, 3).raised(F64(steps))) == red }
+}
+
+test "while a tile is being tried, the route that it would make is painted faintly" {
+  set_time_limit(60s)
+  player = start_still()
+  thread = ground(4, 3).raised(4.0)
+  bare = color_at(player, thread)
+  player.point_at(3, 2)
+  wait(250ms)
+  tried = color_now(player, thread)
+  player.touch(3, 2)
+  expect color_at(player, thread).g + 20 < tried.g < bare.g - 20
+}
+
 test "a tile's sign has a height beside it only if the chick can get there" {
   set_time_limit(60s)
   player = start_still()

@@ -1,7 +1,7 @@
 // The canopy, drawn as a tent of silk whose roof is as high as the chick can be.
 import ../rules/cell { Cell }
-import ../rules/game { Game }
 import ../rules/route { Route }
+import ../rules/valley { Valley }
 import ./labels { draw_plumb_line }
 import ./motion { place_along }
 import ./pen { Pen }
@@ -55,13 +55,15 @@ fn around(cell: Cell) -> List<Cell> {
   })
 }
 
-// The route as a line of dashes through the air, with a thread down to each tile that it crosses.
-pub fn draw_route(pen: Pen, game: Game, route: Route, seconds: F64) {
-  curve = List.filled_by((route.path.size - 1) * 8 + 1, i => place_along(game, route, F64(i) / 8.0))
+// The route as a line of dashes through the air, with a thread down to its tag on each tile.
+pub fn draw_route(pen: Pen, valley: Valley, route: Route, seconds: F64) {
+  curve =
+    List.filled_by((route.path.size - 1) * 8 + 1, i => place_along(valley, route, F64(i) / 8.0))
   pen.line(curve, "#d6455d", 6.0)
   pen.dashed(-seconds * 24.0, () => pen.line(curve, "#ffffff", 2.5))
   for spot in route.path[1..] {
-    draw_plumb_line(pen, game.valley, spot, "#d6455d")
+    draw_plumb_line(pen, valley, spot, "#d6455d")
+    pen.line([middle_of(spot.cell, height: spot.height), middle_of(spot.cell)], "#d6455d", 2.2)
     pen.dot(middle_of(spot.cell, height: spot.height), 5.5, "#d6455d")
     pen.dot(middle_of(spot.cell, height: spot.height), 3.0, "#ffffff")
   }

@@ -1,16 +1,28 @@
 // The numbers on the picture. They're drawn last, so that no rock hides one.
 import ../rules/cell { Cell, Spot }
+import ../rules/preview { Heights }
 import ../rules/valley { Valley }
 import ../rules/words { tile_sign }
 import ./pen { Pen }
 import ./space { Point, diamond, middle_of }
 
-// A tile's lift, and beside it the height that the chick would have there.
-pub fn draw_sign(pen: Pen, valley: Valley, cell: Cell, height: Int?) {
+// A tile's lift. Beside it, on white, is the most height that the chick could have there, unless
+// the route's tag above it already says the same.
+pub fn draw_sign(pen: Pen, valley: Valley, cell: Cell, heights: Heights?) {
   claim Pen.label(words: tile_sign(valley, cell)) called
-  claim if height is some(steps) { Pen.label(words: "{steps}") called }
-  claim Pen.label.calls.size == if height is none { 1 } else { 2 }
+  claim if heights is some(known) and known.on_route != known.most {
+    Pen.label(words: "{known.most}", paper: "#ffffff") called and Pen.label.calls.size == 2
+  } else {
+    Pen.label.calls.size == 1
+  }
 
+  claim if heights?.on_route is some(steps) {
+    Pen.tag(words: "{steps}") called and Pen.tag.calls.size == 1
+  } else {
+    Pen.tag never called
+  }
+
+  height = if heights?.most == heights?.on_route { none } else { heights?.most }
   paper = match valley.tiles[cell].kind {
     :field | :slope => "#c9501c"
     :lake => "#1c5c9c"
@@ -26,15 +38,22 @@ pub fn draw_sign(pen: Pen, valley: Valley, cell: Cell, height: Int?) {
       pen.label(Point(beside, 0.0), "{steps}", "#3a2a36", "#ffffff")
     }
   })
+
+  on_route = heights?.on_route else return
+  pen.at(middle_of(cell), scale: 0.88, () => {
+    pen.tag(Point(0.0, -8.0), "{on_route}", "#ffffff", "#d6455d")
+  })
 }
 
 // A plume's height, on the cell that it hangs over.
-pub fn draw_plume_sign(pen: Pen, plume: Spot) {
+pub fn draw_plume_sign(pen: Pen, plume: Spot, is_beside_tag: Bool) {
   claim Pen.label(words: "{plume.height}") called and Pen.label.calls.size == 1
 
-  pen.at(middle_of(plume.cell).moved(0.0, -7.0), scale: 0.88, () => {
-    pen.label(Point {}, "{plume.height}", "#3a2a36", "#ffc933")
-  })
+  pen.at(
+    middle_of(plume.cell).moved(if is_beside_tag { -21.0 } else { 0.0 }, -7.0),
+    scale: 0.88,
+    () => { pen.label(Point {}, "{plume.height}", "#3a2a36", "#ffc933") },
+  )
 }
 
 // A thread from a spot in the air down to the ground, which shows what cell it's over.

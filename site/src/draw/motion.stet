@@ -3,12 +3,13 @@
 import ../rules/cell { Cell }
 import ../rules/game { Game }
 import ../rules/route { Route }
+import ../rules/valley { Valley }
 import ./chick { Chick }
 import ./space { Point, middle_of }
 
 pub fn resting_chick(game: Game, has_route: Bool, seconds: F64) -> Chick {
   chick = Chick {
-    place: summit(game, game.perch),
+    place: summit(game.valley, game.perch),
     pose: if has_route { :eager } else { :perched },
     feathers: game.feathers,
     plumes: game.plumes_caught(),
@@ -20,8 +21,8 @@ pub fn resting_chick(game: Game, has_route: Bool, seconds: F64) -> Chick {
 }
 
 pub fn flying_chick(game: Game, route: Route, progress: F64) -> Chick {
-  place = place_along(game, route, progress)
-  ahead = place_along(game, route, progress + 0.3) - place
+  place = place_along(game.valley, route, progress)
+  ahead = place_along(game.valley, route, progress + 0.3) - place
   Chick {
     place,
     pose: :gliding,
@@ -32,23 +33,23 @@ pub fn flying_chick(game: Game, route: Route, progress: F64) -> Chick {
 }
 
 // A smooth curve from the perch, through every spot of the route, and down onto the ledge.
-pub fn place_along(game: Game, route: Route, progress: F64) -> Point {
+pub fn place_along(valley: Valley, route: Route, progress: F64) -> Point {
   index = progress.floor().to_int_clamped(-1, route.path.size)
   t = progress - F64(index)
-  before = waypoint(game, route, index - 1)
-  from = waypoint(game, route, index)
-  to = waypoint(game, route, index + 1)
-  after = waypoint(game, route, index + 2)
+  before = waypoint(valley, route, index - 1)
+  from = waypoint(valley, route, index)
+  to = waypoint(valley, route, index + 1)
+  after = waypoint(valley, route, index + 2)
   bend = (from * 2.0 - before - to).toward(to * 2.0 - from - after, t)
   from.toward(to, t) + bend * (t * (1.0 - t) / 2.0)
 }
 
-fn waypoint(game: Game, route: Route, index: Int) -> Point {
-  if index < 0 { return summit(game, game.perch) }
-  spot = route.path.get(index) else return summit(game, route.landing().cell)
+fn waypoint(valley: Valley, route: Route, index: Int) -> Point {
+  if index < 0 { return summit(valley, route.path[0].cell) }
+  spot = route.path.get(index) else return summit(valley, route.landing().cell)
   middle_of(spot.cell, height: spot.height)
 }
 
-fn summit(game: Game, cell: Cell) -> Point {
-  middle_of(cell, height: game.valley.tiles[cell].height)
+fn summit(valley: Valley, cell: Cell) -> Point {
+  middle_of(cell, height: valley.tiles[cell].height)
 }

@@ -142,3 +142,16 @@ pub fn Pen.label(self, middle: Point, words: Str, ink: Str, paper: Str) {
   @context.fill_style = ink
   Lettering.write(@context, words, middle.x, middle.y + 1.0)
 }
+
+// Words on a pointed tag that hangs by its eyelet. Its shape tells it from a label without color.
+pub fn Pen.tag(self, eyelet: Point, words: Str, ink: Str, paper: Str) {
+  (start, end) = (7.0, 7.0 + @width_of(words))
+  corners = [(-7.0, -8.5), (end, -8.5), (end + 10.0, 0.0), (end, 8.5), (-7.0, 8.5)]
+  shape = corners.map(((x, y)) => eyelet.moved(x, y))
+  @outline(shape, ink, 3.0)
+  @polygon(shape, paper)
+  @line([eyelet.moved(0.0, -12.0), eyelet], paper, 2.5)
+  @dot(eyelet, 3.0, ink)
+  @context.fill_style = ink
+  Lettering.write(@context, words, eyelet.x + (start + end) / 2.0, eyelet.y + 1.0)
+}

@@ -2,7 +2,7 @@
 import extra/gestures { Placement }
 import ../rules/cell { Cell, Spot, cells_within }
 import ../rules/game { Game }
-import ../rules/preview { Preview }
+import ../rules/preview { Heights, Preview }
 import ../rules/route { Route }
 import ../rules/valley { Valley }
 import ./air { draw_canopy, draw_footprint, draw_route }
@@ -18,7 +18,7 @@ import ./tiles { draw_features, draw_floor }
 pub data Scene {
   game: read Game,
   land: read Valley,
-  heights: read Map<Cell, Int>,
+  heights: read Map<Cell, Heights>,
   openings: [Cell],
   cursor: Cell?,
   hinted: Cell?,
@@ -125,7 +125,7 @@ fn draw_standing(pen: Pen, scene: Scene, cell: Cell) {
 fn draw_air(pen: Pen, scene: Scene) {
   draw_canopy(pen, scene.easing.roof, scene.seconds)
   if scene.cursor is some(cell) { pen.outline(diamond(middle_of(cell)), "#ffffff", 2.5) }
-  if scene.route is some(route) { draw_route(pen, scene.game, route, scene.seconds) }
+  draw_red_line(pen, scene)
   for plume in scene.plumes {
     draw_plumb_line(pen, scene.game.valley, plume, "#b36b05")
     draw_plume(pen, middle_of(plume.cell, height: plume.height), scene.seconds)
@@ -133,6 +133,14 @@ fn draw_air(pen: Pen, scene: Scene) {
 
   draw_signs(pen, scene)
   if scene.hinted is some(cell) { draw_marker(pen, cell, scene.seconds) }
+}
+
+// The tags hang from this line, so it follows a preview as they do. It's faint until it's real.
+fn draw_red_line(pen: Pen, scene: Scene) {
+  route = (if scene.preview is some(preview) { preview.route } else { scene.route }) else return
+  pen.at(Point {}, opacity: if route.path == scene.route?.path { 1.0 } else { 0.6 }, () => {
+    draw_route(pen, scene.preview?.valley else scene.game.valley, route, scene.seconds)
+  })
 }
 
 // A tile can change its neighbors, so while one is being tried, every sign shows what would be.
@@ -144,5 +152,7 @@ fn draw_signs(pen: Pen, scene: Scene) {
     if cell.column > scene.game.perch.column { draw_sign(pen, valley, cell, heights.get(cell)) }
   }
 
-  for plume in scene.plumes { draw_plume_sign(pen, plume) }
+  for plume in scene.plumes {
+    draw_plume_sign(pen, plume, heights.get(plume.cell)?.on_route is not none)
+  }
 }

@@ -4,31 +4,38 @@ import ./game { Game }
 import ./route { Route }
 import ./valley { Kind, Valley }
 
-pub data Preview { cell: Cell, valley: Valley, heights: Map<Cell, Int> }
+// The most height that the chick could have over a cell, and what it will have if its route goes
+// there.
+pub data Heights { most: Int, on_route: Int? }
+
+pub data Preview { cell: Cell, valley: Valley, route: Route?, heights: Map<Cell, Heights> }
 
 pub fn preview_of(game: Game, kind: Kind, cell: Cell) -> Preview? {
   var after = copy game
   after.play(:lay(kind, cell)) catch _ { return none }
-  Preview { cell, valley: after.valley, heights: heights_to_show(after.canopy(), after.route()) }
+  route = after.route()
+  Preview { cell, valley: after.valley, route, heights: heights_to_show(after.canopy(), route) }
 }
 
-// The chick's height along its route, and the most that it could have elsewhere under the canopy.
-pub fn heights_to_show(take canopy: Map<Cell, Int>, route: Route?) -> Map<Cell, Int> {
-  claim every cell: Cell { result.has(cell) == canopy.has(cell) }
-  claim every cell, height in result {
+// The heights follow the canopy, so in flight the part of the route that's behind has none.
+pub fn heights_to_show(canopy: Map<Cell, Int>, route: Route?) -> Map<Cell, Heights> {
+  claim every cell: Cell { result.get(cell)?.most == canopy.get(cell) }
+  claim every cell, heights in result {
     if route is some(way) and way.path.any(spot => spot.cell == cell) {
-      way.path.has(Spot { cell, height })
+      heights.on_route is some(height) and way.path.has(Spot { cell, height })
     } else {
-      canopy.get(cell) == height
+      heights.on_route is none
     }
   }
 
-  path = route?.path else return canopy
-  for spot in path {
-    if canopy.has(spot.cell) { canopy[spot.cell] = spot.height }
-  }
+  Map.of(
+    canopy.keys(),
+    cell => (cell, Heights { most: canopy[cell], on_route: height_on(route, cell) }),
+  )
+}
 
-  canopy
+fn height_on(route: Route?, cell: Cell) -> Int? {
+  (try route).path.first_where(spot => spot.cell == cell)?.height
 }
 
 // The cells where this tile could be laid, and would carry the chick further.

@@ -1,6 +1,7 @@
 // What the page says about the game.
 import ./cell { Cell, Spot }
 import ./flight { is_step }
+import ./preview { Heights }
 import ./route { longest_drop }
 import ./valley { Kind, Tile, Valley }
 
@@ -47,21 +48,23 @@ pub table kind_summary(kind: Kind) -> Str {
 }
 
 // All that the picture shows of one cell, for someone who can't see it.
-pub fn describe_cell(valley: Valley, heights: Map<Cell, Int>, cell: Cell) -> Text {
+pub fn describe_cell(valley: Valley, heights: Map<Cell, Heights>, cell: Cell) -> Text {
   land = if valley.tiles.get(cell) is some(tile) {
     "{tile.kind.title}, {tile_sign(valley, cell)}"
   } else {
     "Mist"
   }
 
-  reach = if heights.get(cell) is some(height) {
-    "Reached at height {height}"
-  } else {
-    "Out of reach"
-  }
-
+  reach = describe_reach(heights.get(cell))
   plumes = valley.plumes
     .filter(plume => plume.cell == cell)
     .map(plume => " Plume at height {plume.height}.")
   "Column {cell.column + 1}, lane {cell.lane + 1}. {land}. {reach}.{plumes.join("")}"
+}
+
+fn describe_reach(heights: Heights?) -> Text {
+  some(Heights { most, on_route }) = heights else return "Out of reach"
+  height = on_route else return "Reached at height {most}"
+  if height == most { return "Reached at height {height} on the route" }
+  "Reached at height {height} on the route, or {most} at most by another way"
 }
