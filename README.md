@@ -1,6 +1,6 @@
 # A Valley for Fledglings
 
-A puzzle on a canvas. A griffin chick can only glide, so you lay dark fields, slopes, lakes, cliffs and ledges in the mist until the air will carry it across the valley. There are seven valleys that teach the rules and 77 wild ones, each with three golden plumes to catch if you want to.
+A puzzle on a canvas. A griffin chick can only glide, so you lay dark fields, slopes, lakes, cliffs and ledges in the mist until the air will carry it across the valley. There are seven valleys that teach the rules and 77 wild ones, each with three golden plumes to catch if you want to. There's also the Endless Valley, where you husband your tiles to get as far as you can.
 
     stet run --watch    # serves it at http://127.0.0.1:8080
     stet test           # needs Node 22.15 or later, and Chromium
@@ -33,8 +33,21 @@ The brief leaves some things open, and they're decided like this:
 - **A plume** is caught by gliding over its cell at exactly its height. One over either of the route's ledges counts too.
 - **A new tile** has to share an edge with the land. A ledge can't share one with another ledge, and has to leave the eyrie downwind of it.
 
+## The Endless Valley
+
+It heads the list of valleys, and has no eyrie and no hints. The rules above hold, except as this says. Columns and lanes count from 1.
+
+- **The land** is made of stretches. Each has one plume, and ends in a flag, which is a ledge 2 to 6 tall. The first is 4 columns long, and the same in every run. Each is one longer than the last, up to 12. A later one has land of every kind but ledges, and any way through it is at least half mist, even one that passes its flags by.
+- **The cloud** begins after the second flag whose column is beyond the perch's. Nothing can be laid or flown there. It draws back when the chick lands, without changing anything that was showing, and an undo brings it back.
+- **A trip earns** four tiles that aren't ledges, and a ledge for each plume that it caught. Unused tiles are kept. So a plume buys a rest, and a rest earns the tiles that a long stretch needs. A ledge needn't lead anywhere.
+- **The jump** stops growing at 4 steps, though feathers keep counting. The chick may glide past a flag.
+- **A run's number,** from 1 to 9999, decides its land and the four tiles of each trip, however you fly. Every run can be flown to any of its flags. Press **Run** to enter another number, in digits. That asks first if any moves would be lost. Entering the present number changes nothing, and Start again keeps it.
+- **The distance** is the number of columns from the nest to the perch. **The record** is the greatest ever, with the run that first reached it, so a tie doesn't beat it. A leap is saved at once, but both figures change on the screen when the chick lands.
+
 ## What the page shows
 
+- **What the next trip earns** is under the advice, in every valley. In the Endless Valley, that includes a ledge for each plume on the present route, but not on a preview's.
+- **A marker** is at the edge beyond which the next flag or the eyrie lies, while the middle of that ledge is off the screen. It gives its columns from the perch, and its landing heights. The next flag is the first whose column is beyond the perch's.
 - **In flight, the canopy** is the perch's until the top of the jump. Once the chick leaves that, or the middle of a tile, it starts from the route's next tile, at the height that the chick will have there. While the chick comes down, it's the ledge alone. The heights that are shown and spoken follow it.
 - **A tile's sign** gives its lift. A cliff's or a slope's ends in its height, as in "+3 ▲1".
 - **A white number** is the most height that the chick could have over that tile.
