@@ -46,10 +46,10 @@ pub fn Cell.is_within(self, column_count: Int) -> Bool {
 }
 
 // All the cells of a valley, from the back to the front.
-pub fn cells_within(column_count: Int) -> List<Cell> {
+pub fn cells_within(column_count: Int, from_column: Int = 0) -> List<Cell> {
   var cells = List<Cell>()
   for lane in 0..lane_count {
-    for column in 0..column_count {
+    for column in from_column..column_count {
       cell = Cell { column, lane }
       if cell.is_within(column_count) { cells.push(cell) }
     }

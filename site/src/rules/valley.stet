@@ -42,6 +42,11 @@ pub fn Valley.has(self, kind: Kind, cell: Cell) -> Bool {
   @tiles.get(cell) is some(tile) and tile.kind == kind
 }
 
+pub fn Valley.add(edit self, more: Valley) {
+  for cell, tile in more.tiles { @tiles[cell] = tile }
+  @plumes.extend(more.plumes)
+}
+
 pub fn Valley.plumes_at(self, spot: Spot) -> Int { @plumes.count(plume => plume == spot) }
 
 pub fn Valley.touches_land(self, cell: Cell) -> Bool {

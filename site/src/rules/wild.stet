@@ -79,7 +79,7 @@ fn wander(edit rng: Rng, from: Cell, length: Int) -> List<Cell> {
   cells
 }
 
-fn lay_at_random(edit rng: Rng, edit land: Valley, cells: [Cell]) {
+pub fn lay_at_random(edit rng: Rng, edit land: Valley, cells: [Cell]) {
   var kind = Kind.ledge
   for cell in cells {
     kind = if kind == :slope { :cliff } else { common_kinds[rng.below(common_kinds.size)] }
@@ -88,7 +88,7 @@ fn lay_at_random(edit rng: Rng, edit land: Valley, cells: [Cell]) {
   }
 }
 
-fn glide_along(land: Valley, from_height: Int, cells: [Cell]) -> List<Spot>? {
+pub fn glide_along(land: Valley, from_height: Int, cells: [Cell]) -> List<Spot>? {
   var path = List<Spot>(), height = from_height
   for cell in cells {
     height += land.lift(cell)

@@ -1,0 +1,37 @@
+// Where the Endless Valley's flags stand. Flag 1 ends the first stretch, and the nest counts as
+// flag 0.
+import random
+import ./cell { Cell, Spot, cells_within }
+
+pub const last_run = 9999
+
+pub type RunNumber = Int where 1 <= it <= last_run
+
+pub table flag_column(number: Int) -> Int {
+  0    => 0
+  1    => 4
+  2    => 9
+  3    => 15
+  4    => 22
+  5    => 30
+  6    => 39
+  7    => 49
+  else => 12 * (number - 3)
+}
+
+// The number of the first flag whose column is beyond this one.
+pub fn flag_after(column: Int) -> Int {
+  if column >= flag_column(8) { return column / 12 + 4 }
+  1 + [1, 2, 3, 4, 5, 6, 7].count(number => flag_column(number) <= column)
+}
+
+// The top of a flag's ledge. It doesn't depend on the land, so any stretch can be made by itself.
+pub fn flag_of(run: RunNumber, number: Int) -> Spot {
+  column = flag_column(number)
+  if number <= 1 { return Spot { cell: Cell { column, lane: 3 }, height: 3 } }
+
+  // The stretches have the streams that count up.
+  var rng = random.stream(run, -number)
+  cells = cells_within(column + 1, from_column: column)
+  Spot { cell: cells[rng.below(cells.size)], height: rng.between(2, 6) }
+}

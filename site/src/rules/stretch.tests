@@ -1,0 +1,57 @@
+import ./flags { flag_column, last_run }
+
+// The fewest cells of mist on a way from this cell to the last column, found by trying each turn.
+fn least_mist(land: Valley, cell: Cell, last: Int) -> Int {
+  here = if land.tiles.has(cell) { 0 } else { 1 }
+  if cell.column == last { return here }
+  onward = [cell.lane - 1, cell.lane + 1]
+    .filter(lane => 0 <= lane < 7)
+    .map(lane => least_mist(land, Cell { column: cell.column + 1, lane }, last))
+  here + (onward.min() else panic("there's always a turn to take"))
+}
+
+test "a later stretch has a flag, a plume and every other kind, and is at least half mist" (
+  run: RunNumber,
+  far: u32,
+) {
+  set_time_limit(120s)
+  for number in [2, 3, 4, 5, 6, 7, 8, 9 + Int(far)] {
+    (first, last) = (flag_column(number - 1) + 1, flag_column(number))
+    cells = cells_within(last + 1, from_column: first)
+    Stretch { land, legs } = stretch_of(run, number)
+    flag = flag_of(run, number)
+    expect flag.cell.column == last and 2 <= flag.height <= 6
+    expect land.tiles[flag.cell] == Tile { kind: :ledge, height: flag.height }
+    kinds = land.tiles.values().map(tile => tile.kind)
+    expect Set.of(kinds).size == 6 and kinds.count(kind => kind == :ledge) == 1
+    expect land.tiles.all((cell, _) => cells.has(cell))
+    expect land.plumes.size == 1 and cells.has(land.plumes[0].cell)
+    expect legs.all(leg => leg.deal.size == 4 and not leg.deal.has(:ledge))
+    for cell in cells.filter(it => it.column == first) {
+      expect 2 * least_mist(land, cell, last) >= last - first + 1
+    }
+  }
+}
+
+fn every_flag(number: Int) -> List<Spot> {
+  if number == 1 { return [flag_of(1, 1)] }
+  cells_within(flag_column(number) + 1, from_column: flag_column(number))
+    .flat_map(cell => [2, 3, 4, 5, 6].map(height => Spot { cell, height }))
+}
+
+// From the ninth on, every stretch has the same length, lanes and jump, so these are all the jobs
+// that any run can set.
+test "wherever two flags stand, a stretch between them is soon found" {
+  set_time_limit(120s)
+  number = each(2..=9)
+  var rng = random.new(number)
+  for from in every_flag(number - 1) {
+    for to in every_flag(number) {
+      var tries = 1
+      while propose(edit rng, number, from, to) is none {
+        tries += 1
+        expect tries < 300
+      }
+    }
+  }
+}
