@@ -74,7 +74,7 @@ fn cell_under(place: Point) -> Cell? {
 fn move_camera(motion: Motion) {
   var moved = copy @camera
   moved.follow(motion, min_scale: 0.3, max_scale: 3.0)
-  @moved_camera = kept_in_view(moved, session.game.level, @size)
+  @moved_camera = kept_in_view(moved, session.game, @size)
 }
 
 pub fn press(event: PointerEvent) {
@@ -112,7 +112,7 @@ pub fn step_cursor(across: Int, down: Int) {
   from = @cursor else session.game.perch
   zigzag = if from.lane % 2 == 0 and from.lane + 1 < lane_count { 1 } else { -1 }
   next = Cell { column: from.column + across, lane: from.lane + 2 * down + across.abs() * zigzag }
-  put_cursor(if next.is_within(session.game.level.column_count()) { next } else { from })
+  put_cursor(if next.is_within(session.game.column_count()) { next } else { from })
 }
 
 pub fn touch_cursor() {

@@ -8,7 +8,7 @@ import ./space { Point, fraction, scatter }
 pub fn land_to_draw(game: Game) -> Valley {
   if not game.is_crossed() { return game.valley }
   var land = game.valley
-  for cell in cells_within(game.level.column_count()) {
+  for cell in cells_within(game.column_count()) {
     if land.tiles.has(cell) { continue }
     is_by_lake = cell.neighbors().any(neighbor => game.valley.has(:lake, neighbor))
     land.tiles[cell] =

@@ -16,7 +16,7 @@ const smallest_fit = 0.8
 // Shows the whole valley if there's room, and otherwise what's just downwind of `focus`.
 pub fn framing(level: Level, size: Point, focus: Point) -> Placement {
   left = -1.5 * half_width
-  width = F64(level.column_count() + 2) * half_width
+  width = F64(level.columns_seen_from(level.nest) + 2) * half_width
   scale = min(max(size.x / width, smallest_fit), max(size.y, 1.0) / (bottom - top))
   seen = size.x / scale
   start = if seen >= width {
@@ -35,9 +35,9 @@ pub fn centered_on(cell: Cell, size: Point, scale: F64) -> Placement {
 }
 
 // However far the picture is dragged, the middle of the canvas stays over the valley.
-pub fn kept_in_view(camera: Placement, level: Level, size: Point) -> Placement {
+pub fn kept_in_view(camera: Placement, game: Game, size: Point) -> Placement {
   middle = size / 2.0
-  length = middle_of(level.eyrie).x * camera.scale
+  length = F64(game.column_count() - 1) * half_width * camera.scale
   Placement {
     x: camera.x.clamp(middle.x - length, middle.x),
     y: camera.y.clamp(middle.y - bottom * camera.scale, middle.y - top * camera.scale),
@@ -48,7 +48,7 @@ pub fn kept_in_view(camera: Placement, level: Level, size: Point) -> Placement {
 // The cell that a point of the picture belongs to. Only a tile that can be picked up gets in the
 // way of the ground behind it.
 pub fn cell_at(game: Game, point: Point) -> Cell? {
-  cells = cells_within(game.level.column_count())
+  cells = cells_within(game.column_count())
   standing = cells.last_where(
     cell => game.loose.has(cell) and covers(game.valley, cell, point - middle_of(cell))
   )

@@ -3,7 +3,7 @@ import ./space { diamond }
 
 test "all of a cell's diamond belongs to it, and nothing beyond the valley belongs to any" {
   game = Game(level_of(1))
-  for cell in cells_within(game.level.column_count()) {
+  for cell in cells_within(game.column_count()) {
     for point in diamond(middle_of(cell), size: 0.97) { expect cell_at(game, point) == cell }
   }
 

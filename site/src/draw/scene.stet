@@ -59,7 +59,7 @@ pub fn draw_scene(pen: Pen, scene: Scene, camera: Placement, size: Point) {
   (left, top) = camera.point_under(0.0, 0.0)
   (right, bottom) = camera.point_under(size.x, size.y)
   frame = Frame { left, top, right, bottom }
-  cells = cells_within(scene.game.level.column_count())
+  cells = cells_within(scene.game.column_count())
   pen.at(Point(camera.x, camera.y), scale: camera.scale, () => {
     draw_distance(pen, frame, scene.seconds)
     draw_ground(pen, scene, cells)
@@ -67,7 +67,7 @@ pub fn draw_scene(pen: Pen, scene: Scene, camera: Placement, size: Point) {
     draw_foreground(pen, frame)
     draw_wind(pen, frame, scene.seconds)
     if scene.game.is_crossed() {
-      draw_petals(pen, middle_of(scene.game.level.eyrie), scene.seconds)
+      draw_petals(pen, middle_of(scene.game.perch), scene.seconds)
     } else {
       draw_air(pen, scene)
     }
@@ -108,10 +108,10 @@ fn draw_standing(pen: Pen, scene: Scene, cell: Cell) {
   game = scene.game
   draw_rising(pen, scene, cell, () => {
     draw_features(pen, scene.land, cell, scene.seconds)
-    if cell != game.level.nest and cell != game.level.eyrie { return }
+    if not game.valley.has(:ledge, cell) { return }
     top = Point {}.raised(F64(game.valley.tiles[cell].height))
-    if cell == game.level.eyrie { draw_pennant(pen, top.moved(16.0, -6.0), scene.seconds) }
-    draw_nest(pen, top)
+    if game.level.has_flag(cell) { draw_pennant(pen, top.moved(16.0, -6.0), scene.seconds) }
+    if cell == game.level.nest or game.level.eyrie() == cell { draw_nest(pen, top) }
   })
 
   if scene.preview is some(preview) and preview.cell == cell {

@@ -5,7 +5,7 @@ import ./search { glides_from }
 
 pub fn advice_for(game: Game) -> Text {
   if game.is_crossed() { return "The chick is across, and has learned to flap!" }
-  if not game.level.leads_to_eyrie(game.perch) {
+  if game.level.is_dead_end(game.perch) {
     return "The eyrie can't be reached from this ledge. Undo the leap."
   }
 
@@ -14,7 +14,7 @@ pub fn advice_for(game: Game) -> Text {
 }
 
 fn earnings(game: Game) -> Text {
-  tiles = game.level.deal(game.trips).size.with_noun("tile", "tiles")
+  tiles = game.earned.size.with_noun("tile", "tiles")
   "That earned {tiles} and {feathers_per_trip} feathers! "
 }
 

@@ -4,6 +4,7 @@ import ./canopy { canopy_from, is_under }
 import ./cell { Cell, Spot }
 import ./flight { clears_on_the_way, is_flight, is_trip, plumes_are_caught_or_left }
 import ./level { Level }
+import ./stretch { highest_spring }
 import ./route { Route, best_route, has_true_figures, is_unbeaten }
 import ./valley { Kind, Tile, Valley }
 
@@ -16,6 +17,7 @@ pub Move is Json
 pub table Refusal | message: Str {
   crossed         | "The chick is already across."
   outside         | "That's outside the valley."
+  cloud           | "Nothing can be laid in the cloud. It draws back as the chick gets further."
   taken           | "There's land there already."
   none_left       | "You have none of those left."
   adrift          | "A new tile has to share an edge with the land."
@@ -35,6 +37,10 @@ pub type Game {
   pub readonly moves: List<Move> = [],
   pub readonly trips: Size = 0,
   pub readonly feathers: Size = 0,
+  // The tiles that the last trip earned.
+  pub readonly earned: List<Kind> = [],
+  // How many plumes have come out of the cloud.
+  plumes_uncovered: Int = 0,
 }
   // The chick is never left anywhere but on a ledge.
   claim @valley.has(:ledge, @perch)
@@ -76,8 +82,10 @@ pub fn Game.replay(level: Level, moves: [Move]) -> Game {
 
 // The moves of the level's own way across.
 pub fn known_crossing(level: Level, from_trip: Size = 0) -> List<Move> {
-  stages = level.stages[min(from_trip, level.stages.size)..]
-  stages.flat_map(stage => stage.map(tile => Move.lay(tile.kind, tile.cell)) + [Move.leap])
+  stages = level.stages()
+  stages[min(from_trip, stages.size)..].flat_map(
+    stage => stage.map(tile => Move.lay(tile.kind, tile.cell)) + [Move.leap]
+  )
 }
 
 pub fn Game.play(edit self, move: Move) {
@@ -137,32 +145,75 @@ spec fn differ_only_at(before: Game, after: Game, cell: Cell) -> Bool {
     }
 }
 
-// The chick is where its route ends, the land is fixed, and the trip has earned the next deal.
+// The chick is where its route ends, the land is fixed, and the trip has earned what was promised.
 spec fn has_leapt(before: Game, after: Game) -> Bool {
-  before.route() is some(route)
+  route = before.route() else return false
+  plumes_left = before.valley.plumes.filter(plume => not route.path.has(plume))
+  keeps_the_land = if before.level.is_endless() {
+    only_adds_from(before.column_count(), before.valley.tiles, plumes_left, after.valley)
+  } else {
+    after.valley.plumes == plumes_left and identical(after.valley.tiles, before.valley.tiles)
+  }
+
+  keeps_the_land
     and after.perch == route.landing().cell
-    and after.valley.plumes == before.valley.plumes.filter(plume => not route.path.has(plume))
-    and identical(after.valley.tiles, before.valley.tiles)
     and after.loose.is_empty()
-    and after.hand == before.hand + before.level.deal(after.trips)
+    and after.earned == before.earnings_with(route.plumes)
+    and after.hand == before.hand + after.earned
     and after.feathers == before.feathers + 3
 }
 
-pub fn Game.is_crossed(self) -> Bool { @perch == @level.eyrie }
+// The valley has just these tiles and plumes, apart from any in this column or beyond it.
+spec fn only_adds_from(
+  column: Int,
+  tiles: Map<Cell, Tile>,
+  plumes: [Spot],
+  valley: Valley,
+) -> Bool {
+  valley.plumes.size >= plumes.size
+    and valley.plumes[..plumes.size] == plumes
+    and every i in plumes.size..valley.plumes.size { valley.plumes[i].cell.column >= column }
+    and every cell: Cell {
+      cell.column >= column or valley.tiles.get(cell) == tiles.get(cell)
+    }
+}
+
+pub fn Game.column_count(self) -> Int { @level.columns_seen_from(@perch) }
+
+pub fn Game.is_in_cloud(self, cell: Cell) -> Bool {
+  @level.is_endless() and cell.column >= @column_count() and cell.is_within(cell.column + 1)
+}
+
+pub fn Game.distance(self) -> Int { @perch.column - @level.nest.column }
+
+pub fn Game.is_crossed(self) -> Bool { @level.eyrie() == @perch }
 
 pub fn Game.is_perfect(self) -> Bool { @is_crossed() and @valley.plumes.is_empty() }
 
-pub fn Game.plumes_caught(self) -> Int { @level.valley.plumes.size - @valley.plumes.size }
+pub fn Game.plumes_caught(self) -> Int {
+  @level.valley.plumes.size + @plumes_uncovered - @valley.plumes.size
+}
+
+// The tiles that the next trip earns, if it catches this many plumes.
+pub fn Game.earnings_with(self, plumes: Int) -> List<Kind> {
+  ledges = if @level.is_endless() { plumes } else { 0 }
+  @level.deal(@trips + 1) + List.filled(ledges, Kind.ledge)
+}
 
 // How many steps above its perch the chick gets by jumping.
 pub fn spring_with(feathers: Int) -> Int { 1 + feathers / feathers_per_spring }
 
-pub fn Game.spring(self) -> Int { spring_with(@feathers) }
+pub fn Game.spring(self) -> Int {
+  steps = spring_with(@feathers)
+  if @level.is_endless() { min(steps, highest_spring) } else { steps }
+}
 
 pub fn Game.launch(self) -> Spot {
-  // The chick jumps one step above its perch, and one more for every six feathers.
+  // The chick jumps one step above its perch, and one more for every six feathers. In the
+  // Endless Valley, that stops at four steps.
+  spec steps = if @level.is_endless() and @feathers >= 18 { 4 } else { 1 + @feathers / 6 }
   claim result.cell == @perch
-  claim result.height == @valley.tiles[@perch].height + 1 + @feathers / 6
+  claim result.height == @valley.tiles[@perch].height + steps
 
   Spot { cell: @perch, height: @valley.tiles[@perch].height + @spring() }
 }
@@ -227,18 +278,18 @@ pub fn Game.route(self) -> Route? {
 }
 
 // A tile from the hand goes in the valley's mist, along an edge of the land. A ledge keeps apart
-// from other ledges, and leaves room for a trip from it to the eyrie.
+// from other ledges, and leaves room for a trip from it to the eyrie, if there is one.
 spec fn Game.may_lay(self, kind: Kind, cell: Cell) -> Bool {
-  columns_left = @level.eyrie.column - cell.column
-  lanes_across = @level.eyrie.lane - cell.lane
-  is_in_valley = cell.column >= 0
-    and columns_left >= 0
-    and 0 <= cell.lane < 7
-    and (cell.column + cell.lane) % 2 == 1
-  suits_a_ledge = not @valley.has_beside(:ledge, cell)
-    and columns_left >= 2
-    and -columns_left <= lanes_across <= columns_left
-  @perch != @level.eyrie
+  last_column = @level.eyrie()?.column else (@column_count() - 1)
+  leads_on = if @level.eyrie() is some(eyrie) {
+    columns_left = eyrie.column - cell.column
+    columns_left >= 2 and -columns_left <= eyrie.lane - cell.lane <= columns_left
+  }
+
+  is_in_valley =
+    0 <= cell.column <= last_column and 0 <= cell.lane < 7 and (cell.column + cell.lane) % 2 == 1
+  suits_a_ledge = not @valley.has_beside(:ledge, cell) and leads_on
+  @level.eyrie() != @perch
     and @hand.has(kind)
     and is_in_valley
     and not @valley.tiles.has(cell)
@@ -250,13 +301,14 @@ pub fn Game.refusal_to_lay(self, kind: Kind, cell: Cell) -> Refusal? {
   claim (result is none) == @may_lay(kind, cell)
 
   if @is_crossed() { return :crossed }
-  if not cell.is_within(@level.column_count()) { return :outside }
+  if @is_in_cloud(cell) { return :cloud }
+  if not cell.is_within(@column_count()) { return :outside }
   if @valley.tiles.has(cell) { return :taken }
   if not @hand.has(kind) { return :none_left }
   if not @valley.touches_land(cell) { return :adrift }
   if kind != :ledge { return none }
   if cell.neighbors().any(neighbor => @valley.has(:ledge, neighbor)) { return :crowded }
-  if not @level.leads_to_eyrie(cell) { return :dead_end }
+  if @level.is_dead_end(cell) { return :dead_end }
   none
 }
 
@@ -315,11 +367,15 @@ fn Game.leap(edit self) {
   }
 
   route = @route() else fail Refusal.no_route
-  earned = @level.deal(@trips + 1)
-  @hand.append(earned)
+  earned = @earnings_with(route.plumes)
+  uncovered = @level.land_uncovered(@perch, route.landing().cell)
+  @hand.extend(earned)
+  @earned = earned
   @perch = route.landing().cell
   proof plumes_are_caught_or_left(@valley.plumes, route.path)
   @valley.plumes.retain(plume => not route.path.has(plume))
+  @valley.add(uncovered)
+  @plumes_uncovered += uncovered.plumes.size
   @loose.clear()
   @trips += 1
   @feathers += feathers_per_trip

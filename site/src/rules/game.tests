@@ -94,7 +94,7 @@ test "the search gets through a valley that's longer than any real one, and has 
   })
 
   game = Game(Level(Chart.read(lanes.join("\n")), [:lake]))
-  expect game.canopy().has(game.level.eyrie)
+  expect game.canopy().has(game.level.goal_after(0))
   expect Game.replay(game.level, [:leap]).is_crossed()
 }
 

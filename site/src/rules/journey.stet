@@ -75,7 +75,7 @@ fn Journey.record(edit self, game: Game) {
   spec best = old @visits.get(@current)?.most_plumes
   spec caught = game.level.valley.plumes.size - game.valley.plumes.size
   claim @visits.get(@current)?.most_plumes
-    == if game.perch == game.level.eyrie { some(max(caught, best else 0)) } else { best }
+    == if game.level.eyrie() == game.perch { some(max(caught, best else 0)) } else { best }
 
   edit visit = @visits.get_or_insert(@current, Visit {})
   visit.moves = game.moves

@@ -72,7 +72,7 @@ test "a save gives back the game that was played, and an undo the one before" (
 // All of a valley that a saved game depends on.
 fn outline(level: Level) -> Text {
   var text = ""
-  for cell in cells_within(level.column_count()) {
+  for cell in cells_within(level.columns_seen_from(level.nest)) {
     text += if level.valley.tiles.get(cell) is some(tile) {
       "{tile.kind.name}{tile.height} "
     } else {
@@ -84,7 +84,7 @@ fn outline(level: Level) -> Text {
     text += "*{plume.cell.column},{plume.cell.lane},{plume.height} "
   }
 
-  for trips in 0..=level.stages.size {
+  for trips in 0..=level.stages().size {
     text += level.deal(trips).map(kind => kind.name).join(",") + ";"
   }
 

@@ -1,19 +1,19 @@
 // A valley as the player first finds it, and the tiles that it deals.
 import ./cell { Cell }
+import ./flags { RunNumber, flag_after, flag_column, flag_of }
+import ./stretch { leg_after, stretch_of }
 import ./chart { Chart, Placement }
-import ./valley { Kind, Valley }
+import ./valley { Kind, Tile, Valley }
 
 pub type Spares = List<Kind> where it.size >= 1
 
 // `stages` is one way across, with the tiles to lay before each leap. The player is dealt just
 // those, in time for each leap, and the spares on top, so every valley can be crossed.
-pub data Level {
-  valley: Valley,
-  nest: Cell,
-  eyrie: Cell,
-  stages: List<List<Placement>>,
-  spares: Spares,
-} where valley.has(:ledge, nest)
+pub data Crossing { eyrie: Cell, stages: List<List<Placement>>, spares: Spares }
+
+pub type Course = crossing(Crossing) | endless(RunNumber)
+
+pub data Level { valley: Valley, nest: Cell, course: Course } where valley.has(:ledge, nest)
 
 // The chart's first ledge is the nest and its last is the eyrie. A stage ends at each column that
 // has a ledge.
@@ -29,20 +29,79 @@ pub fn Level.new(chart: Chart, take spares: Spares) -> Level {
     if ledges.any(cell => cell.column == column) { stages.push(replace(edit stage, [])) }
   }
 
-  Level { valley: chart.valley, nest, eyrie, stages, spares }
+  Level { valley: chart.valley, nest, course: :crossing(Crossing { eyrie, stages, spares }) }
 }
 
-pub fn Level.column_count(self) -> Int { @eyrie.column + 1 }
+// A run of the Endless Valley, with the two stretches that show from its nest.
+pub fn Level.endless(run: RunNumber) -> Level {
+  claim result.run() == run
+
+  nest = flag_of(run, 0)
+  var valley = Valley {}
+  valley.tiles[nest.cell] = Tile { kind: :ledge, height: nest.height }
+  for number in 1..=2 { valley.add(stretch_of(run, number).land) }
+  Level { valley, nest: nest.cell, course: :endless(run) }
+}
+
+pub fn Level.eyrie(self) -> Cell? {
+  if @course is :crossing(crossing) { crossing.eyrie } else { none }
+}
+
+pub fn Level.run(self) -> RunNumber? {
+  if @course is :endless(run) { run } else { none }
+}
+
+pub fn Level.is_endless(self) -> Bool { @course is :endless(_) }
+
+pub fn Level.stages(self) -> List<List<Placement>> {
+  if @course is :crossing(crossing) { crossing.stages } else { [] }
+}
+
+// How many columns show while the chick is on this perch.
+pub fn Level.columns_seen_from(self, perch: Cell) -> Int {
+  match @course {
+    :crossing(crossing) => crossing.eyrie.column + 1
+    :endless(_) => flag_column(flag_after(perch.column) + 1) + 1
+  }
+}
+
+// The land that comes out of the cloud when the chick goes from one perch to the other.
+pub fn Level.land_uncovered(self, from: Cell, to: Cell) -> Valley {
+  var land = Valley {}
+  run = @run() else return land
+  for passed in flag_after(from.column)..flag_after(to.column) {
+    land.add(stretch_of(run, passed + 2).land)
+  }
+
+  land
+}
+
+// The eyrie, or the first flag beyond this column.
+pub fn Level.goal_after(self, column: Int) -> Cell {
+  match @course {
+    :crossing(crossing) => crossing.eyrie
+    :endless(run) => flag_of(run, flag_after(column)).cell
+  }
+}
+
+pub fn Level.has_flag(self, cell: Cell) -> Bool { @goal_after(cell.column - 1) == cell }
 
 // The tiles that the player is given once the chick has made this many trips.
 pub fn Level.deal(self, trips: Size) -> List<Kind> {
   claim result.size >= 1
+  claim if @is_endless() { result.size == 4 and not result.has(:ledge) }
 
-  stage = @stages.get(trips) else return @spares
-  stage.map(tile => tile.kind) + @spares
+  match @course {
+    :crossing(Crossing { stages, spares, .. }) => {
+      stage = stages.get(trips) else return spares
+      stage.map(tile => tile.kind) + spares
+    }
+    :endless(run) => leg_after(run, trips).deal
+  }
 }
 
-// Whether the eyrie is far enough downwind of a cell to be reached by a trip from it.
-pub fn Level.leads_to_eyrie(self, cell: Cell) -> Bool {
-  @eyrie.column - cell.column >= max(2, (@eyrie.lane - cell.lane).abs())
+// Whether there's an eyrie, and it isn't far enough downwind of a cell to be reached from there.
+pub fn Level.is_dead_end(self, cell: Cell) -> Bool {
+  eyrie = @eyrie() else return false
+  eyrie.column - cell.column < max(2, (eyrie.lane - cell.lane).abs())
 }

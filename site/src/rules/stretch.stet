@@ -20,6 +20,7 @@ const land_kinds: List<Kind> = [:cliff, :lake, :slope, :field, :meadow, :meadow]
 
 // One trip of the known way: the tiles that are dealt in time for it, and those to lay.
 pub data Leg { deal: List<Kind>, to_lay: List<Placement> }
+  where deal.size == tiles_per_trip and not deal.has(:ledge)
 
 // The land runs from just after one flag's column to the next flag's.
 pub data Stretch { land: Valley, legs: List<Leg> }
