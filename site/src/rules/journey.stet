@@ -2,6 +2,7 @@
 import json { Json }
 import ./chapters { chapters }
 import ./chart { Chart }
+import ./flags { RunNumber }
 import ./game { Game, Move }
 import ./level { Level }
 import ./wild { wild_level, wild_name }
@@ -16,7 +17,26 @@ pub type ValleyNumber = Int where 1 <= it <= last_valley
 pub data Visit { moves: List<Move> = [], most_plumes: Int? = none }
 pub Visit is Json
 
-pub data Journey { current: ValleyNumber = 1, visits: Map<ValleyNumber, Visit> = Map() }
+// The greatest distance in the Endless Valley, and the run that first reached it.
+pub data Record { distance: Size, run: RunNumber }
+pub Record is Json
+
+pub data Endless {
+  is_open: Bool = false,
+  run: RunNumber = 1,
+  moves: List<Move> = [],
+  record: Record? = none,
+}
+
+pub Endless is Json
+
+// `current` is the valley that's open, unless the Endless Valley is.
+pub data Journey {
+  current: ValleyNumber = 1,
+  visits: Map<ValleyNumber, Visit> = Map(),
+  endless: Endless = Endless {},
+}
+
 pub Journey is Json
 
 // Reads a save only if nothing in it has to be skipped.
@@ -48,15 +68,47 @@ pub fn Journey.last_listed(self) -> ValleyNumber {
   (furthest + 1).clamp(first_wild, last_valley)
 }
 
-pub fn Journey.moves(self) -> List<Move> { @visits.get(@current)?.moves else [] }
+pub type Place = valley(ValleyNumber) | endless
 
-pub fn Journey.game(self) -> Game { Game.replay(level_of(@current), @moves()) }
+pub fn Journey.place(self) -> Place {
+  if @endless.is_open { :endless } else { :valley(@current) }
+}
 
-// No other valley's game is touched, and no valley's best crossing gets worse.
+pub fn Journey.open(edit self, place: Place) {
+  claim @place() == place and identical(@visits, old @visits)
+  claim @endless == Endless { ..old @endless, is_open: @endless.is_open }
+
+  @endless.is_open = place == :endless
+  if place is :valley(number) { @current = number }
+}
+
+pub fn Journey.start_run(edit self, run: RunNumber) {
+  claim @endless.run == run and @endless.moves.is_empty()
+  claim @endless.record == old @endless.record and identical(@visits, old @visits)
+
+  @endless.run = run
+  @endless.moves.clear()
+}
+
+pub fn Journey.moves(self) -> List<Move> {
+  if @endless.is_open { @endless.moves } else { @visits.get(@current)?.moves else [] }
+}
+
+pub fn Journey.level(self) -> Level {
+  if @endless.is_open { Level.endless(@endless.run) } else { level_of(@current) }
+}
+
+pub fn Journey.game(self) -> Game { Game.replay(@level(), @moves()) }
+
+// No other valley's game is touched, and neither the record nor any best crossing gets worse.
 spec fn keeps_progress(before: Journey, after: Journey) -> Bool {
-  after.current == before.current and every number: ValleyNumber {
+  keeps_the_run = after.endless.is_open == before.endless.is_open
+    and after.endless.run == before.endless.run
+    and (before.endless.is_open or after.endless == before.endless)
+    and (after.endless.record?.distance else 0) >= (before.endless.record?.distance else 0)
+  keeps_the_run and after.current == before.current and every number: ValleyNumber {
     (was, now) = (before.visits.get(number), after.visits.get(number))
-    (number == before.current or now == was)
+    (before.place() == :valley(number) or now == was)
       and if was?.most_plumes is some(best) { now?.most_plumes is some(most) and most >= best }
   }
 }
@@ -67,7 +119,22 @@ pub fn Journey.play(edit self, move: Move) {
 
   var game = @game()
   game.play(move)
-  @record(game)
+  if @endless.is_open { @endless.keep(game) } else { @record(game) }
+}
+
+fn Endless.keep(edit self, game: Game) {
+  // The record changes only if the chick is perched further out, and is then just how far that is.
+  spec reached = game.perch.column - game.level.nest.column
+  claim if reached > (old @record?.distance else 0) {
+    @record is some(record) and record.distance == reached and record.run == @run
+  } else {
+    @record == old @record
+  }
+
+  @moves = game.moves
+  if game.distance() > (@record?.distance else 0) {
+    @record = Record { distance: game.distance(), run: @run }
+  }
 }
 
 fn Journey.record(edit self, game: Game) {
@@ -88,9 +155,11 @@ fn Journey.record(edit self, game: Game) {
 pub fn Journey.rewind_to(edit self, count: Size) {
   spec before = old @moves()
   claim @moves() == before[..min(count, before.size)]
-  claim keeps_progress(old self, self)
+  claim keeps_progress(old self, self) and @endless.record == old @endless.record
 
-  if edit @visits.get(@current) is some(visit) {
+  if @endless.is_open {
+    @endless.moves.truncate(min(count, @endless.moves.size))
+  } else if edit @visits.get(@current) is some(visit) {
     visit.moves.truncate(min(count, visit.moves.size))
   }
 }

@@ -4,6 +4,7 @@ import random { Rng }
 import ./cell { Cell, cells_within }
 import ./game { known_crossing }
 import ./preview { openings_for }
+import ./runs { through_the_plume, way_to_flag }
 import ./valley { Kind }
 
 test "a valley's best crossing is remembered after it's started again" {
@@ -97,4 +98,30 @@ test "all the valleys are as they were when games were first saved" {
   var checksum: u32 = 0
   for number in 1..=last_valley { checksum = crc.crc32(checksum, outline(level_of(number))) }
   expect checksum == 3421006231
+}
+
+test "the record outlasts an undo and another run, and a tie doesn't take it" {
+  var journey = Journey {}
+  journey.open(:endless)
+  for move in through_the_plume { journey.play(move) }
+  ready = journey.game()
+  expect journey.endless.record is none
+  journey.play(:leap)
+  journey.rewind_to(3)
+  expect journey.game() == ready and journey.endless.record == Record { distance: 4, run: 1 }
+  journey.start_run(9999)
+  for move in way_to_flag(9999, 2) {
+    expect journey.endless.record == Record { distance: 4, run: 1 }
+    journey.play(move)
+  }
+
+  expect journey.endless.record == Record { distance: 9, run: 9999 } and journey.visits.is_empty()
+  expect read_whole(json.encode(journey)) == journey
+}
+
+test "a save from before the Endless Valley is read whole, and has run 1 still to begin" {
+  save = `{"current":2,"visits":[[2,{"moves":["leap"],"most_plumes":1}]]}`
+  journey = read_whole(save) else panic("nothing is skipped")
+  expect journey.place() == :valley(2) and journey.moves() == [Move.leap]
+  expect journey.endless == Endless { is_open: false, run: 1, moves: [], record: none }
 }
