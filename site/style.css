@@ -69,6 +69,8 @@
 
 .actions { display: grid; grid-template-columns: 1fr 1fr; gap: .5rem }
 .actions button { height: auto; border: 0; background: #ffffff1f; color: inherit }
+/* Where there's no Hint, Undo takes its room. */
+.controls .go + :last-child { grid-column: span 2 }
 .dock .go { grid-column: 1 / -1; min-height: 3.2rem; padding-inline: 1.5rem; font: 700 1.35rem var(--font-heading) }
 .dock .go:enabled { background: var(--gold); color: var(--ink); box-shadow: 0 0 1.5rem #ffc93360 }
 

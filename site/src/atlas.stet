@@ -1,43 +1,41 @@
 // The list of valleys, with how well each has been crossed.
 import icons { Icon }
 import widgets/dialog
-import ./rules/journey { ValleyNumber, name_of }
+import ./rules/journey { Place, name_of, title_of }
 import ./session
 
 pub view Atlas(on.close) {
   <dialog.Dialog aria-label="Valleys" on.close={on.close()}>
     <h2>"Valleys"</h2>
     <ol class="atlas">
+      <Entry place={:endless} on.open={on.close()}/>
       for number in 1..=session.journey.last_listed() {
-        <Entry
-          number={number}
-          on.open={
-            session.open(number)
-            on.close()
-          }
-        />
+        <Entry place={:valley(number)} on.open={on.close()}/>
       }
     </ol>
     <footer><button on.click={on.close()}>"Close"</button></footer>
   </dialog.Dialog>
 }
 
-view Entry(number: ValleyNumber, on.open) {
-  live most_plumes = session.journey.visits.get(number)?.most_plumes
-
+view Entry(place: Place, on.open) {
   <li>
     <button
       class="ghost"
-      aria-label={name_of(number)}
-      aria-current={number == session.journey.current}
-      on.click={on.open()}
+      aria-label={name_of(place)}
+      aria-current={place == session.place}
+      on.click={
+        session.open(place)
+        on.open()
+      }
     >
-      "{number}. {name_of(number)}"
+      {title_of(place)}
     </button>
-    if @most_plumes is some(count) {
-      <Plumes count={count}/>
-    } else {
-      <small>"Not crossed yet"</small>
+    if place is :valley(number) {
+      if session.journey.visits.get(number)?.most_plumes is some(count) {
+        <Plumes count={count}/>
+      } else {
+        <small>"Not crossed yet"</small>
+      }
     }
   </li>
 }

@@ -16,7 +16,7 @@ test "a crossing leads on to the next valley, and is recorded in the list" {
   player.tab.click("Next valley")
   expect player.tab.texts(css("h2")) == ["2. Cool Water"] and player.hand() == "1 0 0 2 0 0"
   player.tab.click("Choose a valley")
-  expect player.tab.name_of(css(".atlas li:first-child .plumes")) == "Crossed with 3 plumes"
+  expect player.tab.name_of(css(".atlas li:nth-child(2) .plumes")) == "Crossed with 3 plumes"
   expect player.tab.count(css(".atlas li"), showing: "Not crossed yet") == 7
 }
 
@@ -118,9 +118,9 @@ test "the list has each valley's own plumes, and ends at the next wild valley" {
   tab = start(1).tab
   tab.store(:unsent, "journey", `{"visits":[[1,{"most_plumes":0}],[10,{"most_plumes":2}]]}`)
   tab.click("Choose a valley")
-  expect tab.count(css(".atlas li")) == 11
-  expect tab.count(css(".atlas li:first-child .missed")) == 3
-  expect tab.count(css(".atlas li:nth-child(10) .missed")) == 1
+  expect tab.count(css(".atlas li")) == 1 + 11
+  expect tab.count(css(".atlas li:nth-child(2) .missed")) == 3
+  expect tab.count(css(".atlas li:nth-child(11) .missed")) == 1
 }
 
 test "the last valley can be crossed by its hints and the keyboard, and has none after it" {

@@ -39,9 +39,11 @@ view Controls() {
       <button disabled={not session.can_undo} on.click={session.undo()}>
         <Icon name={icons.undo_2}/>"Undo"
       </button>
-      <button disabled={session.is_flying} on.click={pointing.show_hint()}>
-        <Icon name={icons.lightbulb}/>"Hint"
-      </button>
+      if session.place != :endless {
+        <button disabled={session.is_flying} on.click={pointing.show_hint()}>
+          <Icon name={icons.lightbulb}/>"Hint"
+        </button>
+      }
     </div>
   </div>
 }
@@ -51,7 +53,7 @@ view Ending() {
     <Plumes count={session.plumes_caught}/>
     <div class="actions">
       if ValleyNumber.of(session.journey.current + 1) is some(next) {
-        <button class="go" autofocus on.click={session.open(next)}>"Next valley"</button>
+        <button class="go" autofocus on.click={session.open(:valley(next))}>"Next valley"</button>
       }
       <button on.click={session.undo()}><Icon name={icons.undo_2}/>"Undo"</button>
       <button on.click={session.start_again()}><Icon name={icons.rotate_ccw}/>"Replay"</button>

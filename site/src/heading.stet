@@ -3,20 +3,19 @@ import icons { Icon }
 import ./atlas { Atlas }
 import ./help { Help }
 import ./rules/game { feathers_per_spring }
-import ./rules/journey { lesson_of, name_of }
+import ./rules/journey { lesson_of, title_of }
 import ./session
 import ./sound
 
 pub view Heading() {
   var shows_atlas = false
   var shows_help = false
-  live number = session.journey.current
 
   <header>
     <hgroup>
       <h1>"A Valley for Fledglings"</h1>
-      <h2>"{@number}. {name_of(@number)}"</h2>
-      <p>{lesson_of(@number)}</p>
+      <h2>{title_of(session.place)}</h2>
+      <p>{lesson_of(session.place)}</p>
     </hgroup>
     <div class="corner">
       <span
@@ -32,8 +31,12 @@ pub view Heading() {
       <span class="tally plumes" data-tip="Glide through a plume, at just its height, to catch it.">
         <Icon name={icons.feather}/>
         <span>
-          "{session.plumes_caught} of {session.game.level.valley.plumes.size}"
-          <span class="wide-only">" plumes"</span>
+          if session.place == :endless {
+            {session.plumes_caught.with_noun("plume", "plumes")}
+          } else {
+            "{session.plumes_caught} of {session.game.level.valley.plumes.size}"
+            <span class="wide-only">" plumes"</span>
+          }
         </span>
       </span>
       <button

@@ -1,10 +1,13 @@
 // Steps and questions that the page tests share.
+import json
 import test_tabs { BrowserTab, becomes_true, css, open_blank_tab, wait }
 import ./draw/camera { framing }
 import ./draw/space { Point, middle_of }
 import ./rules/cell { Cell }
-import ./rules/game { Move }
-import ./rules/journey { ValleyNumber, level_of }
+import ./rules/flags { RunNumber }
+import ./rules/game { Game, Move }
+import ./rules/journey { Endless, Journey, Record, ValleyNumber, level_of }
+import ./rules/level { Level }
 
 pub const canvas = css("#valley")
 
@@ -21,7 +24,7 @@ pub const over_the_lake: List<Move> = [
   :lay(:ledge, Cell { column: 3, lane: 2 }),
 ]
 
-pub data Player { tab: BrowserTab, number: ValleyNumber }
+pub data Player { tab: BrowserTab, level: Level }
 
 pub fn start(number: ValleyNumber) -> Player {
   tab = open_blank_tab()
@@ -29,13 +32,25 @@ pub fn start(number: ValleyNumber) -> Player {
   tab.visit("/")
   tab.store(:unsent, "journey", "\{\"current\":{number}}")
   wait(1s)
-  Player { tab, number }
+  Player { tab, level: level_of(number) }
 }
 
-// Where a point of the picture is on the canvas, while the whole valley is in view.
+// The Endless Valley, opened from a save in which these moves have been made.
+pub fn start_run(run: RunNumber, moves: [Move]) -> Player {
+  player = Player { ..start(1), level: Level.endless(run) }
+  distance = Game.replay(player.level, moves).distance()
+  record = if distance > 0 { some(Record { distance, run }) } else { none }
+  journey = Journey { endless: Endless { is_open: true, run, moves, record } }
+  player.tab.store(:unsent, "journey", json.encode(journey))
+  player.tab.reload()
+  wait(1s)
+  player
+}
+
+// Where a point of the picture is on the canvas, while the view is as it was at the start.
 pub fn Player.locate(self, point: Point) -> Point {
   box = @tab.bounding_box(canvas)
-  camera = framing(level_of(@number), Point(box.width, box.height), Point {})
+  camera = framing(@level, Point(box.width, box.height), Point {})
   (point * camera.scale).moved(camera.x, camera.y)
 }
 

@@ -44,7 +44,7 @@ fn put_cursor(cell: Cell) {
 }
 
 task follow_chick {
-  restart on session.journey.current, session.game.perch
+  restart on session.place, session.run, session.game.perch
 
   aim_at(F64(session.game.perch.column))
   @target = none
@@ -112,7 +112,11 @@ pub fn step_cursor(across: Int, down: Int) {
   from = @cursor else session.game.perch
   zigzag = if from.lane % 2 == 0 and from.lane + 1 < lane_count { 1 } else { -1 }
   next = Cell { column: from.column + across, lane: from.lane + 2 * down + across.abs() * zigzag }
-  put_cursor(if next.is_within(session.game.column_count()) { next } else { from })
+
+  // It goes one column into the cloud, so that a screen reader can tell where that begins.
+  column_count = session.game.column_count()
+  is_near = session.game.is_in_cloud(next) and next.column <= max(column_count, from.column)
+  put_cursor(if is_near or next.is_within(column_count) { next } else { from })
 }
 
 pub fn touch_cursor() {

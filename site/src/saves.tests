@@ -4,7 +4,7 @@ import test_tabs { css, open_tab, wait }
 import ./helpers { Player, start }
 import ./rules/cell { Cell }
 import ./rules/game { Move }
-import ./rules/journey { Journey, ValleyNumber, Visit }
+import ./rules/journey { Journey, ValleyNumber, Visit, level_of }
 
 with test_tabs
 
@@ -132,7 +132,7 @@ test "a tab goes on from its own copy of a save that's damaged while it's open" 
   player.tab.store(:unsent, "journey", broken_save())
   expect notice(player)
     == "Your save couldn't be read, so this is the game as this tab last had it."
-  other = Player { tab: open_tab("/"), number: 1 }
+  other = Player { ..player, tab: open_tab("/") }
   expect notice(other) == new_game
   player.tab.click("Undo")
   expect notice(player) == "" and notice(other) == "" and other.hand() == "1 0 0 0 0 0"
@@ -148,7 +148,7 @@ test "a first visit and a sound save get no notice, whichever version wrote it" 
 }
 
 test "a valley that's cut short keeps its moves, and has no notice until it's opened" {
-  player = Player { ..start_with(save_of(refused_third, current: 2)), number: 2 }
+  player = Player { ..start_with(save_of(refused_third, current: 2)), level: level_of(2) }
   expect notice(player) == ""
   player.touch(3, 2)
   saved = json.decode<Journey>(player.tab.stored(:unsent, "journey") else "")

@@ -5,7 +5,7 @@ import widgets/toasts
 import ./rules/cell { Cell, Spot }
 import ./rules/game { Game, Move }
 import ./rules/hint { Hint, hint_for }
-import ./rules/journey { Journey, ValleyNumber, read_whole }
+import ./rules/journey { Journey, Place, read_whole }
 import ./rules/notice { StandIn, notice_for }
 import ./rules/valley { Kind }
 import ./sound
@@ -31,6 +31,8 @@ var game_at_leap: Game? = none
 pub var progress = 0.0
 
 pub live journey = @saved.value
+pub live place = @journey.place()
+pub live run = @journey.endless.run
 live saved_game = @journey.game()
 
 live is_unreadable = @saved.is_unreadable or (@saved.found is none and @older_save.is_unreadable)
@@ -76,7 +78,7 @@ pub live canopy = if @is_flying and @route is some(route) {
 }
 
 pub live plumes_left = @game.valley.plumes.filter(plume => not @flown.has(plume))
-pub live plumes_caught = @game.level.valley.plumes.size - @plumes_left.size
+pub live plumes_caught = @game.plumes_caught() + @game.valley.plumes.size - @plumes_left.size
 
 // The canopy has the spot that the chick is heading for, at just the height that it will have.
 tested claim if @is_flying and @route is some(route) {
@@ -118,7 +120,7 @@ pub live hint: Hint? = if @journey_at_hint == @journey { hint_for(@game) } else 
 pub live hinted_cell: Cell? = if @hint is some(:play(:lay(_, cell))) { cell } else { none }
 
 pub fn ask_for_hint() {
-  if @is_flying or @game.is_crossed() { return }
+  if @is_flying or @game.is_crossed() or @place == :endless { return }
   @journey_at_hint = @journey
   if @hint is some(:play(:lay(kind, _))) { @chosen = kind }
 }
@@ -148,7 +150,7 @@ pub fn undo() {
 pub action start_again() {
   skip if running
 
-  number = @journey.current
+  asked_about = (@place, @run)
   if not await dialog.confirm(
     "Start this valley again?",
     detail: "The chick goes back to its nest, and your tiles are cleared away.",
@@ -157,17 +159,17 @@ pub action start_again() {
     return
   }
 
-  // Another tab may have moved on to a different valley while the question was up.
-  if number != @journey.current or not is_up_to_date() { return }
+  // Another tab may have moved on to a different valley or run while the question was up.
+  if asked_about != (@place, @run) or not is_up_to_date() { return }
   stop_flying()
   @saved.change(it => it.rewind_to(0))
 }
 
-pub fn open(number: ValleyNumber) {
+pub fn open(place: Place) {
   // This writes the save, so the player has to hear of any new damage first.
   if not is_up_to_date() and @stand_in is not none { return }
   stop_flying()
-  if number != @journey.current { @saved.change(it => it.current = number) }
+  if place != @place { @saved.change(it => it.open(place)) }
 }
 
 pub fn leap() {

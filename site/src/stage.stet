@@ -39,6 +39,7 @@ fn animate(canvas: HTMLCanvasElement) {
     // Stopping this clock stills the wind, the water and everything else that only decorates.
     if not Window.matches_media("(prefers-reduced-motion: reduce)") { seconds += elapsed }
     easing.advance(@land, session.canopy, elapsed)
+    easing.move_cloud(session.game, elapsed)
     pointing.advance(Point(F64(canvas.client_width), F64(canvas.client_height)), elapsed)
     paint(Pen.on(canvas) else return, easing, seconds)
   }
@@ -86,6 +87,6 @@ pub view Stage() {
     on.keydown.enter={if not event.repeat { pointing.touch_cursor() }}
   ></canvas>
   <p id="cursor" class="sr-only" aria-live="polite">
-    if pointing.cursor is some(cell) { {describe_cell(session.game.valley, @heights, cell)} }
+    if pointing.cursor is some(cell) { {describe_cell(session.game, @heights, cell)} }
   </p>
 }

@@ -1,6 +1,6 @@
 // The dawn sky, the mountains and the mist. None of it is part of the game.
 import ./pen { Pen }
-import ./space { Point, fraction, scatter }
+import ./space { Point, fraction, scatter, whole }
 
 // The part of the picture that's in view.
 pub data Frame { left: F64, top: F64, right: F64, bottom: F64 }
@@ -50,11 +50,8 @@ fn Frame.below(self, y: F64) -> [Point; 4] {
 }
 
 // The first and last of a row of things this far apart that fills the view.
-fn Frame.span(self, spacing: F64) -> (Int, Int) {
-  (
-    (@left / spacing).to_int_clamped(-500, 500) - 2,
-    (@right / spacing).to_int_clamped(-500, 500) + 2,
-  )
+pub fn Frame.span(self, spacing: F64) -> (Int, Int) {
+  (whole(@left / spacing) - 2, whole(@right / spacing) + 2)
 }
 
 fn draw_range(pen: Pen, frame: Frame, seed: Int, foot: F64, tallest: F64, colors: [Str]) {

@@ -3,7 +3,7 @@ import extra/gestures { Placement }
 import ../rules/cell { Cell, cells_within }
 import ../rules/game { Game }
 import ../rules/level { Level }
-import ./space { Point, half_depth, half_width, middle_of }
+import ./space { Point, half_depth, half_width, middle_of, whole }
 import ./tiles { covers }
 
 // The picture's height, from the top of the sky that's flown in to the valley's near edge.
@@ -13,13 +13,19 @@ const bottom = 290.0
 // Any smaller and the tiles are too small to read, so a narrow screen shows part of the valley.
 const smallest_fit = 0.8
 
+// The Endless Valley is drawn at the scale of one this long, so that it doesn't shrink as it grows.
+const endless_columns = 19
+
 // Shows the whole valley if there's room, and otherwise what's just downwind of `focus`.
 pub fn framing(level: Level, size: Point, focus: Point) -> Placement {
   left = -1.5 * half_width
-  width = F64(level.columns_seen_from(level.nest) + 2) * half_width
+  columns = if level.eyrie() is some(eyrie) { eyrie.column + 1 } else { endless_columns }
+  width = F64(columns + 2) * half_width
   scale = min(max(size.x / width, smallest_fit), max(size.y, 1.0) / (bottom - top))
   seen = size.x / scale
-  start = if seen >= width {
+  start = if level.is_endless() {
+    max(focus.x - half_width, left)
+  } else if seen >= width {
     left - (seen - width) / 2.0
   } else {
     (focus.x - half_width).clamp(left, left + width - seen)
@@ -46,9 +52,11 @@ pub fn kept_in_view(camera: Placement, game: Game, size: Point) -> Placement {
 }
 
 // The cell that a point of the picture belongs to. Only a tile that can be picked up gets in the
-// way of the ground behind it.
+// way of the ground behind it. The cloud has cells too, so that a click there can be answered.
 pub fn cell_at(game: Game, point: Point) -> Cell? {
-  cells = cells_within(game.column_count())
+  column = whole(point.x / half_width)
+  cells = cells_within(column + 2, from_column: column - 1)
+    .filter(cell => cell.column < game.column_count() or game.is_in_cloud(cell))
   standing = cells.last_where(
     cell => game.loose.has(cell) and covers(game.valley, cell, point - middle_of(cell))
   )

@@ -1,5 +1,6 @@
 // What the picture remembers between frames, so that changes don't appear all at once.
 import ../rules/cell { Cell }
+import ../rules/game { Game }
 import ../rules/valley { Valley }
 
 pub data Easing {
@@ -7,6 +8,8 @@ pub data Easing {
   roof: Map<Cell, F64> = Map(),
   // How far each tile has risen out of the mist, from 0 to 1.
   risen: Map<Cell, F64> = Map(),
+  // The column where the cloud begins, if there's any.
+  cloud: F64? = none,
 }
 
 pub fn Easing.advance(edit self, land: Valley, canopy: Map<Cell, Int>, seconds: F64) {
@@ -19,6 +22,16 @@ pub fn Easing.advance(edit self, land: Valley, canopy: Map<Cell, Int>, seconds: 
     cell => (cell, ease(@roof.get(cell) else 0.0, F64(canopy[cell]), seconds)),
   )
   @risen = Map.of(land.tiles.keys(), cell => (cell, ease(@risen.get(cell) else 0.0, 1.0, seconds)))
+}
+
+// The cloud takes a moment to draw back, but returns at once.
+pub fn Easing.move_cloud(edit self, game: Game, seconds: F64) {
+  edge = F64(game.column_count())
+  @cloud = if game.level.is_endless() {
+    min(edge, ease(@cloud else edge, edge, seconds))
+  } else {
+    none
+  }
 }
 
 pub fn ease(from: F64, to: F64, seconds: F64) -> F64 { to + (from - to) * (-9.0 * seconds).exp() }

@@ -9,6 +9,7 @@ import ./air { draw_canopy, draw_footprint, draw_route }
 import ./backdrop { Frame, draw_distance, draw_foreground, draw_wind }
 import ./bloom { draw_petals }
 import ./chick { Chick, draw_chick, draw_nest, draw_pennant, draw_plume }
+import ./cloud { draw_cloud }
 import ./easing { Easing }
 import ./labels { draw_marker, draw_plumb_line, draw_plume_sign, draw_sign }
 import ./pen { Pen }
@@ -62,6 +63,7 @@ pub fn draw_scene(pen: Pen, scene: Scene, camera: Placement, size: Point) {
   cells = cells_within(scene.game.column_count())
   pen.at(Point(camera.x, camera.y), scale: camera.scale, () => {
     draw_distance(pen, frame, scene.seconds)
+    if scene.easing.cloud is some(column) { draw_cloud(pen, frame, column, scene.seconds) }
     draw_ground(pen, scene, cells)
     for cell in cells { draw_standing(pen, scene, cell) }
     draw_foreground(pen, frame)

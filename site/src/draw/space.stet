@@ -52,3 +52,7 @@ pub fn scatter(seed: Int, index: Int) -> F64 {
 }
 
 pub fn fraction(number: F64) -> F64 { number - number.floor() }
+
+pub fn whole(number: F64) -> Int {
+  number.to_int() else panic("a place in the picture isn't finite")
+}

@@ -13,6 +13,8 @@ pub const last_valley = 84
 
 pub type ValleyNumber = Int where 1 <= it <= last_valley
 
+pub type Place = valley(ValleyNumber) | endless
+
 // `most_plumes` is none until the valley has been crossed, and outlasts starting it again.
 pub data Visit { moves: List<Move> = [], most_plumes: Int? = none }
 pub Visit is Json
@@ -49,12 +51,19 @@ pub fn level_of(number: ValleyNumber) -> Level {
   Level(Chart.read(chapter.drawing), chapter.spares)
 }
 
-pub fn name_of(number: ValleyNumber) -> Text {
+pub fn name_of(place: Place) -> Text {
+  :valley(number) = place else return "The Endless Valley"
   chapter = chapters.get(number - 1) else return wild_name(number)
   chapter.name
 }
 
-pub fn lesson_of(number: ValleyNumber) -> Text {
+pub fn title_of(place: Place) -> Text {
+  if place is :valley(number) { "{number}. {name_of(place)}" } else { name_of(place) }
+}
+
+pub fn lesson_of(place: Place) -> Text {
+  :valley(number) = place
+    else return "Get as far as you can. A plume earns a ledge to rest on, and a rest earns more tiles."
   chapters.get(number - 1)?.lesson
     else "A wild valley. You're dealt enough tiles to cross it with all three plumes."
 }
@@ -67,8 +76,6 @@ pub fn Journey.last_listed(self) -> ValleyNumber {
   furthest = max(@current, @visits.keys().max() else 1)
   (furthest + 1).clamp(first_wild, last_valley)
 }
-
-pub type Place = valley(ValleyNumber) | endless
 
 pub fn Journey.place(self) -> Place {
   if @endless.is_open { :endless } else { :valley(@current) }

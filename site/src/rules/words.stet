@@ -1,6 +1,7 @@
 // What the page says about the game.
 import ./cell { Cell, Spot }
 import ./flight { is_step }
+import ./game { Game }
 import ./preview { Heights }
 import ./route { longest_drop }
 import ./valley { Kind, Tile, Valley }
@@ -48,9 +49,13 @@ pub table kind_summary(kind: Kind) -> Str {
 }
 
 // All that the picture shows of one cell, for someone who can't see it.
-pub fn describe_cell(valley: Valley, heights: Map<Cell, Heights>, cell: Cell) -> Text {
+pub fn describe_cell(game: Game, heights: Map<Cell, Heights>, cell: Cell) -> Text {
+  valley = game.valley
   land = if valley.tiles.get(cell) is some(tile) {
-    "{tile.kind.title}, {tile_sign(valley, cell)}"
+    flag = if game.level.is_endless() and game.level.has_flag(cell) { " with a flag" } else { "" }
+    "{tile.kind.title}{flag}, {tile_sign(valley, cell)}"
+  } else if game.is_in_cloud(cell) {
+    "Cloud"
   } else {
     "Mist"
   }

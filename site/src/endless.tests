@@ -1,0 +1,68 @@
+// The Endless Valley, as it's played on the page.
+import test_tabs { TestColor, css, wait }
+import ./draw/space { middle_of }
+import ./helpers { Player, canvas, start, start_run }
+import ./rules/cell { Cell }
+import ./rules/runs { through_the_plume }
+
+with test_tabs
+
+const in_the_cloud = "Nothing can be laid in the cloud. It draws back as the chick gets further."
+
+// What's said of the furthest cell that the right arrow gets to.
+fn furthest_cell(player: Player) -> Text {
+  for _ in 0..14 { player.tab.press("right") }
+  player.cursor()
+}
+
+test "the Endless Valley heads the list, and has no hints" {
+  player = start(1)
+  expect player.tab.is_visible("Hint")
+  player.tab.click("Choose a valley")
+  expect player.tab.texts(css(".atlas button"))[..2] == ["The Endless Valley", "1. First Leap"]
+  player.tab.click("The Endless Valley")
+  expect player.tab.texts(css("h2")) == ["The Endless Valley"] and player.hand() == "2 1 0 1 0 0"
+  player.tab.press("h")
+  expect not player.tab.is_visible("Hint")
+  expect player.advice().starts_with("The chick will leap to height 4.")
+}
+
+test "the cloud draws back when the chick lands, and an undo brings it back" {
+  set_time_limit(120s)
+  player = start_run(1, [])
+  player.play(through_the_plume)
+  expect player.advice()
+    == "Ready to leap: 4 → 6 → 5 → 4 → 4, with 4 steps of clearance and 1 plume."
+  player.touch(10, 3)
+  expect player.tab.is_visible(in_the_cloud) and player.hand() == "0 0 0 1 0 0"
+  player.tab.click("Leap")
+  wait(2s)
+  expect furthest_cell(player) == "Column 11, lane 4. Cloud. Out of reach."
+  wait(2s)
+  expect player.tallies()[..2] == ["3 feathers · leap +1", "1 plume"]
+  expect player.advice().contains("That earned 5 tiles and 3 feathers!")
+  expect player.hand() == "2 2 0 1 0 1"
+  expect furthest_cell(player) == "Column 17, lane 4. Cloud. Out of reach."
+  player.tab.press("ctrl+z")
+  expect player.hand() == "0 0 0 1 0 0" and player.tallies()[1] == "0 plumes"
+  expect furthest_cell(player) == "Column 11, lane 4. Cloud. Out of reach."
+}
+
+test "by keyboard, a flag is named, and a tile in the cloud is refused" {
+  player = start_run(1, [])
+  for _ in 0..4 { player.tab.press("right") }
+  expect player.cursor() == "Column 5, lane 4. Ledge with a flag, land 4–5. Out of reach."
+  _ = furthest_cell(player)
+  player.tab.press("enter")
+  expect player.tab.is_visible(in_the_cloud) and player.hand() == "2 1 0 1 0 0"
+}
+
+test "the cloud is painted white over its own columns, and the mist isn't" {
+  set_time_limit(120s)
+  player = start_run(1, [])
+  white = TestColor { r: 253, g: 251, b: 255, a: 255 }
+  for (column, lane) in [(3, 6), (9, 6), (10, 3), (10, 5)] {
+    place = player.locate(middle_of(Cell { column, lane }).moved(10.0, 15.0))
+    expect (player.tab.color_at(canvas, place.x, place.y) == white) == (column == 10)
+  }
+}
