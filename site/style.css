@@ -23,19 +23,23 @@
 .view > header {
   position: relative;
   z-index: 1;
-  display: flex;
+  display: grid;
+  grid-template: auto 1fr / auto auto;
   justify-content: space-between;
   align-items: start;
-  gap: 1rem;
+  gap: 0 1rem;
   padding: 1rem 1.5rem;
   background: linear-gradient(#fbe9dcb0 55%, #fbe9dc00);
   pointer-events: none;
 }
+.view hgroup { grid-row: span 2 }
 .view h1 { font: 600 .72rem var(--font-sans); letter-spacing: .16em; text-transform: uppercase }
 .view hgroup h2 { margin: 0; font: 700 2rem / 1.15 var(--font-heading) }
 .view hgroup p { max-width: 31rem; margin: 0; color: inherit; line-height: 1.35 }
-.corner { display: flex; flex-wrap: wrap; justify-content: end; gap: .4rem; pointer-events: auto }
+.corner { display: flex; flex-wrap: wrap; justify-self: end; justify-content: end; gap: .4rem; pointer-events: auto }
 .corner > * { height: 2.25rem; border: 0; border-radius: 2rem; background: #fff8ecd8; color: inherit }
+.run { margin-top: .4rem }
+.run button { font-size: inherit; font-weight: 600 }
 .tally { display: inline-flex; align-items: center; gap: .4rem; padding: 0 .85rem; font-weight: 600; white-space: nowrap }
 .plumes svg { color: #a8650c; fill: var(--gold) }
 
@@ -97,11 +101,12 @@ dialog h2 { font: 700 1.5rem var(--font-heading) }
 }
 
 @media (max-width: 44rem) {
-  .view > header { flex-direction: column; gap: .5rem; padding: .75rem }
+  .view > header { display: flex; flex-direction: column; gap: .5rem; padding: .75rem }
   .view hgroup h2 { font-size: 1.5rem }
   .corner { justify-content: start; gap: .25rem; font-size: .75rem }
   .corner > .icon { width: 2.25rem }
-  .tally { gap: .2rem; padding: 0 .5rem }
+  .tally, .run button { gap: .2rem; padding: 0 .5rem }
+  .run { margin-top: -.25rem }
   .dock { padding: .5rem }
   .advice { display: grid; align-items: center; min-height: 3.6em; font-size: .85rem; line-height: 1.2 }
   .controls { flex-direction: column; gap: .6rem }
@@ -129,8 +134,16 @@ dialog h2 { font: 700 1.5rem var(--font-heading) }
   .toasts { --notice-bottom: 7.25rem }
 }
 
+/* The run's figures take the place of the lesson. */
+@media (max-height: 32rem) and (width < 35rem) {
+  .view > header:has(.run) { padding-inline: .5rem }
+  .view > header:has(.run) :is(hgroup p, .tally svg) { display: none }
+  .view > header:has(.run) .corner { font-size: .65rem }
+}
+
 @media (max-height: 32rem) and (min-width: 35rem) {
-  .view > header, .controls { flex-direction: row }
+  .view > header { display: grid }
+  .controls { flex-direction: row }
   .advice { min-height: 0 }
   .toasts { --notice-bottom: 5.25rem }
 }

@@ -2,6 +2,7 @@
 import icons { Icon }
 import widgets/dialog
 import ./rules/journey { Place, name_of, title_of }
+import ./rules/words { describe_record }
 import ./session
 
 pub view Atlas(on.close) {
@@ -36,6 +37,8 @@ view Entry(place: Place, on.open) {
       } else {
         <small>"Not crossed yet"</small>
       }
+    } else {
+      <small>{describe_record(session.record)}</small>
     }
   </li>
 }

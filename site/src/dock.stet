@@ -20,6 +20,7 @@ pub view Dock() {
       } else if session.hint is some(hint) {
         {hint.message()}
       } else {
+        if session.has_beaten_record { "A new record: {session.game.distance()} columns! " }
         {advice_for(session.game)}
       }
     </p>

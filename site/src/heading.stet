@@ -4,12 +4,14 @@ import ./atlas { Atlas }
 import ./help { Help }
 import ./rules/game { feathers_per_spring }
 import ./rules/journey { lesson_of, title_of }
+import ./run { RunChooser, RunFigures }
 import ./session
 import ./sound
 
 pub view Heading() {
   var shows_atlas = false
   var shows_help = false
+  var shows_runs = false
 
   <header>
     <hgroup>
@@ -74,7 +76,9 @@ pub view Heading() {
         "?"
       </button>
     </div>
+    if session.place == :endless { <RunFigures on.choose={@shows_runs = true}/> }
   </header>
+  if @shows_runs { <RunChooser on.close={@shows_runs = false}/> }
   if @shows_help { <Help on.close={@shows_help = false}/> }
   if @shows_atlas { <Atlas on.close={@shows_atlas = false}/> }
 }

@@ -3,9 +3,10 @@ import storage
 import widgets/dialog
 import widgets/toasts
 import ./rules/cell { Cell, Spot }
+import ./rules/flags { RunNumber }
 import ./rules/game { Game, Move }
 import ./rules/hint { Hint, hint_for }
-import ./rules/journey { Journey, Place, read_whole }
+import ./rules/journey { Journey, Place, Record, read_whole }
 import ./rules/notice { StandIn, notice_for }
 import ./rules/valley { Kind }
 import ./sound
@@ -25,7 +26,9 @@ live whole_save = storage.slot("journey", Journey {}, from_text: read_whole, are
 
 var chosen = Kind.field
 var journey_at_hint: Journey? = none
+var journey_at_new_record: Journey? = none
 var game_at_leap: Game? = none
+var record_at_leap: Record? = none
 
 // How many tiles the chick has flown. It's -1 on the perch, and 0 at the top of the leap.
 pub var progress = 0.0
@@ -60,6 +63,8 @@ live save_notice = notice_for(@stand_in, @journey, @saved_game)
 pub live game: Game = @game_at_leap else @saved_game
 pub live is_flying = @game_at_leap is not none
 pub live route = @game.route()
+pub live record = if @is_flying { @record_at_leap } else { @journey.endless.record }
+pub live has_beaten_record = @journey_at_new_record == @journey
 
 live spots_passed = @progress.floor().to_int_clamped(-1, (@route?.path.size else 0) - 1) + 1
 
@@ -165,6 +170,26 @@ pub action start_again() {
   @saved.change(it => it.rewind_to(0))
 }
 
+pub action start_run(number: RunNumber) {
+  skip if running
+
+  if not is_up_to_date() or @place != :endless or number == @run { return }
+  asked_about = @journey.endless
+  if not asked_about.moves.is_empty()
+      and not await dialog.confirm(
+        "Leave run {@run} for run {number}?",
+        detail: "The chick goes back to its nest, and your tiles are cleared away. The record stays.",
+        accept: "Clear it",
+      ) {
+    return
+  }
+
+  // Another tab may have played on while the question was up.
+  if asked_about != @journey.endless or not is_up_to_date() { return }
+  stop_flying()
+  @saved.change(it => it.start_run(number))
+}
+
 pub fn open(place: Place) {
   // This writes the save, so the player has to hear of any new damage first.
   if not is_up_to_date() and @stand_in is not none { return }
@@ -174,10 +199,12 @@ pub fn open(place: Place) {
 
 pub fn leap() {
   if not @can_leap { return }
-  before = copy @game
+  (before, record_before) = (copy @game, @record)
   if not play(:leap) { return }
   @progress = -1.0
   @game_at_leap = before
+  @record_at_leap = record_before
+  if @journey.endless.record != record_before { @journey_at_new_record = @journey }
 }
 
 task fly {
@@ -245,5 +272,6 @@ fn play(move: Move) -> Bool {
   }
 
   @journey_at_hint = none
+  @journey_at_new_record = none
   true
 }

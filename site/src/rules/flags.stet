@@ -7,6 +7,8 @@ pub const last_run = 9999
 
 pub type RunNumber = Int where 1 <= it <= last_run
 
+pub fn read_run_number(entry: Str) -> RunNumber? { RunNumber.of(try entry.trim().parse_digits(10)) }
+
 pub table flag_column(number: Int) -> Int {
   0    => 0
   1    => 4

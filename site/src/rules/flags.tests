@@ -8,3 +8,10 @@ test "the next flag is the first whose column is beyond the perch's" {
     expect flag_column(flag_after(column) - 1) <= column < flag_column(flag_after(column))
   }
 }
+
+test "a run's number is a whole number from 1 to 9999" {
+  expect read_run_number("1") == 1 and read_run_number(" 9999 ") == 9999
+  for entry in ["0", "10000", "2.5", "abc", "", "-1", "1e3", "1 2", "99999999999999999999"] {
+    expect read_run_number(entry) is none
+  }
+}

@@ -2,6 +2,7 @@
 import ./cell { Cell, Spot }
 import ./flight { is_step }
 import ./game { Game }
+import ./journey { Record }
 import ./preview { Heights }
 import ./route { longest_drop }
 import ./valley { Kind, Tile, Valley }
@@ -46,6 +47,10 @@ pub table kind_summary(kind: Kind) -> Str {
   :lake   => "−3"
   :cliff  => "−1, and 4 tall"
   :ledge  => "Land from 3 or 4"
+}
+
+pub fn describe_record(record: Record?) -> Text {
+  if record is some(best) { "Record {best.distance}, run {best.run}" } else { "No record yet" }
 }
 
 // All that the picture shows of one cell, for someone who can't see it.
