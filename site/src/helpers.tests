@@ -24,7 +24,7 @@ pub const over_the_lake: List<Move> = [
   :lay(:ledge, Cell { column: 3, lane: 2 }),
 ]
 
-pub data Player { tab: BrowserTab, level: Level }
+pub data Player { tab: BrowserTab, level: Level, focus: Point = Point {} }
 
 pub fn start(number: ValleyNumber) -> Player {
   tab = open_blank_tab()
@@ -37,8 +37,9 @@ pub fn start(number: ValleyNumber) -> Player {
 
 // The Endless Valley, opened from a save in which these moves have been made.
 pub fn start_run(run: RunNumber, moves: [Move]) -> Player {
-  player = Player { ..start(1), level: Level.endless(run) }
-  distance = Game.replay(player.level, moves).distance()
+  game = Game.replay(Level.endless(run), moves)
+  player = Player { tab: start(1).tab, level: game.level, focus: middle_of(game.perch) }
+  distance = game.distance()
   record = if distance > 0 { some(Record { distance, run }) } else { none }
   journey = Journey { endless: Endless { is_open: true, run, moves, record } }
   player.tab.store(:unsent, "journey", json.encode(journey))
@@ -50,7 +51,7 @@ pub fn start_run(run: RunNumber, moves: [Move]) -> Player {
 // Where a point of the picture is on the canvas, while the view is as it was at the start.
 pub fn Player.locate(self, point: Point) -> Point {
   box = @tab.bounding_box(canvas)
-  camera = framing(@level, Point(box.width, box.height), Point {})
+  camera = framing(@level, Point(box.width, box.height), @focus)
   (point * camera.scale).moved(camera.x, camera.y)
 }
 

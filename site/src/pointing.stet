@@ -9,6 +9,9 @@ import ./session
 // A mouse points at a place on the canvas, whichever cell comes to be there.
 type Target = mouse(Point) | cell(Cell)
 
+// The camera jumps to anywhere that's more columns away than this.
+const longest_glide = 30.0
+
 pub var size = Point(1.0, 1.0)
 var target: Target? = none
 var pointers = Pointers.new()
@@ -30,6 +33,7 @@ pub live cursor: Cell? = match @target {
 
 fn aim_at(column: F64) {
   @aimed_column = column
+  if (column - @shown_column).abs() > longest_glide { @shown_column = column }
   @moved_camera = none
 }
 

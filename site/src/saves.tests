@@ -42,7 +42,7 @@ fn start_with(save: Str?, older: Str? = none) -> Player {
 }
 
 // What's showing in the region that a screen reader announces, less the buttons and their shortcut.
-fn notice(player: Player) -> Text {
+pub fn notice(player: Player) -> Text {
   shown = player.tab.texts(css(".toasts [aria-live], .toasts[aria-live]")).join("")
   shown.replace(" F8", "").replace(" OK ×", "")
 }

@@ -8,6 +8,7 @@ import ./rules/game { Game, Move }
 import ./rules/hint { Hint, hint_for }
 import ./rules/journey { Journey, Place, Record, read_whole }
 import ./rules/notice { StandIn, notice_for }
+import ./rules/trail { Trail }
 import ./rules/valley { Kind }
 import ./sound
 
@@ -24,6 +25,7 @@ live saved =
 live whole_older_save = storage.slot("journey", Journey {}, from_text: read_whole)
 live whole_save = storage.slot("journey", Journey {}, from_text: read_whole, area: :unsent)
 
+var last_trail = Trail()
 var chosen = Kind.field
 var journey_at_hint: Journey? = none
 var journey_at_new_record: Journey? = none
@@ -36,7 +38,7 @@ pub var progress = 0.0
 pub live journey = @saved.value
 pub live place = @journey.place()
 pub live run = @journey.endless.run
-live saved_game = @journey.game()
+live (trail, saved_game) = @last_trail.followed(@journey.level(), @journey.moves())
 
 live is_unreadable = @saved.is_unreadable or (@saved.found is none and @older_save.is_unreadable)
 
@@ -231,6 +233,12 @@ task sing {
   if @game.valley.plumes.has(spot) { sound.chime([13, 15]) }
 }
 
+task keep_trail {
+  restart on @journey
+
+  @last_trail = @trail
+}
+
 // The toast goes when this task restarts, as it does if the game or the open valley changes.
 task tell_of_losses {
   restart on @save_notice, @journey
@@ -266,7 +274,8 @@ fn is_up_to_date() -> Bool {
 // Returns whether the move was made. If the rules refuse it, the player is told why.
 fn play(move: Move) -> Bool {
   if not is_up_to_date() { return false }
-  @saved.change(it => it.play(move)) catch refusal {
+  recent = @trail
+  @saved.change(it => it.play(move, trail: recent)) catch refusal {
     toasts.show(refusal.message, duration: 3s)
     return false
   }

@@ -1,6 +1,7 @@
 // The canvas, and the loop that paints it.
 import browser
 import ./draw/bloom { land_to_draw }
+import ./draw/camera { column_at }
 import ./draw/easing { Easing }
 import ./draw/motion { flying_chick, resting_chick }
 import ./draw/pen { Pen }
@@ -12,7 +13,13 @@ import ./rules/preview { heights_to_show, openings_for, preview_of }
 import ./rules/words { describe_cell }
 import ./session
 
-live land = land_to_draw(session.game)
+// Land this many columns out of view is kept ready, so that a drag doesn't find it still rising.
+const margin = 24
+
+live from_column = column_at(pointing.camera, 0.0) - margin
+live to_column = column_at(pointing.camera, pointing.size.x) + margin
+live land = land_to_draw(session.game, @from_column, @to_column)
+live plumes = session.plumes_left.filter(plume => @from_column <= plume.cell.column < @to_column)
 live heights = heights_to_show(session.canopy, session.route)
 live to_lay = if session.is_flying { none } else { session.held }
 
@@ -62,7 +69,7 @@ fn paint(pen: Pen, easing: Easing, seconds: F64) {
     hinted: session.hinted_cell,
     preview: @preview,
     route: session.route,
-    plumes: session.plumes_left,
+    plumes: @plumes,
     chick,
     easing,
     seconds,

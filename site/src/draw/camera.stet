@@ -40,6 +40,11 @@ pub fn centered_on(cell: Cell, size: Point, scale: F64) -> Placement {
   Placement { x: origin.x, y: origin.y, scale }
 }
 
+// The column that's this far across the canvas.
+pub fn column_at(camera: Placement, x: F64) -> Int {
+  whole(camera.point_under(x, 0.0).0 / half_width)
+}
+
 // However far the picture is dragged, the middle of the canvas stays over the valley.
 pub fn kept_in_view(camera: Placement, game: Game, size: Point) -> Placement {
   middle = size / 2.0

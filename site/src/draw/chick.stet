@@ -13,6 +13,10 @@ const down = "#fffaf0"
 const ink = "#3a2a36"
 const gold = "#ffc933"
 
+// There's no room on the chick for more than these, and a long run earns hundreds.
+const most_quills = 30
+const most_plumes = 3
+
 pub fn draw_chick(pen: Pen, chick: Chick, seconds: F64) {
   is_aloft = chick.pose is :gliding | :flapping
   breath = (seconds * 2.5).sin()
@@ -66,7 +70,7 @@ fn draw_body(pen: Pen, is_aloft: Bool) {
 
 // The wing has three stubs to begin with, and then one quill for each feather that's been earned.
 fn draw_wing(pen: Pen, feathers: Int) {
-  count = 3 + feathers
+  count = 3 + min(feathers, most_quills)
   length = 10.0 + min(F64(feathers), 15.0) * 0.5
   for i in 0..count {
     spread = F64(i) / F64(count - 1)
@@ -83,7 +87,7 @@ fn draw_wing(pen: Pen, feathers: Int) {
 }
 
 fn draw_head(pen: Pen, plumes: Int, is_blinking: Bool = false) {
-  for i in 0..plumes {
+  for i in 0..min(plumes, most_plumes) {
     pen.at(
       Point(0.0, -7.0),
       turn: F64(i) * 0.45 - 0.35,

@@ -13,7 +13,7 @@ import ./cloud { draw_cloud }
 import ./easing { Easing }
 import ./labels { draw_marker, draw_plumb_line, draw_plume_sign, draw_sign }
 import ./pen { Pen }
-import ./space { Point, diamond, middle_of }
+import ./space { Point, diamond, half_width, middle_of }
 import ./tiles { draw_features, draw_floor }
 
 pub data Scene {
@@ -60,7 +60,8 @@ pub fn draw_scene(pen: Pen, scene: Scene, camera: Placement, size: Point) {
   (left, top) = camera.point_under(0.0, 0.0)
   (right, bottom) = camera.point_under(size.x, size.y)
   frame = Frame { left, top, right, bottom }
-  cells = cells_within(scene.game.column_count())
+  (first, last) = frame.span(half_width)
+  cells = cells_within(min(last + 1, scene.game.column_count()), from_column: first)
   pen.at(Point(camera.x, camera.y), scale: camera.scale, () => {
     draw_distance(pen, frame, scene.seconds)
     if scene.easing.cloud is some(column) { draw_cloud(pen, frame, column, scene.seconds) }

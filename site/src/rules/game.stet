@@ -69,8 +69,7 @@ pub fn Game.new(level: Level) -> Game {
 // game stops short of it.
 pub fn Game.replay(level: Level, moves: [Move]) -> Game {
   claim identical(result.level, level)
-  claim result.moves.size <= moves.size and result.moves == moves[..result.moves.size]
-  claim if moves.get(result.moves.size) is some(next) { not result.allows(next) }
+  claim result.is_replay_of(moves)
 
   var game = Game(level)
   for move in moves {
@@ -78,6 +77,13 @@ pub fn Game.replay(level: Level, moves: [Move]) -> Game {
   }
 
   game
+}
+
+// The moves have been played in order, up to the first that's refused.
+pub spec fn Game.is_replay_of(self, moves: [Move]) -> Bool {
+  @moves.size <= moves.size
+    and @moves == moves[..@moves.size]
+    and if moves.get(@moves.size) is some(next) { not @allows(next) }
 }
 
 // The moves of the level's own way across.

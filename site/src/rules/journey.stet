@@ -5,6 +5,7 @@ import ./chart { Chart }
 import ./flags { RunNumber }
 import ./game { Game, Move }
 import ./level { Level }
+import ./trail { Trail }
 import ./wild { wild_level, wild_name }
 
 // The wild valleys follow the chapters, and there's one for each of their 77 names.
@@ -105,7 +106,8 @@ pub fn Journey.level(self) -> Level {
   if @endless.is_open { Level.endless(@endless.run) } else { level_of(@current) }
 }
 
-pub fn Journey.game(self) -> Game { Game.replay(@level(), @moves()) }
+// Any trail gives the same game, but a recent one is quicker.
+pub fn Journey.game(self, trail: Trail = Trail()) -> Game { trail.followed(@level(), @moves()).1 }
 
 // No other valley's game is touched, and neither the record nor any best crossing gets worse.
 spec fn keeps_progress(before: Journey, after: Journey) -> Bool {
@@ -120,11 +122,16 @@ spec fn keeps_progress(before: Journey, after: Journey) -> Bool {
   }
 }
 
-pub fn Journey.play(edit self, move: Move) {
-  claim if fails { identical(self, old self) } else { @moves() == old @game().moves + [move] }
+pub fn Journey.play(edit self, move: Move, trail: Trail = Trail()) {
+  claim if fails {
+    identical(self, old self)
+  } else {
+    @moves() == old @game(trail: trail).moves + [move]
+  }
+
   claim keeps_progress(old self, self)
 
-  var game = @game()
+  var game = @game(trail: trail)
   game.play(move)
   if @endless.is_open { @endless.keep(game) } else { @record(game) }
 }
