@@ -1,3 +1,4 @@
+import crc
 import ./flags { flag_column, last_run }
 
 // The fewest cells of mist on a way from this cell to the last column, found by trying each turn.
@@ -54,4 +55,34 @@ test "wherever two flags stand, a stretch between them is soon found" {
       }
     }
   }
+}
+
+// All of a stretch that a saved run depends on.
+fn outline(stretch: Stretch) -> Text {
+  tiles = stretch.land.tiles.map((at, tile) => "{at.column},{at.lane}{tile.kind.name}{tile.height}")
+  plumes = stretch.land.plumes.map(it => "{it.cell.column},{it.cell.lane}*{it.height}")
+  deals = stretch.legs.map(leg => leg.deal.map(kind => kind.name).sorted().join(","))
+  (tiles.sorted() + plumes + deals).join(" ")
+}
+
+test "no two runs are the same as far as the third flag" {
+  set_time_limit(120s)
+  var seen = Set<Text>()
+  for run in 1..=last_run {
+    seen.add(outline(stretch_of(run, 2)) + outline(stretch_of(run, 3)))
+  }
+
+  expect seen.size == 9999
+}
+
+// A save is only moves, so if this fails, someone's saved run may be about to be cut short.
+test "the runs are as they were when they were first saved" {
+  var checksum: u32 = 0
+  for run in [1, 2, 9999] {
+    for number in 1..=100 {
+      checksum = crc.crc32(checksum, outline(stretch_of(run, number)))
+    }
+  }
+
+  expect checksum == 466809717
 }
