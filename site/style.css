@@ -45,6 +45,7 @@
 
 .dock { display: grid; justify-items: center; align-content: center; gap: .7rem; min-height: 11.5rem; padding: .7rem 1rem; background: var(--night); color: var(--paper) }
 .advice { margin: 0; font-size: 1rem; text-align: center }
+.forecast { margin: -.6rem 0 -.2rem; color: var(--gold); font-size: .85rem; line-height: 1.2; text-align: center }
 .controls { display: flex; justify-content: center; gap: 1.25rem; width: 100% }
 .hand { display: grid; grid-template-columns: repeat(6, minmax(0, 8.4rem)); gap: .5rem }
 .sample { width: 4.75rem; max-width: 100%; aspect-ratio: 5 / 4 }
@@ -109,13 +110,15 @@ dialog h2 { font: 700 1.5rem var(--font-heading) }
   .run { margin-top: -.25rem }
   .dock { padding: .5rem }
   .advice { display: grid; align-items: center; min-height: 3.6em; font-size: .85rem; line-height: 1.2 }
+  /* There's always room for two lines, so that the valley doesn't shift as a ledge is added. */
+  .forecast { display: grid; align-items: center; min-height: 2.4em; margin-block: -.7rem -.2rem; font-size: .75rem }
   .controls { flex-direction: column; gap: .6rem }
   .hand { gap: .3rem }
   .tile strong { font-size: .66rem; white-space: nowrap }
   .tile .count { top: -.4rem; right: -.1rem }
   .controls .actions { grid-template-columns: 1fr 1fr 1.6fr }
   .controls .go { grid-column: auto; order: 1 }
-  .toasts { --toasts-inset: auto 1rem 14rem auto; --notice-bottom: 13rem }
+  .toasts { --toasts-inset: auto 1rem 15.5rem auto; --notice-bottom: 14.5rem }
 }
 
 @media (max-width: 44rem), (max-height: 32rem) {
@@ -131,6 +134,7 @@ dialog h2 { font: 700 1.5rem var(--font-heading) }
   .dock { gap: .3rem; min-height: auto; padding: .3rem .5rem }
   .actions { grid-template-columns: 1fr 1fr 1.4fr }
   .dock .go { grid-column: auto; order: 1 }
+  .forecast { margin-block: -.3rem 0; font-size: .7rem }
   .toasts { --notice-bottom: 7.25rem }
 }
 
@@ -144,6 +148,6 @@ dialog h2 { font: 700 1.5rem var(--font-heading) }
 @media (max-height: 32rem) and (min-width: 35rem) {
   .view > header { display: grid }
   .controls { flex-direction: row }
-  .advice { min-height: 0 }
+  .advice, .forecast { min-height: 0 }
   .toasts { --notice-bottom: 5.25rem }
 }

@@ -64,6 +64,15 @@ test "the chick leaps only once it has a route, and the trip earns tiles and fea
   expect player.hand() == "0 0 0 0 0 0"
 }
 
+test "the page shows what the next trip will earn" {
+  player = start(1)
+  expect player.forecast() == "Next trip earns 3 meadows and 2 dark fields."
+  player.touch(3, 2)
+  expect player.forecast() == "Next trip earns 3 meadows and 2 dark fields."
+  player.leap()
+  expect player.hand() == "4 2 0 0 0 0" and player.forecast() == "Next trip earns 1 meadow."
+}
+
 test "the land can't change under a flight, and a reload finishes it" {
   player = start(1)
   player.touch(3, 2)
@@ -195,7 +204,7 @@ test "in a window of any shape, the advice and every control are in view below t
     for height in [320, 375, 500, 520, 800] {
       tab.resize(width, height)
       valley = tab.bounding_box(canvas)
-      for box in tab.bounding_boxes(css(".advice, .dock button")) {
+      for box in tab.bounding_boxes(css(".advice, .forecast, .dock button")) {
         expect box.y >= valley.y + valley.height and box.y + box.height <= F64(height)
         expect box.x >= 0.0 and box.x + box.width <= F64(width) and box.width >= 32.0
       }

@@ -6,7 +6,7 @@ import ./draw/pen { Pen }
 import ./draw/space { Point }
 import ./draw/tiles { draw_sample }
 import ./pointing
-import ./rules/advice { advice_for }
+import ./rules/advice { advice_for, forecast_for }
 import ./rules/valley { Kind }
 import ./rules/words { kind_summary }
 import ./session
@@ -29,6 +29,9 @@ pub view Dock() {
 }
 
 view Controls() {
+  live forecast = forecast_for(session.game)
+
+  <p class="forecast" aria-live="polite">{@forecast}</p>
   <div class="controls">
     <div class="hand" role="group" aria-label="Your tiles">
       for kind in Kind.all { <Card kind={kind}/> }

@@ -3,7 +3,7 @@ import test_tabs { TestColor, css, wait }
 import ./draw/space { middle_of }
 import ./helpers { Player, canvas, start, start_run }
 import ./rules/cell { Cell }
-import ./rules/runs { through_the_plume }
+import ./rules/runs { through_the_plume, under_the_plume }
 
 with test_tabs
 
@@ -65,4 +65,16 @@ test "the cloud is painted white over its own columns, and the mist isn't" {
     place = player.locate(middle_of(Cell { column, lane }).moved(10.0, 15.0))
     expect (player.tab.color_at(canvas, place.x, place.y) == white) == (column == 10)
   }
+}
+
+test "the next trip's tiles include a ledge just when the route has a plume" {
+  set_time_limit(120s)
+  player = start_run(1, under_the_plume)
+  expect player.forecast() == "Next trip earns 2 meadows and 2 dark fields."
+  player.leap()
+  expect player.hand() == "2 2 0 1 0 0"
+  for button in ["Start again", "Clear it"] { player.tab.click(button) }
+  wait(1s)
+  player.play(through_the_plume)
+  expect player.forecast() == "Next trip earns 2 meadows, 2 dark fields and 1 ledge."
 }

@@ -71,6 +71,8 @@ pub fn Player.hand(self) -> Text { @tab.texts(css(".tile .count")).join(" ") }
 
 pub fn Player.advice(self) -> Text { @tab.texts(css(".advice")).join("") }
 
+pub fn Player.forecast(self) -> Text { @tab.texts(css(".forecast")).join("") }
+
 pub fn Player.cursor(self) -> Text { @tab.texts(css("#cursor")).join("") }
 
 pub fn Player.tallies(self) -> List<Text> { @tab.texts(css(".tally")) }

@@ -1,7 +1,8 @@
-// A sentence that says where the chick would go, or why it's staying put.
+// Sentences that say where the chick would go or why it's staying put, and what a trip would earn.
 import ./game { Game, Move, feathers_per_trip }
 import ./route { Route, longest_drop }
 import ./search { glides_from }
+import ./valley { Kind }
 
 pub fn advice_for(game: Game) -> Text {
   if game.is_crossed() { return "The chick is across, and has learned to flap!" }
@@ -16,6 +17,18 @@ pub fn advice_for(game: Game) -> Text {
 fn earnings(game: Game) -> Text {
   tiles = game.earned.size.with_noun("tile", "tiles")
   "That earned {tiles} and {feathers_per_trip} feathers! "
+}
+
+// What the next trip will earn, by the present route if there is one.
+pub fn forecast_for(game: Game) -> Text {
+  tiles = game.earnings_with(game.route()?.plumes else 0)
+  counts = Kind.all.filter(kind => tiles.has(kind)).map(kind => {
+    noun = kind.title.lower_ascii()
+    tiles.count(other => other == kind).with_noun(noun, "{noun}s")
+  })
+
+  (most, last) = (counts[..counts.size - 1].join(", "), counts[counts.size - 1])
+  if most.is_empty() { "Next trip earns {last}." } else { "Next trip earns {most} and {last}." }
 }
 
 fn outlook(game: Game) -> Text {

@@ -17,3 +17,9 @@ test "a player who is stuck is told how to get out" {
   stranded.play(:leap)
   expect advice_for(stranded) == "The eyrie can't be reached from this ledge. Undo the leap."
 }
+
+test "the forecast names each kind once, and a plume earns nothing in a valley with an eyrie" {
+  expect forecast_for(game_in("M*3\nL3 L2")) == "Next trip earns 1 lake."
+  expect forecast_for(game_in("M c c\nL3 L2 m L2"))
+    == "Next trip earns 1 meadow, 1 lake and 2 cliffs."
+}
