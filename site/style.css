@@ -12,7 +12,7 @@
 }
 
 .game { display: grid; grid-template: minmax(8rem, 1fr) auto / minmax(0, 1fr); height: 100dvh; color: var(--ink) }
-.view { position: relative; background: #aab4d8 }
+.view { position: relative; display: flex; flex-direction: column; background: #aab4d8 }
 #valley { position: absolute; inset: 0; width: 100%; height: 100%; touch-action: none; outline-offset: -3px }
 .toasts { --toasts-inset: auto 1rem 13rem auto }
 
@@ -42,6 +42,14 @@
 .run button { font-size: inherit; font-weight: 600 }
 .tally { display: inline-flex; align-items: center; gap: .4rem; padding: 0 .85rem; font-weight: 600; white-space: nowrap }
 .plumes svg { color: #a8650c; fill: var(--gold) }
+
+/* The marker is in the sky under the heading, where it hides no land. */
+.marker { z-index: 1; display: flex; align-items: center; align-self: center; gap: .4rem; margin: 0 .25rem; padding: .25rem .5rem; border-radius: var(--radius); background: #b8332f; color: white; font-size: .8rem; line-height: 1.2; pointer-events: none }
+.marker strong { display: block }
+.marker svg { display: block; width: 1.4em; height: 1.4em }
+.marker.at-left { align-self: start; flex-direction: row-reverse }
+.marker.at-right { align-self: end }
+.marker.at-bottom { margin-block: auto .25rem }
 
 .dock { display: grid; justify-items: center; align-content: center; gap: .7rem; min-height: 11.5rem; padding: .7rem 1rem; background: var(--night); color: var(--paper) }
 .advice { margin: 0; font-size: 1rem; text-align: center }
@@ -121,6 +129,11 @@ dialog h2 { font: 700 1.5rem var(--font-heading) }
   .toasts { --toasts-inset: auto 1rem 15.5rem auto; --notice-bottom: 14.5rem }
 }
 
+/* There's too little sky for the marker, so it goes over the forest. */
+@media (max-height: 48rem) {
+  .marker:not(.at-top) { margin-block: auto .25rem }
+}
+
 @media (max-width: 44rem), (max-height: 32rem) {
   .toasts [data-kind="warning"] { padding-block: .2rem; font-size: .75rem; line-height: 1.2 }
 }
@@ -131,6 +144,7 @@ dialog h2 { font: 700 1.5rem var(--font-heading) }
   .view hgroup h2 { font-size: 1.2rem }
   .view hgroup p, .advice { font-size: .75rem }
   .corner { flex-wrap: nowrap; font-size: .75rem }
+  .marker { padding-block: .1rem; font-size: .7rem }
   .dock { gap: .3rem; min-height: auto; padding: .3rem .5rem }
   .actions { grid-template-columns: 1fr 1fr 1.4fr }
   .dock .go { grid-column: auto; order: 1 }
@@ -138,8 +152,10 @@ dialog h2 { font: 700 1.5rem var(--font-heading) }
   .toasts { --notice-bottom: 7.25rem }
 }
 
-/* The run's figures take the place of the lesson. */
+/* With so little room, the marker goes beside the title, and a run's figures replace the lesson. */
 @media (max-height: 32rem) and (width < 35rem) {
+  .marker { position: absolute; top: .25rem; font-size: .6rem }
+  .view > header:has(.run) h2 { font-size: .9rem; line-height: 1.5 }
   .view > header:has(.run) { padding-inline: .5rem }
   .view > header:has(.run) :is(hgroup p, .tally svg) { display: none }
   .view > header:has(.run) .corner { font-size: .65rem }

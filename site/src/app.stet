@@ -6,6 +6,7 @@ import ./dock { Dock }
 import ./draw/pen { CanvasLettering, Lettering }
 import ./heading { Heading }
 import ./keys
+import ./marker { EdgeMarker }
 import ./stage { Stage }
 
 with Lettering = CanvasLettering {}
@@ -15,6 +16,7 @@ view Page() {
     <div class="view">
       <Heading/>
       <Stage/>
+      <EdgeMarker/>
     </div>
     <Dock/>
     <dialog.ConfirmDialog/>

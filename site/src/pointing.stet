@@ -13,6 +13,7 @@ type Target = mouse(Point) | cell(Cell)
 const longest_glide = 30.0
 
 pub var size = Point(1.0, 1.0)
+pub var is_sized = false
 var target: Target? = none
 var pointers = Pointers.new()
 
@@ -63,6 +64,7 @@ pub fn show_hint() {
 pub fn advance(canvas_size: Point, seconds: F64) {
   if canvas_size.x != @size.x { @moved_camera = none }
   @size = canvas_size
+  @is_sized = true
   if session.is_flying {
     aim_at(F64(session.game.perch.column) + session.progress - 2.0)
   }

@@ -45,6 +45,18 @@ pub fn column_at(camera: Placement, x: F64) -> Int {
   whole(camera.point_under(x, 0.0).0 / half_width)
 }
 
+pub type Edge = left | right | top | bottom
+
+// The edge of the canvas that a point of the picture is beyond, if it's out of view.
+pub fn edge_toward(point: Point, camera: Placement, size: Point) -> Edge? {
+  place = (point * camera.scale).moved(camera.x, camera.y)
+  if place.x > size.x { return :right }
+  if place.x < 0.0 { return :left }
+  if place.y > size.y { return :bottom }
+  if place.y < 0.0 { return :top }
+  none
+}
+
 // However far the picture is dragged, the middle of the canvas stays over the valley.
 pub fn kept_in_view(camera: Placement, game: Game, size: Point) -> Placement {
   middle = size / 2.0
