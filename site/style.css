@@ -82,8 +82,7 @@
 
 .actions { display: grid; grid-template-columns: 1fr 1fr; gap: .5rem }
 .actions button { height: auto; border: 0; background: #ffffff1f; color: inherit }
-/* Where there's no Hint, Undo takes its room. */
-.controls .go + :last-child { grid-column: span 2 }
+.actions.without-hint { grid-template-columns: 1fr }
 .dock .go { grid-column: 1 / -1; min-height: 3.2rem; padding-inline: 1.5rem; font: 700 1.35rem var(--font-heading) }
 .dock .go:enabled { background: var(--gold); color: var(--ink); box-shadow: 0 0 1.5rem #ffc93360 }
 
@@ -136,6 +135,17 @@ dialog h2 { font: 700 1.5rem var(--font-heading) }
 
 @media (max-width: 44rem), (max-height: 32rem) {
   .toasts [data-kind="warning"] { padding-block: .2rem; font-size: .75rem; line-height: 1.2 }
+  .actions.without-hint { grid-template-columns: auto auto }
+  .run > * { height: 1.75rem; min-height: 0 }
+}
+
+/* On a small phone, a run's figures take the place of the lesson. */
+@media (width < 35rem) and (max-height: 48rem) {
+  .view > header:has(.run) { padding-inline: .5rem }
+  .view > header:has(.run) :is(h1, hgroup p, .tally svg) { display: none }
+  .view > header:has(.run) .corner { font-size: .7rem }
+  .view > header:has(.run) .icon { width: 2rem; min-width: 0 }
+  .view > header:has(.run) .tally { padding-inline: .35rem }
 }
 
 @media (max-height: 32rem) {
@@ -152,13 +162,10 @@ dialog h2 { font: 700 1.5rem var(--font-heading) }
   .toasts { --notice-bottom: 7.25rem }
 }
 
-/* With so little room, the marker goes beside the title, and a run's figures replace the lesson. */
+/* With so little room, the marker goes beside the title. */
 @media (max-height: 32rem) and (width < 35rem) {
   .marker { position: absolute; top: .25rem; font-size: .6rem }
   .view > header:has(.run) h2 { font-size: .9rem; line-height: 1.5 }
-  .view > header:has(.run) { padding-inline: .5rem }
-  .view > header:has(.run) :is(hgroup p, .tally svg) { display: none }
-  .view > header:has(.run) .corner { font-size: .65rem }
 }
 
 @media (max-height: 32rem) and (min-width: 35rem) {

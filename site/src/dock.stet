@@ -36,7 +36,7 @@ view Controls() {
     <div class="hand" role="group" aria-label="Your tiles">
       for kind in Kind.all { <Card kind={kind}/> }
     </div>
-    <div class="actions">
+    <div class="actions" class.without-hint={session.place == :endless}>
       <button class="go" disabled={not session.can_leap} on.click={session.leap()}>
         <Icon name={icons.wind}/>"Leap"
       </button>

@@ -1,5 +1,6 @@
 import json
 import test_tabs { BrowserTab, css, open_tab, wait }
+import ./draw/space { Point }
 import ./helpers { Player, canvas, start_run }
 import ./rules/journey { Journey }
 import ./rules/runs { through_the_plume, way_to_flag }
@@ -117,5 +118,16 @@ test "in a window of any shape, the figures and the buttons are in view and apar
         expect boxes.count(other => other.overlaps(box)) == 1
       }
     }
+  }
+}
+
+test "on a small phone, the figures stay above the middle of the back lane" {
+  set_time_limit(120s)
+  player = start_run(9999, way_to_flag(9999, 100))
+  for (width, height) in [(320, 568), (375, 667), (390, 800), (640, 360)] {
+    player.tab.resize(width, height)
+    box = player.tab.bounding_box(css(".run"))
+    expect box.y + box.height < player.locate(Point {}).y
+    expect not player.tab.overflows_horizontally("Undo")
   }
 }
