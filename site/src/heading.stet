@@ -4,6 +4,7 @@ import ./atlas { Atlas }
 import ./help { Help }
 import ./rules/game { feathers_per_spring }
 import ./rules/journey { lesson_of, title_of }
+import ./rules/stretch { highest_spring }
 import ./run { RunChooser, RunFigures }
 import ./session
 import ./sound
@@ -12,6 +13,7 @@ pub view Heading() {
   var shows_atlas = false
   var shows_help = false
   var shows_runs = false
+  live limit: Text = if session.place == :endless { ", up to {highest_spring}" } else { "" }
 
   <header>
     <hgroup>
@@ -22,7 +24,7 @@ pub view Heading() {
     <div class="corner">
       <span
         class="tally"
-        data-tip="Every {feathers_per_spring} feathers add a step to the chick's leap."
+        data-tip="Every {feathers_per_spring} feathers add a step to the chick's leap{@limit}."
       >
         <Icon name={icons.bird}/>
         <span>

@@ -2,7 +2,9 @@
 import widgets/dialog
 import widgets/shortcuts { KeyCaps }
 import ./dock { Sample }
+import ./rules/flags { last_run }
 import ./rules/game { feathers_per_spring, feathers_per_trip }
+import ./rules/stretch { highest_spring, tiles_per_trip }
 import ./rules/valley { Kind }
 
 table explanation(kind: Kind) -> Str {
@@ -46,6 +48,27 @@ pub view Help(on.close) {
     <p>
       <strong>"Golden plumes "</strong>
       "are an extra. To catch one, glide over its cell at exactly its height."
+    </p>
+    <p>
+      <strong>"To plan ahead, "</strong>
+      "the line above your tiles says what the next trip will earn. While the next flag or the eyrie "
+      "is off the screen, a marker at the edge says how far it is from the perch, and what heights it "
+      "can be landed on from."
+    </p>
+    <p>
+      <strong>"The Endless Valley "</strong>
+      "heads the list of valleys. It has no eyrie and no hints, so get as far as you can. It shows as "
+      "far as the second flag ahead, and the chick may glide past a flag. Beyond that is white cloud, "
+      "where nothing can be laid or flown until it draws back. Each trip earns {tiles_per_trip} tiles, "
+      "and a ledge for each plume that it caught, and you keep what you don't use. So a plume buys a "
+      "rest, and a rest earns the tiles that a long stretch needs. Here the leap stops growing at "
+      "{highest_spring} steps."
+    </p>
+    <p>
+      <strong>"A run's number, "</strong>
+      "from 1 to {last_run}, decides its land and its tiles. Press Run to enter another. The distance "
+      "is the number of columns from the nest to the perch, and the record is the greatest ever, with "
+      "the run that first reached it."
     </p>
     <p>
       "Click a tile that you've just laid to pick it up. Drag to look around, and pinch to zoom. "
