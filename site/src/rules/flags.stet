@@ -21,14 +21,31 @@ pub table flag_column(number: Int) -> Int {
   else => 12 * (number - 3)
 }
 
+// The first stretch is 4 columns long, and each is one longer than the last, up to 12.
+pub proof fn stretches_lengthen(number: Size) {
+  claim flag_column(0) == 0 and flag_column(number + 1) - flag_column(number) == min(4 + number, 12)
+}
+
+// The column of the first flag beyond this one. After the seventh, they're at multiples of 12.
+pub spec fn flag_beyond(column: Int) -> Int {
+  [4, 9, 15, 22, 30, 39, 49].first_where(flag => flag > column) else (column / 12 * 12 + 12)
+}
+
 // The number of the first flag whose column is beyond this one.
 pub fn flag_after(column: Int) -> Int {
+  claim result >= 1 and column < flag_column(result)
+  claim column < 0 or flag_column(result - 1) <= column
+  claim flag_column(result) == flag_beyond(column)
+  claim flag_column(result + 1) == flag_beyond(flag_beyond(column))
+
   if column >= flag_column(8) { return column / 12 + 4 }
   1 + [1, 2, 3, 4, 5, 6, 7].count(number => flag_column(number) <= column)
 }
 
 // The top of a flag's ledge. It doesn't depend on the land, so any stretch can be made by itself.
 pub fn flag_of(run: RunNumber, number: Int) -> Spot {
+  claim 2 <= result.height <= 6
+
   column = flag_column(number)
   if number <= 1 { return Spot { cell: Cell { column, lane: 3 }, height: 3 } }
 

@@ -3,7 +3,7 @@ import json { Json }
 import ./canopy { canopy_from, is_under }
 import ./cell { Cell, Spot }
 import ./flight { clears_on_the_way, is_flight, is_trip, plumes_are_caught_or_left }
-import ./level { Level }
+import ./level { Level, only_adds_from }
 import ./stretch { highest_spring }
 import ./route { Route, best_route, has_true_figures, is_unbeaten }
 import ./valley { Kind, Tile, Valley }
@@ -56,6 +56,9 @@ pub type Game {
     @valley.tiles.get(cell) == tile and not @loose.has(cell)
   }
   claim every cell in @loose { @valley.tiles.has(cell) }
+  // There's no land in the cloud, and so nothing there to fly over.
+  claim @level.is_clear_of_cloud(@valley.tiles, @perch)
+  claim @level.is_endless() or @plumes_uncovered == 0
 
 pub fn Game.new(level: Level) -> Game {
   claim result.perch == level.nest and result.trips == 0 and result.moves.is_empty()
@@ -156,7 +159,8 @@ spec fn has_leapt(before: Game, after: Game) -> Bool {
   route = before.route() else return false
   plumes_left = before.valley.plumes.filter(plume => not route.path.has(plume))
   keeps_the_land = if before.level.is_endless() {
-    only_adds_from(before.column_count(), before.valley.tiles, plumes_left, after.valley)
+    cloud = before.level.last_column_from(before.perch) + 1
+    only_adds_from(cloud, before.valley.tiles, plumes_left, after.valley)
   } else {
     after.valley.plumes == plumes_left and identical(after.valley.tiles, before.valley.tiles)
   }
@@ -167,21 +171,6 @@ spec fn has_leapt(before: Game, after: Game) -> Bool {
     and after.earned == before.earnings_with(route.plumes)
     and after.hand == before.hand + after.earned
     and after.feathers == before.feathers + 3
-}
-
-// The valley has just these tiles and plumes, apart from any in this column or beyond it.
-spec fn only_adds_from(
-  column: Int,
-  tiles: Map<Cell, Tile>,
-  plumes: [Spot],
-  valley: Valley,
-) -> Bool {
-  valley.plumes.size >= plumes.size
-    and valley.plumes[..plumes.size] == plumes
-    and every i in plumes.size..valley.plumes.size { valley.plumes[i].cell.column >= column }
-    and every cell: Cell {
-      cell.column >= column or valley.tiles.get(cell) == tiles.get(cell)
-    }
 }
 
 pub fn Game.column_count(self) -> Int { @level.columns_seen_from(@perch) }
@@ -202,6 +191,12 @@ pub fn Game.plumes_caught(self) -> Int {
 
 // The tiles that the next trip earns, if it catches this many plumes.
 pub fn Game.earnings_with(self, plumes: Int) -> List<Kind> {
+  claim if @level.is_endless() {
+    result.size == 4 + plumes and every i, kind in result { (kind == :ledge) == (i >= 4) }
+  } else {
+    result == @level.deal(@trips + 1)
+  }
+
   ledges = if @level.is_endless() { plumes } else { 0 }
   @level.deal(@trips + 1) + List.filled(ledges, Kind.ledge)
 }
@@ -239,6 +234,9 @@ spec fn Game.is_canopy_from(self, start: Spot, canopy: Map<Cell, Int>) -> Bool {
 
 pub fn Game.canopy(self) -> Map<Cell, Int> {
   claim @is_canopy_from(@launch(), result)
+  claim if @level.is_endless() {
+    every cell, _ in result { cell.column <= @level.last_column_from(@perch) }
+  }
 
   canopy_from(@valley, @launch())
 }
@@ -286,14 +284,14 @@ pub fn Game.route(self) -> Route? {
 // A tile from the hand goes in the valley's mist, along an edge of the land. A ledge keeps apart
 // from other ledges, and leaves room for a trip from it to the eyrie, if there is one.
 spec fn Game.may_lay(self, kind: Kind, cell: Cell) -> Bool {
-  last_column = @level.eyrie()?.column else (@column_count() - 1)
   leads_on = if @level.eyrie() is some(eyrie) {
     columns_left = eyrie.column - cell.column
     columns_left >= 2 and -columns_left <= eyrie.lane - cell.lane <= columns_left
   }
 
-  is_in_valley =
-    0 <= cell.column <= last_column and 0 <= cell.lane < 7 and (cell.column + cell.lane) % 2 == 1
+  is_in_valley = 0 <= cell.column <= @level.last_column_from(@perch)
+    and 0 <= cell.lane < 7
+    and (cell.column + cell.lane) % 2 == 1
   suits_a_ledge = not @valley.has_beside(:ledge, cell) and leads_on
   @level.eyrie() != @perch
     and @hand.has(kind)
@@ -374,14 +372,14 @@ fn Game.leap(edit self) {
 
   route = @route() else fail Refusal.no_route
   earned = @earnings_with(route.plumes)
-  uncovered = @level.land_uncovered(@perch, route.landing().cell)
   @hand.extend(earned)
   @earned = earned
-  @perch = route.landing().cell
   proof plumes_are_caught_or_left(@valley.plumes, route.path)
   @valley.plumes.retain(plume => not route.path.has(plume))
-  @valley.add(uncovered)
-  @plumes_uncovered += uncovered.plumes.size
+  plumes_left = @valley.plumes.size
+  @level.uncover(edit @valley, @perch, route.landing().cell)
+  @plumes_uncovered += @valley.plumes.size - plumes_left
+  @perch = route.landing().cell
   @loose.clear()
   @trips += 1
   @feathers += feathers_per_trip

@@ -131,6 +131,18 @@ pub fn Journey.play(edit self, move: Move, trail: Trail = Trail()) {
 
   claim keeps_progress(old self, self)
 
+  // A new record is never further than the chick has flown, by this leap or an earlier one.
+  spec before = old @game(trail: trail)
+  spec perch = if move == :leap and before.route() is some(route) {
+    route.landing().cell
+  } else {
+    before.perch
+  }
+
+  claim @endless.record == old @endless.record
+    or (@endless.record is some(record)
+      and record.distance == perch.column - before.level.nest.column)
+
   var game = @game(trail: trail)
   game.play(move)
   if @endless.is_open { @endless.keep(game) } else { @record(game) }

@@ -1,7 +1,7 @@
 // A valley as the player first finds it, and the tiles that it deals.
-import ./cell { Cell }
-import ./flags { RunNumber, flag_after, flag_column, flag_of }
-import ./stretch { leg_after, stretch_of }
+import ./cell { Cell, Spot }
+import ./flags { RunNumber, flag_after, flag_beyond, flag_column, flag_of }
+import ./stretch { joins_unnoticed, land_between, leg_after, stretch_of }
 import ./chart { Chart, Placement }
 import ./valley { Kind, Tile, Valley }
 
@@ -13,7 +13,9 @@ pub data Crossing { eyrie: Cell, stages: List<List<Placement>>, spares: Spares }
 
 pub type Course = crossing(Crossing) | endless(RunNumber)
 
-pub data Level { valley: Valley, nest: Cell, course: Course } where valley.has(:ledge, nest)
+pub data Level { valley: Valley, nest: Cell, course: Course }
+  where valley.has(:ledge, nest)
+    and (course is :crossing(_) or valley.tiles.all((cell, _) => cell.column <= flag_column(2)))
 
 // The chart's first ledge is the nest and its last is the eyrie. A stage ends at each column that
 // has a ledge.
@@ -57,23 +59,61 @@ pub fn Level.stages(self) -> List<List<Placement>> {
   if @course is :crossing(crossing) { crossing.stages } else { [] }
 }
 
+// The valley shows up to the eyrie, or to the second flag whose column is beyond the perch's.
+pub spec fn Level.last_column_from(self, perch: Cell) -> Int {
+  @eyrie()?.column else flag_beyond(flag_beyond(perch.column))
+}
+
 // How many columns show while the chick is on this perch.
 pub fn Level.columns_seen_from(self, perch: Cell) -> Int {
+  claim result == @last_column_from(perch) + 1
+
   match @course {
     :crossing(crossing) => crossing.eyrie.column + 1
     :endless(_) => flag_column(flag_after(perch.column) + 1) + 1
   }
 }
 
-// The land that comes out of the cloud when the chick goes from one perch to the other.
-pub fn Level.land_uncovered(self, from: Cell, to: Cell) -> Valley {
-  var land = Valley {}
-  run = @run() else return land
-  for passed in flag_after(from.column)..flag_after(to.column) {
-    land.add(stretch_of(run, passed + 2).land)
+// Adds the land that comes out of the cloud when the chick goes from one perch to the other.
+pub fn Level.uncover(self, edit valley: Valley, from: Cell, to: Cell) {
+  proved require @is_clear_of_cloud(valley.tiles, from) and from.column < to.column
+  claim @is_clear_of_cloud(valley.tiles, to)
+  claim if @is_endless() {
+    only_adds_from(@last_column_from(from) + 1, old valley.tiles, old valley.plumes, valley)
+  } else {
+    identical(valley, old valley)
   }
 
-  land
+  // No tile that was showing changes, and nor does its lift.
+  claim every cell, tile in old valley.tiles {
+    valley.tiles.get(cell) == tile and valley.lift(cell) == (old valley).lift(cell)
+  }
+
+  run = @run() else return
+  (first, last) = (flag_after(from.column) + 1, flag_after(to.column) + 1)
+  more = land_between(run, first, last)
+  spec before = valley
+  valley.add(more)
+  proof joins_unnoticed(before, more, valley, flag_column(first), flag_column(last))
+}
+
+pub spec fn Level.is_clear_of_cloud(self, tiles: Map<Cell, Tile>, perch: Cell) -> Bool {
+  not @is_endless() or every cell, _ in tiles { cell.column <= @last_column_from(perch) }
+}
+
+// The valley has just these tiles and plumes, apart from any in this column or beyond it.
+pub spec fn only_adds_from(
+  column: Int,
+  tiles: Map<Cell, Tile>,
+  plumes: [Spot],
+  valley: Valley,
+) -> Bool {
+  valley.plumes.size >= plumes.size
+    and valley.plumes[..plumes.size] == plumes
+    and every i in plumes.size..valley.plumes.size { valley.plumes[i].cell.column >= column }
+    and every cell: Cell {
+      cell.column >= column or valley.tiles.get(cell) == tiles.get(cell)
+    }
 }
 
 // The eyrie, or the first flag beyond this column.

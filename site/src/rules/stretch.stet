@@ -4,7 +4,7 @@
 import random { Rng }
 import ./cell { Cell, Side, Spot, cells_within, lane_count }
 import ./chart { Chart, Placement }
-import ./flags { RunNumber, flag_of }
+import ./flags { RunNumber, flag_column, flag_of }
 import ./game { feathers_per_trip, spring_with }
 import ./route { best_route, longest_drop }
 import ./valley { Kind, Tile, Valley }
@@ -33,6 +33,8 @@ const first_drawing = """
   """
 
 pub fn stretch_of(run: RunNumber, number: Int) -> Stretch {
+  claim number == 1 or lies_between(result.land, flag_column(number - 1), flag_column(number))
+
   if number == 1 {
     chart = Chart.read(first_drawing)
     to_lay = chart.dealt.sorted_by(tile => tile.cell.column)
@@ -44,6 +46,21 @@ pub fn stretch_of(run: RunNumber, number: Int) -> Stretch {
 
   var rng = random.stream(run, number)
   stretch_between(edit rng, number, flag_of(run, number - 1), flag_of(run, number))
+}
+
+// The stretches from one flag to another, other than the first stretch.
+pub fn land_between(run: RunNumber, from_flag: Int, to_flag: Int) -> Valley {
+  require 1 <= from_flag <= to_flag
+  claim lies_between(result, flag_column(from_flag), flag_column(to_flag))
+
+  var land = Valley {}
+  for flag in from_flag..to_flag {
+    invariant lies_between(land, flag_column(from_flag), flag_column(flag))
+
+    land.add(stretch_of(run, flag + 1).land)
+  }
+
+  land
 }
 
 // The trip that the known way makes after it has made this many.
@@ -61,6 +78,10 @@ fn stretch_between(edit rng: Rng, number: Int, from: Spot, to: Spot) -> Stretch 
 }
 
 fn propose(edit rng: Rng, number: Int, from: Spot, to: Spot) -> Stretch? {
+  claim if result is some(found) {
+    lies_between(found.land, flag_column(number - 1), flag_column(number))
+  }
+
   way = wander(edit rng, from.cell, to.cell)
   var ledges: List<Spot> = [from, to]
   if number > short_stretches {
@@ -79,10 +100,13 @@ fn propose(edit rng: Rng, number: Int, from: Spot, to: Spot) -> Stretch? {
 
   aloft = flights.flat_map(path => path[1..path.size - 1])
   land.plumes.push(aloft[rng.below(aloft.size)])
-  (first, last) = (from.cell.column + 1, to.cell.column)
+  (first, last) = (flag_column(number - 1) + 1, flag_column(number))
   if not keeps_to(land, first, last) or not is_half_mist(land, first, last) { return none }
   add_scenery(edit rng, edit land, way)
-  if not land_kinds.all(kind => has_any(land, kind)) { return none }
+  if not keeps_to(land, first, last) or not land_kinds.all(kind => has_any(land, kind)) {
+    return none
+  }
+
   stretch = Stretch { land, legs }
   if is_flown(stretch, flights) { stretch } else { none }
 }
@@ -155,11 +179,33 @@ table suits(kind: Kind, is_inside: Bool, is_at_back: Bool) -> Bool {
   _               | _     | _     => true
 }
 
-// Whether the land is all within these columns, and can't change the lift of a tile before them.
 fn keeps_to(land: Valley, first: Int, last: Int) -> Bool {
+  claim result == lies_between(land, first - 1, last)
+
   land.plumes.all(plume => first <= plume.cell.column <= last) and land.tiles.all((cell, tile) => {
     first <= cell.column <= last and (cell.column > first or tile.kind is not :lake | :cliff)
   })
+}
+
+// The land is all after one column and up to another, with nothing at its start that could change
+// the lift of an earlier tile.
+spec fn lies_between(land: Valley, edge: Int, last: Int) -> Bool {
+  (every plume in land.plumes { edge < plume.cell.column <= last })
+    and every cell, tile in land.tiles {
+      edge < cell.column <= last and (cell.column > edge + 1 or tile.kind is not :lake | :cliff)
+    }
+}
+
+// So adding it to land that ends before those columns changes no tile that was there, nor its lift.
+pub proof fn joins_unnoticed(before: Valley, more: Valley, after: Valley, edge: Int, last: Int) {
+  require lies_between(more, edge, last) and every cell, _ in before.tiles { cell.column <= edge }
+  require every cell: Cell {
+    after.tiles.get(cell) == (more.tiles.get(cell) else before.tiles.get(cell))
+  }
+
+  claim every cell, tile in before.tiles {
+    after.tiles.get(cell) == tile and after.lift(cell) == before.lift(cell)
+  }
 }
 
 fn has_any(land: Valley, kind: Kind) -> Bool { land.tiles.any((_, tile) => tile.kind == kind) }

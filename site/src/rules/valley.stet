@@ -43,6 +43,13 @@ pub fn Valley.has(self, kind: Kind, cell: Cell) -> Bool {
 }
 
 pub fn Valley.add(edit self, more: Valley) {
+  claim every cell: Cell {
+    @tiles.get(cell) == (more.tiles.get(cell) else old @tiles.get(cell))
+  }
+
+  claim @plumes == old @plumes + more.plumes
+  claim if more.tiles.is_empty() { identical(@tiles, old @tiles) }
+
   for cell, tile in more.tiles { @tiles[cell] = tile }
   @plumes.extend(more.plumes)
 }
