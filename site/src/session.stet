@@ -6,7 +6,7 @@ import ./rules/cell { Cell, Spot }
 import ./rules/flags { RunNumber }
 import ./rules/game { Game, Move }
 import ./rules/hint { Hint, hint_for }
-import ./rules/journey { Journey, Place, Record, read_whole }
+import ./rules/journey { Journey, Place, Record, level_at, read_whole }
 import ./rules/notice { StandIn, notice_for }
 import ./rules/trail { Trail }
 import ./rules/valley { Kind }
@@ -38,7 +38,8 @@ pub var progress = 0.0
 pub live journey = @saved.value
 pub live place = @journey.place()
 pub live run = @journey.endless.run
-live (trail, saved_game) = @last_trail.followed(@journey.level(), @journey.moves())
+live level = level_at(@place, @run)
+live (trail, saved_game) = @last_trail.followed(@level, @journey.moves())
 
 live is_unreadable = @saved.is_unreadable or (@saved.found is none and @older_save.is_unreadable)
 

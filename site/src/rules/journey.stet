@@ -52,6 +52,10 @@ pub fn level_of(number: ValleyNumber) -> Level {
   Level(Chart.read(chapter.drawing), chapter.spares)
 }
 
+pub fn level_at(place: Place, run: RunNumber) -> Level {
+  if place is :valley(number) { level_of(number) } else { Level.endless(run) }
+}
+
 pub fn name_of(place: Place) -> Text {
   :valley(number) = place else return "The Endless Valley"
   chapter = chapters.get(number - 1) else return wild_name(number)
@@ -102,12 +106,10 @@ pub fn Journey.moves(self) -> List<Move> {
   if @endless.is_open { @endless.moves } else { @visits.get(@current)?.moves else [] }
 }
 
-pub fn Journey.level(self) -> Level {
-  if @endless.is_open { Level.endless(@endless.run) } else { level_of(@current) }
-}
-
 // Any trail gives the same game, but a recent one is quicker.
-pub fn Journey.game(self, trail: Trail = Trail()) -> Game { trail.followed(@level(), @moves()).1 }
+pub fn Journey.game(self, trail: Trail = Trail()) -> Game {
+  trail.followed(level_at(@place(), @endless.run), @moves()).1
+}
 
 // No other valley's game is touched, and neither the record nor any best crossing gets worse.
 spec fn keeps_progress(before: Journey, after: Journey) -> Bool {

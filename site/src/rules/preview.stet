@@ -41,7 +41,7 @@ fn height_on(route: Route?, cell: Cell) -> Int? {
 // The cells where this tile could be laid, and would carry the chick further.
 pub fn openings_for(game: Game, kind: Kind) -> List<Cell> {
   canopy = game.canopy()
-  cells_within(game.column_count())
+  cells_within(game.column_count(), from_column: game.perch.column)
     .filter(cell => canopy.has(cell.upwind(:left)) or canopy.has(cell.upwind(:right)))
     .filter(cell => preview_of(game, kind, cell) is some(preview) and preview.heights.has(cell))
 }
