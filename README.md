@@ -58,6 +58,7 @@ It heads the list of valleys, and has no eyrie and no hints. The rules above hol
 - **If it can't be read,** a notice says so, and whether this is a new game or an earlier version's save. A tab that was already open goes on from its own copy, and says that. The next save keeps the unreadable text aside, under "journey.unread". An earlier version's save is never written to.
 - **If it has a name that the game doesn't know,** the rest is played, and a notice says that part couldn't be read. The next save keeps the text under "journey.replaced".
 - **If the rules refuse a move in the open valley,** the game stops before it, and a notice says how many moves were left out, counting that one. Only a move, an undo or starting again in that valley overwrites them, and its best crossing stays.
+- **A run is treated as any valley is.** The record outlasts a refused move, and entering another run overwrites the moves too. If the whole save can't be read, the record is set aside with it, as the best crossings are.
 
 A notice is announced to a screen reader, and doesn't block play. It stays until you dismiss it, change the game or open another valley.
 
@@ -71,7 +72,10 @@ These hold for any valley and after any moves, whenever the call returns. That t
 - **A leap catches** just the plumes on its route, which is as many as the route counted.
 - **Every trip earns** at least one tile, and three feathers. Nothing else earns a feather, and the chick's jump is as high as the rules say.
 - **A tile can be laid** exactly where the rules allow, and picked up only until the next leap. Either move takes that one tile between your hand and its cell, and leaves the chick, the plumes and every other cell alone. The land that a valley begins with never changes, and a refused move leaves the game as it was.
-- **A move or an undo** never touches any valley but the one that the save has open, or lowers a best crossing. A game that's recorded counts toward the best only if it's across, and with just the plumes that it caught. The list of valleys runs at least to the last that has a saved game.
+- **The cloud** begins just after the second flag column beyond the perch's, and those columns are spaced as the rules say. No tile is ever in it, so no flight or canopy enters it. When it draws back, every tile that was showing stays, with the same lift, and so does every plume that wasn't caught. Nothing new appears in those columns. That rests on a check of each stretch as it's made.
+- **In the Endless Valley, a trip earns** the four tiles that the run deals for that many trips, and a ledge for each plume on its route. That a deal has four tiles and no ledge is checked on every call.
+- **The record** changes in a move only if the chick is then perched further out, and becomes just that distance, with the present run. An undo, another run and opening a valley leave it alone.
+- **A move or an undo** never touches any valley but the one that the save has open, or lowers a best crossing or the record. A game that's recorded counts toward the best only if it's across, and with just the plumes that it caught. The list of valleys runs at least to the last that has a saved game.
 - **A save's moves are replayed** in order, however many there are, up to the first that the rules refuse.
 - **There's a notice** just when the save was found to be damaged, or the game has fewer moves than were saved. Finding the damage, the notice's words and showing it are only tested.
 - **A sign** says just what the chick gains or loses over its tile, or the heights that it can land from. A cliff's or a slope's also gives its height.
@@ -81,16 +85,20 @@ These hold for any valley and after any moves, whenever the call returns. That t
 ## What's only tested
 
 - That all 84 valleys can be crossed with three plumes, that they haven't changed since games were first saved, and that the hints get there after random play. A wild valley is also checked at run time: it's crossed each time that it's made.
-- That a save gives back the game that was played, and an undo the one before.
+- That a run can be flown to each flag with its own tiles. Tests fly three runs to the 100th, and random ones to the 12th. All 9999 were flown to the 20th once, by hand. Each later stretch is also checked at run time: it's kept only if the chick would choose its known way. A test finds such a stretch for every way that two flags can stand.
+- That a later stretch has its flag, its plume and every kind of land, and is at least half mist by any way through. That the 9999 runs all differ, and that three of them haven't changed since runs were first saved.
+- That a save gives back the game that was played, and an undo the one before. The page replays from a recent game, and tests compare that with replaying from the nest.
 - That each kind of damage to a save is told before it's written over. Damage that leaves a sound save, such as one plume count for another, can't be noticed.
 - The canopy in flight. After every event of every page test, three claims in session.stet check that it has the chick's next spot, lies wholly downwind of where the chick is, and has nothing that was out of reach from the perch.
-- The page: its counts and messages, the numbers on the cards and in the help, the preview, the spoken description, the mouse and its wheel, touch, pinching and keyboard, small windows, saving, and a second tab. That includes that a tab which is out of date changes no game.
-- The picture. Tests read back the words that a frame paints: at rest, in a preview and in flight. They follow the chick's path in every valley. In the first valley they read a few pixels each of the chick, the canopy, the route, a preview's route, a tag, a sign, a laid tile, two rocks, the plumes and a hint. In the seventh they check that a tile is clicked where it's painted. The scenery was only checked by eye.
+- The page: its counts and messages, the distance and the record that it shows, the next trip's tiles, the marker, entering a run, the numbers on the cards and in the help, the preview, the spoken description, the mouse and its wheel, touch, pinching and keyboard, small windows, saving, and a second tab. That includes that a tab which is out of date changes no game.
+- The picture. Tests read back the words that a frame paints: at rest, in a preview and in flight. They follow the chick's path in every valley. In the first valley they read a few pixels each of the chick, the canopy, the route, a preview's route, a tag, a sign, a laid tile, two rocks, the plumes and a hint. In the seventh they check that a tile is clicked where it's painted. In the Endless Valley they read the cloud, and the chick on the 100th flag. The scenery was only checked by eye.
 
-A real crash, Ctrl with the wheel, the + key and the notes that are played have been tried in Chromium, but have no tests. Nobody has listened to the sound.
+A real crash, Ctrl with the wheel, the + key and the notes that are played have been tried in Chromium, but have no tests. Nobody has listened to the sound, or tried a real screen reader.
+
+Speed was measured by hand, in Chromium with no GPU. At the 100th flag, a move or an undo shows in about 50 ms, a reload takes 0.6 s, and a flight's frames take as long as at the first. At the 1000th, a move takes about 90 ms and a reload 2.6 s.
 
 ## The code
 
-In site/src, rules/ has the game as plain functions, and draw/ paints it. Words are painted through the port `Lettering`, so that a test can read them. session.stet holds the state, and the other files are the views and the input. A save is a valley's number and the moves made in it, so changing a valley or the generator cuts its saved game short at the first move that no longer works.
+In site/src, rules/ has the game as plain functions, and draw/ paints it. Words are painted through the port `Lettering`, so that a test can read them. session.stet holds the state, and the other files are the views and the input. A save is a valley's or a run's number and the moves made in it, so changing a valley or a generator cuts its saved game short at the first move that no longer works. rules/stretch.stet makes the Endless Valley, with two helpers from the wild valleys' generator.
 
 It uses Stet's look, icons, dialog, toasts, tooltips, shortcuts and extra/gestures. It leaves out extra/zoomable, which would stretch the canvas and not redraw it, and extra/undo, since the saved moves already give an undo that outlasts a reload.
