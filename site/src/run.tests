@@ -60,7 +60,9 @@ test "a number that's refused, declined or the present one leaves the game as it
 
 test "another run keeps the record, is saved, and keeps its number when it's started again" {
   set_time_limit(120s)
-  player = start_run(1, way_to_flag(1, 1))
+
+  // The view will be back at the nest before any tile is laid.
+  player = Player { ..start_run(1, way_to_flag(1, 1)), focus: Point {} }
   enter_run(player.tab, "9999")
   player.tab.click("Clear it")
   expect figures(player) == "Distance 0 | Record 4, run 1 | Run 9999"

@@ -70,18 +70,21 @@ test "a valley that's cut short says by how many moves, and keeps its best cross
   expect player.tab.name_of(css(".atlas .plumes")) == "Crossed with 3 plumes"
 }
 
-// Each of these loses a move or the crossing of the sound save.
+// Each of these loses a move, the crossing or the run of the sound save.
 fn some_damaged_save() -> Text {
   (from, to) = each(
-    ("]]}", "]]"),
+    ("[]}}", "[]}"),
     (`"current":1`, `"current":0`),
     ("leap", "flap"),
     ("field", "lake"),
     ("visits", "visit"),
     ("moves", "movez"),
     ("most_plumes", "most"),
+    ("endless", "endles"),
+    (`"run":1`, `"run":10000`),
   )
 
+  expect sound_save().contains(from)
   sound_save().replace(from, to)
 }
 
