@@ -10,7 +10,7 @@ It's written in Stet. Stet's pages are experimental, and this one has only been 
 
 ## How to play
 
-Choose a tile, and click the mist beside the land to lay it. Click it again to pick it up. When a red route appears, press **Leap**. Drag to look around, and pinch or Ctrl-scroll to zoom. With a keyboard, the arrows move, + and − zoom, 1 to 6 choose a tile, Enter lays it, L leaps, H gives a hint and Ctrl+Z undoes. Each move is saved in the browser, where it outlasts a crash.
+Choose a tile, and click the mist beside the land to lay it. Click it again to pick it up. When a red route appears, press **Leap**. You can go on laying tiles while the chick glides. Drag to look around, and pinch or Ctrl-scroll to zoom. With a keyboard, the arrows move, + and − zoom, 1 to 6 choose a tile, Enter lays it, L leaps, H gives a hint and Ctrl+Z undoes. Each move is saved in the browser, where it outlasts a crash.
 
 ## The rules
 
@@ -33,6 +33,15 @@ The brief leaves some things open, and they're decided like this:
 - **A plume** is caught by gliding over its cell at exactly its height. One over either of the route's ledges counts too.
 - **A new tile** has to share an edge with the land. A ledge can't share one with another ledge, and has to leave the eyrie downwind of it.
 
+## Building in flight
+
+- **You can lay the tiles that were left in your hand at the leap,** in every valley, by the usual rules and on the valley as it's showing. The trip's earnings come, and the cloud draws back, when the chick lands.
+- **The chick finishes the trip that it began,** even if a new tile makes a better one. The cards, the signs, the canopy and the spoken description take the tile into account at once.
+- **The tile belongs to the next trip.** It's saved at once, as a move after the leap, so an undo takes it back first. It can be picked up until the next leap. Tiles laid before the leap are fixed.
+- **A tile that would change a lift on the rest of the route has to wait.** That's a lake that would cool a dark field, or a cliff that would strengthen a slope. It's refused, with the reason, until the chick has passed the middle of that tile. Otherwise the chick couldn't both finish its trip and gain or lose what each tile shows.
+- **Leap, Undo, Hint and the preview wait for the landing,** and nothing can be laid on a flight to the eyrie.
+- **The view follows the chick** until you drag, zoom or press an arrow, and goes back to it when it lands. A cursor that the arrows moved in flight stays on its cell.
+
 ## The Endless Valley
 
 It heads the list of valleys, and has no eyrie and no hints. The rules above hold, except as this says. Columns and lanes count from 1.
@@ -49,7 +58,7 @@ It heads the list of valleys, and has no eyrie and no hints. The rules above hol
 - **What the next trip earns** is under the advice, in every valley. In the Endless Valley, that includes a ledge for each plume on the present route, but not on a preview's.
 - **A marker** is at the edge beyond which the next flag or the eyrie lies, while the middle of that ledge is off the screen. It gives its columns from the perch, and its landing heights. The next flag is the first whose column is beyond the perch's.
 - **In flight, the canopy** is the perch's until the top of the jump. Once the chick leaves that, or the middle of a tile, it starts from the route's next tile, at the height that the chick will have there. While the chick comes down, it's the ledge alone. The heights that are shown and spoken follow it.
-- **A tile's sign** gives its lift. A cliff's or a slope's ends in its height, as in "+3 ▲1".
+- **A tile's sign** gives its lift. A cliff's or a slope's ends in its height, as in "+3 ▲1". If a tall ledge or cliff stands in front of it, the sign moves to a part of its own tile that shows, and that tile is outlined in the sign's color.
 - **A white number** is the most height that the chick could have over that tile.
 - **The route's heights** are on pointed red tags, which hang from the red line. A tile on the route has a white number as well only where the two differ. The spoken description does the same. So does the preview, whose route is drawn faintly if it's a new one.
 
