@@ -25,6 +25,8 @@ pub table Refusal | message: Str {
   dead_end        | "The chick couldn't get to the eyrie from a ledge there."
   rooted          | "You can only pick up tiles that you've laid since the last leap."
   no_route        | "The chick won't leap until it has a route to a safe ledge."
+  last_trip       | "Nothing can be laid on a flight to the eyrie."
+  under_way       | "That would change the lift on the chick's route. Wait until it has passed."
 }
 
 pub type Game {
@@ -100,13 +102,7 @@ pub fn known_crossing(level: Level, from_trip: Size = 0) -> List<Move> {
 pub fn Game.play(edit self, move: Move) {
   claim succeeds == (old self).allows(move)
   claim if fails { identical(self, old self) } else { @moves == old @moves + [move] }
-  claim if succeeds {
-    match move {
-      :lay(kind, cell) => has_laid(old self, self, kind, cell)
-      :pick_up(cell) => has_picked_up(old self, self, cell)
-      :leap => has_leapt(old self, self)
-    }
-  }
+  claim if succeeds { has_played(old self, self, move) }
 
   match move {
     :lay(kind, cell) => @lay(kind, cell)
@@ -117,11 +113,19 @@ pub fn Game.play(edit self, move: Move) {
   @moves.push(move)
 }
 
-spec fn Game.allows(self, move: Move) -> Bool {
+pub spec fn Game.allows(self, move: Move) -> Bool {
   match move {
     :lay(kind, cell) => @may_lay(kind, cell)
     :pick_up(cell) => @loose.has(cell)
     :leap => @has_trip()
+  }
+}
+
+pub spec fn has_played(before: Game, after: Game, move: Move) -> Bool {
+  match move {
+    :lay(kind, cell) => has_laid(before, after, kind, cell)
+    :pick_up(cell) => has_picked_up(before, after, cell)
+    :leap => has_leapt(before, after)
   }
 }
 
@@ -340,6 +344,13 @@ fn Game.pick_up(edit self, cell: Cell) {
   tile = @valley.tiles.swap_remove(cell) else fail Refusal.rooted
   @loose.retain(other => other != cell)
   @hand.push(tile.kind)
+}
+
+// No tile that has been laid so far can be picked up again.
+pub fn Game.fix_tiles(edit self) {
+  claim identical(self, Game { ..old self, loose: [] })
+
+  @loose.clear()
 }
 
 fn Game.leap(edit self) {

@@ -8,9 +8,9 @@ import ./stretch { leg_after, trips_before }
 import ./valley { Kind, Tile }
 import ./words { tile_sign }
 
-fn at(column: Int, lane: Int) -> Cell { Cell { column: column - 1, lane: lane - 1 } }
+pub fn at(column: Int, lane: Int) -> Cell { Cell { column: column - 1, lane: lane - 1 } }
 
-fn lay(kind: Kind, column: Int, lane: Int) -> Move { :lay(kind, at(column, lane)) }
+pub fn lay(kind: Kind, column: Int, lane: Int) -> Move { :lay(kind, at(column, lane)) }
 
 // In any run, each of these makes a route to the first flag.
 pub const through_the_plume: List<Move> = [
