@@ -73,15 +73,16 @@ test "the page shows what the next trip will earn" {
   expect player.hand() == "4 2 0 0 0 0" and player.forecast() == "Next trip earns 1 meadow."
 }
 
-test "the land can't change under a flight, and a reload finishes it" {
+test "the route's tiles can't be picked up under a flight, and a reload finishes it" {
   player = start(1)
   player.touch(3, 2)
   player.tab.double_click("Leap")
   player.touch(3, 2)
+  expect player.hand() == "1 0 0 0 0 0"
   player.touch(3, 4)
   expect player.advice() == "Gliding…" and player.tab.is_disabled("Undo")
   player.tab.reload()
-  expect player.hand() == "4 2 0 0 0 0"
+  expect player.hand() == "3 2 0 0 0 0"
 }
 
 test "an undo in another tab calls a flight off" {

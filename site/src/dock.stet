@@ -21,7 +21,7 @@ pub view Dock() {
         {hint.message()}
       } else {
         if session.has_beaten_record { "A new record: {session.game.distance()} columns! " }
-        {advice_for(session.game)}
+        {advice_for(session.game, has_just_landed: session.has_just_landed)}
       }
     </p>
     if session.game.is_crossed() { <Ending/> } else { <Controls/> }
@@ -29,7 +29,7 @@ pub view Dock() {
 }
 
 view Controls() {
-  live forecast = forecast_for(session.game)
+  live forecast = forecast_for(session.game, session.route)
 
   <p class="forecast" aria-live="polite">{@forecast}</p>
   <div class="controls">

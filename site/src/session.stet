@@ -4,11 +4,12 @@ import widgets/dialog
 import widgets/toasts
 import ./rules/cell { Cell, Spot }
 import ./rules/flags { RunNumber }
-import ./rules/game { Game, Move }
+import ./rules/game { Game, Move, Refusal }
 import ./rules/hint { Hint, hint_for }
 import ./rules/journey { Journey, Place, Record, level_at, read_whole }
 import ./rules/notice { StandIn, notice_for }
 import ./rules/trail { Trail }
+import ./rules/trip { Trip }
 import ./rules/valley { Kind }
 import ./sound
 
@@ -28,8 +29,8 @@ live whole_save = storage.slot("journey", Journey {}, from_text: read_whole, are
 var last_trail = Trail()
 var chosen = Kind.field
 var journey_at_hint: Journey? = none
-var journey_at_new_record: Journey? = none
-var game_at_leap: Game? = none
+var journey_at_landing: Journey? = none
+var trip: Trip? = none
 var record_at_leap: Record? = none
 
 // How many tiles the chick has flown. It's -1 on the perch, and 0 at the top of the leap.
@@ -62,12 +63,15 @@ live stand_in: StandIn? = if @saved.has_failed {
 
 live save_notice = notice_for(@stand_in, @journey, @saved_game)
 
-// A leap is saved at once, but the game is shown as it was until the chick has landed.
-pub live game: Game = @game_at_leap else @saved_game
-pub live is_flying = @game_at_leap is not none
-pub live route = @game.route()
+// A leap is saved at once, but the game is shown without it until the chick has landed.
+pub live game: Game = @trip?.game else @saved_game
+pub live is_flying = @trip is not none
+pub live route = if @trip is some(trip) { some(trip.route) } else { @game.route() }
 pub live record = if @is_flying { @record_at_leap } else { @journey.endless.record }
-pub live has_beaten_record = @journey_at_new_record == @journey
+
+// A trip is news until the next move from the perch, whatever was laid on the way.
+pub live has_just_landed = @journey_at_landing == @journey
+pub live has_beaten_record = @has_just_landed and @journey.endless.record != @record_at_leap
 
 live spots_passed = @progress.floor().to_int_clamped(-1, (@route?.path.size else 0) - 1) + 1
 
@@ -108,9 +112,12 @@ tested claim if @is_flying and @route is some(route) {
   }
 }
 
-// A flight never brings anything under the canopy that was out of reach from the perch.
+// A flight never brings anything under the canopy that was out of reach from the perch, unless
+// a tile has since been laid that changes a lift which the chick has already had.
 tested claim every cell, height in @canopy {
-  @game.canopy().get(cell) is some(most) and height <= most
+  (@game.canopy().get(cell) is some(most) and height <= most) or any i in 1..@flown.size {
+    @game.valley.lift(@flown[i].cell) != @flown[i].height - @flown[i - 1].height
+  }
 }
 
 // The tile that a click lays. When one kind runs out, another takes its place.
@@ -139,11 +146,14 @@ pub fn choose(kind: Kind) {
 
 // Lays the held tile on a cell, or picks up the loose one that's there.
 pub fn touch(cell: Cell) {
-  if @is_flying or @game.is_crossed() { return }
+  if @game.is_crossed() { return }
   if @game.valley.tiles.get(cell)?.kind is some(kind) {
     if play(:pick_up(cell)) { @chosen = kind }
   } else if @held is some(kind) {
     if play(:lay(kind, cell)) { sound.chime([3 + @game.valley.lift(cell)]) }
+  } else if @trip is some(trip) {
+    out_of_tiles = "You're out of tiles. More come when the chick lands."
+    toasts.show(if trip.is_last() { Refusal.last_trip.message } else { out_of_tiles }, duration: 3s)
   } else {
     toasts.show("You're out of tiles. Pick one up again, or undo.", duration: 3s)
   }
@@ -202,12 +212,12 @@ pub fn open(place: Place) {
 
 pub fn leap() {
   if not @can_leap { return }
-  (before, record_before) = (copy @game, @record)
+  (begun, record_before) = (Trip.begin(@game), @record)
   if not play(:leap) { return }
   @progress = -1.0
-  @game_at_leap = before
+  @trip = begun
   @record_at_leap = record_before
-  if @journey.endless.record != record_before { @journey_at_new_record = @journey }
+  @journey_at_landing = @journey
 }
 
 task fly {
@@ -257,7 +267,7 @@ task catch_up {
   }
 }
 
-fn stop_flying() { @game_at_leap = none }
+fn stop_flying() { @trip = none }
 
 fn read_save_again() {
   @saved.read_again()
@@ -276,12 +286,19 @@ fn is_up_to_date() -> Bool {
 fn play(move: Move) -> Bool {
   if not is_up_to_date() { return false }
   recent = @trail
-  @saved.change(it => it.play(move, trail: recent)) catch refusal {
+
+  // In flight, the move is shown only once both the trip and the save have taken it.
+  var shown = copy @trip
+  {
+    if edit shown is some(trip) { trip.play(move, @spots_passed) }
+    @saved.change(it => it.play(move, trail: recent))
+  } catch refusal {
     toasts.show(refusal.message, duration: 3s)
     return false
   }
 
+  @trip = shown
   @journey_at_hint = none
-  @journey_at_new_record = none
+  @journey_at_landing = if @is_flying { @journey } else { none }
   true
 }

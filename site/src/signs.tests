@@ -4,9 +4,9 @@ import test_tabs { wait }
 import ./draw/pen { Lettering }
 import ./helpers { over_the_lake, start }
 
-type BlankLettering {}
+pub data BlankLettering {}
 
-BlankLettering is Lettering {
+pub BlankLettering is Lettering {
   fn write(self, _context: CanvasRenderingContext2D, _words: Str, _x: F64, _y: F64) {}
 }
 
@@ -15,7 +15,7 @@ with test_tabs, Lettering = BlankLettering {}
 // The signs a moment later: the valley's own tiles from back to front, then those that were laid,
 // and then the plumes, which end a frame. A white number is painted to one side of its sign, and is
 // given in (). The route's tag is painted above that, and is given in [].
-fn next_signs() -> Text {
+pub fn next_signs() -> Text {
   first = Lettering.write.calls.size
   wait(250ms)
   var signs = List<Text>()

@@ -4,13 +4,14 @@ import ./route { Route, longest_drop }
 import ./search { glides_from }
 import ./valley { Kind }
 
-pub fn advice_for(game: Game) -> Text {
+// After tiles have been laid in flight, the moves alone don't show that the chick has just landed.
+pub fn advice_for(game: Game, has_just_landed: Bool = false) -> Text {
   if game.is_crossed() { return "The chick is across, and has learned to flap!" }
   if game.level.is_dead_end(game.perch) {
     return "The eyrie can't be reached from this ledge. Undo the leap."
   }
 
-  news = if game.moves.last() == some(Move.leap) { earnings(game) } else { "" }
+  news = if has_just_landed or game.moves.last() == some(Move.leap) { earnings(game) } else { "" }
   news + outlook(game)
 }
 
@@ -20,8 +21,8 @@ fn earnings(game: Game) -> Text {
 }
 
 // What the next trip will earn, by the present route if there is one.
-pub fn forecast_for(game: Game) -> Text {
-  tiles = game.earnings_with(game.route()?.plumes else 0)
+pub fn forecast_for(game: Game, route: Route?) -> Text {
+  tiles = game.earnings_with(route?.plumes else 0)
   counts = Kind.all.filter(kind => tiles.has(kind)).map(kind => {
     noun = kind.title.lower_ascii()
     tiles.count(other => other == kind).with_noun(noun, "{noun}s")

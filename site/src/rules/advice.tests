@@ -19,7 +19,7 @@ test "a player who is stuck is told how to get out" {
 }
 
 test "the forecast names each kind once, and a plume earns nothing in a valley with an eyrie" {
-  expect forecast_for(game_in("M*3\nL3 L2")) == "Next trip earns 1 lake."
-  expect forecast_for(game_in("M c c\nL3 L2 m L2"))
-    == "Next trip earns 1 meadow, 1 lake and 2 cliffs."
+  (short, long) = (game_in("M*3\nL3 L2"), game_in("M c c\nL3 L2 m L2"))
+  expect forecast_for(short, short.route()) == "Next trip earns 1 lake."
+  expect forecast_for(long, long.route()) == "Next trip earns 1 meadow, 1 lake and 2 cliffs."
 }

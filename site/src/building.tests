@@ -1,0 +1,183 @@
+// Laying tiles in flight. Columns and lanes count from 1 here, as they do for the player.
+import json
+import test_tabs { becomes_true, open_tab, role, wait }
+import ./draw/pen { Lettering }
+import ./draw/space { middle_of }
+import ./helpers { Player, canvas, start, start_run }
+import ./rules/game { Refusal }
+import ./rules/journey { Endless, Journey }
+import ./rules/runs { at, lay, through_the_plume }
+import ./saves { notice }
+import ./signs { BlankLettering, next_signs }
+
+with test_tabs, Lettering = BlankLettering {}
+
+const news = "A new record: 4 columns! That earned 5 tiles and 3 feathers! "
+
+// Half a second into the first flight of run 1, with the lake left in the hand.
+fn take_off() -> Player {
+  player = start_run(1, through_the_plume)
+  player.tab.click("Leap")
+  wait(500ms)
+  player
+}
+
+fn click(player: Player, column: Int, lane: Int) { player.touch(column - 1, lane - 1) }
+
+fn land(player: Player) {
+  expect becomes_true(10s, () => player.advice() != "Gliding…")
+}
+
+fn frames_to_land(player: Player) -> Int {
+  var frames = 0
+  while player.advice() == "Gliding…" {
+    expect frames < 40
+    wait(250ms)
+    frames += 1
+  }
+
+  frames
+}
+
+test "a tile that's laid in flight shows at once, and the trip's news comes with the landing" {
+  set_time_limit(120s)
+  player = take_off()
+  click(player, 6, 5)
+  expect player.cursor() == "Column 6, lane 5. Lake, −3. Reached at height 1."
+  expect player.hand() == "0 0 0 0 0 0" and player.advice() == "Gliding…"
+  expect player.tallies()[2..] == ["Distance 0", "No record yet"]
+  signs = next_signs()
+  expect signs.starts_with("land 4–5 [4], ") and signs.contains("+2 [6], −1 [5], −1 [4], −3 (1), ")
+  land(player)
+  expect player.hand() == "2 2 0 0 0 1" and player.advice().starts_with(news)
+  expect player.tallies() == ["3 feathers · leap +1", "1 plume", "Distance 4", "Record 4, run 1"]
+
+  // It can still be picked up, and that ends the news.
+  wait(1s)
+  click(Player { ..player, focus: middle_of(at(5, 4)) }, 6, 5)
+  expect player.hand() == "2 2 0 1 0 1" and player.advice().starts_with("The chick will leap")
+}
+
+test "a flight takes as long whether or not a tile is laid" {
+  set_time_limit(120s)
+  player = take_off()
+  if each(true, false) { click(player, 6, 5) }
+
+  // The whole flight takes two and a half seconds.
+  expect frames_to_land(player) == 8
+}
+
+test "in flight, a tile can be picked up again unless it was laid before the leap" {
+  set_time_limit(120s)
+  player = take_off()
+  click(player, 6, 5)
+  click(player, 6, 3)
+  expect player.tab.is_visible("You're out of tiles. More come when the chick lands.")
+  expect player.cursor() == "Column 6, lane 3. Mist. Out of reach."
+  click(player, 6, 5)
+  expect player.cursor() == "Column 6, lane 5. Mist. Out of reach."
+  click(player, 2, 3)
+  expect player.tab.is_visible(Refusal.rooted.message)
+  expect player.hand() == "0 0 0 1 0 0" and player.advice() == "Gliding…"
+  land(player)
+  expect player.hand() == "2 2 0 1 0 1" and player.advice().starts_with(news)
+}
+
+test "in flight, a refusal gives its reason and costs nothing" {
+  set_time_limit(120s)
+  player = take_off()
+  for (column, lane, refusal) in [(11, 4, Refusal.cloud), (6, 1, :adrift)] {
+    click(player, column, lane)
+    expect player.tab.is_visible(refusal.message)
+    expect player.hand() == "0 0 0 1 0 0" and player.advice() == "Gliding…"
+  }
+
+  land(player)
+  expect player.hand() == "2 2 0 1 0 1"
+}
+
+test "a lake can't cool a field on the route until the chick has passed it" {
+  set_time_limit(120s)
+  player = take_off()
+  click(player, 3, 4)
+  expect player.tab.is_visible(Refusal.under_way.message) and player.hand() == "0 0 0 1 0 0"
+  expect next_signs().contains("+2 [6]")
+  wait(500ms)
+  click(player, 3, 4)
+  expect player.hand() == "0 0 0 0 0 0" and next_signs().contains(", +1, −1, −1 [4], −3, ")
+  land(player)
+  expect player.hand() == "2 2 0 0 0 1" and player.advice().starts_with(news)
+}
+
+test "a reload in flight gives the game that waiting would, and an undo takes the tile first" {
+  set_time_limit(120s)
+  player = take_off()
+  click(player, 6, 5)
+  if each(true, false) { player.tab.reload() } else { land(player) }
+  wait(1s)
+  expect player.hand() == "2 2 0 0 0 1" and notice(player) == ""
+  expect player.tallies() == ["3 feathers · leap +1", "1 plume", "Distance 4", "Record 4, run 1"]
+  for key in ["right", "down"] { player.tab.press(key) }
+  expect player.cursor() == "Column 6, lane 5. Lake, −3. Reached at height 1."
+  player.tab.click("Undo")
+  expect player.hand() == "2 2 0 1 0 1" and player.tallies()[2] == "Distance 4"
+  player.tab.click("Undo")
+  expect player.hand() == "0 0 0 1 0 0" and player.tallies()[2] == "Distance 0"
+}
+
+test "a tile is laid in flight by keyboard, and none on the flight to the eyrie" {
+  set_time_limit(120s)
+  player = start(1)
+  for key in ["right", "right", "right", "enter", "l"] { player.tab.press(key) }
+  wait(500ms)
+  for key in ["right", "right", "down", "enter", "l", "h", "ctrl+z"] { player.tab.press(key) }
+  expect player.cursor() == "Column 6, lane 5. Meadow, −1. Reached at height 4."
+  expect player.advice() == "Gliding…" and player.hand() == "0 0 0 0 0 0"
+  land(player)
+  player.point_at(5, 4)
+  expect player.cursor() == "Column 6, lane 5. Meadow, −1. Reached at height 3."
+  expect player.hand() == "3 2 0 0 0 0" and player.advice().starts_with("That earned 5 tiles")
+
+  player.play([lay(:field, 7, 6), lay(:field, 9, 4), lay(:meadow, 8, 5)])
+  player.tab.click("Leap")
+  wait(500ms)
+  click(player, 6, 3)
+  expect player.tab.is_visible(Refusal.last_trip.message) and player.hand() == "2 0 0 0 0 0"
+  land(player)
+  expect player.tab.is_visible(role(:img, "Crossed with 3 plumes"))
+}
+
+test "a tap lays a tile in flight, even when nothing can be saved" {
+  set_time_limit(120s)
+  player = take_off()
+  player.tab.set_storage_full(true)
+  place = player.locate(middle_of(at(6, 5)))
+  player.tab.finger_down(canvas, place.x, place.y)
+  player.tab.finger_up()
+  expect player.hand() == "0 0 0 0 0 0" and player.advice() == "Gliding…"
+  land(player)
+  expect player.hand() == "2 2 0 0 0 1"
+}
+
+test "a second tab sees a tile that's laid in flight, and neither can lay it again" {
+  set_time_limit(120s)
+  player = take_off()
+  other = Player { ..player, tab: open_tab("/") }
+  click(player, 6, 5)
+  expect other.hand() == "2 2 0 0 0 1" and player.advice() == "Gliding…"
+  other.tab.click("Undo")
+  expect player.hand() == "2 2 0 1 0 1" and player.advice() != "Gliding…"
+}
+
+test "a flight that hasn't heard of another tab's move lays nothing" {
+  set_time_limit(120s)
+  player = take_off()
+  newer = Journey {
+    endless: Endless { is_open: true, moves: through_the_plume + [:leap, lay(:lake, 6, 3)] },
+  }
+
+  player.tab.store(:unsent, "journey", json.encode(newer), is_heard: false)
+  click(player, 6, 5)
+  expect player.hand() == "2 2 0 0 0 1"
+    and player.tab.stored(:unsent, "journey") == json.encode(newer)
+}
