@@ -1,6 +1,6 @@
 // Laying tiles in flight. Columns and lanes count from 1 here, as they do for the player.
 import json
-import test_tabs { becomes_true, open_tab, role, wait }
+import test_tabs { becomes_true, css, open_tab, role, wait }
 import ./draw/pen { Lettering }
 import ./draw/space { middle_of }
 import ./helpers { Player, canvas, start, start_run }
@@ -134,7 +134,6 @@ test "a tile is laid in flight by keyboard, and none on the flight to the eyrie"
   expect player.cursor() == "Column 6, lane 5. Meadow, −1. Reached at height 4."
   expect player.advice() == "Gliding…" and player.hand() == "0 0 0 0 0 0"
   land(player)
-  player.point_at(5, 4)
   expect player.cursor() == "Column 6, lane 5. Meadow, −1. Reached at height 3."
   expect player.hand() == "3 2 0 0 0 0" and player.advice().starts_with("That earned 5 tiles")
 
@@ -180,4 +179,53 @@ test "a flight that hasn't heard of another tab's move lays nothing" {
   click(player, 6, 5)
   expect player.hand() == "2 2 0 0 0 1"
     and player.tab.stored(:unsent, "journey") == json.encode(newer)
+}
+
+// The column that the mouse finds halfway across the canvas, in the nest's lane.
+fn in_the_middle(player: Player) -> Text {
+  box = player.tab.bounding_box(canvas)
+  player.tab.point_at(canvas, box.width / 2.0, player.locate(middle_of(at(1, 4))).y)
+  player.cursor().cut(',').0
+}
+
+test "on a phone, the view follows the chick until it's dragged, and again in the next flight" {
+  set_time_limit(120s)
+  player = start_run(1, through_the_plume)
+  player.tab.resize(390, 800)
+  player.tab.click("Leap")
+  player.tab.finger_down(canvas, 350.0, 300.0)
+  player.tab.finger_move(canvas, 30.0, 300.0)
+  player.tab.finger_up()
+
+  // A drag stops at the last column before the cloud.
+  ahead = in_the_middle(player)
+  wait(2s)
+  expect ahead == "Column 10" and in_the_middle(player) == ahead and player.advice() == "Gliding…"
+  land(player)
+  wait(1s)
+  expect in_the_middle(player) == "Column 9"
+  player.tab.click("Undo")
+  wait(1s)
+  expect in_the_middle(player) == "Column 5"
+  player.tab.click("Leap")
+  wait(2250ms)
+  expect in_the_middle(player) == "Column 7" and player.advice() == "Gliding…"
+}
+
+test "a landing clears the cursor, unless the arrows have moved it in flight" {
+  set_time_limit(120s)
+  player = start_run(1, through_the_plume)
+  for key in ["right", "l"] { player.tab.press(key) }
+  is_moved = each(true, false)
+  if is_moved { player.tab.press("right") }
+  land(player)
+  expect player.cursor() == if is_moved { "Column 3, lane 4. Mist. Out of reach." } else { "" }
+  player.tab.press("ctrl+z")
+  expect player.cursor() == ""
+}
+
+test "the help says that tiles can be laid in flight" {
+  tab = start(1).tab
+  tab.click("How to play")
+  expect tab.has_text(css(".help"), "While the chick glides, you can lay the tiles that are left")
 }

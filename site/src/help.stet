@@ -50,6 +50,13 @@ pub view Help(on.close) {
       "are an extra. To catch one, glide over its cell at exactly its height."
     </p>
     <p>
+      <strong>"While the chick glides, "</strong>
+      "you can lay the tiles that are left in your hand, unless it's flying to the eyrie. They belong "
+      "to the next trip, so you can pick them up until the next leap, and the chick keeps to its route. "
+      "A lake or a cliff that would change a lift on that route has to wait until the chick has passed. "
+      "Leap, Undo, Hint, the preview and the tiles that the trip earns all wait for the landing."
+    </p>
+    <p>
       <strong>"To plan ahead, "</strong>
       "the line above your tiles says what the next trip will earn. While the next flag or the eyrie "
       "is off the screen, a marker at the edge says how far it is from the perch, and what heights it "

@@ -22,6 +22,9 @@ var aimed_column = 0.0
 var shown_column = 0.0
 var moved_camera: Placement? = none
 
+// Whether the player has moved the view during this flight, to build somewhere else.
+var has_looked_away = false
+
 live gliding_camera = framing(session.game.level, @size, Point(@shown_column * half_width, 0.0))
 pub live camera: Placement = @moved_camera else @gliding_camera
 live is_zoomed = (@camera.scale - @gliding_camera.scale).abs() > 0.01
@@ -40,6 +43,7 @@ fn aim_at(column: F64) {
 
 fn put_cursor(cell: Cell) {
   @target = :cell(cell)
+  @has_looked_away = session.is_flying
   Window.focus("valley")
   if @is_zoomed {
     @moved_camera = centered_on(cell, @size, @camera.scale)
@@ -52,7 +56,15 @@ task follow_chick {
   restart on session.place, session.run, session.game.perch
 
   aim_at(F64(session.game.perch.column))
-  @target = none
+
+  // A landing can come between two keys, and mustn't move the tile that they were about to lay.
+  if not (@has_looked_away and session.has_just_landed) { @target = none }
+}
+
+task watch_flight {
+  run while session.is_flying
+
+  @has_looked_away = false
 }
 
 // If the hint is to lay a tile, this goes to its cell, so that Enter will lay it.
@@ -65,7 +77,7 @@ pub fn advance(canvas_size: Point, seconds: F64) {
   if canvas_size.x != @size.x { @moved_camera = none }
   @size = canvas_size
   @is_sized = true
-  if session.is_flying {
+  if session.is_flying and not @has_looked_away {
     aim_at(F64(session.game.perch.column) + session.progress - 2.0)
   }
 
@@ -81,6 +93,7 @@ fn move_camera(motion: Motion) {
   var moved = copy @camera
   moved.follow(motion, min_scale: 0.3, max_scale: 3.0)
   @moved_camera = kept_in_view(moved, session.game, @size)
+  @has_looked_away = session.is_flying
 }
 
 pub fn press(event: PointerEvent) {
