@@ -1,6 +1,6 @@
 // The Endless Valley, as it's played on the page.
 import test_tabs { TestColor, css, wait }
-import ./draw/space { middle_of }
+import ./draw/space { Point, middle_of }
 import ./helpers { Player, canvas, start, start_run }
 import ./rules/cell { Cell }
 import ./rules/runs { through_the_plume, under_the_plume }
@@ -90,4 +90,29 @@ test "the help explains the Endless Valley, with the numbers that the rules use"
   ] {
     expect tab.has_text(css(".help"), words)
   }
+}
+
+test "the sign of the meadow behind the second flag is on that meadow, and not on the flag" {
+  set_time_limit(120s)
+  var player = start_run(1, [])
+  player.tab.set_reduced_motion(true)
+  (width, height) = each((1280, 800), (390, 800))
+  player.tab.resize(width, height)
+  for _ in 0..8 { player.tab.press("right") }
+  wait(2s)
+  player.focus = middle_of(Cell { column: 5, lane: 0 })
+  meadow = middle_of(Cell { column: 9, lane: 0 })
+  turf = TestColor { r: 181, g: 207, b: 124, a: 255 }
+  expect colors_across(player, meadow.moved(0.0, 10.0)).all(color => color == turf)
+
+  // There's white writing on a dark patch.
+  sign = colors_across(player, meadow.moved(0.0, -15.0))
+  expect sign.any(color => color.b > 200) and sign.any(color => color.g < 110)
+}
+
+fn colors_across(player: Player, middle: Point) -> List<TestColor> {
+  List.filled_by(15, x => {
+    place = player.locate(middle.moved(F64(x - 7), 0.0))
+    player.tab.color_at(canvas, place.x, place.y)
+  })
 }

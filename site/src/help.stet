@@ -33,7 +33,8 @@ pub view Help(on.close) {
     <p>
       <strong>"The canopy "</strong>
       "covers everywhere that the chick could reach. A number on white is the most height that it "
-      "could have there."
+      "could have there. If a rock stands in front of a tile, the tile's sign moves clear of it, and "
+      "dashes show the tile's edges."
     </p>
     <p>
       <strong>"The chick chooses its own route: "</strong>

@@ -1,14 +1,33 @@
 // The numbers on the picture. They're drawn last, so that no rock hides one.
 import ../rules/cell { Cell, Spot }
 import ../rules/preview { Heights }
-import ../rules/valley { Valley }
+import ../rules/valley { Kind, Valley }
 import ../rules/words { tile_sign }
+import ./layout { plume_sign_place, sign_place, tag_place }
 import ./pen { Pen }
 import ./space { Point, diamond, middle_of }
 
+table paper_for(kind: Kind) -> Str {
+  :field or :slope  => "#c9501c"
+  :lake             => "#1c5c9c"
+  :ledge            => "#7a3f6d"
+  :meadow or :cliff => "#34474ad0"
+}
+
+// Shows the whole of a tile whose sign has moved, right through the rock that's in front of it.
+pub fn draw_hidden_edges(pen: Pen, kind: Kind, cell: Cell, moved_to: Point) {
+  // A sign that has gone up its own rock is plain enough.
+  if kind is :cliff | :ledge and moved_to.x == 0.0 { return }
+  edges = diamond(middle_of(cell), size: 0.94)
+  pen.dashed(0.0, () => {
+    pen.outline(edges, "#ffffffb0", 3.8)
+    pen.outline(edges, paper_for(kind), 2.0)
+  })
+}
+
 // A tile's lift. Beside it, on white, is the most height that the chick could have there, unless
 // the route's tag above it already says the same.
-pub fn draw_sign(pen: Pen, valley: Valley, cell: Cell, heights: Heights?) {
+pub fn draw_sign(pen: Pen, valley: Valley, cell: Cell, heights: Heights?, moved_to: Point?) {
   claim Pen.label(words: tile_sign(valley, cell)) called
   claim if heights is some(known) and known.on_route != known.most {
     Pen.label(words: "{known.most}", paper: "#ffffff") called and Pen.label.calls.size == 2
@@ -23,15 +42,10 @@ pub fn draw_sign(pen: Pen, valley: Valley, cell: Cell, heights: Heights?) {
   }
 
   height = if heights?.most == heights?.on_route { none } else { heights?.most }
-  paper = match valley.tiles[cell].kind {
-    :field | :slope => "#c9501c"
-    :lake => "#1c5c9c"
-    :ledge => "#7a3f6d"
-    :meadow | :cliff => "#34474ad0"
-  }
-
+  paper = paper_for(valley.tiles[cell].kind)
   words = tile_sign(valley, cell)
-  pen.at(middle_of(cell).moved(if height is none { 0.0 } else { -9.0 }, 10.0), scale: 0.88, () => {
+  place = middle_of(cell) + (moved_to else sign_place)
+  pen.at(place.moved(if height is none { 0.0 } else { -9.0 }, 0.0), scale: 0.88, () => {
     pen.label(Point {}, words, "#ffffff", paper)
     if height is some(steps) {
       beside = (pen.width_of(words) + pen.width_of("{steps}")) / 2.0 + 10.0
@@ -41,7 +55,7 @@ pub fn draw_sign(pen: Pen, valley: Valley, cell: Cell, heights: Heights?) {
 
   on_route = heights?.on_route else return
   pen.at(middle_of(cell), scale: 0.88, () => {
-    pen.tag(Point(0.0, -8.0), "{on_route}", "#ffffff", "#d6455d")
+    pen.tag(tag_place, "{on_route}", "#ffffff", "#d6455d")
   })
 }
 
@@ -49,11 +63,9 @@ pub fn draw_sign(pen: Pen, valley: Valley, cell: Cell, heights: Heights?) {
 pub fn draw_plume_sign(pen: Pen, plume: Spot, is_beside_tag: Bool) {
   claim Pen.label(words: "{plume.height}") called and Pen.label.calls.size == 1
 
-  pen.at(
-    middle_of(plume.cell).moved(if is_beside_tag { -21.0 } else { 0.0 }, -7.0),
-    scale: 0.88,
-    () => { pen.label(Point {}, "{plume.height}", "#3a2a36", "#ffc933") },
-  )
+  pen.at(middle_of(plume.cell) + plume_sign_place(is_beside_tag), scale: 0.88, () => {
+    pen.label(Point {}, "{plume.height}", "#3a2a36", "#ffc933")
+  })
 }
 
 // A thread from a spot in the air down to the ground, which shows what cell it's over.

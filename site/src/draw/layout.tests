@@ -1,0 +1,62 @@
+import ../rules/flags { RunNumber }
+import ../rules/game { Game, Move, known_crossing }
+import ../rules/journey { level_of }
+import ../rules/level { Level }
+import ../rules/preview { heights_to_show }
+import ../rules/runs { at, way_to_flag }
+import ../rules/valley { Tile }
+import ./tiles { covers }
+
+// This asks where the rocks are really painted, and doesn't use the layout's own guess.
+fn expect_plain_signs(game: Game) {
+  valley = game.valley
+  cells = cells_within(game.column_count(), from_column: game.perch.column + 1)
+    .filter(cell => valley.tiles.has(cell))
+  heights = heights_to_show(game.canopy(), game.route())
+  moved = moved_signs(valley, cells, heights, valley.plumes)
+  for cell in cells {
+    sign = middle_of(cell) + (moved.get(cell) else sign_place)
+    rocks = valley.tiles.keys()
+      .filter(it => it.lane > cell.lane and valley.tiles[it].kind is :cliff | :ledge)
+    expect not rocks.any(rock => covers(valley, rock, sign - middle_of(rock)))
+  }
+
+  var labels = labels_that_stay(valley, cells, heights, valley.plumes)
+  for cell, place in moved {
+    sign = label_at(middle_of(cell) + place, sign_width(valley, cell, heights.get(cell)))
+    expect labels.all(other => other.overlap(sign) == 0.0)
+    labels.push(sign)
+  }
+}
+
+fn expect_plain_signs_along(level: Level, moves: [Move]) {
+  var game = Game(level)
+  for move in moves {
+    if move == :leap or game.loose.is_empty() { expect_plain_signs(game) }
+    game.play(move)
+  }
+}
+
+test "in the chapters, no sign is on another tile's rock, and none moves onto a label" {
+  level = level_of(each(1, 2, 3, 4, 5, 6, 7))
+  expect_plain_signs_along(level, known_crossing(level))
+}
+
+test "in a run, no sign is on another tile's rock, and none moves onto a label" (run: RunNumber) {
+  set_time_limit(120s)
+  expect_plain_signs_along(Level.endless(run), way_to_flag(run, 6))
+}
+
+test "a sign moves back, or to a corner if the rock is taller, and stays behind a low one" {
+  var valley = Valley {}
+  valley.tiles[at(2, 1)] = Tile(:meadow)
+  for (height, place) in [(2, none), (3, some(Point(0.0, -16.0))), (6, some(Point(42.0, -6.0)))] {
+    valley.tiles[at(2, 3)] = Tile { kind: :ledge, height }
+    expect moved_signs(valley, valley.tiles.keys(), Map(), []).get(at(2, 1)) == place
+  }
+}
+
+test "a sign finds room beside a neighbor's, and where rocks stand on three sides of it" {
+  run: RunNumber = each(958, 3254)
+  expect_plain_signs_along(Level.endless(run), way_to_flag(run, 6))
+}
