@@ -120,6 +120,14 @@ tested claim every cell, height in @canopy {
   }
 }
 
+// In flight, the save has just the tiles that are shown, apart from the earnings and the cloud's.
+tested claim if @trip is some(trip) {
+  (hand, tiles) = (trip.game.hand + @saved_game.earned, @saved_game.valley.tiles)
+  hand.sorted_by(kind => Int(kind)) == @saved_game.hand.sorted_by(kind => Int(kind))
+    and trip.game.loose == @saved_game.loose
+    and trip.game.valley.tiles == tiles.filter((cell, _) => not trip.game.is_in_cloud(cell))
+}
+
 // The tile that a click lays. When one kind runs out, another takes its place.
 pub live held: Kind? = if @game.hand.has(@chosen) {
   @chosen

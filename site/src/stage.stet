@@ -3,12 +3,13 @@ import browser
 import ./draw/bloom { land_to_draw }
 import ./draw/camera { column_at }
 import ./draw/easing { Easing }
+import ./draw/layout { moved_signs }
 import ./draw/motion { flying_chick, resting_chick }
 import ./draw/pen { Pen }
 import ./draw/scene { Scene, draw_scene }
 import ./draw/space { Point }
 import ./pointing
-import ./rules/cell { Cell }
+import ./rules/cell { Cell, cells_within }
 import ./rules/preview { heights_to_show, openings_for, preview_of }
 import ./rules/words { describe_cell }
 import ./session
@@ -33,6 +34,15 @@ live preview = if (@to_lay, pointing.cursor) is (some(kind), some(cell)) {
   preview_of(session.game, kind, cell)
 } else {
   none
+}
+
+live cells_ahead =
+  cells_within(session.game.column_count(), from_column: session.game.perch.column + 1)
+
+live sign_places = if @preview is some(preview) {
+  moved_signs(preview.valley, @cells_ahead, preview.heights, @plumes)
+} else {
+  moved_signs(session.game.valley, @cells_ahead, @heights, @plumes)
 }
 
 fn animate(canvas: HTMLCanvasElement) {
@@ -64,6 +74,7 @@ fn paint(pen: Pen, easing: Easing, seconds: F64) {
     game,
     land: @land,
     heights: @heights,
+    moved_signs: @sign_places,
     openings: @openings,
     cursor: pointing.cursor,
     hinted: session.hinted_cell,

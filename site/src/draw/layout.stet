@@ -64,13 +64,14 @@ fn places_on(height: Int, width: F64) -> List<Point> {
   up.map(rise => Point(0.0, -rise)) + [Point(aside, -6.0), Point(-aside, -6.0), Point(0.0, -40.0)]
 }
 
-// The new place of each of these tiles' signs that has to move, from the middle of its floor.
+// The new place of each sign in these cells that has to move, from the middle of its floor.
 pub fn moved_signs(
   valley: Valley,
-  cells: [Cell],
+  signed: [Cell],
   heights: Map<Cell, Heights>,
   plumes: [Spot],
 ) -> Map<Cell, Point> {
+  cells = signed.filter(cell => valley.tiles.has(cell))
   var labels = labels_that_stay(valley, cells, heights, plumes), places = Map<Cell, Point>()
   for cell in cells.filter(it => is_behind_rock(valley, it)) {
     width = sign_width(valley, cell, heights.get(cell))
