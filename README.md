@@ -81,6 +81,8 @@ These hold for any valley and after any moves, whenever the call returns. That t
 - **A leap catches** just the plumes on its route, which is as many as the route counted.
 - **Every trip earns** at least one tile, and three feathers. Nothing else earns a feather, and the chick's jump is as high as the rules say.
 - **A tile can be laid** exactly where the rules allow, and picked up only until the next leap. Either move takes that one tile between your hand and its cell, and leaves the chick, the plumes and every other cell alone. The land that a valley begins with never changes, and a refused move leaves the game as it was.
+- **A move in flight** never changes the route or takes a tile from under it, and the chick still gains or loses just what each tile ahead of it shows. It's made only if the usual rules allow it on the valley that's showing, and never on the way to the eyrie. Any such move is made, unless it's of a lake or a cliff. That those wait only for the tiles ahead is only tested.
+- **No tile is lost or doubled in flight.** At the leap, and after each move that's made in both, the game that's shown and the one that's saved have the same tiles in the same places, and the same ones can be picked up. The save adds only the trip's earnings and land from the cloud. That the page makes each move in both is only tested.
 - **The cloud** begins just after the second flag column beyond the perch's, and those columns are spaced as the rules say. No tile is ever in it, so no flight or canopy enters it. When it draws back, every tile that was showing stays, with the same lift, and so does every plume that wasn't caught. Nothing new appears in those columns. That rests on a check of each stretch as it's made.
 - **In the Endless Valley, a trip earns** the four tiles that the run deals for that many trips, and a ledge for each plume on its route. That a deal has four tiles and no ledge is checked on every call.
 - **The record** changes in a move only if the chick is then perched further out, and becomes just that distance, with the present run. An undo, another run and opening a valley leave it alone.
@@ -98,16 +100,18 @@ These hold for any valley and after any moves, whenever the call returns. That t
 - That a later stretch has its flag, its plume and every kind of land, and is at least half mist by any way through. That the 9999 runs all differ, and that three of them haven't changed since runs were first saved.
 - That a save gives back the game that was played, and an undo the one before. The page replays from a recent game, and tests compare that with replaying from the nest.
 - That each kind of damage to a save is told before it's written over. Damage that leaves a sound save, such as one plume count for another, can't be noticed.
-- The canopy in flight. After every event of every page test, three claims in session.stet check that it has the chick's next spot, lies wholly downwind of where the chick is, and has nothing that was out of reach from the perch.
+- The canopy in flight. After every event of every page test, three claims in session.stet check that it has the chick's next spot, lies wholly downwind of where the chick is, and has nothing that was out of reach from the perch, unless a new tile has changed a lift behind the chick. A fourth checks that a flight shows the tiles that are saved.
+- Building in flight, by mouse, touch and keyboard: what the page shows, the flight's time, the news on landing, a reload, an undo, a second tab, and the view and the cursor.
+- That no sign has its middle on the rock of a tile in front, and that one which has moved covers no other label. Tests follow the known way through the seven chapters and random runs, and all 9999 were checked to the sixth flag once, by hand. If you wall a tile in so that it has no clear place, its sign takes the least covered one.
 - The page: its counts and messages, the distance and the record that it shows, the next trip's tiles, the marker, entering a run, the numbers on the cards and in the help, the preview, the spoken description, the mouse and its wheel, touch, pinching and keyboard, small windows, saving, and a second tab. That includes that a tab which is out of date changes no game.
-- The picture. Tests read back the words that a frame paints: at rest, in a preview and in flight. They follow the chick's path in every valley. In the first valley they read a few pixels each of the chick, the canopy, the route, a preview's route, a tag, a sign, a laid tile, two rocks, the plumes and a hint. In the seventh they check that a tile is clicked where it's painted. In the Endless Valley they read the cloud, and the chick on the 100th flag. The scenery was only checked by eye.
+- The picture. Tests read back the words that a frame paints: at rest, in a preview and in flight. They follow the chick's path in every valley. In the first valley they read a few pixels each of the chick, the canopy, the route, a preview's route, a tag, a sign, a laid tile, two rocks, the plumes and a hint. In the seventh they check that a tile is clicked where it's painted. In the Endless Valley they read the cloud, a sign that has moved, and the chick on the 100th flag. The scenery was only checked by eye.
 
 A real crash, Ctrl with the wheel, the + key and the notes that are played have been tried in Chromium, but have no tests. Nobody has listened to the sound, or tried a real screen reader.
 
-Speed was measured by hand, in Chromium with no GPU. At the 100th flag, a move or an undo shows in about 50 ms, a reload takes 0.6 s, and a flight's frames take as long as at the first. At the 1000th, a move takes about 90 ms and a reload 2.6 s.
+Speed was measured by hand, in Chromium with no GPU. At the 100th flag, a move or an undo shows in about 50 ms, a reload takes 0.6 s, and a flight's frames take as long as at the first. At the 1000th, a move takes about 90 ms and a reload 2.6 s. A tile that's laid in flight shows in about 100 ms at the 100th flag and 160 ms at the 1000th, and the flight takes no longer.
 
 ## The code
 
-In site/src, rules/ has the game as plain functions, and draw/ paints it. Words are painted through the port `Lettering`, so that a test can read them. session.stet holds the state, and the other files are the views and the input. A save is a valley's or a run's number and the moves made in it, so changing a valley or a generator cuts its saved game short at the first move that no longer works. rules/stretch.stet makes the Endless Valley, with two helpers from the wild valleys' generator.
+In site/src, rules/ has the game as plain functions, and draw/ paints it. Words are painted through the port `Lettering`, so that a test can read them. session.stet holds the state, and the other files are the views and the input. A save is a valley's or a run's number and the moves made in it, so changing a valley or a generator cuts its saved game short at the first move that no longer works. rules/trip.stet has the game as it's shown in flight, and draw/layout.stet moves signs off rocks. rules/stretch.stet makes the Endless Valley, with two helpers from the wild valleys' generator.
 
 It uses Stet's look, icons, dialog, toasts, tooltips, shortcuts and extra/gestures. It leaves out extra/zoomable, which would stretch the canvas and not redraw it, and extra/undo, since the saved moves already give an undo that outlasts a reload.
