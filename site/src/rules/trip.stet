@@ -9,7 +9,9 @@ import ./valley { Kind, Valley }
 // The game has the old perch, none of the trip's earnings, and any tiles laid since the leap.
 pub type Trip { pub readonly game: Game, pub readonly route: Route }
   // The chick finishes the trip that it began, and no tile is ever taken from under it.
-  claim every method { @route == old @route and identical(@game.level, old @game.level) }
+  claim every method {
+    @route == old @route and identical(@game.level, old @game.level)
+  }
   claim every spot in @route.path {
     @game.valley.tiles.has(spot.cell) and not @game.loose.has(spot.cell)
   }
