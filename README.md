@@ -73,25 +73,31 @@ A notice is announced to a screen reader, and doesn't block play. It stays until
 
 ## What's proved
 
-These hold for any valley and after any moves, whenever the call returns. That the search ends, and that nothing panics or overflows, is only tested. site/src/rules/flight.stet defines a flight, as whole steps that change by each tile's lift.
+These hold for any valley and after any moves. site/src/rules/flight.stet defines a flight, as whole steps that change by each tile's lift. They share three gaps, which are only tested:
+
+- That the game always answers, and never panics or overflows. REVIEWS.md has an edited save on which it panics.
+- That the page uses these rules rightly: that it makes and saves each move that they allow, shows their answers, and knows how far the chick has flown.
+- That a reload or an undo rebuilds just the game that was played.
+
+The rules:
 
 - **The land.** Each tile has the lift in the table, and one that you lay has the height there.
-- **The canopy** never includes unreachable ground: each of its cells can be reached at the height that it gives. It also leaves out nowhere that can be reached, and no flight goes above it. That's from the top of the chick's jump, or in flight from the first spot of the route that it hasn't passed. After the last, it's the ledge alone. Counting the spots that it has passed is only tested.
-- **The chick leaps** exactly when there's a trip to a safe ledge, and lands where its route ends. No trip has more clearance, and ties go by length and then plumes. Turning left is only tested. It always rests on a ledge, and each is further downwind than the last.
+- **The canopy** never includes unreachable ground: each of its cells can be reached at the height that it gives. It also leaves out nowhere that can be reached, and no flight goes above it. On the perch, that's from the top of the chick's jump. In flight, it's from the next point of the route, and at the end it's the ledge alone.
+- **The chick can leap** exactly when there's a trip to a safe ledge, and lands where its route ends. No trip has more clearance, and ties go by length and then plumes. Turning left is only tested. It always rests on a ledge, and each is further downwind than the last.
 - **A leap catches** just the plumes on its route, which is as many as the route counted.
 - **Every trip earns** at least one tile, and three feathers. Nothing else earns a feather, and the chick's jump is as high as the rules say.
 - **A tile can be laid** exactly where the rules allow, and picked up only until the next leap. Either move takes that one tile between your hand and its cell, and leaves the chick, the plumes and every other cell alone. The land that a valley begins with never changes, and a refused move leaves the game as it was.
-- **A move in flight** never changes the route or takes a tile from under it, and the chick still gains or loses just what each tile ahead of it shows. It's made only if the usual rules allow it on the valley that's showing, and never on the way to the eyrie. Any such move is made, unless it's of a lake or a cliff. That those wait only for the tiles ahead is only tested.
-- **No tile is lost or doubled in flight.** At the leap, and after each move that's made in both, the game that's shown and the one that's saved have the same tiles in the same places, and the same ones can be picked up. The save adds only the trip's earnings and land from the cloud. That the page makes each move in both is only tested.
+- **A move in flight** never changes the route or takes a tile from under it, and the chick still gains or loses just what each tile ahead of it shows. The usual rules decide whether it's allowed, with two exceptions: nothing is laid on the way to the eyrie, and a lake or a cliff may have to wait. When those have to wait is only tested.
+- **No tile is lost or doubled in flight.** The page makes each move twice: in the game that you see, and in the game as it will be after the landing, which is the one that's saved. If both take the move, they keep the same tiles in the same places, and the same ones can be picked up. The saved game has only the trip's earnings and the land from the cloud besides.
 - **The cloud** begins just after the second flag column beyond the perch's, and those columns are spaced as the rules say. No tile is ever in it, so no flight or canopy enters it. When it draws back, every tile that was showing stays, with the same lift, and so does every plume that wasn't caught. Nothing new appears in those columns. That rests on a check of each stretch as it's made.
-- **In the Endless Valley, a trip earns** the four tiles that the run deals for that many trips, and a ledge for each plume on its route. That a deal has four tiles and no ledge is checked on every call.
+- **In the Endless Valley, a trip earns** four tiles that aren't ledges, and a ledge for each plume on its route. The four are checked on every call. That they're the right four for that run and that trip is only tested.
 - **The record** changes in a move only if the chick is then perched further out, and becomes just that distance, with the present run. An undo, another run and opening a valley leave it alone.
-- **A move or an undo** never touches any valley but the one that the save has open, or lowers a best crossing or the record. A game that's recorded counts toward the best only if it's across, and with just the plumes that it caught. The list of valleys runs at least to the last that has a saved game.
+- **A move or an undo** changes only the valley that's open, and never lowers a best crossing or the record. A game counts toward the best only if the chick is across, and with just the plumes that it caught. The list of valleys runs at least to the last that has a saved game.
 - **A save's moves are replayed** in order, however many there are, up to the first that the rules refuse.
-- **There's a notice** just when the save was found to be damaged, or the game has fewer moves than were saved. Finding the damage, the notice's words and showing it are only tested.
+- **There's a notice** just when the save was found to be damaged, or the game has fewer moves than were saved. Finding the damage, and the notice's words, are only tested.
 - **A sign** says just what the chick gains or loses over its tile, or the heights that it can land from. A cliff's or a slope's also gives its height.
-- **The heights to show** are those of just the canopy's cells: the canopy's own, and the route's where it goes. A tile has a tag just when it has a route's height, and a white number just when the canopy's height isn't on a tag already.
-- **The picture** is drawn from a scene. Until the chick is across, each of the scene's plumes gets a sign, and so does every tile downwind of the perch, with the heights that the scene has for it. The tiles are the game's as they are now, or the preview's if there is one. The ground is tinted under just the cells of the scene's roof, and each update gives that roof just the cells of the canopy. These proofs stop at the calls that draw. What the page puts in the scene, and where the paint goes, are only tested.
+- **Heights are shown** only under the canopy. A red tag gives the route's height there, and a white number gives the canopy's, unless the tag already does.
+- **The picture** has a sign for each plume and for every tile downwind of the perch, until the chick is across. In a preview, the signs are those of the valley with the new tile. The ground is tinted under just the canopy's cells. That's proved of what is drawn, and not of where: a sign that has moved off a rock can be on another tile (REVIEWS.md).
 
 ## What's only tested
 
