@@ -26,8 +26,9 @@ pub const over_the_lake: List<Move> = [
 
 pub data Player { tab: BrowserTab, level: Level, focus: Point = Point {} }
 
-pub fn start(number: ValleyNumber) -> Player {
+pub fn start(number: ValleyNumber, by_touch: Bool = false) -> Player {
   tab = open_blank_tab()
+  if by_touch { tab.add_touch_screen() }
   tab.set_frame_rate(4)
   tab.visit("/")
   tab.store(:unsent, "journey", "\{\"current\":{number}}")
@@ -36,9 +37,9 @@ pub fn start(number: ValleyNumber) -> Player {
 }
 
 // The Endless Valley, opened from a save in which these moves have been made.
-pub fn start_run(run: RunNumber, moves: [Move]) -> Player {
+pub fn start_run(run: RunNumber, moves: [Move], by_touch: Bool = false) -> Player {
   game = Game.replay(Level.endless(run), moves)
-  player = Player { tab: start(1).tab, level: game.level, focus: middle_of(game.perch) }
+  player = Player { tab: start(1, by_touch: by_touch).tab, level: game.level, focus: middle_of(game.perch) }
   distance = game.distance()
   record = if distance > 0 { some(Record { distance, run }) } else { none }
   journey = Journey { endless: Endless { is_open: true, run, moves, record } }
@@ -64,6 +65,18 @@ pub fn Player.touch(self, column: Int, lane: Int) {
   @point_at(column, lane)
   @tab.pointer_down()
   @tab.pointer_up()
+}
+
+pub fn Player.tap(self, cell: Cell) {
+  place = @locate(middle_of(cell))
+  @tab.finger_down(canvas, place.x, place.y)
+  @tab.finger_up()
+}
+
+// The picture takes a frame to fit the new window.
+pub fn Player.resize(self, width: Int, height: Int) {
+  @tab.resize(width, height)
+  wait(250ms)
 }
 
 // How many meadows, fields, slopes, lakes, cliffs and ledges the cards show.
