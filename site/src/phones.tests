@@ -1,12 +1,25 @@
 // The page on small screens, by touch. Columns and lanes count from 1 here, as for the player.
+import json
 import test_tabs { BoundingBox, css, wait }
-import ./draw/space { middle_of }
-import ./helpers { start }
-import ./rules/cell { Cell }
-import ./rules/game { known_crossing }
-import ./rules/runs { at }
+import ./draw/motion { resting_chick }
+import ./draw/space { Point, half_depth, middle_of }
+import ./helpers { Player, canvas, start, start_run }
+import ./rules/cell { Cell, lane_count }
+import ./rules/game { Game, known_crossing }
+import ./rules/journey { Journey, ValleyNumber, lesson_of }
+import ./rules/runs { at, way_to_flag }
 
 with test_tabs
+
+// The smallest screens, and those on either side of each size at which the layout changes.
+const upright_screens = [
+  (320, 553), (375, 553), (552, 553), (560, 561), (360, 640), (320, 769), (390, 800), (704, 705),
+  (705, 706), (704, 769), (768, 1024),
+]
+
+const other_screens = [
+  (320, 320), (320, 480), (559, 320), (568, 250), (667, 320), (720, 513), (1280, 800),
+]
 
 fn is_on_screen(box: BoundingBox, width: Int, height: Int) -> Bool {
   box.x >= 0.0
@@ -59,4 +72,101 @@ test "on the smallest screen, the help's button is in view and opens it" {
   expect is_on_screen(player.tab.bounding_box("How to play"), 320, 320)
   player.tab.tap("How to play")
   expect player.tab.is_visible(css(".help"))
+}
+
+// A valley with a long title, or a run with long figures.
+fn start_crowded() -> Player {
+  if each(true, false) { return start(5, by_touch: true) }
+  start_run(9999, way_to_flag(9999, 12), by_touch: true)
+}
+
+test "on any screen, every button is wholly in view" {
+  set_time_limit(120s)
+  player = start_crowded()
+  for (width, height) in upright_screens[..] + other_screens {
+    player.resize(width, height)
+    for box in player.tab.bounding_boxes(css("button")) { expect is_on_screen(box, width, height) }
+  }
+}
+
+test "on any screen, the valley is reached wherever no button, tally or message is drawn" {
+  set_time_limit(120s)
+  player = start_crowded()
+  (width, height) = each((320, 320), (320, 553), (568, 250), (704, 769), (1280, 800))
+  player.resize(width, height)
+  player.tab.press_in(canvas, "right")
+  player.tab.press("left")
+  player.tab.press("enter")
+  wait(250ms)
+  expect player.tab.is_visible(css(".toast"))
+
+  // Whatever holds these things would be found just beside one of them.
+  valley = player.tab.bounding_box(canvas)
+  drawn = player.tab.bounding_boxes(css("button, .tally, .toast"))
+  for box in drawn + player.tab.bounding_boxes(css(".view hgroup > *, .corner")) {
+    for x in [box.x - 2.0, box.x + box.width / 2.0, box.x + box.width + 2.0] {
+      for y in [box.y - 2.0, box.y + box.height / 2.0, box.y + box.height + 2.0] {
+        spot = BoundingBox { x: x - 1.0, y: y - 1.0, width: 2.0, height: 2.0 }
+        if 0.0 < x < valley.width
+            and 0.0 < y < valley.height
+            and not drawn.any(it => it.overlaps(spot)) {
+          player.tab.point_at(canvas, x, y)
+        }
+      }
+    }
+  }
+}
+
+// How far the plumes on the chick's head are above its feet.
+const chick_height = 55.0
+
+fn expect_clear_view(player: Player, journey: Journey) {
+  game = journey.game()
+  player.tab.store(:unsent, "journey", json.encode(journey))
+
+  // A chick that's across hovers up and down.
+  feet = List.filled_by(20, i => resting_chick(game, false, F64(i) / 4.0).place.y).min() else 0.0
+  top = Point(0.0, min(feet - chick_height, -half_depth))
+  bottom = Point(0.0, F64(lane_count) * half_depth)
+  for (width, height) in upright_screens {
+    player.resize(width, height)
+    expect player.tab.texts(css(".view hgroup p")) == [lesson_of(journey.place())]
+    (back, front) = (player.locate(top).y, player.locate(bottom).y)
+    for box in player.tab.bounding_boxes(css(".view hgroup > *, .corner > *")) {
+      expect is_on_screen(box, width, height) and box.y + box.height <= back
+    }
+
+    expect front <= player.tab.bounding_box(canvas).height
+    if player.tab.count(css(".marker")) > 0 {
+      marker = player.tab.bounding_box(css(".marker"))
+      expect marker.y >= front
+        or marker.y + marker.height <= player.locate(Point(0.0, -half_depth)).y
+    }
+
+    // The room isn't made by shrinking the picture to under half of its size.
+    expect front - back >= (bottom.y - top.y) / 2.0
+  }
+}
+
+test "on an upright screen, the heading is clear of the chick and the lanes in a valley" {
+  set_time_limit(120s)
+
+  // No eyrie is further up the picture than valley 10's.
+  number: ValleyNumber = each(1, 2, 3, 4, 5, 6, 7, 10)
+  player = start(number, by_touch: true)
+  var journey = Journey { current: number }
+  expect_clear_view(player, journey)
+  for move in known_crossing(player.level) {
+    journey.play(move)
+    if move == :leap { expect_clear_view(player, journey) }
+  }
+}
+
+test "on an upright screen, the heading is clear of the chick and the lanes in a run" {
+  set_time_limit(120s)
+
+  // Run 3's second flag is as tall and as far back as any, and run 9999 has the longest figures.
+  (run, flag) = each((1, 0), (3, 2), (9999, 100))
+  player = start_run(run, way_to_flag(run, flag), by_touch: true)
+  expect_clear_view(player, json.decode<Journey>(player.tab.stored(:unsent, "journey") else ""))
 }
