@@ -57,6 +57,7 @@ It heads the list of valleys, and has no eyrie and no hints. The rules above hol
 
 - **What the next trip earns** is under the advice, in every valley. In the Endless Valley, that includes a ledge for each plume on the present route, but not on a preview's.
 - **A marker** is at the edge beyond which the next flag or the eyrie lies, while the middle of that ledge is off the screen. It gives its columns from the perch, and its landing heights. The next flag is the first whose column is beyond the perch's.
+- **The heading** takes taps only on its buttons and tallies. On an upright screen of 320 by 553 or more, the valley is drawn below it, smaller if need be, so that the lesson can be read and the perched chick and every lane are clear. On other screens it lies over the picture, which can be dragged out from under it. Every button is in view down to 320 by 320, or 568 by 250.
 - **In flight, the canopy** is the perch's until the top of the jump. Once the chick leaves that, or the middle of a tile, it starts from the route's next tile, at the height that the chick will have there. While the chick comes down, it's the ledge alone. The heights that are shown and spoken follow it.
 - **A tile's sign** gives its lift. A cliff's or a slope's ends in its height, as in "+3 ▲1". If a tall ledge or cliff stands in front of it, the sign moves to a part of its own tile that shows: further back, up its own rock, or to a corner. Unless it's on its own rock, dashes of the sign's color outline that tile.
 - **A white number** is the most height that the chick could have over that tile.

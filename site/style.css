@@ -14,7 +14,8 @@
 .game { display: grid; grid-template: minmax(8rem, 1fr) auto / minmax(0, 1fr); height: 100dvh; color: var(--ink) }
 .view { position: relative; display: flex; flex-direction: column; background: #aab4d8 }
 #valley { position: absolute; inset: 0; width: 100%; height: 100%; touch-action: none; outline-offset: -3px }
-.toasts { --toasts-inset: auto 1rem 13rem auto }
+.toasts { --toasts-inset: auto 1rem 13rem auto; pointer-events: none }
+.toast { pointer-events: auto }
 
 /* A notice about the save stays up, so it's wide and low, to keep off the land and the buttons. */
 .toasts:has([data-kind="warning"]) { --toasts-inset: auto 1rem var(--notice-bottom, 12rem) auto; width: max-content; max-width: calc(100vw - 2rem) }
@@ -36,8 +37,8 @@
 .view h1 { font: 600 .72rem var(--font-sans); letter-spacing: .16em; text-transform: uppercase }
 .view hgroup h2 { margin: 0; font: 700 2rem / 1.15 var(--font-heading) }
 .view hgroup p { max-width: 31rem; margin: 0; color: inherit; line-height: 1.35 }
-.corner { display: flex; flex-wrap: wrap; justify-self: end; justify-content: end; gap: .4rem; pointer-events: auto }
-.corner > * { height: 2.25rem; border: 0; border-radius: 2rem; background: #fff8ecd8; color: inherit }
+.corner { display: flex; flex-wrap: wrap; justify-self: end; justify-content: end; gap: .4rem }
+.corner > * { height: 2.25rem; border: 0; border-radius: 2rem; background: #fff8ecd8; color: inherit; pointer-events: auto }
 .run { margin-top: .4rem }
 .run button { font-size: inherit; font-weight: 600 }
 .tally { display: inline-flex; align-items: center; gap: .4rem; padding: 0 .85rem; font-weight: 600; white-space: nowrap }
@@ -133,19 +134,38 @@ dialog h2 { font: 700 1.5rem var(--font-heading) }
   .marker:not(.at-top) { margin-block: auto .25rem }
 }
 
+/* Under an upright screen's heading, there's only forest enough for one line of it. */
+@media (orientation: portrait) and (32rem < height <= 48rem) {
+  .marker { padding-block: .1rem; font-size: .7rem }
+  .marker strong { display: inline }
+}
+
 @media (max-width: 44rem), (max-height: 32rem) {
   .toasts [data-kind="warning"] { padding-block: .2rem; font-size: .75rem; line-height: 1.2 }
   .actions.without-hint { grid-template-columns: auto auto }
   .run > * { height: 1.75rem; min-height: 0 }
 }
 
-/* On a small phone, a run's figures take the place of the lesson. */
+/* On a small phone, the tallies and the buttons fit in one row. */
 @media (width < 35rem) and (max-height: 48rem) {
-  .view > header:has(.run) { padding-inline: .5rem }
-  .view > header:has(.run) :is(h1, hgroup p, .tally svg) { display: none }
-  .view > header:has(.run) .corner { font-size: .7rem }
-  .view > header:has(.run) .icon { width: 2rem; min-width: 0 }
-  .view > header:has(.run) .tally { padding-inline: .35rem }
+  .view > header:has(.run) .tally svg { display: none }
+  .corner { font-size: .7rem }
+  .corner > .icon { width: 2rem; min-width: 0 }
+  .tally { padding-inline: .35rem }
+}
+
+/* If it's upright, the valley gets what's left under the heading, so the lesson runs on from the
+   title, and the dock gives up what it can. */
+@media (max-width: 44rem) and (32rem < height <= 48rem) {
+  .view > header { gap: .25rem; padding: .25rem .5rem 0 }
+  .view h1 { display: none }
+  .view hgroup { font-size: .78rem; line-height: 1.2 }
+  .view hgroup h2 { display: inline; margin-right: .5rem; font-size: 1rem; line-height: 1 }
+  .view hgroup p { display: inline; font-size: inherit; line-height: inherit }
+  .corner > * { min-height: 0 }
+  .run { margin-top: 0 }
+  .dock { padding-top: .1rem }
+  .dock .go { min-height: 2.75rem }
 }
 
 @media (max-height: 32rem) {
@@ -153,23 +173,31 @@ dialog h2 { font: 700 1.5rem var(--font-heading) }
   .view h1, .tile strong, .tile small { display: none }
   .view hgroup h2 { font-size: 1.2rem }
   .view hgroup p, .advice { font-size: .75rem }
-  .corner { flex-wrap: nowrap; font-size: .75rem }
   .marker { padding-block: .1rem; font-size: .7rem }
   .dock { gap: .3rem; min-height: auto; padding: .3rem .5rem }
   .actions { grid-template-columns: 1fr 1fr 1.4fr }
   .dock .go { grid-column: auto; order: 1 }
+  .ending { column-gap: 1rem }
+  .ending .plumes svg { width: 2rem; height: 2rem }
+  .ending .go { padding-inline: .5rem; font-size: 1rem }
   .forecast { margin-block: -.3rem 0; font-size: .7rem }
   .toasts { --notice-bottom: 7.25rem }
 }
 
-/* With so little room, the marker goes beside the title. */
+/* With so little room, the marker goes beside the title, and a run's figures replace the lesson. */
 @media (max-height: 32rem) and (width < 35rem) {
+  .view > header { padding-inline: .5rem }
+  .corner > * { min-height: 0 }
+  .dock .sample { width: 2.75rem }
+  .dock .go { min-height: 2.75rem }
+  .view > header:has(.run) hgroup p { display: none }
   .marker { position: absolute; top: .25rem; font-size: .6rem }
   .view > header:has(.run) h2 { font-size: .9rem; line-height: 1.5 }
 }
 
 @media (max-height: 32rem) and (min-width: 35rem) {
   .view > header { display: grid }
+  .corner { flex-wrap: nowrap; font-size: .75rem }
   .controls { flex-direction: row }
   .advice, .forecast { min-height: 0 }
   .toasts { --notice-bottom: 5.25rem }

@@ -39,7 +39,12 @@ pub fn start(number: ValleyNumber, by_touch: Bool = false) -> Player {
 // The Endless Valley, opened from a save in which these moves have been made.
 pub fn start_run(run: RunNumber, moves: [Move], by_touch: Bool = false) -> Player {
   game = Game.replay(Level.endless(run), moves)
-  player = Player { tab: start(1, by_touch: by_touch).tab, level: game.level, focus: middle_of(game.perch) }
+  player = Player {
+    tab: start(1, by_touch: by_touch).tab,
+    level: game.level,
+    focus: middle_of(game.perch),
+  }
+
   distance = game.distance()
   record = if distance > 0 { some(Record { distance, run }) } else { none }
   journey = Journey { endless: Endless { is_open: true, run, moves, record } }
@@ -52,7 +57,10 @@ pub fn start_run(run: RunNumber, moves: [Move], by_touch: Bool = false) -> Playe
 // Where a point of the picture is on the canvas, while the view is as it was at the start.
 pub fn Player.locate(self, point: Point) -> Point {
   box = @tab.bounding_box(canvas)
-  camera = framing(@level, Point(box.width, box.height), @focus)
+  page = @tab.bounding_box(css(".game"))
+  is_upright = page.height >= max(page.width, 480.0)
+  heading = if is_upright { @tab.bounding_box(css(".view > header")).height } else { 0.0 }
+  camera = framing(@level, Point(box.width, box.height), @focus, heading)
   (point * camera.scale).moved(camera.x, camera.y)
 }
 

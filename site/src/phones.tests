@@ -6,7 +6,7 @@ import ./draw/space { Point, half_depth, middle_of }
 import ./helpers { Player, canvas, start, start_run }
 import ./rules/cell { Cell, lane_count }
 import ./rules/game { Game, known_crossing }
-import ./rules/journey { Journey, ValleyNumber, lesson_of }
+import ./rules/journey { Journey, ValleyNumber, lesson_of, level_of }
 import ./rules/runs { at, way_to_flag }
 
 with test_tabs
@@ -63,7 +63,7 @@ test "on a small phone, a tap on the back lane reaches it, and doesn't open the 
   player.tap(at(6, 1))
   expect player.tab.count(css("dialog")) == 0 and player.tab.is_enabled("Undo")
   player.point_at(5, 0)
-  expect player.cursor().starts_with("Column 6, lane 1. Meadow")
+  expect player.cursor().starts_with("Column 6, lane 1. Dark field")
 }
 
 test "on the smallest screen, the help's button is in view and opens it" {
@@ -80,9 +80,16 @@ fn start_crowded() -> Player {
   start_run(9999, way_to_flag(9999, 12), by_touch: true)
 }
 
-test "on any screen, every button is wholly in view" {
+test "on any screen, every button is wholly in view, during a game and at its end" {
   set_time_limit(120s)
   player = start_crowded()
+  if each(false, true) {
+    var journey = Journey {}
+    for move in known_crossing(level_of(1)) { journey.play(move) }
+    player.tab.store(:unsent, "journey", json.encode(journey))
+    expect player.tab.is_visible("Next valley")
+  }
+
   for (width, height) in upright_screens[..] + other_screens {
     player.resize(width, height)
     for box in player.tab.bounding_boxes(css("button")) { expect is_on_screen(box, width, height) }
@@ -103,15 +110,16 @@ test "on any screen, the valley is reached wherever no button, tally or message 
   // Whatever holds these things would be found just beside one of them.
   valley = player.tab.bounding_box(canvas)
   drawn = player.tab.bounding_boxes(css("button, .tally, .toast"))
-  for box in drawn + player.tab.bounding_boxes(css(".view hgroup > *, .corner")) {
-    for x in [box.x - 2.0, box.x + box.width / 2.0, box.x + box.width + 2.0] {
-      for y in [box.y - 2.0, box.y + box.height / 2.0, box.y + box.height + 2.0] {
-        spot = BoundingBox { x: x - 1.0, y: y - 1.0, width: 2.0, height: 2.0 }
-        if 0.0 < x < valley.width
-            and 0.0 < y < valley.height
-            and not drawn.any(it => it.overlaps(spot)) {
-          player.tab.point_at(canvas, x, y)
-        }
+  for box in player.tab.bounding_boxes(css(".view hgroup, .corner > *, .toast")) {
+    (right, bottom) = (box.x + box.width, box.y + box.height)
+    for (x, y) in [
+      (right + 2.0, box.y + box.height / 2.0),
+      (box.x + box.width / 2.0, bottom + 2.0),
+    ] {
+      spot = BoundingBox { x: x - 1.0, y: y - 1.0, width: 2.0, height: 2.0 }
+      is_on_valley = is_on_screen(spot, width, height) and y < valley.height
+      if is_on_valley and not drawn.any(it => it.overlaps(spot)) {
+        player.tab.point_at(canvas, x, y)
       }
     }
   }

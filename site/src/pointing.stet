@@ -14,6 +14,7 @@ const longest_glide = 30.0
 
 pub var size = Point(1.0, 1.0)
 pub var is_sized = false
+var heading = 0.0
 var target: Target? = none
 var pointers = Pointers.new()
 
@@ -25,7 +26,9 @@ var moved_camera: Placement? = none
 // Whether the player has moved the view during this flight, to build somewhere else.
 var has_looked_away = false
 
-live gliding_camera = framing(session.game.level, @size, Point(@shown_column * half_width, 0.0))
+live gliding_camera =
+  framing(session.game.level, @size, Point(@shown_column * half_width, 0.0), @heading)
+
 pub live camera: Placement = @moved_camera else @gliding_camera
 live is_zoomed = (@camera.scale - @gliding_camera.scale).abs() > 0.01
 
@@ -73,9 +76,10 @@ pub fn show_hint() {
   if session.hinted_cell is some(cell) { put_cursor(cell) }
 }
 
-pub fn advance(canvas_size: Point, seconds: F64) {
+pub fn advance(canvas_size: Point, heading_height: F64, seconds: F64) {
   if canvas_size.x != @size.x { @moved_camera = none }
   @size = canvas_size
+  @heading = heading_height
   @is_sized = true
   if session.is_flying and not @has_looked_away {
     aim_at(F64(session.game.perch.column) + session.progress - 2.0)

@@ -57,9 +57,21 @@ fn animate(canvas: HTMLCanvasElement) {
     if not Window.matches_media("(prefers-reduced-motion: reduce)") { seconds += elapsed }
     easing.advance(@land, session.canopy, elapsed)
     easing.move_cloud(session.game, elapsed)
-    pointing.advance(Point(F64(canvas.client_width), F64(canvas.client_height)), elapsed)
+    pointing.advance(
+      Point(F64(canvas.client_width), F64(canvas.client_height)),
+      heading_to_clear(),
+      elapsed,
+    )
     paint(Pen.on(canvas) else return, easing, seconds)
   }
+}
+
+// On an upright screen, the valley is drawn below the heading. Any other has too little height to
+// spare, so there the heading lies over the sky, wherever that ends.
+fn heading_to_clear() -> F64 {
+  if not Window.matches_media("(orientation: portrait) and (min-height: 480px)") { return 0.0 }
+  heading = document.query_selector(".view > header") else panic("the page has a heading")
+  heading.get_bounding_client_rect().height
 }
 
 fn paint(pen: Pen, easing: Easing, seconds: F64) {

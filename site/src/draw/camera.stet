@@ -10,18 +10,33 @@ import ./tiles { covers }
 const top = -210.0
 const bottom = 290.0
 
+// The top of the chick's head, on the tallest ledge that the back lane can have.
+const highest_perch = -140.0
+
+// How far above the eyrie the chick's head comes, as it hovers there.
+const hover_height = 125.0
+
+// The picture can do without the forest below this, which leaves the marker room.
+const forest_edge = 275.0
+
 // Any smaller and the tiles are too small to read, so a narrow screen shows part of the valley.
 const smallest_fit = 0.8
 
 // The Endless Valley is drawn at the scale of one this long, so that it doesn't shrink as it grows.
 const endless_columns = 19
 
-// Shows the whole valley if there's room, and otherwise what's just downwind of `focus`.
-pub fn framing(level: Level, size: Point, focus: Point) -> Placement {
+// Shows the whole valley if there's room, and otherwise what's just downwind of `focus`. The lanes
+// and every perch are kept below the top `heading` pixels, or two thirds of the canvas if less.
+pub fn framing(level: Level, size: Point, focus: Point, heading: F64) -> Placement {
   left = -1.5 * half_width
   columns = if level.eyrie() is some(eyrie) { eyrie.column + 1 } else { endless_columns }
   width = F64(columns + 2) * half_width
-  scale = min(max(size.x / width, smallest_fit), max(size.y, 1.0) / (bottom - top))
+  (skyline, covered) = (skyline_of(level), min(heading, size.y * 2.0 / 3.0))
+  scale = min(
+    min(max(size.x / width, smallest_fit), max(size.y, 1.0) / (bottom - top)),
+    max(size.y - covered, 1.0) / (forest_edge - skyline),
+  )
+
   seen = size.x / scale
   start = if level.is_endless() {
     max(focus.x - half_width, left)
@@ -32,7 +47,17 @@ pub fn framing(level: Level, size: Point, focus: Point) -> Placement {
   }
 
   spare = size.y - (bottom - top) * scale
-  Placement { x: -start * scale, y: spare * 0.7 - top * scale, scale }
+  Placement {
+    x: -start * scale,
+    y: max(spare * 0.7 - top * scale, covered - skyline * scale),
+    scale,
+  }
+}
+
+// The highest that the chick is drawn in this level, between its flights.
+fn skyline_of(level: Level) -> F64 {
+  eyrie = level.eyrie() else return highest_perch
+  min(highest_perch, middle_of(eyrie, height: level.valley.tiles[eyrie].height).y - hover_height)
 }
 
 pub fn centered_on(cell: Cell, size: Point, scale: F64) -> Placement {
