@@ -5,9 +5,25 @@ import ../rules/level { Level }
 import ../rules/preview { heights_to_show }
 import ../rules/runs { at, way_to_flag }
 import ../rules/valley { Tile }
+import ./space { diamond, half_width }
 import ./tiles { covers }
 
-// This asks where the rocks are really painted, and doesn't use the layout's own guess.
+// The tile that's painted at a point of the picture. This asks where the rocks are really painted,
+// and doesn't use the layout's own guess.
+fn tile_at(valley: Valley, point: Point) -> Cell? {
+  near = valley.tiles.keys().filter(cell => (middle_of(cell).x - point.x).abs() <= half_width)
+  standing = near.filter(cell => covers(valley, cell, point - middle_of(cell)))
+  standing.max_by(cell => cell.lane)
+    else near.first_where(cell => point.is_inside(diamond(middle_of(cell))))
+}
+
+// The middle of a sign, and of its white number if it has one.
+fn writing_of(valley: Valley, cell: Cell, heights: Heights?, place: Point) -> List<Point> {
+  middle = middle_of(cell) + place
+  if heights is none or heights?.most == heights?.on_route { return [middle] }
+  [middle.moved(-9.0, 0.0), middle.moved(width_of(tile_sign(valley, cell)) / 2.0, 0.0)]
+}
+
 fn expect_plain_signs(game: Game) {
   valley = game.valley
   cells = cells_within(game.column_count(), from_column: game.perch.column + 1)
@@ -59,4 +75,24 @@ test "a sign moves back, or to a corner if the rock is taller, and stays behind 
 test "a sign finds room beside a neighbor's, and where rocks stand on three sides of it" {
   run: RunNumber = each(958, 3254)
   expect_plain_signs_along(Level.endless(run), way_to_flag(run, 6))
+}
+
+// Each of these has a slope behind a tall rock, with other tiles' signs close around it.
+pub fn some_crowded_slope() -> (RunNumber, List<Move>, Cell) {
+  (run, flag, is_ready, slope) =
+    each((5, 3, true, at(15, 4)), (4, 5, true, at(31, 4)), (1, 100, false, at(1177, 4)))
+  moves = way_to_flag(run, flag)
+  (run, moves[..moves.size - if is_ready { 1 } else { 0 }], slope)
+}
+
+test "a slope's sign and its white number aren't left on a neighbor" {
+  (run, moves, slope) = some_crowded_slope()
+  game = Game.replay(Level.endless(run), moves)
+  (valley, heights) = (game.valley, heights_to_show(game.canopy(), game.route()))
+  expect tile_sign(valley, slope) == "+1 ▲1"
+  cells = cells_within(game.column_count(), from_column: game.perch.column + 1)
+  place = moved_signs(valley, cells, heights, valley.plumes)[slope]
+  expect writing_of(valley, slope, heights.get(slope), place).all(point => {
+    point.is_inside(diamond(middle_of(slope))) and tile_at(valley, point) == slope
+  })
 }
