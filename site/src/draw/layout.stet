@@ -13,6 +13,11 @@ pub fn plume_sign_place(is_beside_tag: Bool) -> Point {
   Point(if is_beside_tag { -21.0 } else { 0.0 }, -7.0)
 }
 
+// A sign that isn't over its own tile is tied to it, by a line from its edge to a pin. These points
+// are measured from the middle of the tile's floor too.
+pub data Tie { from: Point, pin: Point }
+pub data MovedSign { place: Point, tie: Tie? = none }
+
 // How far a rock reaches to either side of its middle, and behind the middle of its top.
 const rock_reach = 29.0
 const rock_depth = 15.0
@@ -70,9 +75,9 @@ pub fn moved_signs(
   signed: [Cell],
   heights: Map<Cell, Heights>,
   plumes: [Spot],
-) -> Map<Cell, Point> {
+) -> Map<Cell, MovedSign> {
   cells = signed.filter(cell => valley.tiles.has(cell))
-  var labels = labels_that_stay(valley, cells, heights, plumes), places = Map<Cell, Point>()
+  var labels = labels_that_stay(valley, cells, heights, plumes), signs = Map<Cell, MovedSign>()
   for cell in cells.filter(it => is_behind_rock(valley, it)) {
     width = sign_width(valley, cell, heights.get(cell))
     rocks = cells_within(cell.column + 3, from_column: cell.column - 2)
@@ -85,11 +90,11 @@ pub fn moved_signs(
       whole(10.0 * labels.sum(it => it.overlap(sign)) + rocks.sum(it => it.overlap(sign)))
     })
 
-    places[cell] = best else panic("every tile has corners")
-    labels.push(label_at(middle_of(cell) + places[cell], width))
+    signs[cell] = MovedSign { place: best else panic("every tile has corners") }
+    labels.push(label_at(middle_of(cell) + signs[cell].place, width))
   }
 
-  places
+  signs
 }
 
 fn labels_that_stay(

@@ -1,10 +1,11 @@
+import random
 import ../rules/flags { RunNumber }
 import ../rules/game { Game, Move, known_crossing }
 import ../rules/journey { level_of }
 import ../rules/level { Level }
 import ../rules/preview { heights_to_show }
 import ../rules/runs { at, way_to_flag }
-import ../rules/valley { Tile }
+import ../rules/valley { Kind, Tile }
 import ./space { diamond, half_width }
 import ./tiles { covers }
 
@@ -24,22 +25,44 @@ fn writing_of(valley: Valley, cell: Cell, heights: Heights?, place: Point) -> Li
   [middle.moved(-9.0, 0.0), middle.moved(width_of(tile_sign(valley, cell)) / 2.0, 0.0)]
 }
 
+// Whether rocks hide both side corners of a tile and its back.
+fn is_walled_in(valley: Valley, cell: Cell) -> Bool {
+  [Point(-42.0, 0.0), Point(42.0, 0.0), Point(0.0, -20.0)].all(
+    point => tile_at(valley, middle_of(cell) + point) != cell
+  )
+}
+
+// However crowded the valley is, each moved sign is over its own tile or is tied to it.
+fn expect_owned_signs(valley: Valley, heights: Map<Cell, Heights>, signs: Map<Cell, MovedSign>) {
+  for cell, moved in signs {
+    if moved.tie is some(tie) {
+      expect tile_at(valley, middle_of(cell) + tie.pin) == cell
+        or (is_walled_in(valley, cell) and tie.pin.is_inside(diamond(Point {})))
+    } else {
+      for point in writing_of(valley, cell, heights.get(cell), moved.place) {
+        expect tile_at(valley, point) == cell
+      }
+    }
+  }
+}
+
 fn expect_plain_signs(game: Game) {
   valley = game.valley
   cells = cells_within(game.column_count(), from_column: game.perch.column + 1)
     .filter(cell => valley.tiles.has(cell))
   heights = heights_to_show(game.canopy(), game.route())
-  moved = moved_signs(valley, cells, heights, valley.plumes)
+  signs = moved_signs(valley, cells, heights, valley.plumes)
+  expect_owned_signs(valley, heights, signs)
   for cell in cells {
-    sign = middle_of(cell) + (moved.get(cell) else sign_place)
+    sign = middle_of(cell) + (signs.get(cell)?.place else sign_place)
     rocks = valley.tiles.keys()
       .filter(it => it.lane > cell.lane and valley.tiles[it].kind is :cliff | :ledge)
     expect not rocks.any(rock => covers(valley, rock, sign - middle_of(rock)))
   }
 
   var labels = labels_that_stay(valley, cells, heights, valley.plumes)
-  for cell, place in moved {
-    sign = label_at(middle_of(cell) + place, sign_width(valley, cell, heights.get(cell)))
+  for cell, moved in signs {
+    sign = label_at(middle_of(cell) + moved.place, sign_width(valley, cell, heights.get(cell)))
     expect labels.all(other => other.overlap(sign) == 0.0)
     labels.push(sign)
   }
@@ -68,7 +91,7 @@ test "a sign moves back, or to a corner if the rock is taller, and stays behind 
   valley.tiles[at(2, 1)] = Tile(:meadow)
   for (height, place) in [(2, none), (3, some(Point(0.0, -16.0))), (6, some(Point(42.0, -6.0)))] {
     valley.tiles[at(2, 3)] = Tile { kind: :ledge, height }
-    expect moved_signs(valley, valley.tiles.keys(), Map(), []).get(at(2, 1)) == place
+    expect moved_signs(valley, valley.tiles.keys(), Map(), []).get(at(2, 1))?.place == place
   }
 }
 
@@ -91,8 +114,25 @@ test "a slope's sign and its white number aren't left on a neighbor" {
   (valley, heights) = (game.valley, heights_to_show(game.canopy(), game.route()))
   expect tile_sign(valley, slope) == "+1 ▲1"
   cells = cells_within(game.column_count(), from_column: game.perch.column + 1)
-  place = moved_signs(valley, cells, heights, valley.plumes)[slope]
-  expect writing_of(valley, slope, heights.get(slope), place).all(point => {
-    point.is_inside(diamond(middle_of(slope))) and tile_at(valley, point) == slope
-  })
+  signs = moved_signs(valley, cells, heights, valley.plumes)
+  expect signs.has(slope)
+  expect_owned_signs(valley, heights, signs)
+}
+
+test "in a valley of any tiles, each moved sign is over its own tile or is tied to it" (seed: u32) {
+  set_time_limit(120s)
+  var rng = random.new(seed), valley = Valley {}, heights = Map<Cell, Heights>()
+  cells = cells_within(6, from_column: 1)
+  valley.tiles[at(1, 4)] = Tile(:ledge)
+  for cell in cells {
+    kind = Kind.all[rng.below(Kind.all.size)]
+    height = if kind is :cliff | :ledge { rng.between(kind.height, 7) } else { kind.height }
+    valley.tiles[cell] = Tile { kind, height }
+    on_route = if rng.chance(0.2) { some(5) } else { none }
+    if rng.chance(0.7) {
+      heights[cell] = Heights { most: rng.between(5, 12), on_route }
+    }
+  }
+
+  expect_owned_signs(valley, heights, moved_signs(valley, cells, heights, []))
 }

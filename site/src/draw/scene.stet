@@ -12,6 +12,7 @@ import ./chick { Chick, draw_chick, draw_nest, draw_pennant, draw_plume }
 import ./cloud { draw_cloud }
 import ./easing { Easing }
 import ./labels { draw_hidden_edges, draw_marker, draw_plumb_line, draw_plume_sign, draw_sign }
+import ./layout { MovedSign }
 import ./pen { Pen }
 import ./space { Point, diamond, half_width, middle_of }
 import ./tiles { draw_features, draw_floor }
@@ -20,7 +21,7 @@ pub data Scene {
   game: read Game,
   land: read Valley,
   heights: read Map<Cell, Heights>,
-  moved_signs: read Map<Cell, Point>,
+  moved_signs: read Map<Cell, MovedSign>,
   openings: [Cell],
   cursor: Cell?,
   hinted: Cell?,
@@ -151,14 +152,14 @@ fn draw_red_line(pen: Pen, scene: Scene) {
 fn draw_signs(pen: Pen, scene: Scene) {
   valley = scene.preview?.valley else scene.game.valley
   heights = scene.preview?.heights else scene.heights
-  for cell, place in scene.moved_signs {
-    draw_hidden_edges(pen, valley.tiles[cell].kind, cell, place)
+  for cell, moved in scene.moved_signs {
+    draw_hidden_edges(pen, valley.tiles[cell].kind, cell, moved.place)
   }
 
   for cell, _ in valley.tiles {
     // The chick can't turn back, so the tiles behind it need no signs.
     if cell.column > scene.game.perch.column {
-      draw_sign(pen, valley, cell, heights.get(cell), scene.moved_signs.get(cell))
+      draw_sign(pen, valley, cell, heights.get(cell), scene.moved_signs.get(cell)?.place)
     }
   }
 
