@@ -59,7 +59,8 @@ It heads the list of valleys, and has no eyrie and no hints. The rules above hol
 - **A marker** is at the edge beyond which the next flag or the eyrie lies, while the middle of that ledge is off the screen. It gives its columns from the perch, and its landing heights. The next flag is the first whose column is beyond the perch's.
 - **The heading** takes taps only on its buttons and tallies. On an upright screen of 320 by 553 or more, the valley is drawn below it, smaller if need be, so that the lesson can be read and the perched chick and every lane are clear. On other screens it lies over the picture, which can be dragged out from under it. Every button is in view down to 320 by 320, or 568 by 250.
 - **In flight, the canopy** is the perch's until the top of the jump. Once the chick leaves that, or the middle of a tile, it starts from the route's next tile, at the height that the chick will have there. While the chick comes down, it's the ledge alone. The heights that are shown and spoken follow it.
-- **A tile's sign** gives its lift. A cliff's or a slope's ends in its height, as in "+3 ▲1". If a tall ledge or cliff stands in front of it, the sign moves to a part of its own tile that shows: further back, up its own rock, or to a corner. Unless it's on its own rock, dashes of the sign's color outline that tile.
+- **A tile's sign** gives its lift. A cliff's or a slope's ends in its height, as in "+3 ▲1". If a tall ledge or cliff stands in front of it, the sign moves, with its white number, to a part of its own tile that shows: further back, up its own rock, or to a corner. If their writing doesn't fit there, they go in one frame to a clear place nearby, and a solid line of the sign's color joins that to a pin on the tile. Unless the sign is on its own rock, dashes of that color outline the tile.
+- **A tile that's walled in** by rocks and slopes may show nowhere, and then its pin is on a corner of the dashes, over whatever hides it. If there's no clear place within about two columns, its sign takes the least covered one, so the sign or its line may be on a rock or overlap a label. The sign is still joined to its tile.
 - **A white number** is the most height that the chick could have over that tile.
 - **The route's heights** are on pointed red tags, which hang from the red line. A tile on the route has a white number as well only where the two differ. The spoken description does the same. So does the preview, whose route is drawn faintly if it's a new one.
 
@@ -98,7 +99,7 @@ The rules:
 - **There's a notice** just when the save was found to be damaged, or the game has fewer moves than were saved. Finding the damage, and the notice's words, are only tested.
 - **A sign** says just what the chick gains or loses over its tile, or the heights that it can land from. A cliff's or a slope's also gives its height.
 - **Heights are shown** only under the canopy. A red tag gives the route's height there, and a white number gives the canopy's, unless the tag already does.
-- **The picture** has a sign for each plume and for every tile downwind of the perch, until the chick is across. In a preview, the signs are those of the valley with the new tile. The ground is tinted under just the canopy's cells. That's proved of what is drawn, and not of where: a sign that has moved off a rock can be on another tile (REVIEWS.md).
+- **The picture** has a sign for each plume and for every tile downwind of the perch, until the chick is across. In a preview, the signs are those of the valley with the new tile. The ground is tinted under just the canopy's cells, and a sign that has been given a line to its tile has it drawn. That's proved of what is drawn. Where it's drawn, and which signs need a line, are only tested.
 
 ## What's only tested
 
@@ -109,9 +110,9 @@ The rules:
 - That each kind of damage to a save is told before it's written over. Damage that leaves a sound save, such as one plume count for another, can't be noticed.
 - The canopy in flight. After every event of every page test, three claims in session.stet check that it has the chick's next spot, lies wholly downwind of where the chick is, and has nothing that was out of reach from the perch, unless a new tile has changed a lift behind the chick. A fourth checks that a flight shows the tiles that are saved.
 - Building in flight, by mouse, touch and keyboard: what the page shows, the flight's time, the news on landing, a reload, an undo, a second tab, and the view and the cursor.
-- That no sign has its middle on the rock of a tile in front, and that one which has moved covers no other label. Tests follow the known way through the seven chapters and random runs, and all 9999 were checked to the sixth flag once, by hand. If you wall a tile in so that it has no clear place, its sign takes the least covered one.
+- That a moved sign and its white number are over their own tile or joined to it, in valleys of random tiles too. That no sign has its middle on the rock of a tile in front, that one which has moved covers no other label, and that no label hides its line. Tests follow the known way through the seven chapters and random runs. All 84 valleys, and all 9999 runs to the sixth flag, were checked once, by hand.
 - The page: its counts and messages, the distance and the record that it shows, the next trip's tiles, the marker, entering a run, the numbers on the cards and in the help, the preview, the spoken description, the mouse and its wheel, touch, pinching and keyboard, small windows, saving, and a second tab. That includes that a tab which is out of date changes no game.
-- The picture. Tests read back the words that a frame paints: at rest, in a preview and in flight. They follow the chick's path in every valley. In the first valley they read a few pixels each of the chick, the canopy, the route, a preview's route, a tag, a sign, a laid tile, two rocks, the plumes and a hint. In the seventh they check that a tile is clicked where it's painted. In the Endless Valley they read the cloud, a sign that has moved, and the chick on the 100th flag. The scenery was only checked by eye.
+- The picture. Tests read back the words that a frame paints: at rest, in a preview and in flight. They follow the chick's path in every valley. In the first valley they read a few pixels each of the chick, the canopy, the route, a preview's route, a tag, a sign, a laid tile, two rocks, the plumes and a hint. In the seventh they check that a tile is clicked where it's painted. In the Endless Valley they read the cloud, a sign that has moved, three signs' lines and pins, and the chick on the 100th flag. The scenery was only checked by eye.
 
 A real crash, Ctrl with the wheel, the + key and the notes that are played have been tried in Chromium, but have no tests. Nobody has listened to the sound, or tried a real screen reader.
 

@@ -1,8 +1,10 @@
 // The Endless Valley, as it's played on the page.
 import test_tabs { TestColor, css, wait }
+import ./draw/layout { some_crowded_slope, tie_of }
 import ./draw/space { Point, middle_of }
 import ./helpers { Player, canvas, start, start_run }
 import ./rules/cell { Cell }
+import ./rules/game { Game }
 import ./rules/runs { through_the_plume, under_the_plume }
 
 with test_tabs
@@ -108,6 +110,22 @@ test "the sign of the meadow behind the second flag is on that meadow, and not o
   // There's white writing on a dark patch.
   sign = colors_across(player, meadow.moved(0.0, -15.0))
   expect sign.any(color => color.b > 200) and sign.any(color => color.g < 110)
+}
+
+test "a sign that has left its tile is joined to it by a solid line, which ends in a pin" {
+  set_time_limit(120s)
+  (run, moves, slope) = some_crowded_slope()
+  player = start_run(run, moves)
+  tie = tie_of(Game.replay(player.level, moves), slope)
+  along = List.filled_by(10, i => tie.pin.toward(tie.from, F64(i) / 12.0))
+  for point in along + [tie.pin.moved(-3.0, 0.0), tie.pin.moved(3.0, 0.0)] {
+    place = player.locate(middle_of(slope) + point)
+    color = player.tab.color_at(canvas, place.x, place.y)
+
+    // It's the sign's orange. Where the pin's rim is blended over the line, that rounds down by
+    // one.
+    expect color.r is 200..=201 and color.g is 79..=80 and color.b is 27..=28
+  }
 }
 
 fn colors_across(player: Player, middle: Point) -> List<TestColor> {

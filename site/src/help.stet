@@ -34,7 +34,7 @@ pub view Help(on.close) {
       <strong>"The canopy "</strong>
       "covers everywhere that the chick could reach. A number on white is the most height that it "
       "could have there. If a rock stands in front of a tile, the tile's sign moves clear of it, and "
-      "dashes show the tile's edges."
+      "dashes show the tile's edges. A sign that has to leave its tile is joined to it by a line and a pin."
     </p>
     <p>
       <strong>"The chick chooses its own route: "</strong>

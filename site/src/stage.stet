@@ -40,9 +40,9 @@ live cells_ahead =
   cells_within(session.game.column_count(), from_column: session.game.perch.column + 1)
 
 live sign_places = if @preview is some(preview) {
-  moved_signs(preview.valley, @cells_ahead, preview.heights, @plumes)
+  moved_signs(preview.valley, session.game.perch, @cells_ahead, preview.heights, @plumes)
 } else {
-  moved_signs(session.game.valley, @cells_ahead, @heights, @plumes)
+  moved_signs(session.game.valley, session.game.perch, @cells_ahead, @heights, @plumes)
 }
 
 fn animate(canvas: HTMLCanvasElement) {

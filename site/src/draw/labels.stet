@@ -3,7 +3,7 @@ import ../rules/cell { Cell, Spot }
 import ../rules/preview { Heights }
 import ../rules/valley { Kind, Valley }
 import ../rules/words { tile_sign }
-import ./layout { plume_sign_place, sign_place, tag_place }
+import ./layout { MovedSign, Tie, plume_sign_place, sign_place, tag_place, white_shift }
 import ./pen { Pen }
 import ./space { Point, diamond, middle_of }
 
@@ -15,9 +15,9 @@ table paper_for(kind: Kind) -> Str {
 }
 
 // Shows the whole of a tile whose sign has moved, right through the rock that's in front of it.
-pub fn draw_hidden_edges(pen: Pen, kind: Kind, cell: Cell, moved_to: Point) {
+pub fn draw_hidden_edges(pen: Pen, kind: Kind, cell: Cell, moved: MovedSign) {
   // A sign that has gone up its own rock is plain enough.
-  if kind is :cliff | :ledge and moved_to.x == 0.0 { return }
+  if kind is :cliff | :ledge and moved.place.x == 0.0 and moved.tie is none { return }
   edges = diamond(middle_of(cell), size: 0.94)
   pen.dashed(0.0, () => {
     pen.outline(edges, "#ffffffb0", 3.8)
@@ -25,9 +25,20 @@ pub fn draw_hidden_edges(pen: Pen, kind: Kind, cell: Cell, moved_to: Point) {
   })
 }
 
+// Joins a sign to its tile. It's solid and edged in white, unlike the dashes and the route's
+// threads.
+pub fn draw_tie(pen: Pen, kind: Kind, cell: Cell, tie: Tie) {
+  pen.at(middle_of(cell), () => {
+    for (color, edge) in [("#ffffff", 1.5), (paper_for(kind), 0.0)] {
+      pen.line([tie.from, tie.pin], color, 3.5 + 2.0 * edge)
+      pen.dot(tie.pin, 4.5 + edge, color)
+    }
+  })
+}
+
 // A tile's lift. Beside it, on white, is the most height that the chick could have there, unless
 // the route's tag above it already says the same.
-pub fn draw_sign(pen: Pen, valley: Valley, cell: Cell, heights: Heights?, moved_to: Point?) {
+pub fn draw_sign(pen: Pen, valley: Valley, cell: Cell, heights: Heights?, moved: MovedSign?) {
   claim Pen.label(words: tile_sign(valley, cell)) called
   claim if heights is some(known) and known.on_route != known.most {
     Pen.label(words: "{known.most}", paper: "#ffffff") called and Pen.label.calls.size == 2
@@ -44,8 +55,17 @@ pub fn draw_sign(pen: Pen, valley: Valley, cell: Cell, heights: Heights?, moved_
   height = if heights?.most == heights?.on_route { none } else { heights?.most }
   paper = paper_for(valley.tiles[cell].kind)
   words = tile_sign(valley, cell)
-  place = middle_of(cell) + (moved_to else sign_place)
-  pen.at(place.moved(if height is none { 0.0 } else { -9.0 }, 0.0), scale: 0.88, () => {
+  place = middle_of(cell) + (moved?.place else sign_place)
+  pen.at(place.moved(if height is none { 0.0 } else { -white_shift }, 0.0), scale: 0.88, () => {
+    // One frame goes round a tied sign and its white number, so that the tie holds for both.
+    if moved?.tie is not none {
+      half = pen.width_of(words) / 2.0
+      white = if height is some(steps) { pen.width_of("{steps}") + 10.0 } else { 0.0 }
+      ends = [Point(4.0 - half, 0.0), Point(half + white - 4.0, 0.0)]
+      pen.line(ends, "#ffffff", 24.0)
+      pen.line(ends, paper, 21.0)
+    }
+
     pen.label(Point {}, words, "#ffffff", paper)
     if height is some(steps) {
       beside = (pen.width_of(words) + pen.width_of("{steps}")) / 2.0 + 10.0

@@ -6,8 +6,6 @@ import ../rules/level { Level }
 import ../rules/preview { heights_to_show }
 import ../rules/runs { at, way_to_flag }
 import ../rules/valley { Kind, Tile }
-import ./space { diamond, half_width }
-import ./tiles { covers }
 
 // The tile that's painted at a point of the picture. This asks where the rocks are really painted,
 // and doesn't use the layout's own guess.
@@ -16,6 +14,13 @@ fn tile_at(valley: Valley, point: Point) -> Cell? {
   standing = near.filter(cell => covers(valley, cell, point - middle_of(cell)))
   standing.max_by(cell => cell.lane)
     else near.first_where(cell => point.is_inside(diamond(middle_of(cell))))
+}
+
+fn is_on_other_rock(valley: Valley, cell: Cell, point: Point) -> Bool {
+  other = tile_at(valley, point) else return false
+  other != cell
+    and valley.tiles[other].kind is :cliff | :ledge
+    and covers(valley, other, point - middle_of(other))
 }
 
 // The middle of a sign, and of its white number if it has one.
@@ -36,6 +41,9 @@ fn is_walled_in(valley: Valley, cell: Cell) -> Bool {
 fn expect_owned_signs(valley: Valley, heights: Map<Cell, Heights>, signs: Map<Cell, MovedSign>) {
   for cell, moved in signs {
     if moved.tie is some(tie) {
+      sign = sign_of(valley, cell, heights.get(cell)).moved(moved.place)
+      expect sign.overlap(patch_at(tie.from, 1.0, height: 1.0)) > 0.0
+      expect sign.overlap(patch_at(tie.pin, 16.0)) == 0.0
       expect tile_at(valley, middle_of(cell) + tie.pin) == cell
         or (is_walled_in(valley, cell) and tie.pin.is_inside(diamond(Point {})))
     } else {
@@ -46,12 +54,21 @@ fn expect_owned_signs(valley: Valley, heights: Map<Cell, Heights>, signs: Map<Ce
   }
 }
 
+fn signs_in(game: Game) -> Map<Cell, MovedSign> {
+  ahead = cells_within(game.column_count(), from_column: game.perch.column + 1)
+  heights = heights_to_show(game.canopy(), game.route())
+  moved_signs(game.valley, game.perch, ahead, heights, game.valley.plumes)
+}
+
+pub fn tie_of(game: Game, cell: Cell) -> Tie {
+  signs_in(game)[cell].tie else panic("the sign isn't tied")
+}
+
 fn expect_plain_signs(game: Game) {
-  valley = game.valley
+  (valley, signs) = (game.valley, signs_in(game))
   cells = cells_within(game.column_count(), from_column: game.perch.column + 1)
     .filter(cell => valley.tiles.has(cell))
   heights = heights_to_show(game.canopy(), game.route())
-  signs = moved_signs(valley, cells, heights, valley.plumes)
   expect_owned_signs(valley, heights, signs)
   for cell in cells {
     sign = middle_of(cell) + (signs.get(cell)?.place else sign_place)
@@ -62,9 +79,28 @@ fn expect_plain_signs(game: Game) {
 
   var labels = labels_that_stay(valley, cells, heights, valley.plumes)
   for cell, moved in signs {
-    sign = label_at(middle_of(cell) + moved.place, sign_width(valley, cell, heights.get(cell)))
-    expect labels.all(other => other.overlap(sign) == 0.0)
+    sign = sign_of(valley, cell, heights.get(cell)).moved(middle_of(cell) + moved.place)
+
+    // One that's off its tile doesn't even touch another label, or it might read as part of that.
+    gap = if moved.tie is none { 0.0 } else { 3.0 }
+    expect labels.all(other => other.overlap(sign.grown(gap)) == 0.0)
+    for point in writing_of(valley, cell, heights.get(cell), moved.place) {
+      expect not is_on_other_rock(valley, cell, point)
+    }
+
+    // It's in the part of the picture that the view shows.
+    expect sign.left >= F64(game.perch.column - 1) * half_width
+    expect sign.right <= (F64(game.column_count()) + 0.5) * half_width
     labels.push(sign)
+  }
+
+  // No label hides any of a tie.
+  for cell, moved in signs {
+    tie = moved.tie else continue
+    for step in 0..20 {
+      point = middle_of(cell) + tie.pin.toward(tie.from, F64(step) / 25.0)
+      expect labels.all(label => label.overlap(patch_at(point, 1.0, height: 1.0)) == 0.0)
+    }
   }
 }
 
@@ -88,15 +124,16 @@ test "in a run, no sign is on another tile's rock, and none moves onto a label" 
 
 test "a sign moves back, or to a corner if the rock is taller, and stays behind a low one" {
   var valley = Valley {}
-  valley.tiles[at(2, 1)] = Tile(:meadow)
-  for (height, place) in [(2, none), (3, some(Point(0.0, -16.0))), (6, some(Point(42.0, -6.0)))] {
-    valley.tiles[at(2, 3)] = Tile { kind: :ledge, height }
-    expect moved_signs(valley, valley.tiles.keys(), Map(), []).get(at(2, 1))?.place == place
+  (valley.tiles[at(1, 4)], valley.tiles[at(4, 1)]) = (Tile(:ledge), Tile(:meadow))
+  for (height, place) in [(2, none), (3, some(Point(0.0, -16.0))), (6, some(Point(42.0, 0.0)))] {
+    valley.tiles[at(4, 3)] = Tile { kind: :ledge, height }
+    expect moved_signs(valley, at(1, 4), [at(4, 1), at(4, 3)], Map(), []).get(at(4, 1))
+      == place.map(it => MovedSign { place: it })
   }
 }
 
 test "a sign finds room beside a neighbor's, and where rocks stand on three sides of it" {
-  run: RunNumber = each(958, 3254)
+  run: RunNumber = each(958, 3254, 3514)
   expect_plain_signs_along(Level.endless(run), way_to_flag(run, 6))
 }
 
@@ -111,12 +148,9 @@ pub fn some_crowded_slope() -> (RunNumber, List<Move>, Cell) {
 test "a slope's sign and its white number aren't left on a neighbor" {
   (run, moves, slope) = some_crowded_slope()
   game = Game.replay(Level.endless(run), moves)
-  (valley, heights) = (game.valley, heights_to_show(game.canopy(), game.route()))
-  expect tile_sign(valley, slope) == "+1 ▲1"
-  cells = cells_within(game.column_count(), from_column: game.perch.column + 1)
-  signs = moved_signs(valley, cells, heights, valley.plumes)
-  expect signs.has(slope)
-  expect_owned_signs(valley, heights, signs)
+  expect tile_sign(game.valley, slope) == "+1 ▲1"
+  expect tile_at(game.valley, middle_of(slope) + tie_of(game, slope).pin) == slope
+  expect_plain_signs(game)
 }
 
 test "in a valley of any tiles, each moved sign is over its own tile or is tied to it" (seed: u32) {
@@ -134,5 +168,5 @@ test "in a valley of any tiles, each moved sign is over its own tile or is tied 
     }
   }
 
-  expect_owned_signs(valley, heights, moved_signs(valley, cells, heights, []))
+  expect_owned_signs(valley, heights, moved_signs(valley, at(1, 4), cells, heights, []))
 }

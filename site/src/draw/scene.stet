@@ -11,7 +11,9 @@ import ./bloom { draw_petals }
 import ./chick { Chick, draw_chick, draw_nest, draw_pennant, draw_plume }
 import ./cloud { draw_cloud }
 import ./easing { Easing }
-import ./labels { draw_hidden_edges, draw_marker, draw_plumb_line, draw_plume_sign, draw_sign }
+import ./labels {
+  draw_hidden_edges, draw_marker, draw_plumb_line, draw_plume_sign, draw_sign, draw_tie,
+}
 import ./layout { MovedSign }
 import ./pen { Pen }
 import ./space { Point, diamond, half_width, middle_of }
@@ -52,6 +54,12 @@ pub fn draw_scene(pen: Pen, scene: Scene, camera: Placement, size: Point) {
   claim if not scene.game.is_crossed() {
     every place, _ in valley.tiles {
       place.column <= scene.game.perch.column or draw_sign(cell: place) called
+    }
+  }
+
+  claim if not scene.game.is_crossed() {
+    every place, moved in scene.moved_signs {
+      if moved.tie is some(line) { draw_tie(cell: place, tie: line) called }
     }
   }
 
@@ -153,13 +161,17 @@ fn draw_signs(pen: Pen, scene: Scene) {
   valley = scene.preview?.valley else scene.game.valley
   heights = scene.preview?.heights else scene.heights
   for cell, moved in scene.moved_signs {
-    draw_hidden_edges(pen, valley.tiles[cell].kind, cell, moved.place)
+    draw_hidden_edges(pen, valley.tiles[cell].kind, cell, moved)
+  }
+
+  for cell, moved in scene.moved_signs {
+    if moved.tie is some(tie) { draw_tie(pen, valley.tiles[cell].kind, cell, tie) }
   }
 
   for cell, _ in valley.tiles {
     // The chick can't turn back, so the tiles behind it need no signs.
     if cell.column > scene.game.perch.column {
-      draw_sign(pen, valley, cell, heights.get(cell), scene.moved_signs.get(cell)?.place)
+      draw_sign(pen, valley, cell, heights.get(cell), scene.moved_signs.get(cell))
     }
   }
 

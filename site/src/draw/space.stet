@@ -15,6 +15,8 @@ pub fn Point.moved(self, x: F64, y: F64) -> Point { Point(@x + x, @y + y) }
 
 pub fn Point.raised(self, steps: F64) -> Point { @moved(0.0, -steps * step_height) }
 
+pub fn Point.length(self) -> F64 { (@x * @x + @y * @y).sqrt() }
+
 pub fn Point.toward(self, other: Point, share: F64) -> Point { self + (other - self) * share }
 
 // A line going right from a point that's inside a polygon crosses an odd number of its edges.
