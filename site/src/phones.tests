@@ -21,7 +21,7 @@ const other_screens = [
   (320, 320), (320, 480), (559, 320), (568, 250), (667, 320), (720, 513), (1280, 800),
 ]
 
-fn is_on_screen(box: BoundingBox, width: Int, height: Int) -> Bool {
+pub fn is_on_screen(box: BoundingBox, width: Int, height: Int) -> Bool {
   box.x >= 0.0
     and box.y >= 0.0
     and box.x + box.width <= F64(width)

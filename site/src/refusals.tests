@@ -1,0 +1,31 @@
+// Where a refusal's reason is shown. Columns and lanes count from 1 here, as for the player.
+import test_tabs { css }
+import ./helpers { Player, start, start_run }
+import ./phones { is_on_screen }
+import ./rules/runs { at }
+
+with test_tabs
+
+const rooted = "You can only pick up tiles that you've laid since the last leap."
+const in_the_cloud = "Nothing can be laid in the cloud. It draws back as the chick gets further."
+
+fn expect_in_view(player: Player, reason: Str, width: Int, height: Int) {
+  toast = css(".toast", showing: reason)
+  expect is_on_screen(player.tab.bounding_box(toast), width, height)
+  expect not player.tab.overflows_horizontally(toast)
+}
+
+test "on a phone that's on its side, all of a refusal's reason is on the screen" {
+  player = start(1, by_touch: true)
+  (width, height) = each((640, 280), (568, 250))
+  player.resize(width, height)
+  player.tap(at(1, 4))
+  expect_in_view(player, rooted, width, height)
+}
+
+test "so is a second refusal's, while the first is still up" {
+  player = start_run(1, [], by_touch: true)
+  player.resize(667, 320)
+  for cell in [at(1, 4), at(12, 3)] { player.tap(cell) }
+  expect_in_view(player, in_the_cloud, 667, 320)
+}
