@@ -12,12 +12,12 @@ import ./rules/runs { at, way_to_flag }
 with test_tabs
 
 // The smallest screens, and those on either side of each size at which the layout changes.
-const upright_screens = [
+pub const upright_screens = [
   (320, 553), (375, 553), (552, 553), (560, 561), (360, 640), (320, 769), (390, 800), (704, 705),
   (705, 706), (704, 769), (768, 1024),
 ]
 
-const other_screens = [
+pub const other_screens = [
   (320, 320), (320, 480), (559, 320), (568, 250), (667, 320), (720, 513), (1280, 800),
 ]
 

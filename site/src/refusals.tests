@@ -1,7 +1,7 @@
 // Where a refusal's reason is shown. Columns and lanes count from 1 here, as for the player.
-import test_tabs { css }
-import ./helpers { Player, start, start_run }
-import ./phones { is_on_screen }
+import test_tabs { css, wait }
+import ./helpers { Player, canvas, start, start_run }
+import ./phones { is_on_screen, other_screens, upright_screens }
 import ./rules/runs { at }
 
 with test_tabs
@@ -28,4 +28,31 @@ test "so is a second refusal's, while the first is still up" {
   player.resize(667, 320)
   for cell in [at(1, 4), at(12, 3)] { player.tap(cell) }
   expect_in_view(player, in_the_cloud, 667, 320)
+}
+
+test "on any screen, the newest reason is in view, whatever other messages are up" {
+  set_time_limit(120s)
+  player = start_run(1, [], by_touch: true)
+
+  // These two saves give a notice that's as long as any.
+  has_notice = each(false, true)
+  if has_notice {
+    player.tab.store(:local, "journey", `{"endless":{"is_open":true,"moves":["leap","leap"]}}`)
+    player.tab.store(:unsent, "journey", "[")
+    player.tab.reload()
+    wait(500ms)
+  }
+
+  player.tab.focus(canvas)
+  for key in ["right", "left", "enter", "enter", "enter"] { player.tab.press(key) }
+  for _ in 0..10 { player.tab.press("right") }
+  player.tab.press("enter")
+  for (width, height) in upright_screens[..] + other_screens {
+    player.tab.resize(width, height)
+    expect_in_view(player, in_the_cloud, width, height)
+    expect player.tab.is_visible("OK") == has_notice
+
+    // Whatever else shows has a button, which has to be in reach.
+    for box in player.tab.bounding_boxes(css(".toast")) { expect is_on_screen(box, width, height) }
+  }
 }
