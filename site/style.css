@@ -126,7 +126,12 @@ dialog h2 { font: 700 1.5rem var(--font-heading) }
   .tile .count { top: -.4rem; right: -.1rem }
   .controls .actions { grid-template-columns: 1fr 1fr 1.6fr }
   .controls .go { grid-column: auto; order: 1 }
-  .toasts { --toasts-inset: auto 1rem 15.5rem auto; --notice-bottom: 14.5rem }
+  .toasts { --notice-bottom: 14.5rem }
+}
+
+/* There's room for only one refusal, and the newest comes first in the list. */
+@media (max-width: 44rem), (max-height: 48rem) {
+  .toast[data-kind="info"] ~ [data-kind="info"] { display: none }
 }
 
 /* There's too little sky for the marker, so it goes over the forest. */
@@ -141,7 +146,9 @@ dialog h2 { font: 700 1.5rem var(--font-heading) }
 }
 
 @media (max-width: 44rem), (max-height: 32rem) {
-  .toasts [data-kind="warning"] { padding-block: .2rem; font-size: .75rem; line-height: 1.2 }
+  /* On a phone, a refusal is as wide and as low as a notice. */
+  .toasts { --toasts-inset: auto 1rem var(--notice-bottom) auto; width: max-content; max-width: calc(100vw - 2rem) }
+  .toast { padding-block: .2rem; font-size: .75rem; line-height: 1.2 }
   .actions.without-hint { grid-template-columns: auto auto }
   .run > * { height: 1.75rem; min-height: 0 }
 }
