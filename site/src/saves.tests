@@ -226,3 +226,17 @@ test "in a window of any shape, the longest notice is in view and covers no cont
     }
   }
 }
+
+test "a run's move in the last column that a number can name is left out, like any other" {
+  set_time_limit(120s)
+  player = start_with(
+    `{"endless":{"is_open":true,"moves":[{"lay":["meadow",{"column":9223372036854775807,"lane":2}]}]}}`
+  )
+
+  expect notice(player)
+    == "This valley's save has a move that the rules refuse, so 1 move was left out."
+  expect player.tab.is_visible("Run 1") and player.tab.is_visible("Distance 0")
+  expect player.hand() == "2 1 0 1 0 0"
+  for button in ["Choose a valley", "First Leap"] { player.tab.click(button) }
+  expect player.tab.texts(css("h2")) == ["1. First Leap"] and notice(player) == ""
+}
