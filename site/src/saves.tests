@@ -4,7 +4,7 @@ import test_tabs { css, open_tab, wait }
 import ./helpers { Player, start }
 import ./rules/cell { Cell }
 import ./rules/game { Move }
-import ./rules/journey { Journey, ValleyNumber, Visit, level_of }
+import ./rules/journey { Endless, Journey, ValleyNumber, Visit, level_of }
 
 with test_tabs
 
@@ -239,4 +239,31 @@ test "a run's move in the last column that a number can name is left out, like a
   expect player.hand() == "2 1 0 1 0 0"
   for button in ["Choose a valley", "First Leap"] { player.tab.click(button) }
   expect player.tab.texts(css("h2")) == ["1. First Leap"] and notice(player) == ""
+}
+
+test "whatever numbers a saved move holds, a run or a valley opens just before that move" {
+  set_time_limit(120s)
+  (is_run, is_lane) = (each(true, false), each(true, false))
+  player = start(1)
+  moves: List<Move> = [
+    :lay(:field, Cell { column: 3, lane: 4 }),
+    :lay(
+      :meadow,
+      if is_lane { Cell { column: 3, lane: 777 } } else { Cell { column: 777, lane: 2 } },
+    ),
+    :pick_up(Cell { column: 777, lane: 777 }),
+  ]
+
+  var journey = Journey {}
+  journey.visits[1] = Visit { moves, most_plumes: 3 }
+  journey.endless = Endless { is_open: is_run, moves }
+  for number in [
+    "9223372036854775807", "-9223372036854775808", "9007199254740993", "9223372036854775808",
+    "-1e400", "2.5",
+  ] {
+    player.tab.store(:unsent, "journey", json.encode(journey).replace("777", number))
+    player.tab.reload()
+    expect notice(player) == two_left_out
+    expect player.hand() == if is_run { "2 0 0 1 0 0" } else { "1 0 0 0 0 0" }
+  }
 }

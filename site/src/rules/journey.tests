@@ -125,3 +125,37 @@ test "a save from before the Endless Valley is read whole, and has run 1 still t
   expect journey.place() == :valley(2) and journey.moves() == [Move.leap]
   expect journey.endless == Endless { is_open: false, run: 1, moves: [], record: none }
 }
+
+// Numbers at which a sum or a conversion could go wrong, and none of which is in a valley.
+const far_numbers = [
+  Int.min_value(),
+  Int.min_value() + 1,
+  -1,
+  9007199254740992,
+  9007199254740993,
+  Int.max_value() - 1,
+  Int.max_value(),
+]
+
+type FirstMoves = Int where 0 <= it <= 6
+
+test "whatever cell a saved move names, the game stops just before it if it's refused" (
+  kind: Kind?,
+  column: Int,
+  lane: Int,
+  is_run: Bool,
+  played: FirstMoves,
+) {
+  var journey = Journey { endless: Endless { is_open: is_run } }
+  way = if is_run { way_to_flag(1, 2) } else { known_crossing(level_of(1)) }
+  for move in way[..played] { journey.play(move) }
+  before = journey.game()
+  for far in far_numbers {
+    for (x, y) in [(far, lane), (column, far), (far, far), (far, 2), (far, 3), (3, far), (4, far)] {
+      cell = Cell { column: x, lane: y }
+      bad: Move = if kind is some(it) { :lay(it, cell) } else { :pick_up(cell) }
+      moves = before.moves + [bad] + way[played..]
+      expect Trail().followed(before.level, moves).1 == before
+    }
+  }
+}
