@@ -69,7 +69,7 @@ It heads the list of valleys, and has no eyrie and no hints. The rules above hol
 
 - **If it can't be read,** a notice says so, and whether this is a new game or an earlier version's save. A tab that was already open goes on from its own copy, and says that. The next save keeps the unreadable text aside, under "journey.unread". An earlier version's save is never written to.
 - **If it has a name that the game doesn't know,** the rest is played, and a notice says that part couldn't be read. The next save keeps the text under "journey.replaced".
-- **If the rules refuse a move in the open valley,** the game stops before it, and a notice says how many moves were left out, counting that one. Only a move, an undo or starting again in that valley overwrites them, and its best crossing stays.
+- **If the rules refuse a move in the open valley,** the game stops before it, and a notice says how many moves were left out, counting that one. That's so whatever numbers the move holds: a column or a lane such as 2.5 or 1e30 is read as −1, which is outside the valley. Only a move, an undo or starting again in that valley overwrites them, and its best crossing stays.
 - **A run is treated as any valley is.** The record outlasts a refused move, and entering another run overwrites the moves too. If the whole save can't be read, the record is set aside with it, as the best crossings are.
 
 A notice is announced to a screen reader, and doesn't block play. It stays until you dismiss it, change the game or open another valley.
@@ -78,7 +78,7 @@ A notice is announced to a screen reader, and doesn't block play. It stays until
 
 These hold for any valley and after any moves. site/src/rules/flight.stet defines a flight, as whole steps that change by each tile's lift. They share three gaps, which are only tested:
 
-- That the game always answers, and never panics or overflows. REVIEWS.md has an edited save on which it panics.
+- That the game always answers, and never panics or overflows.
 - That the page uses these rules rightly: that it makes and saves each move that they allow, shows their answers, and knows how far the chick has flown.
 - That a reload or an undo rebuilds just the game that was played.
 
@@ -108,6 +108,7 @@ The rules:
 - That a run can be flown to each flag with its own tiles. Tests fly three runs to the 100th, and random ones to the 12th. All 9999 were flown to the 20th once, by hand. Each later stretch is also checked at run time: it's kept only if the chick would choose its known way. A test finds such a stretch for every way that two flags can stand.
 - That a later stretch has its flag, its plume and every kind of land, and is at least half mist by any way through. That the 9999 runs all differ, and that three of them haven't changed since runs were first saved.
 - That a save gives back the game that was played, and an undo the one before. The page replays from a recent game, and tests compare that with replaying from the nest.
+- That a save opens just before a bad move, in a run or a valley, with the largest and smallest numbers in it, or ones that aren't whole.
 - That each kind of damage to a save is told before it's written over. Damage that leaves a sound save, such as one plume count for another, can't be noticed.
 - The canopy in flight. After every event of every page test, three claims in session.stet check that it has the chick's next spot, lies wholly downwind of where the chick is, and has nothing that was out of reach from the perch, unless a new tile has changed a lift behind the chick. A fourth checks that a flight shows the tiles that are saved.
 - Building in flight, by mouse, touch and keyboard: what the page shows, the flight's time, the news on landing, a reload, an undo, a second tab, and the view and the cursor.

@@ -6,7 +6,7 @@ import ./rules/cell { Cell, Spot }
 import ./rules/flags { RunNumber }
 import ./rules/game { Game, Move, Refusal }
 import ./rules/hint { Hint, hint_for }
-import ./rules/journey { Journey, Place, Record, level_at, read_whole }
+import ./rules/journey { Journey, Place, Record, level_at, read_save, read_whole }
 import ./rules/notice { StandIn, notice_for }
 import ./rules/trail { Trail }
 import ./rules/trip { Trip }
@@ -17,10 +17,15 @@ const tiles_per_second = 2.4
 
 // Only the area :unsent outlasts a crash of the browser. Earlier versions saved in :local, so that
 // stands in until something has been saved here.
-live older_save = storage.slot("journey", Journey {})
+live older_save = storage.slot("journey", Journey {}, from_text: read_save)
 
-live saved =
-  storage.slot("journey", @older_save.value, area: :unsent, on.outside_change: stop_flying())
+live saved = storage.slot(
+  "journey",
+  @older_save.value,
+  from_text: read_save,
+  area: :unsent,
+  on.outside_change: stop_flying(),
+)
 
 // Those two skip a name that they don't know, with all that's under it. These only notice that.
 live whole_older_save = storage.slot("journey", Journey {}, from_text: read_whole)

@@ -40,10 +40,13 @@ pub fn Cell.neighbors(self) -> [Cell; 4] {
   [@upwind(:left), @downwind(:left), @downwind(:right), @upwind(:right)]
 }
 
-// Whether this is a cell of a valley that has this many columns.
-pub fn Cell.is_within(self, column_count: Int) -> Bool {
-  0 <= @column < column_count and 0 <= @lane < lane_count and @column % 2 != @lane % 2
+// Whether this is a cell of a valley that has no end.
+pub fn Cell.is_on_grid(self) -> Bool {
+  0 <= @column and 0 <= @lane < lane_count and @column % 2 != @lane % 2
 }
+
+// Whether this is a cell of a valley that has this many columns.
+pub fn Cell.is_within(self, column_count: Int) -> Bool { @is_on_grid() and @column < column_count }
 
 // All the cells of a valley, from the back to the front.
 pub fn cells_within(column_count: Int, from_column: Int = 0) -> List<Cell> {

@@ -180,7 +180,7 @@ spec fn has_leapt(before: Game, after: Game) -> Bool {
 pub fn Game.column_count(self) -> Int { @level.columns_seen_from(@perch) }
 
 pub fn Game.is_in_cloud(self, cell: Cell) -> Bool {
-  @level.is_endless() and cell.column >= @column_count() and cell.is_within(cell.column + 1)
+  @level.is_endless() and cell.column >= @column_count() and cell.is_on_grid()
 }
 
 pub fn Game.distance(self) -> Int { @perch.column - @level.nest.column }
