@@ -229,3 +229,28 @@ test "the help says that tiles can be laid in flight" {
   tab.click("How to play")
   expect tab.has_text(css(".help"), "While the chick glides, you can lay the tiles that are left")
 }
+
+test "a plume is spoken until it's caught in flight, and again after an undo" {
+  set_time_limit(120s)
+  player = start_run(1, through_the_plume)
+  player.tab.click("Leap")
+  for key in ["right", "right", "up"] { player.tab.press(key) }
+  expect player.tallies()[1] == "0 plumes" and player.cursor().ends_with(" Plume at height 5.")
+  wait(1500ms)
+  expect player.tallies()[1] == "1 plume" and player.advice() == "Gliding…"
+  expect player.cursor() == "Column 3, lane 2. Meadow, −1. Out of reach."
+  land(player)
+  for key in ["ctrl+z", "right", "right", "up"] { player.tab.press(key) }
+  expect player.cursor().starts_with("Column 3, lane 2.")
+  expect player.cursor().ends_with(" Plume at height 5.")
+}
+
+test "in flight, the line under the advice says what this trip earns" {
+  set_time_limit(120s)
+  player = start_run(1, through_the_plume)
+  expect player.forecast() == "Next trip earns 2 meadows, 2 dark fields and 1 ledge."
+  player.tab.click("Leap")
+  expect player.forecast() == "This trip earns 2 meadows, 2 dark fields and 1 ledge."
+  land(player)
+  expect player.forecast() == "Next trip earns 3 dark fields and 1 lake."
+}
