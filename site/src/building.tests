@@ -6,7 +6,7 @@ import ./draw/space { middle_of }
 import ./helpers { Player, canvas, start, start_run }
 import ./rules/game { Refusal }
 import ./rules/journey { Endless, Journey }
-import ./rules/runs { at, lay, through_the_plume }
+import ./rules/runs { at, lay, through_the_plume, under_the_plume }
 import ./saves { notice }
 import ./signs { BlankLettering, next_signs }
 
@@ -253,4 +253,31 @@ test "in flight, the line under the advice says what this trip earns" {
   expect player.forecast() == "This trip earns 2 meadows, 2 dark fields and 1 ledge."
   land(player)
   expect player.forecast() == "Next trip earns 3 dark fields and 1 lake."
+}
+
+test "in every frame of a flight, what's said of a plume and the earnings agrees with the heading" {
+  set_time_limit(120s)
+  (is_run, is_caught) = (each(true, false), each(true, false))
+  player = if is_run { start_run(1, []) } else { start(1) }
+  player.play(match (is_run, is_caught) {
+    (true, true) => through_the_plume
+    (true, false) => under_the_plume
+    (false, true) => [lay(:field, 4, 3)]
+    (false, false) => [lay(:field, 4, 5)]
+  })
+
+  earnings = player.forecast().strip_prefix("Next trip earns ") else panic("it's on its perch")
+  player.tab.set_frame_rate(8)
+  player.tab.click("Leap")
+  keys = if is_run { "right right up" } else { "right right right" }
+  for key in keys.words() { player.tab.press(key) }
+  while player.advice() == "Gliding…" {
+    expect player.cursor().ends_with(" Plume at height 5.") == player.tallies()[1].starts_with("0 ")
+    expect player.forecast() == "This trip earns {earnings}"
+    wait(125ms)
+  }
+
+  expect player.tallies()[1].starts_with(if is_caught { "1 " } else { "0 " })
+  expect player.cursor().ends_with(" Plume at height 5.") == not is_caught
+  expect player.forecast().starts_with("Next trip earns ")
 }
