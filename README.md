@@ -55,11 +55,11 @@ It heads the list of valleys, and has no eyrie and no hints. The rules above hol
 
 ## What the page shows
 
-- **What the next trip earns** is under the advice, in every valley. In the Endless Valley, that includes a ledge for each plume on the present route, but not on a preview's.
+- **What the next trip earns** is under the advice, in every valley. In the Endless Valley, that includes a ledge for each plume on the present route, but not on a preview's. In flight, it begins "This trip earns", with the same list.
 - **A marker** is at the edge beyond which the next flag or the eyrie lies, while the middle of that ledge is off the screen. It gives its columns from the perch, and its landing heights. The next flag is the first whose column is beyond the perch's.
 - **The heading** takes taps only on its buttons and tallies. On an upright screen of 320 by 553 or more, the valley is drawn below it, smaller if need be, so that the lesson can be read and the perched chick and every lane are clear. On other screens it lies over the picture, which can be dragged out from under it. Every button is in view down to 320 by 320, or 568 by 250.
 - **A refusal's reason** shows for three seconds. On a phone or in a low window, only the newest does, and it's wholly in view.
-- **In flight, the canopy** is the perch's until the top of the jump. Once the chick leaves that, or the middle of a tile, it starts from the route's next tile, at the height that the chick will have there. While the chick comes down, it's the ledge alone. The heights that are shown and spoken follow it.
+- **In flight, the canopy** is the perch's until the top of the jump. Once the chick leaves that, or the middle of a tile, it starts from the route's next tile, at the height that the chick will have there. While the chick comes down, it's the ledge alone. The heights that are shown and spoken follow it. A plume is no longer drawn or spoken once the heading has counted it.
 - **A tile's sign** gives its lift. A cliff's or a slope's ends in its height, as in "+3 ▲1". If a tall ledge or cliff stands in front of it, the sign moves, with its white number, to a part of its own tile that shows: further back, up its own rock, or to a corner. If their writing doesn't fit there, they go in one frame to a clear place nearby, and a solid line of the sign's color joins that to a pin on the tile. Unless the sign is on its own rock, dashes of that color outline the tile.
 - **A tile that's walled in** by rocks and slopes may show nowhere, and then its pin is on a corner of the dashes, over whatever hides it. If there's no clear place within about two columns, its sign takes the least covered one, so the sign or its line may be on a rock or overlap a label. The sign is still joined to its tile.
 - **A white number** is the most height that the chick could have over that tile.

@@ -29,7 +29,7 @@ pub view Dock() {
 }
 
 view Controls() {
-  live forecast = forecast_for(session.game, session.route)
+  live forecast = forecast_for(session.game, session.route, is_flying: session.is_flying)
 
   <p class="forecast" aria-live="polite">{@forecast}</p>
   <div class="controls">

@@ -59,7 +59,7 @@ pub view Help(on.close) {
     </p>
     <p>
       <strong>"To plan ahead, "</strong>
-      "the line above your tiles says what the next trip will earn. While the next flag or the eyrie "
+      "the line above your tiles says what the next trip will earn, or in flight what this one does. While the next flag or the eyrie "
       "is off the screen, a marker at the edge says how far it is from the perch, and what heights it "
       "can be landed on from."
     </p>

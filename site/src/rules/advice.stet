@@ -20,8 +20,8 @@ fn earnings(game: Game) -> Text {
   "That earned {tiles} and {feathers_per_trip} feathers! "
 }
 
-// What the next trip will earn, by the present route if there is one.
-pub fn forecast_for(game: Game, route: Route?) -> Text {
+// What the next trip will earn, or the one that's under way, by the present route if there is one.
+pub fn forecast_for(game: Game, route: Route?, is_flying: Bool = false) -> Text {
   tiles = game.earnings_with(route?.plumes else 0)
   counts = Kind.all.filter(kind => tiles.has(kind)).map(kind => {
     noun = kind.title.lower_ascii()
@@ -29,7 +29,8 @@ pub fn forecast_for(game: Game, route: Route?) -> Text {
   })
 
   (most, last) = (counts[..counts.size - 1].join(", "), counts[counts.size - 1])
-  if most.is_empty() { "Next trip earns {last}." } else { "Next trip earns {most} and {last}." }
+  trip = if is_flying { "This trip" } else { "Next trip" }
+  if most.is_empty() { "{trip} earns {last}." } else { "{trip} earns {most} and {last}." }
 }
 
 fn outlook(game: Game) -> Text {

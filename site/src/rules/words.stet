@@ -54,7 +54,7 @@ pub fn describe_record(record: Record?) -> Text {
 }
 
 // All that the picture shows of one cell, for someone who can't see it.
-pub fn describe_cell(game: Game, heights: Map<Cell, Heights>, cell: Cell) -> Text {
+pub fn describe_cell(game: Game, heights: Map<Cell, Heights>, plumes: [Spot], cell: Cell) -> Text {
   valley = game.valley
   land = if valley.tiles.get(cell) is some(tile) {
     flag = if game.level.is_endless() and game.level.has_flag(cell) { " with a flag" } else { "" }
@@ -66,10 +66,10 @@ pub fn describe_cell(game: Game, heights: Map<Cell, Heights>, cell: Cell) -> Tex
   }
 
   reach = describe_reach(heights.get(cell))
-  plumes = valley.plumes
+  overhead = plumes
     .filter(plume => plume.cell == cell)
     .map(plume => " Plume at height {plume.height}.")
-  "Column {cell.column + 1}, lane {cell.lane + 1}. {land}. {reach}.{plumes.join("")}"
+  "Column {cell.column + 1}, lane {cell.lane + 1}. {land}. {reach}.{overhead.join("")}"
 }
 
 fn describe_reach(heights: Heights?) -> Text {
