@@ -74,6 +74,14 @@ It heads the list of valleys, and has no eyrie and no hints. The rules above hol
 
 A notice is announced to a screen reader, and doesn't block play. It stays until you dismiss it, change the game or open another valley.
 
+## Limits
+
+- A landing can change the chosen card, since the choice goes back to a kind that had run out once the trip earns more of it. A lake or a cliff may have to wait in flight, as above.
+- Moves that were left out of a save get no copy, so they're gone once they're overwritten.
+- A route's tag doesn't move off a rock, as a sign does. Nor does a plume's number.
+- The second click of a double click in the list of valleys can reach the valley, and lay a tile there.
+- The eyrie is spoken as a ledge, and L and H need a Latin keyboard.
+
 ## What's proved
 
 These hold for any valley and after any moves. site/src/rules/flight.stet defines a flight, as whole steps that change by each tile's lift. They share three gaps, which are only tested:
@@ -111,17 +119,18 @@ The rules:
 - That a save opens just before a bad move, in a run or a valley, with the largest and smallest numbers in it, or ones that aren't whole.
 - That each kind of damage to a save is told before it's written over. Damage that leaves a sound save, such as one plume count for another, can't be noticed.
 - The canopy in flight. After every event of every page test, three claims in session.stet check that it has the chick's next spot, lies wholly downwind of where the chick is, and has nothing that was out of reach from the perch, unless a new tile has changed a lift behind the chick. A fourth checks that a flight shows the tiles that are saved.
-- Building in flight, by mouse, touch and keyboard: what the page shows, the flight's time, the news on landing, a reload, an undo, a second tab, and the view and the cursor.
+- Building in flight, by mouse, touch and keyboard: what the page shows, what it says of a plume and the earnings in each frame, the flight's time, the news on landing, a reload, an undo, a second tab, and the view and the cursor.
 - That a moved sign and its white number are over their own tile or joined to it, in valleys of random tiles too. That no sign has its middle on the rock of a tile in front, that one which has moved covers no other label, and that no label hides its line. Tests follow the known way through the seven chapters and random runs. All 84 valleys, and all 9999 runs to the sixth flag, were checked once, by hand.
 - The page: its counts and messages, the distance and the record that it shows, the next trip's tiles, the marker, entering a run, the numbers on the cards and in the help, the preview, the spoken description, the mouse and its wheel, touch, pinching and keyboard, small windows, saving, and a second tab. That includes that a tab which is out of date changes no game.
+- Small screens, at 18 sizes from 320 by 320 and 568 by 250 up, in Chromium's emulation of touch: that every button and the newest refusal are in view, and that an upright screen's heading is clear of the chick and the lanes. At five sizes, that the valley is reached beside whatever is drawn over it. At two, that the chapters' hints can all be tapped.
 - The picture. Tests read back the words that a frame paints: at rest, in a preview and in flight. They follow the chick's path in every valley. In the first valley they read a few pixels each of the chick, the canopy, the route, a preview's route, a tag, a sign, a laid tile, two rocks, the plumes and a hint. In the seventh they check that a tile is clicked where it's painted. In the Endless Valley they read the cloud, a sign that has moved, three signs' lines and pins, and the chick on the 100th flag. The scenery was only checked by eye.
 
-A real crash, Ctrl with the wheel, the + key and the notes that are played have been tried in Chromium, but have no tests. Nobody has listened to the sound, or tried a real screen reader.
+A real crash, Ctrl with the wheel, the + key and the notes that are played have been tried in Chromium, but have no tests. Nobody has listened to the sound, or tried a real screen reader or a real phone.
 
-Speed was measured by hand, in Chromium with no GPU. At the 100th flag, a move or an undo shows in about 50 ms, a reload takes 0.6 s, and a flight's frames take as long as at the first. At the 1000th, a move takes about 90 ms and a reload 2.6 s. A tile that's laid in flight shows in about 100 ms at the 100th flag and 160 ms at the 1000th, and the flight takes no longer.
+Speed was measured by hand, in Chromium with no GPU. At the 100th flag, a move or an undo shows in about 50 ms, a reload takes 0.6 s, and a flight's frames take as long as at the first. At the 1000th, a move takes about 90 ms and a reload 2.6 s. A tile that's laid in flight shows in about 100 ms at the 100th flag and 160 ms at the 1000th, and the flight takes no longer. With all the mist filled and some twenty signs joined to their tiles, an undo takes about 75 ms.
 
 ## The code
 
-In site/src, rules/ has the game as plain functions, and draw/ paints it. Words are painted through the port `Lettering`, so that a test can read them. session.stet holds the state, and the other files are the views and the input. A save is a valley's or a run's number and the moves made in it, so changing a valley or a generator cuts its saved game short at the first move that no longer works. rules/trip.stet has the game as it's shown in flight, and draw/layout.stet moves signs off rocks. rules/stretch.stet makes the Endless Valley, with two helpers from the wild valleys' generator.
+In site/src, rules/ has the game as plain functions, and draw/ paints it. Words are painted through the port `Lettering`, so that a test can read them. session.stet holds the state, and the other files are the views and the input. A save is a valley's or a run's number and the moves made in it, so changing a valley or a generator cuts its saved game short at the first move that no longer works. rules/trip.stet has the game as it's shown in flight, and draw/layout.stet moves signs off rocks and ties them to their tiles. rules/stretch.stet makes the Endless Valley, with two helpers from the wild valleys' generator.
 
 It uses Stet's look, icons, dialog, toasts, tooltips, shortcuts and extra/gestures. It leaves out extra/zoomable, which would stretch the canvas and not redraw it, and extra/undo, since the saved moves already give an undo that outlasts a reload.

@@ -1,5 +1,7 @@
 # Reviews
 
+The five bugs below have since been fixed. The owner chose to leave the other findings as they are, and README.md lists them as limits.
+
 ## 2027-01-08, at 1f5234e
 
 Columns and lanes count from 1. Each finding was seen in the built page, in Chromium.
