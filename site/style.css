@@ -11,7 +11,7 @@
   --gold: #ffc933;
 }
 
-.game { display: grid; grid-template: minmax(8rem, 1fr) auto / minmax(0, 1fr); height: 100dvh; color: var(--ink) }
+.game { display: grid; grid-template: minmax(6rem, 1fr) auto / minmax(0, 1fr); height: 100dvh; color: var(--ink) }
 .view { position: relative; display: flex; flex-direction: column; background: #aab4d8 }
 #valley { position: absolute; inset: 0; width: 100%; height: 100%; touch-action: none; outline-offset: -3px }
 .toasts { --toasts-inset: auto 1rem 13rem auto; pointer-events: none }
@@ -125,7 +125,7 @@ dialog h2 { font: 700 1.5rem var(--font-heading) }
   .tile strong { font-size: .66rem; white-space: nowrap }
   .tile .count { top: -.4rem; right: -.1rem }
   .controls .actions { grid-template-columns: 1fr 1fr 1.6fr }
-  .controls .go { grid-column: auto; order: 1 }
+  .controls .go { grid-column: auto; order: 1; padding-inline: .75rem }
   .toasts { --notice-bottom: 14.5rem }
 }
 
