@@ -117,6 +117,8 @@ pub view Stage() {
     on.keydown.enter={if not event.repeat { pointing.touch_cursor() }}
   ></canvas>
   <p id="cursor" class="sr-only" aria-live="polite">
-    if pointing.cursor is some(cell) { {describe_cell(session.game, @heights, session.plumes_left, cell)} }
+    if pointing.cursor is some(cell) {
+      {describe_cell(session.game, @heights, session.plumes_left, cell)}
+    }
   </p>
 }

@@ -66,9 +66,8 @@ pub fn describe_cell(game: Game, heights: Map<Cell, Heights>, plumes: [Spot], ce
   }
 
   reach = describe_reach(heights.get(cell))
-  overhead = plumes
-    .filter(plume => plume.cell == cell)
-    .map(plume => " Plume at height {plume.height}.")
+  overhead =
+    plumes.filter(plume => plume.cell == cell).map(plume => " Plume at height {plume.height}.")
   "Column {cell.column + 1}, lane {cell.lane + 1}. {land}. {reach}.{overhead.join("")}"
 }
 
