@@ -151,7 +151,7 @@ test "whatever changes under a mouse that's still, the cursor is where a nudge w
 }
 
 // What the mouse finds this far right of the canvas's middle, in columns as they are with no zoom.
-fn right_of_middle(player: Player, columns: F64) -> Text {
+pub fn right_of_middle(player: Player, columns: F64) -> Text {
   box = player.tab.bounding_box(canvas)
   column = player.locate(middle_of(Cell { column: 1, lane: 0 })) - player.locate(Point {})
   player.tab.point_at(canvas, box.width / 2.0 + columns * column.x, box.height / 2.0)
