@@ -1,5 +1,6 @@
 // Columns and lanes count from 1 here, as they do for the player.
 import test_tabs { TestColor, becomes_true, css, wait }
+import ./draw/space { Point }
 import ./helpers { Player, canvas, start, start_run }
 import ./pointing { right_of_middle }
 import ./rules/runs { through_the_plume }
@@ -9,6 +10,10 @@ with test_tabs
 // A US keyboard's + is on the = key.
 const plus = "shift+="
 
+fn press_all(player: Player, keys: Str) {
+  for key in keys.words() { player.tab.press(key) }
+}
+
 // `press` would hold Shift to type a +, which the number pad doesn't need.
 fn press_pad_plus(player: Player) {
   player.tab.key_down("+")
@@ -16,15 +21,15 @@ fn press_pad_plus(player: Player) {
 }
 
 // Whether this cell is in the middle, and the picture is within 2% of this many times its first
-// size. The next cell in a lane ends three columns away. This moves the cursor, so ask it last.
+// size. The next cell in a lane ends three columns away. This leaves the mouse in the middle.
 fn is_zoomed_on(player: Player, column: Int, lane: Int, scale: F64) -> Bool {
-  [(0.0, 0), (2.94, 2), (3.06, 4)].all(
+  [(3.06, 4), (2.94, 2), (0.0, 0)].all(
     ((away, columns)) => right_of_middle(player, away * scale)
       .starts_with("Column {column + columns}, lane {lane}.")
   )
 }
 
-// Whether both ends of the nest's lane are where they were at the start. This moves the cursor too.
+// Whether both ends of the nest's lane are where they were at the start. This moves the mouse too.
 fn is_unzoomed(player: Player) -> Bool {
   [1, 9].all(column => {
     player.point_at(column - 1, 3)
@@ -71,7 +76,7 @@ test "either +, or two and a −, paints just what = does" {
   reload_still(player)
   player.tab.press(plus)
   expect picture(player) == zoomed
-  for key in [plus, "-"] { player.tab.press(key) }
+  press_all(player, "{plus} -")
   expect picture(player) == zoomed
 
   reload_still(player)
@@ -82,7 +87,7 @@ test "either +, or two and a −, paints just what = does" {
 test "+ zooms in on the cursor, and Enter then lays a tile there" {
   set_time_limit(120s)
   player = start(1)
-  for key in ["right", "right", "right", plus, "enter"] { player.tab.press(key) }
+  press_all(player, "right right right {plus} enter")
   expect player.cursor().starts_with("Column 4, lane 3. Dark field")
   expect player.advice()
     == "Ready to leap: 5 → 4 → 3 → 5 → 5, with 3 steps of clearance and 1 plume."
@@ -122,10 +127,107 @@ test "a + in the run's number is typed there, and refused" {
   set_time_limit(120s)
   player = start_run(1, [])
   player.tab.click("Run 1")
-  for key in [plus, "7", "enter"] { player.tab.press(key) }
+  press_all(player, "{plus} 7 enter")
   expect player.tab.value("Run number") == "+7"
   expect player.tab.texts(css("dialog [role=alert]"))
     == ["A run's number has to be a whole number from 1 to 9999."]
   player.tab.click("Cancel")
   expect is_unzoomed(player)
+}
+
+fn chosen_card(player: Player) -> Text {
+  player.tab.texts(css(".tile[aria-pressed=true] strong")).join("")
+}
+
+// Types the key that the help shows on this cap, and checks that it does what the help says.
+fn try_key(cap: Str) {
+  // The seventh valley's hand has every kind of tile.
+  player = start(if cap is "1" | "6" { 7 } else { 1 })
+  match cap {
+    "+" => {
+      player.tab.press(plus)
+      expect is_zoomed_on(player, 1, 4, 1.5)
+    }
+    "-" => {
+      player.tab.press("-")
+      expect is_zoomed_on(player, 1, 4, 1.0 / 1.5)
+    }
+    "1" | "6" => for i, card in ["Meadow", "Dark field", "Slope", "Lake", "Cliff", "Ledge"] {
+      player.tab.press("{i + 1}")
+      expect chosen_card(player) == card
+    }
+    "Enter" => {
+      press_all(player, "right right right enter")
+      expect player.cursor().starts_with("Column 4, lane 3. Dark field")
+    }
+    "L" => {
+      player.touch(3, 2)
+      player.tab.press("l")
+      expect player.advice() == "Gliding…"
+    }
+    "H" => {
+      player.tab.press("h")
+      expect player.advice() == "Try a dark field on the marked cell."
+    }
+    "Ctrl Z" => {
+      player.touch(3, 2)
+      expect player.hand() == "1 0 0 0 0 0"
+      player.tab.press("ctrl+z")
+      expect player.hand() == "1 1 0 0 0 0"
+    }
+    else => panic("the help names {cap}, which isn't tried here")
+  }
+
+  player.tab.close()
+}
+
+test "each key that the help shows does what it says, as it's typed on a US keyboard" {
+  set_time_limit(120s)
+  tab = start(1).tab
+  tab.click("How to play")
+  caps = tab.texts(css(".help p > kbd"))
+  tab.close()
+  expect not caps.is_empty()
+  for cap in caps { try_key(cap) }
+}
+
+test "each arrow moves the cursor its own way" {
+  player = start(1)
+  for (arrow, column, lane) in [("right", 2, 3), ("down", 2, 5), ("left", 1, 6), ("up", 1, 4)] {
+    player.tab.press(arrow)
+    expect player.cursor().starts_with("Column {column}, lane {lane}.")
+  }
+}
+
+// All that the page says of the game, and its save.
+fn game_of(player: Player) -> List<Text> {
+  save = player.tab.stored(:unsent, "journey") else panic("the game began from a save")
+  [save, player.hand(), chosen_card(player), player.advice()] + player.tallies()
+}
+
+test "any key that zooms in goes step by step to the limit, and no zoom changes the game" {
+  set_time_limit(120s)
+  (key, is_flying) = (each(plus, "pad", "="), each(true, false))
+  player = start_run(1, through_the_plume)
+  if is_flying {
+    player.tab.click("Leap")
+    wait(500ms)
+  }
+
+  // The cursor is on a cell where Enter would lay the lake.
+  press_all(player, "right right right right right down")
+  game = game_of(player)
+
+  // The picture is never drawn at more than three times its own size.
+  limit = 3.0 / (player.locate(Point(1.0, 0.0)) - player.locate(Point {})).x
+  expect 2.25 < limit < 5.0
+  for scale in [1.5, 2.25, min(3.375, limit), limit, limit] {
+    if key == "pad" { press_pad_plus(player) } else { player.tab.press(key) }
+    expect is_zoomed_on(player, 6, 5, scale) and game_of(player) == game
+  }
+
+  player.tab.press("-")
+  expect is_zoomed_on(player, 6, 5, limit / 1.5) and game_of(player) == game
+  player.tab.press("enter")
+  expect player.cursor().starts_with("Column 6, lane 5. Lake")
 }
