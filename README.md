@@ -58,6 +58,7 @@ It heads the list of valleys, and has no eyrie and no hints. The rules above hol
 - **What the next trip earns** is under the advice, in every valley. In the Endless Valley, that includes a ledge for each plume on the present route, but not on a preview's. In flight, it begins "This trip earns", with the same list.
 - **A marker** is at the edge beyond which the next flag or the eyrie lies, while the middle of that ledge is off the screen. It gives its columns from the perch, and its landing heights. The next flag is the first whose column is beyond the perch's.
 - **The heading** takes taps only on its buttons and tallies. On an upright screen of 320 by 553 or more, the valley is drawn below it, smaller if need be, so that the lesson can be read and the perched chick and every lane are clear. On other screens it lies over the picture, which can be dragged out from under it. Every button is in view down to 320 by 320, or 568 by 250.
+- **A + zooms in,** whether or not Shift is held to type it, and so does =. On the perch or in flight, the picture becomes one and a half times as large, up to a limit, with the cursor's cell in the middle. If there's no cursor, it goes to the perch. A − zooms out by as much. A step back to the usual size gives the usual view. Zooming never changes the game or its save. With Ctrl held, + and − are left to the browser, and no key reaches the valley while a dialog is open.
 - **A refusal's reason** shows for three seconds. On a phone or in a low window, only the newest does, and it's wholly in view.
 - **In flight, the canopy** is the perch's until the top of the jump. Once the chick leaves that, or the middle of a tile, it starts from the route's next tile, at the height that the chick will have there. While the chick comes down, it's the ledge alone. The heights that are shown and spoken follow it. A plume is no longer drawn or spoken once the heading has counted it.
 - **A tile's sign** gives its lift. A cliff's or a slope's ends in its height, as in "+3 ▲1". If a tall ledge or cliff stands in front of it, the sign moves, with its white number, to a part of its own tile that shows: further back, up its own rock, or to a corner. If their writing doesn't fit there, they go in one frame to a clear place nearby, and a solid line of the sign's color joins that to a pin on the tile. Unless the sign is on its own rock, dashes of that color outline the tile.
@@ -122,10 +123,11 @@ The rules:
 - Building in flight, by mouse, touch and keyboard: what the page shows, what it says of a plume and the earnings in each frame, the flight's time, the news on landing, a reload, an undo, a second tab, and the view and the cursor.
 - That a moved sign and its white number are over their own tile or joined to it, in valleys of random tiles too. That no sign has its middle on the rock of a tile in front, that one which has moved covers no other label, and that no label hides its line. Tests follow the known way through the seven chapters and random runs. All 84 valleys, and all 9999 runs to the sixth flag, were checked once, by hand.
 - The page: its counts and messages, the distance and the record that it shows, the next trip's tiles, the marker, entering a run, the numbers on the cards and in the help, the preview, the spoken description, the mouse and its wheel, touch, pinching and keyboard, small windows, saving, and a second tab. That includes that a tab which is out of date changes no game.
+- That each key in the help does what it says, as it's typed on a US keyboard. That + with or without Shift, and =, zoom step by step to the limit, on the perch and in flight, and leave the game and its save alone.
 - Small screens, at 18 sizes from 320 by 320 and 568 by 250 up, in Chromium's emulation of touch: that every button and the newest refusal are in view, and that an upright screen's heading is clear of the chick and the lanes. At five sizes, that the valley is reached beside whatever is drawn over it. At two, that the chapters' hints can all be tapped.
 - The picture. Tests read back the words that a frame paints: at rest, in a preview and in flight. They follow the chick's path in every valley. In the first valley they read a few pixels each of the chick, the canopy, the route, a preview's route, a tag, a sign, a laid tile, two rocks, the plumes and a hint. In the seventh they check that a tile is clicked where it's painted. In the Endless Valley they read the cloud, a sign that has moved, three signs' lines and pins, and the chick on the 100th flag. The scenery was only checked by eye.
 
-A real crash, Ctrl with the wheel, the + key and the notes that are played have been tried in Chromium, but have no tests. Nobody has listened to the sound, or tried a real screen reader or a real phone.
+A real crash, Ctrl with the wheel and the notes that are played have been tried in Chromium, but have no tests. Nobody has listened to the sound, or tried a real screen reader or a real phone.
 
 Speed was measured by hand, in Chromium with no GPU. At the 100th flag, a move or an undo shows in about 50 ms, a reload takes 0.6 s, and a flight's frames take as long as at the first. At the 1000th, a move takes about 90 ms and a reload 2.6 s. A tile that's laid in flight shows in about 100 ms at the 100th flag and 160 ms at the 1000th, and the flight takes no longer. With all the mist filled and some twenty signs joined to their tiles, an undo takes about 75 ms.
 

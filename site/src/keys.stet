@@ -11,6 +11,8 @@ const commands: List<Command<Order>> = [
   Command { id: :step(1, 0), label: "Move right", keys: "right" },
   Command { id: :step(0, -1), label: "Move back", keys: "up" },
   Command { id: :step(0, 1), label: "Move forward", keys: "down" },
+  // Shift counts for "plus", as it does for any key with a name, and a US keyboard needs it for +.
+  Command { id: :zoom(1.5), label: "Zoom in", keys: "shift+plus" },
   Command { id: :zoom(1.5), label: "Zoom in", keys: "plus" },
   Command { id: :zoom(1.5), label: "Zoom in", keys: "=" },
   Command { id: :zoom(1.0 / 1.5), label: "Zoom out", keys: "-" },
