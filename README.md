@@ -110,6 +110,7 @@ The rules:
 - **A sign** says just what the chick gains or loses over its tile, or the heights that it can land from. A cliff's or a slope's also gives its height.
 - **Heights are shown** only under the canopy. A red tag gives the route's height there, and a white number gives the canopy's, unless the tag already does.
 - **The picture** has a sign for each plume and for every tile downwind of the perch, until the chick is across. In a preview, the signs are those of the valley with the new tile. The ground is tinted under just the canopy's cells, and a sign that has been given a line to its tile has it drawn. That's proved of what is drawn. Where it's drawn, and which signs need a line, are only tested.
+- **A step of the keyboard's zoom** never writes the save, so it makes no move. That + and − take that step and do nothing else is only tested.
 
 ## What's only tested
 
@@ -127,7 +128,7 @@ The rules:
 - Small screens, at 18 sizes from 320 by 320 and 568 by 250 up, in Chromium's emulation of touch: that every button and the newest refusal are in view, and that an upright screen's heading is clear of the chick and the lanes. At five sizes, that the valley is reached beside whatever is drawn over it. At two, that the chapters' hints can all be tapped.
 - The picture. Tests read back the words that a frame paints: at rest, in a preview and in flight. They follow the chick's path in every valley. In the first valley they read a few pixels each of the chick, the canopy, the route, a preview's route, a tag, a sign, a laid tile, two rocks, the plumes and a hint. In the seventh they check that a tile is clicked where it's painted. In the Endless Valley they read the cloud, a sign that has moved, three signs' lines and pins, and the chick on the 100th flag. The scenery was only checked by eye.
 
-A real crash, Ctrl with the wheel and the notes that are played have been tried in Chromium, but have no tests. Nobody has listened to the sound, or tried a real screen reader or a real phone.
+A real crash, Ctrl with the wheel, that the browser still gets Ctrl with + or −, and the notes that are played have been tried in Chromium, but have no tests. Nobody has listened to the sound, or tried a real screen reader or a real phone.
 
 Speed was measured by hand, in Chromium with no GPU. At the 100th flag, a move or an undo shows in about 50 ms, a reload takes 0.6 s, and a flight's frames take as long as at the first. At the 1000th, a move takes about 90 ms and a reload 2.6 s. A tile that's laid in flight shows in about 100 ms at the 100th flag and 160 ms at the 1000th, and the flight takes no longer. With all the mist filled and some twenty signs joined to their tiles, an undo takes about 75 ms.
 

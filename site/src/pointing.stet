@@ -125,6 +125,9 @@ pub fn wheel(event: PointerEvent) {
 }
 
 pub fn zoom(scale: F64) {
+  // Every move is saved as it's made, so this rules out laying a tile too.
+  claim never uses Storage
+
   cell = @cursor else session.game.perch
   move_camera(Motion { x: 0.0, y: 0.0, scale })
   put_cursor(cell)
