@@ -1,5 +1,6 @@
 import test_tabs { becomes_true, css, open_tab, wait }
-import ./helpers { canvas, start, two_ways }
+import ./helpers { canvas, start }
+import ./rules/move_helpers { two_ways }
 
 with test_tabs
 

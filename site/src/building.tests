@@ -6,7 +6,7 @@ import ./draw/space { middle_of }
 import ./helpers { Player, canvas, start, start_run }
 import ./rules/game { Refusal }
 import ./rules/journey { Endless, Journey }
-import ./rules/runs { at, lay, through_the_plume, under_the_plume }
+import ./rules/move_helpers { at, lay, through_the_plume, under_the_plume }
 import ./saves { notice }
 import ./signs { BlankLettering, next_signs }
 

@@ -5,7 +5,7 @@ import ./draw/space { Point, middle_of }
 import ./helpers { Player, canvas, start, start_run }
 import ./rules/cell { Cell }
 import ./rules/game { Game }
-import ./rules/runs { through_the_plume, under_the_plume }
+import ./rules/move_helpers { through_the_plume, under_the_plume }
 
 with test_tabs
 

@@ -5,7 +5,7 @@ import ./draw/space { Point, middle_of }
 import ./helpers { Player, canvas, start_run }
 import ./rules/flags { RunNumber, flag_of }
 import ./rules/journey { Journey }
-import ./rules/runs { way_to_flag }
+import ./rules/move_helpers { way_to_flag }
 import ./saves { notice }
 
 with test_tabs

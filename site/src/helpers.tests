@@ -11,19 +11,6 @@ import ./rules/level { Level }
 
 pub const canvas = css("#valley")
 
-// In valley 5, these give the chick a long way to its right, and a route that turns left.
-pub const two_ways: List<Move> = [
-  :lay(:field, Cell { column: 2, lane: 3 }),
-  :lay(:lake, Cell { column: 3, lane: 4 }),
-]
-
-// In valley 4, these make a route over the lake, to a ledge that the chick could be higher over.
-pub const over_the_lake: List<Move> = [
-  :lay(:meadow, Cell { column: 1, lane: 2 }),
-  :lay(:meadow, Cell { column: 2, lane: 1 }),
-  :lay(:ledge, Cell { column: 3, lane: 2 }),
-]
-
 pub data Player { tab: BrowserTab, level: Level, focus: Point = Point {} }
 
 pub fn start(number: ValleyNumber, by_touch: Bool = false) -> Player {

@@ -3,7 +3,7 @@ import test_tabs { TestColor, becomes_true, css, wait }
 import ./draw/space { Point }
 import ./helpers { Player, canvas, start, start_run }
 import ./pointing { right_of_middle }
-import ./rules/runs { through_the_plume }
+import ./rules/move_helpers { through_the_plume }
 
 with test_tabs
 

@@ -1,6 +1,6 @@
 import test_tabs { css, wait }
 import ./helpers { Player, canvas, start, start_run }
-import ./rules/runs { way_to_flag }
+import ./rules/move_helpers { way_to_flag }
 
 with test_tabs
 

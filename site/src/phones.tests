@@ -7,7 +7,7 @@ import ./helpers { Player, canvas, start, start_run }
 import ./rules/cell { Cell, lane_count }
 import ./rules/game { Game, known_crossing }
 import ./rules/journey { Journey, ValleyNumber, lesson_of, level_of }
-import ./rules/runs { at, way_to_flag }
+import ./rules/move_helpers { at, way_to_flag }
 
 with test_tabs
 

@@ -1,6 +1,7 @@
 import test_tabs { css, wait }
 import ./draw/space { middle_of }
-import ./helpers { Player, canvas, over_the_lake, start }
+import ./helpers { Player, canvas, start }
+import ./rules/move_helpers { over_the_lake }
 
 with test_tabs
 

@@ -2,7 +2,7 @@
 import test_tabs { css, wait }
 import ./helpers { Player, canvas, start, start_run }
 import ./phones { is_on_screen, other_screens, upright_screens }
-import ./rules/runs { at }
+import ./rules/move_helpers { at }
 
 with test_tabs
 

@@ -3,7 +3,7 @@ import test_tabs { BrowserTab, css, open_tab, wait }
 import ./draw/space { Point }
 import ./helpers { Player, canvas, start_run }
 import ./rules/journey { Journey }
-import ./rules/runs { through_the_plume, way_to_flag }
+import ./rules/move_helpers { through_the_plume, way_to_flag }
 
 with test_tabs
 

@@ -2,7 +2,8 @@
 import browser
 import test_tabs { wait }
 import ./draw/pen { Lettering }
-import ./helpers { over_the_lake, start }
+import ./helpers { start }
+import ./rules/move_helpers { over_the_lake }
 
 pub data BlankLettering {}
 

@@ -3,8 +3,8 @@ import ../rules/flags { RunNumber }
 import ../rules/game { Game, Move, known_crossing }
 import ../rules/journey { level_of }
 import ../rules/level { Level }
+import ../rules/move_helpers { at, way_to_flag }
 import ../rules/preview { heights_to_show }
-import ../rules/runs { at, way_to_flag }
 import ../rules/valley { Kind, Tile }
 
 // The tile that's painted at a point of the picture. This asks where the rocks are really painted,

@@ -1,4 +1,4 @@
-test "the flags are in the columns that the ticket gives" {
+test "the flags stand further and further apart, up to twelve columns" {
   expect [1, 2, 3, 4, 5, 6, 7, 8, 9, 10, 11, 100].map(number => flag_column(number) + 1)
     == [5, 10, 16, 23, 31, 40, 50, 61, 73, 85, 97, 1165]
 }

@@ -3,8 +3,8 @@ import json
 import random { Rng }
 import ./cell { Cell, cells_within }
 import ./game { known_crossing }
+import ./move_helpers { through_the_plume, way_to_flag }
 import ./preview { openings_for }
-import ./runs { through_the_plume, way_to_flag }
 import ./valley { Kind }
 
 test "a valley's best crossing is remembered after it's started again" {

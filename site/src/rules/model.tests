@@ -3,6 +3,7 @@ import random
 import ./cell { Cell, Spot, cells_within }
 import ./valley { Kind, Tile, Valley }
 
+// The column and the lane count from 0, as a Cell's do.
 pub fn spot(column: Int, lane: Int, height: Int) -> Spot {
   Spot { cell: Cell { column, lane }, height }
 }

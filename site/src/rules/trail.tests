@@ -1,6 +1,6 @@
 import random
 import ./flags { RunNumber }
-import ./runs { under_the_plume, way_to_flag }
+import ./move_helpers { under_the_plume, way_to_flag }
 
 test "however the save changes, a trail gives the game that a whole replay does" (seed: u32) {
   set_time_limit(120s)

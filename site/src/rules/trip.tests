@@ -1,9 +1,8 @@
-// Columns and lanes count from 1 here, as they do for the player.
 import ./cell { cells_within }
 import ./chart { Chart }
 import ./flags { RunNumber }
 import ./level { Level }
-import ./runs { at, lay, through_the_plume, way_to_flag }
+import ./move_helpers { at, lay, through_the_plume, way_to_flag }
 import ./valley { Kind }
 
 fn trip_after(level: Level, moves: [Move]) -> Trip {

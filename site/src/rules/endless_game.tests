@@ -1,34 +1,12 @@
-// Runs of the Endless Valley. Columns and lanes count from 1 here, as they do for the player.
+// The rules of the Endless Valley, tried on whole runs.
 import ./cell { Cell, Spot }
 import ./flags { RunNumber, flag_of }
 import ./game { Game, Move, Refusal }
 import ./journey { level_of }
 import ./level { Level }
-import ./stretch { leg_after, trips_before }
+import ./move_helpers { at, lay, through_the_plume, under_the_plume, way_to_flag }
 import ./valley { Kind, Tile }
 import ./words { tile_sign }
-
-pub fn at(column: Int, lane: Int) -> Cell { Cell { column: column - 1, lane: lane - 1 } }
-
-pub fn lay(kind: Kind, column: Int, lane: Int) -> Move { :lay(kind, at(column, lane)) }
-
-// In any run, each of these makes a route to the first flag.
-pub const through_the_plume: List<Move> = [
-  lay(:field, 2, 3), lay(:meadow, 3, 2), lay(:meadow, 4, 3),
-]
-
-pub const under_the_plume: List<Move> = [lay(:meadow, 2, 3), lay(:meadow, 3, 2), lay(:field, 4, 3)]
-
-fn known_trip(run: RunNumber, trips: Size) -> List<Move> {
-  leg_after(run, trips).to_lay.map(tile => Move.lay(tile.kind, tile.cell)) + [Move.leap]
-}
-
-// The moves of a run's own way from its nest to a flag.
-pub fn way_to_flag(run: RunNumber, flag: Int) -> List<Move> {
-  var moves = List<Move>()
-  for trips in 0..trips_before(flag + 1) { moves.append(known_trip(run, trips)) }
-  moves
-}
 
 fn played(run: RunNumber, moves: [Move]) -> Game {
   var game = Game(Level.endless(run))
