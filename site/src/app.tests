@@ -1,35 +1,35 @@
 import test_tabs { becomes_true, css, open_tab, wait }
 import ./helpers { canvas, start }
-import ./rules/move_helpers { two_ways }
+import ./rules/move_helpers { at, two_ways }
 
 with test_tabs
 
 test "a tile is laid by a click, and picked up by another" {
   player = start(1)
   expect player.hand() == "1 1 0 0 0 0"
-  player.touch(3, 2)
+  player.click(at(4, 3))
   expect player.hand() == "1 0 0 0 0 0"
   expect player.tab.attribute("Meadow", "aria-pressed") == "true"
-  player.touch(3, 2)
+  player.click(at(4, 3))
   expect player.hand() == "1 1 0 0 0 0"
   expect player.tab.attribute("Dark field", "aria-pressed") == "true"
 }
 
 test "a mistake costs nothing, and is explained" {
   player = start(1)
-  player.touch(5, 6)
+  player.click(at(6, 7))
   expect player.tab.is_visible("A new tile has to share an edge with the land.")
-  player.touch(2, 3)
+  player.click(at(3, 4))
   expect player.tab.is_visible("You can only pick up tiles that you've laid since the last leap.")
   expect player.hand() == "1 1 0 0 0 0" and player.tab.is_disabled("Undo")
-  for lane in [2, 4, 6] { player.touch(3, lane) }
+  for lane in [3, 5, 7] { player.click(at(4, lane)) }
   expect player.tab.is_visible("You're out of tiles. Pick one up again, or undo.")
 }
 
 test "a move can be undone after a reload" {
   player = start(1)
   player.tab.click("Meadow")
-  player.touch(3, 4)
+  player.click(at(4, 5))
   player.tab.reload()
   expect player.hand() == "0 1 0 0 0 0"
   player.tab.click("Undo")
@@ -39,8 +39,8 @@ test "a move can be undone after a reload" {
 test "the game can be played when nothing can be saved" {
   player = start(1)
   player.tab.set_storage_full(true)
-  player.touch(3, 2)
-  player.touch(3, 4)
+  player.click(at(4, 3))
+  player.click(at(4, 5))
   expect player.hand() == "0 0 0 0 0 0"
 }
 
@@ -49,9 +49,9 @@ test "the chick leaps only once it has a route, and the trip earns tiles and fea
   expect player.advice()
     == "The chick will leap to height 5. Lay tiles to stretch its canopy to a ledge."
   player.tab.click("Meadow")
-  player.touch(3, 4)
+  player.click(at(4, 5))
   expect player.tab.is_disabled("Leap")
-  player.touch(3, 2)
+  player.click(at(4, 3))
   expect player.advice()
     == "Ready to leap: 5 → 4 → 3 → 5 → 5, with 3 steps of clearance and 1 plume."
   expect player.tallies() == ["0 feathers · leap +1", "0 of 3 plumes"]
@@ -68,7 +68,7 @@ test "the chick leaps only once it has a route, and the trip earns tiles and fea
 test "the page shows what the next trip will earn" {
   player = start(1)
   expect player.forecast() == "Next trip earns 3 meadows and 2 dark fields."
-  player.touch(3, 2)
+  player.click(at(4, 3))
   expect player.forecast() == "Next trip earns 3 meadows and 2 dark fields."
   player.leap()
   expect player.hand() == "4 2 0 0 0 0" and player.forecast() == "Next trip earns 1 meadow."
@@ -76,11 +76,11 @@ test "the page shows what the next trip will earn" {
 
 test "the route's tiles can't be picked up under a flight, and a reload finishes it" {
   player = start(1)
-  player.touch(3, 2)
+  player.click(at(4, 3))
   player.tab.double_click("Leap")
-  player.touch(3, 2)
+  player.click(at(4, 3))
   expect player.hand() == "1 0 0 0 0 0"
-  player.touch(3, 4)
+  player.click(at(4, 5))
   expect player.advice() == "Gliding…" and player.tab.is_disabled("Undo")
   player.tab.reload()
   expect player.hand() == "3 2 0 0 0 0"
@@ -88,7 +88,7 @@ test "the route's tiles can't be picked up under a flight, and a reload finishes
 
 test "an undo in another tab calls a flight off" {
   player = start(1)
-  player.touch(3, 2)
+  player.click(at(4, 3))
   other = open_tab("/")
   player.tab.click("Leap")
   other.click("Undo")
@@ -103,16 +103,16 @@ test "a hint picks out a tile, and goes once the player has moved" {
   player.tab.click("Hint")
   expect player.advice() == "Try a lake on the marked cell."
   expect player.tab.attribute("Lake", "aria-pressed") == "true"
-  player.touch(3, 2)
+  player.click(at(4, 3))
   expect player.advice().starts_with("The chick will leap")
-  player.touch(3, 0)
+  player.click(at(4, 1))
   player.tab.click("Hint")
   expect player.advice() == "The hints know a different way across. Undo 1 move to join it."
 }
 
 test "keys don't reach the game while the help is open" {
   player = start(1)
-  player.touch(3, 2)
+  player.click(at(4, 3))
   player.tab.click("How to play")
   expect player.tab.count(css(".help li")) == 6
   player.tab.press("l")
@@ -130,8 +130,8 @@ test "the sound stays off after a reload" {
 
 test "in flight, the canopy shrinks behind the chick and a plume counts as it's caught" {
   player = start(1)
-  player.touch(3, 2)
-  player.point_at(1, 4)
+  player.click(at(4, 3))
+  player.point_at(at(2, 5))
   expect player.tab.has_text(css("#cursor"), "Reached at height 4.")
   player.tab.press("l")
   expect becomes_true(5s, () => player.tallies()[1] == "1 of 3 plumes")
@@ -140,7 +140,7 @@ test "in flight, the canopy shrinks behind the chick and a plume counts as it's 
 
 test "all through a flight, the canopy is worked out from the height that the chick has" {
   player = start(1)
-  for (column, lane) in [(3, 2), (5, 4)] { player.touch(column, lane) }
+  for cell in [at(4, 3), at(6, 5)] { player.click(cell) }
   reached = "Column 6, lane 5. Meadow, −1. Reached at height 4."
   expect player.cursor() == reached
   player.tab.press("l")
@@ -160,7 +160,7 @@ test "all through a flight, the canopy is worked out from the height that the ch
 
 test "a move outlasts a crash of the browser" {
   player = start(1)
-  player.touch(3, 2)
+  player.click(at(4, 3))
 
   // A test can't kill the browser, so this does what that would: it takes the last minute of
   // :local.
@@ -178,7 +178,7 @@ test "a game that an earlier version saved is carried on, with its other valleys
   player.tab.reload()
   wait(1s)
   expect player.hand() == "1 0 0 0 0 0"
-  player.touch(3, 4)
+  player.click(at(4, 5))
   player.tab.reload()
   expect player.hand() == "0 0 0 0 0 0" and player.tab.stored(:local, "journey") == older
   player.tab.click("Choose a valley")
@@ -217,11 +217,11 @@ test "in a window of any shape, the advice and every control are in view below t
 test "once the chick has turned, the way that it didn't take is out of reach" {
   player = start(5)
   player.play(two_ways)
-  player.point_at(10, 5)
+  player.point_at(at(11, 6))
   expect player.cursor() == "Column 11, lane 6. Ledge, land 4–5. Reached at height 5."
   player.tab.press("l")
 
-  // It's now over the meadow at (2, 1), but hasn't got to its middle.
+  // It's now over the meadow at (3, 2), but hasn't got to its middle.
   wait(1100ms)
   expect player.advice() == "Gliding…"
   expect player.cursor() == "Column 11, lane 6. Ledge, land 4–5. Out of reach."

@@ -4,6 +4,7 @@ import ./helpers { canvas, start }
 import ./rules/advice { advice_for }
 import ./rules/game { known_crossing }
 import ./rules/journey { Journey, level_of }
+import ./rules/move_helpers { at }
 
 with test_tabs
 
@@ -22,7 +23,7 @@ test "a crossing leads on to the next valley, and is recorded in the list" {
 
 test "each valley keeps its own tiles, even if it's left in the middle of a flight" {
   player = start(1)
-  player.touch(3, 2)
+  player.click(at(4, 3))
   for button in ["Leap", "Choose a valley", "Windward Slopes"] { player.tab.click(button) }
   expect player.hand() == "2 0 1 0 0 0"
     and player.advice().starts_with("The chick will leap to height 3.")
@@ -32,7 +33,7 @@ test "each valley keeps its own tiles, even if it's left in the middle of a flig
 
 test "starting again asks first" {
   player = start(1)
-  player.touch(3, 2)
+  player.click(at(4, 3))
   for button in ["Start again", "Cancel"] { player.tab.click(button) }
   expect player.hand() == "1 0 0 0 0 0"
   for button in ["Start again", "Clear it"] { player.tab.click(button) }
@@ -41,7 +42,7 @@ test "starting again asks first" {
 
 test "a yes to starting again clears nothing if another tab has gone to a different valley" {
   player = start(1)
-  player.touch(3, 2)
+  player.click(at(4, 3))
   player.tab.click("Start again")
   other = open_tab("/")
   for button in ["Choose a valley", "Cool Water", "Hint"] { other.click(button) }
@@ -62,7 +63,7 @@ test "a tab that was asleep catches up with the save before it's played in" {
 
 test "an undo in a tab that was asleep takes back one move, and not all that it missed" {
   player = start(1)
-  player.touch(3, 2)
+  player.click(at(4, 3))
   player.tab.hide()
   var elsewhere = Journey {}
   for move in known_crossing(level_of(1)) { elsewhere.play(move) }
@@ -75,7 +76,7 @@ test "an undo in a tab that was asleep takes back one move, and not all that it 
 
 test "a flight waits while its tab is hidden, and then goes on" {
   player = start(1)
-  player.touch(3, 2)
+  player.click(at(4, 3))
   player.tab.click("Leap")
   player.tab.hide()
   wait(1m)
@@ -88,7 +89,7 @@ test "a flight waits while its tab is hidden, and then goes on" {
 
 test "an undo doesn't clear a valley that another tab has just gone to" {
   player = start(1)
-  player.touch(3, 2)
+  player.click(at(4, 3))
   var elsewhere = Journey { current: 2 }
   for move in known_crossing(level_of(2)) { elsewhere.play(move) }
   player.tab.store(:unsent, "journey", json.encode(elsewhere), is_heard: false)
@@ -99,13 +100,13 @@ test "an undo doesn't clear a valley that another tab has just gone to" {
 test "whatever is done to a game that's out of date, the tab only catches up with the save" {
   set_time_limit(120s)
   player = start(1)
-  player.touch(3, 2)
+  player.click(at(4, 3))
   var elsewhere = Journey { current: each(1, 2) }
   for move in known_crossing(level_of(elsewhere.current))[..2] { elsewhere.play(move) }
   player.tab.store(:unsent, "journey", json.encode(elsewhere), is_heard: false)
   match each("lay", "pick up", "start again", "Leap", "Undo") {
-    "lay" => player.touch(3, 4)
-    "pick up" => player.touch(3, 2)
+    "lay" => player.click(at(4, 5))
+    "pick up" => player.click(at(4, 3))
     "start again" => for button in ["Start again", "Clear it"] { player.tab.click(button) }
     button => player.tab.click(button)
   }

@@ -1,4 +1,4 @@
-// Laying tiles in flight. Columns and lanes count from 1 here, as they do for the player.
+// Laying tiles in flight.
 import json
 import test_tabs { becomes_true, css, open_tab, role, wait }
 import ./draw/pen { Lettering }
@@ -22,8 +22,6 @@ fn take_off() -> Player {
   player
 }
 
-fn click(player: Player, column: Int, lane: Int) { player.touch(column - 1, lane - 1) }
-
 fn land(player: Player) {
   expect becomes_true(10s, () => player.advice() != "Gliding…")
 }
@@ -42,7 +40,7 @@ fn frames_to_land(player: Player) -> Int {
 test "a tile that's laid in flight shows at once, and the trip's news comes with the landing" {
   set_time_limit(120s)
   player = take_off()
-  click(player, 6, 5)
+  player.click(at(6, 5))
   expect player.cursor() == "Column 6, lane 5. Lake, −3. Reached at height 1."
   expect player.hand() == "0 0 0 0 0 0" and player.advice() == "Gliding…"
   expect player.tallies()[2..] == ["Distance 0", "No record yet"]
@@ -54,14 +52,14 @@ test "a tile that's laid in flight shows at once, and the trip's news comes with
 
   // It can still be picked up, and that ends the news.
   wait(1s)
-  click(Player { ..player, focus: middle_of(at(5, 4)) }, 6, 5)
+  Player { ..player, focus: middle_of(at(5, 4)) }.click(at(6, 5))
   expect player.hand() == "2 2 0 1 0 1" and player.advice().starts_with("The chick will leap")
 }
 
 test "a flight takes as long whether or not a tile is laid" {
   set_time_limit(120s)
   player = take_off()
-  if each(true, false) { click(player, 6, 5) }
+  if each(true, false) { player.click(at(6, 5)) }
 
   // The whole flight takes two and a half seconds.
   expect frames_to_land(player) == 8
@@ -70,13 +68,13 @@ test "a flight takes as long whether or not a tile is laid" {
 test "in flight, a tile can be picked up again unless it was laid before the leap" {
   set_time_limit(120s)
   player = take_off()
-  click(player, 6, 5)
-  click(player, 6, 3)
+  player.click(at(6, 5))
+  player.click(at(6, 3))
   expect player.tab.is_visible("You're out of tiles. More come when the chick lands.")
   expect player.cursor() == "Column 6, lane 3. Mist. Out of reach."
-  click(player, 6, 5)
+  player.click(at(6, 5))
   expect player.cursor() == "Column 6, lane 5. Mist. Out of reach."
-  click(player, 2, 3)
+  player.click(at(2, 3))
   expect player.tab.is_visible(Refusal.rooted.message)
   expect player.hand() == "0 0 0 1 0 0" and player.advice() == "Gliding…"
   land(player)
@@ -87,7 +85,7 @@ test "in flight, a refusal gives its reason and costs nothing" {
   set_time_limit(120s)
   player = take_off()
   for (column, lane, refusal) in [(11, 4, Refusal.cloud), (6, 1, :adrift)] {
-    click(player, column, lane)
+    player.click(at(column, lane))
     expect player.tab.is_visible(refusal.message)
     expect player.hand() == "0 0 0 1 0 0" and player.advice() == "Gliding…"
   }
@@ -99,11 +97,11 @@ test "in flight, a refusal gives its reason and costs nothing" {
 test "a lake can't cool a field on the route until the chick has passed it" {
   set_time_limit(120s)
   player = take_off()
-  click(player, 3, 4)
+  player.click(at(3, 4))
   expect player.tab.is_visible(Refusal.under_way.message) and player.hand() == "0 0 0 1 0 0"
   expect next_signs().contains("+2 [6]")
   wait(500ms)
-  click(player, 3, 4)
+  player.click(at(3, 4))
   expect player.hand() == "0 0 0 0 0 0" and next_signs().contains(", +1, −1, −1 [4], −3, ")
   land(player)
   expect player.hand() == "2 2 0 0 0 1" and player.advice().starts_with(news)
@@ -112,7 +110,7 @@ test "a lake can't cool a field on the route until the chick has passed it" {
 test "a reload in flight gives the game that waiting would, and an undo takes the tile first" {
   set_time_limit(120s)
   player = take_off()
-  click(player, 6, 5)
+  player.click(at(6, 5))
   if each(true, false) { player.tab.reload() } else { land(player) }
   wait(1s)
   expect player.hand() == "2 2 0 0 0 1" and notice(player) == ""
@@ -140,7 +138,7 @@ test "a tile is laid in flight by keyboard, and none on the flight to the eyrie"
   player.play([lay(:field, 7, 6), lay(:field, 9, 4), lay(:meadow, 8, 5)])
   player.tab.click("Leap")
   wait(500ms)
-  click(player, 6, 3)
+  player.click(at(6, 3))
   expect player.tab.is_visible(Refusal.last_trip.message) and player.hand() == "2 0 0 0 0 0"
   land(player)
   expect player.tab.is_visible(role(:img, "Crossed with 3 plumes"))
@@ -162,7 +160,7 @@ test "a second tab sees a tile that's laid in flight, and neither can lay it aga
   set_time_limit(120s)
   player = take_off()
   other = Player { ..player, tab: open_tab("/") }
-  click(player, 6, 5)
+  player.click(at(6, 5))
   expect other.hand() == "2 2 0 0 0 1" and player.advice() == "Gliding…"
   other.tab.click("Undo")
   expect player.hand() == "2 2 0 1 0 1" and player.advice() != "Gliding…"
@@ -176,7 +174,7 @@ test "a flight that hasn't heard of another tab's move lays nothing" {
   }
 
   player.tab.store(:unsent, "journey", json.encode(newer), is_heard: false)
-  click(player, 6, 5)
+  player.click(at(6, 5))
   expect player.hand() == "2 2 0 0 0 1"
     and player.tab.stored(:unsent, "journey") == json.encode(newer)
 }

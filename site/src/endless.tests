@@ -3,9 +3,8 @@ import test_tabs { TestColor, css, wait }
 import ./draw/layout { some_crowded_slope, tie_of }
 import ./draw/space { Point, middle_of }
 import ./helpers { Player, canvas, start, start_run }
-import ./rules/cell { Cell }
 import ./rules/game { Game }
-import ./rules/move_helpers { through_the_plume, under_the_plume }
+import ./rules/move_helpers { at, through_the_plume, under_the_plume }
 
 with test_tabs
 
@@ -35,7 +34,7 @@ test "the cloud draws back when the chick lands, and an undo brings it back" {
   player.play(through_the_plume)
   expect player.advice()
     == "Ready to leap: 4 → 6 → 5 → 4 → 4, with 4 steps of clearance and 1 plume."
-  player.touch(10, 3)
+  player.click(at(11, 4))
   expect player.tab.is_visible(in_the_cloud) and player.hand() == "0 0 0 1 0 0"
   player.tab.click("Leap")
   wait(2s)
@@ -63,9 +62,9 @@ test "the cloud is painted white over its own columns, and the mist isn't" {
   set_time_limit(120s)
   player = start_run(1, [])
   white = TestColor { r: 253, g: 251, b: 255, a: 255 }
-  for (column, lane) in [(3, 6), (9, 6), (10, 3), (10, 5)] {
-    place = player.locate(middle_of(Cell { column, lane }).moved(10.0, 15.0))
-    expect (player.tab.color_at(canvas, place.x, place.y) == white) == (column == 10)
+  for (column, lane) in [(4, 7), (10, 7), (11, 4), (11, 6)] {
+    place = player.locate(middle_of(at(column, lane)).moved(10.0, 15.0))
+    expect (player.tab.color_at(canvas, place.x, place.y) == white) == (column == 11)
   }
 }
 
@@ -102,8 +101,8 @@ test "the sign of the meadow behind the second flag is on that meadow, and not o
   player.tab.resize(width, height)
   for _ in 0..8 { player.tab.press("right") }
   wait(2s)
-  player.focus = middle_of(Cell { column: 5, lane: 0 })
-  meadow = middle_of(Cell { column: 9, lane: 0 })
+  player.focus = middle_of(at(6, 1))
+  meadow = middle_of(at(10, 1))
   turf = TestColor { r: 181, g: 207, b: 124, a: 255 }
   expect colors_across(player, meadow.moved(0.0, 10.0)).all(color => color == turf)
 

@@ -1,4 +1,5 @@
-// Steps and questions that the page tests share.
+// Steps and questions that the page tests share. A test names a cell by `at`, which is in
+// rules/move_helpers.tests and counts from 1.
 import json
 import test_tabs { BrowserTab, becomes_true, css, open_blank_tab, wait }
 import ./draw/camera { framing }
@@ -51,13 +52,13 @@ pub fn Player.locate(self, point: Point) -> Point {
   (point * camera.scale).moved(camera.x, camera.y)
 }
 
-pub fn Player.point_at(self, column: Int, lane: Int) {
-  place = @locate(middle_of(Cell { column, lane }))
+pub fn Player.point_at(self, cell: Cell) {
+  place = @locate(middle_of(cell))
   @tab.point_at(canvas, place.x, place.y)
 }
 
-pub fn Player.touch(self, column: Int, lane: Int) {
-  @point_at(column, lane)
+pub fn Player.click(self, cell: Cell) {
+  @point_at(cell)
   @tab.pointer_down()
   @tab.pointer_up()
 }
@@ -95,9 +96,9 @@ pub fn Player.play(self, moves: [Move]) {
     match move {
       :lay(kind, cell) => {
         @tab.click(kind.title)
-        @touch(cell.column, cell.lane)
+        @click(cell)
       }
-      :pick_up(cell) => @touch(cell.column, cell.lane)
+      :pick_up(cell) => @click(cell)
       :leap => @leap()
     }
   }

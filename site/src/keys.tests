@@ -1,9 +1,8 @@
-// Columns and lanes count from 1 here, as they do for the player.
 import test_tabs { TestColor, becomes_true, css, wait }
 import ./draw/space { Point }
 import ./helpers { Player, canvas, start, start_run }
 import ./pointing { right_of_middle }
-import ./rules/move_helpers { through_the_plume }
+import ./rules/move_helpers { at, through_the_plume }
 
 with test_tabs
 
@@ -32,7 +31,7 @@ fn is_zoomed_on(player: Player, column: Int, lane: Int, scale: F64) -> Bool {
 // Whether both ends of the nest's lane are where they were at the start. This moves the mouse too.
 fn is_unzoomed(player: Player) -> Bool {
   [1, 9].all(column => {
-    player.point_at(column - 1, 3)
+    player.point_at(at(column, 4))
     player.cursor().starts_with("Column {column}, lane 4.")
   })
 }
@@ -161,7 +160,7 @@ fn try_key(cap: Str) {
       expect player.cursor().starts_with("Column 4, lane 3. Dark field")
     }
     "L" => {
-      player.touch(3, 2)
+      player.click(at(4, 3))
       player.tab.press("l")
       expect player.advice() == "Gliding…"
     }
@@ -170,7 +169,7 @@ fn try_key(cap: Str) {
       expect player.advice() == "Try a dark field on the marked cell."
     }
     "Ctrl Z" => {
-      player.touch(3, 2)
+      player.click(at(4, 3))
       expect player.hand() == "1 0 0 0 0 0"
       player.tab.press("ctrl+z")
       expect player.hand() == "1 1 0 0 0 0"

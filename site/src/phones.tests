@@ -1,4 +1,4 @@
-// The page on small screens, by touch. Columns and lanes count from 1 here, as for the player.
+// The page on small screens, by touch.
 import json
 import test_tabs { BoundingBox, css, wait }
 import ./draw/motion { resting_chick }
@@ -62,7 +62,7 @@ test "on a small phone, a tap on the back lane reaches it, and doesn't open the 
   player.resize(375, 553)
   player.tap(at(6, 1))
   expect player.tab.count(css("dialog")) == 0 and player.tab.is_enabled("Undo")
-  player.point_at(5, 0)
+  player.point_at(at(6, 1))
   expect player.cursor().starts_with("Column 6, lane 1. Dark field")
 }
 

@@ -1,7 +1,7 @@
 import test_tabs { css, wait }
 import ./draw/space { middle_of }
 import ./helpers { Player, canvas, start }
-import ./rules/move_helpers { over_the_lake }
+import ./rules/move_helpers { at, over_the_lake }
 
 with test_tabs
 
@@ -22,22 +22,22 @@ test "a trip can be made by the keyboard alone" {
 
 test "a drag moves the valley and lays nothing, and nor does a right click" {
   player = start(1)
-  player.point_at(3, 2)
+  player.point_at(at(4, 3))
   player.tab.right_click(canvas)
   player.tab.pointer_down()
-  player.point_at(5, 2)
+  player.point_at(at(6, 3))
   player.tab.pointer_up()
   expect player.hand() == "1 1 0 0 0 0"
-  player.touch(5, 2)
+  player.click(at(6, 3))
   expect player.advice().starts_with("Ready to leap")
 }
 
 test "a cliff is picked up by a click on its face" {
   player = start(7)
   player.tab.click("Cliff")
-  player.touch(2, 3)
+  player.click(at(3, 4))
   expect player.hand() == "3 3 1 2 0 2"
-  face = player.locate(middle_of(Cell { column: 2, lane: 3 }, height: 3))
+  face = player.locate(middle_of(at(3, 4), height: 3))
   player.tab.point_at(canvas, face.x, face.y)
   player.tab.pointer_down()
   player.tab.pointer_up()
@@ -49,7 +49,7 @@ test "on a phone, a tap lays a tile and an interrupted touch doesn't" {
   player.tab.resize(390, 800)
   wait(1s)
   expect not player.tab.overflows_horizontally(css("html"))
-  place = player.locate(middle_of(Cell { column: 3, lane: 2 }))
+  place = player.locate(middle_of(at(4, 3)))
   player.tab.finger_down(canvas, place.x, place.y)
   player.tab.cancel_touch()
   expect player.hand() == "1 1 0 0 0 0"
@@ -60,8 +60,8 @@ test "on a phone, a tap lays a tile and an interrupted touch doesn't" {
 
 test "a screen reader is told the height on the sign, where the chick could also be higher" {
   player = start(5)
-  player.touch(3, 2)
-  player.point_at(4, 1)
+  player.click(at(4, 3))
+  player.point_at(at(5, 2))
   expect player.cursor()
     == "Column 5, lane 2. Ledge, land 4–5. Reached at height 4 on the route, or 7 at most by another way."
 }
@@ -70,20 +70,20 @@ test "a screen reader is told which height is the route's, and both only where t
   player = start(4)
   player.play(over_the_lake)
   for (column, lane, heights) in [
-    (1, 2, "6 on the route"),
-    (2, 3, "3 on the route"),
-    (3, 2, "3 on the route, or 5 at most by another way"),
-    (2, 1, "5"),
-    (4, 1, "4"),
+    (2, 3, "6 on the route"),
+    (3, 4, "3 on the route"),
+    (4, 3, "3 on the route, or 5 at most by another way"),
+    (3, 2, "5"),
+    (5, 2, "4"),
   ] {
-    player.point_at(column, lane)
+    player.point_at(at(column, lane))
     expect player.cursor().ends_with(". Reached at height {heights}.")
   }
 }
 
 test "a pinch zooms in and lays nothing, and a tap then finds the cell where it has moved to" {
   player = start(1)
-  middle = player.locate(middle_of(Cell { column: 4, lane: 3 }))
+  middle = player.locate(middle_of(at(5, 4)))
   player.tab.finger_down(canvas, middle.x - 60.0, middle.y, finger: 1)
   player.tab.finger_down(canvas, middle.x + 60.0, middle.y, finger: 2)
   player.tab.finger_move(canvas, middle.x - 120.0, middle.y, finger: 1)
@@ -91,8 +91,8 @@ test "a pinch zooms in and lays nothing, and a tap then finds the cell where it 
   for finger in [1, 2] { player.tab.finger_up(finger: finger) }
   expect player.hand() == "1 1 0 0 0 0"
 
-  // Everything is now twice as far from the middle, so (3, 2) is where (2, 1) was.
-  place = player.locate(middle_of(Cell { column: 2, lane: 1 }))
+  // Everything is now twice as far from the middle, so (4, 3) is where (3, 2) was.
+  place = player.locate(middle_of(at(3, 2)))
   player.tab.finger_down(canvas, place.x, place.y)
   player.tab.finger_up()
   expect player.advice().ends_with("with 3 steps of clearance and 1 plume.")
@@ -114,7 +114,7 @@ test "wherever the focus and the cursor were, Enter follows a hint" {
   set_time_limit(120s)
   player = start(2)
   player.tab.click("Lake")
-  player.touch(3, 2)
+  player.click(at(4, 3))
   for focused in [canvas, "Undo", "Meadow", "Start again", "Hint"] {
     for key in ["h", "down"] { player.tab.press(key) }
     player.tab.press_in(focused, if focused == "Hint" { "enter" } else { "h" })
@@ -126,8 +126,8 @@ test "wherever the focus and the cursor were, Enter follows a hint" {
 
 test "the wheel moves the valley, and the cursor stays under the mouse" {
   player = start(1)
-  player.point_at(3, 2)
-  two_columns = player.locate(middle_of(Cell { column: 2, lane: 0 })) - player.locate(Point {})
+  player.point_at(at(4, 3))
+  two_columns = player.locate(middle_of(at(3, 1))) - player.locate(Point {})
   player.tab.scroll_by(canvas, two_columns.x, 0.0)
   expect player.cursor().starts_with("Column 6, lane 3.")
 }
@@ -136,8 +136,8 @@ test "whatever changes under a mouse that's still, the cursor is where a nudge w
   set_time_limit(120s)
   player = start(7)
   player.tab.click("Cliff")
-  player.touch(2, 3)
-  face = player.locate(middle_of(Cell { column: 2, lane: 3 }, height: 3))
+  player.click(at(3, 4))
+  face = player.locate(middle_of(at(3, 4), height: 3))
   player.tab.point_at(canvas, face.x, face.y)
   match each("wheel", "undo", "resize") {
     "wheel" => player.tab.scroll_by(canvas, 0.0, 100.0)
@@ -154,7 +154,7 @@ test "whatever changes under a mouse that's still, the cursor is where a nudge w
 // What the mouse finds this far right of the canvas's middle, in columns as they are with no zoom.
 pub fn right_of_middle(player: Player, columns: F64) -> Text {
   box = player.tab.bounding_box(canvas)
-  column = player.locate(middle_of(Cell { column: 1, lane: 0 })) - player.locate(Point {})
+  column = player.locate(middle_of(at(2, 1))) - player.locate(Point {})
   player.tab.point_at(canvas, box.width / 2.0 + columns * column.x, box.height / 2.0)
   player.cursor()
 }
@@ -179,8 +179,8 @@ test "at any zoom, the arrows and a hint keep that zoom, and bring their cell to
 test "a ledge is picked up by a click on the back of its top" {
   player = start(7)
   player.tab.click("Ledge")
-  player.touch(2, 5)
-  top = player.locate(middle_of(Cell { column: 2, lane: 5 }, height: 2).moved(0.0, -9.0))
+  player.click(at(3, 6))
+  top = player.locate(middle_of(at(3, 6), height: 2).moved(0.0, -9.0))
   player.tab.point_at(canvas, top.x, top.y)
   player.tab.pointer_down()
   player.tab.pointer_up()

@@ -1,4 +1,4 @@
-// Where a refusal's reason is shown. Columns and lanes count from 1 here, as for the player.
+// Where a refusal's reason is shown.
 import test_tabs { css, wait }
 import ./helpers { Player, canvas, start, start_run }
 import ./phones { is_on_screen, other_screens, upright_screens }

@@ -5,6 +5,7 @@ import ./helpers { Player, start }
 import ./rules/cell { Cell }
 import ./rules/game { Move }
 import ./rules/journey { Endless, Journey, ValleyNumber, Visit, level_of }
+import ./rules/move_helpers { at, lay }
 
 with test_tabs
 
@@ -15,10 +16,10 @@ const two_left_out =
 
 // There's no lake in the hand.
 const refused_third: List<Move> = [
-  :lay(:field, Cell { column: 3, lane: 2 }),
+  lay(:field, 4, 3),
   :leap,
-  :lay(:lake, Cell { column: 5, lane: 2 }),
-  :lay(:meadow, Cell { column: 5, lane: 4 }),
+  lay(:lake, 6, 3),
+  lay(:meadow, 6, 5),
 ]
 
 // A save in which valley 1 has these moves, and a best crossing of three plumes.
@@ -55,7 +56,7 @@ test "a save that can't be read gives a new game, and says so until a tile is la
   player.tab.set_frame_rate(1)
   wait(1m)
   expect notice(player) == new_game
-  player.touch(3, 2)
+  player.click(at(4, 3))
   expect notice(player) == "" and player.tab.stored(:unsent, "journey.unread") == broken_save()
   player.tab.reload()
   expect notice(player) == "" and player.hand() == "1 0 0 0 0 0"
@@ -153,7 +154,7 @@ test "a first visit and a sound save get no notice, whichever version wrote it" 
 test "a valley that's cut short keeps its moves, and has no notice until it's opened" {
   player = Player { ..start_with(save_of(refused_third, current: 2)), level: level_of(2) }
   expect notice(player) == ""
-  player.touch(3, 2)
+  player.click(at(4, 3))
   saved = json.decode<Journey>(player.tab.stored(:unsent, "journey") else "")
   expect saved.moves().size == 1 and saved.visits[1].moves == refused_third
   for (name, expected) in [
@@ -173,7 +174,7 @@ test "a notice and its save outlast whatever doesn't change the game, until it's
   player = start_with(save)
 
   // Each of these is refused, with a toast of its own.
-  for (column, lane) in [(0, 3), (1, 2), (2, 1), (2, 3)] { player.touch(column, lane) }
+  for cell in [at(1, 4), at(2, 3), at(3, 2), at(3, 4)] { player.click(cell) }
   for key in ["h", "l", "1"] { player.tab.press(key) }
   player.tab.hide()
   player.tab.show()
@@ -208,7 +209,7 @@ test "a valley whose first move is refused can be started again" {
 test "a move ends the notice even if it can't be saved" {
   player = start_with(broken_save())
   player.tab.set_storage_full(true)
-  player.touch(3, 2)
+  player.click(at(4, 3))
   expect notice(player) == "" and player.hand() == "1 0 0 0 0 0"
 }
 
@@ -246,7 +247,7 @@ test "whatever numbers a saved move holds, a run or a valley opens just before t
   (is_run, is_lane) = (each(true, false), each(true, false))
   player = start(1)
   moves: List<Move> = [
-    :lay(:field, Cell { column: 3, lane: 4 }),
+    lay(:field, 4, 5),
     :lay(
       :meadow,
       if is_lane { Cell { column: 3, lane: 777 } } else { Cell { column: 777, lane: 2 } },

@@ -3,7 +3,7 @@ import browser
 import test_tabs { wait }
 import ./draw/pen { Lettering }
 import ./helpers { start }
-import ./rules/move_helpers { over_the_lake }
+import ./rules/move_helpers { at, over_the_lake }
 
 pub data BlankLettering {}
 
@@ -54,7 +54,7 @@ test "each sign has its tile's lift, and the chick's height if it can get there"
   expect next_signs()
     == "−1 ▲5, −1, −1 ▲6, −1 (3), −1, −1 (4), land 5–6, −1 (3), land 4–5, −1 (4), −1 (3), −1, −1, −3, "
       + "5, 6, 5"
-  player.touch(3, 2)
+  player.click(at(4, 3))
   expect next_signs()
     == "−1 ▲5, −1, −1 ▲6, −1 [3], −1, −1 [4], land 5–6, −1 (3), land 4–5 [5], −1 (4), −1 (3), −1, −1, −3, "
       + "+2 [5], 5, 6, 5"
@@ -66,10 +66,10 @@ test "a lake changes the sign on the field beside it, when it's tried and once i
   before = next_signs()
   expect before.contains("+2 (10), −3, land 2–3, +2 (8)") and before.ends_with("−1, 6, 6, 7")
   player.tab.click("Lake")
-  player.point_at(3, 2)
+  player.point_at(at(4, 3))
   tried = next_signs()
   expect tried == before.replace("+2 (10)", "+1 (9)").replace("6, 6, 7", "−3 (6), 6, 6, 7")
-  player.touch(3, 2)
+  player.click(at(4, 3))
   player.tab.hover("Hint")
   expect next_signs() == tried
   player.tab.click("Undo")
@@ -79,7 +79,7 @@ test "a lake changes the sign on the field beside it, when it's tried and once i
 test "in flight, the heights ahead stay as they were and those behind go" {
   set_time_limit(120s)
   player = start(1)
-  player.touch(3, 2)
+  player.click(at(4, 3))
   player.tab.click("Leap")
   expect heights_over(9) == [
     "−1 [3], −1 [4], −1 (3), land 4–5 [5], −1 (4), −1 (3), +2 [5]",
@@ -97,7 +97,7 @@ test "in flight, the heights ahead stay as they were and those behind go" {
 test "on the route, a sign has the height that the chick will have, though it could be higher" {
   set_time_limit(120s)
   player = start(5)
-  player.touch(3, 2)
+  player.click(at(4, 3))
   expect player.advice().starts_with("Ready to leap: 4 → 6 → 5 → 4 → 4,")
   expect next_signs().contains("land 4–5 (7) [4]")
 }
@@ -114,10 +114,10 @@ test "the route's heights are on tags, with a white number only where the chick 
   set_time_limit(120s)
   player = start(4)
   player.play(over_the_lake[..2])
-  player.point_at(3, 2)
+  player.point_at(at(4, 3))
   expected = "−1 (3), −1 (4), −3 [3], −1 [6], −1 (5), land 3–4 (5) [3]"
   expect player.tab.is_disabled("Leap") and heights_over(1) == [expected]
-  player.touch(3, 2)
+  player.click(at(4, 3))
   expect player.tab.is_enabled("Leap") and heights_over(1) == [expected]
   expect next_signs().contains(", +3 ▲1, ")
 }

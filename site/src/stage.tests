@@ -4,6 +4,7 @@ import ./draw/space { middle_of }
 import ./helpers { Player, canvas, start }
 import ./rules/game { Game }
 import ./rules/journey { level_of }
+import ./rules/move_helpers { at }
 import ./rules/valley { Kind }
 
 with test_tabs
@@ -27,16 +28,14 @@ fn color_at(player: Player, point: Point) -> TestColor {
   color_now(player, point)
 }
 
-fn ground(column: Int, lane: Int) -> Point { middle_of(Cell { column, lane }) }
-
 test "the canopy is painted over a meadow only while the chick can reach it" {
   set_time_limit(60s)
   player = start_still()
-  meadow = ground(5, 0).moved(-20.0, -4.0)
+  meadow = middle_of(at(6, 1)).moved(-20.0, -4.0)
   bare = color_at(player, meadow)
-  player.touch(4, 1)
+  player.click(at(5, 2))
   expect color_at(player, meadow) == bare
-  player.touch(3, 0)
+  player.click(at(4, 1))
   expect color_at(player, meadow).r > bare.r + 10
   player.tab.click("Undo")
   expect color_at(player, meadow) == bare
@@ -47,12 +46,12 @@ test "the canopy's roof is painted up to the chick's height, and no higher" {
   player = start_still()
 
   // Over a field here the chick is at 5, and over the meadows after it at 4 and 3.
-  back_corner = ground(5, -1)
+  back_corner = middle_of(at(6, 0))
   (under, over) = (back_corner.raised(2.5).moved(4.0, 0.0), back_corner.raised(3.5).moved(4.0, 0.0))
   player.tab.click("Meadow")
-  player.touch(4, 1)
+  player.click(at(5, 2))
   (bare_under, bare_over) = (color_at(player, under), color_now(player, over))
-  player.touch(3, 0)
+  player.click(at(4, 1))
   expect color_at(player, under).r > bare_under.r + 10
   expect color_now(player, over) == bare_over
 }
@@ -60,8 +59,8 @@ test "the canopy's roof is painted up to the chick's height, and no higher" {
 test "in flight, the canopy is no longer painted over ground that the chick has passed" {
   set_time_limit(60s)
   player = start_still()
-  meadow = ground(2, 5).moved(20.0, -4.0)
-  player.touch(3, 2)
+  meadow = middle_of(at(3, 6)).moved(20.0, -4.0)
+  player.click(at(4, 3))
   covered = color_at(player, meadow)
   player.tab.click("Leap")
   wait(1500ms)
@@ -76,11 +75,11 @@ test "the route is painted over the tiles that it crosses, at its height" {
   player = start_still()
   red = TestColor { r: 214, g: 69, b: 93, a: 255 }
   white = TestColor { r: 255, g: 255, b: 255, a: 255 }
-  player.touch(3, 4)
-  expect color_at(player, ground(3, 4)) == red
-  expect color_at(player, ground(2, 1)) != red
-  expect color_at(player, ground(4, 3).raised(5.0)) == white
-  expect color_at(player, ground(4, 3).raised(4.0)) != white
+  player.click(at(4, 5))
+  expect color_at(player, middle_of(at(4, 5))) == red
+  expect color_at(player, middle_of(at(3, 2))) != red
+  expect color_at(player, middle_of(at(5, 4)).raised(5.0)) == white
+  expect color_at(player, middle_of(at(5, 4)).raised(4.0)) != white
 }
 
 test "a tag is tied to the red line, and a plume's sign makes room for it" {
@@ -88,31 +87,33 @@ test "a tag is tied to the red line, and a plume's sign makes room for it" {
   player = start_still()
   red = TestColor { r: 214, g: 69, b: 93, a: 255 }
   gold = TestColor { r: 255, g: 201, b: 51, a: 255 }
-  top_of_sign = ground(3, 2).moved(0.0, -13.5)
+  top_of_sign = middle_of(at(4, 3)).moved(0.0, -13.5)
   expect color_at(player, top_of_sign) == gold
-  player.touch(3, 2)
+  player.click(at(4, 3))
   expect color_at(player, top_of_sign) == red
   expect color_now(player, top_of_sign.moved(-21.0, 0.0)) == gold
-  expect every steps in 1..=4 { color_now(player, ground(4, 3).raised(F64(steps))) == red }
+  expect every steps in 1..=4 {
+    color_now(player, middle_of(at(5, 4)).raised(F64(steps))) == red
+  }
 }
 
 test "while a tile is being tried, the route that it would make is painted faintly" {
   set_time_limit(60s)
   player = start_still()
-  thread = ground(4, 3).raised(4.0)
+  thread = middle_of(at(5, 4)).raised(4.0)
   bare = color_at(player, thread)
-  player.point_at(3, 2)
+  player.point_at(at(4, 3))
   wait(250ms)
   tried = color_now(player, thread)
-  player.touch(3, 2)
+  player.click(at(4, 3))
   expect color_at(player, thread).g + 20 < tried.g < bare.g - 20
 }
 
 test "a tile's sign has a height beside it only if the chick can get there" {
   set_time_limit(60s)
   player = start_still()
-  for (column, lane, is_reached) in [(1, 2, true), (2, 1, true), (1, 6, false)] {
-    color = color_at(player, ground(column, lane).moved(12.0, 4.0))
+  for (column, lane, is_reached) in [(2, 3, true), (3, 2, true), (2, 7, false)] {
+    color = color_at(player, middle_of(at(column, lane)).moved(12.0, 4.0))
     expect (color.b > 230) == is_reached
   }
 }
@@ -121,9 +122,9 @@ test "a tile that's laid gets a sign with writing on it, on its own cell" {
   set_time_limit(60s)
   player = start_still()
   orange = TestColor { r: 201, g: 80, b: 28, a: 255 }
-  sign = ground(5, 4).moved(0.0, 10.0)
+  sign = middle_of(at(6, 5)).moved(0.0, 10.0)
   expect color_at(player, sign.moved(0.0, 6.5)) != orange
-  player.touch(5, 4)
+  player.click(at(6, 5))
   expect color_at(player, sign.moved(0.0, 6.5)) == orange
   expect any x in -6..=6 { color_now(player, sign.moved(F64(x), 0.0)).b > 150 }
 }
@@ -134,13 +135,13 @@ test "a tile is painted where it's laid, and a rock is as tall as its sign says"
   earth = TestColor { r: 84, g: 54, b: 47, a: 255 }
   snow = TestColor { r: 244, g: 243, b: 251, a: 255 }
   turf = TestColor { r: 181, g: 207, b: 124, a: 255 }
-  corner = ground(5, 4).moved(51.0, 0.0)
+  corner = middle_of(at(6, 5)).moved(51.0, 0.0)
   expect color_at(player, corner) != earth
-  player.touch(5, 4)
+  player.click(at(6, 5))
   expect color_at(player, corner) == earth
-  for (column, lane, height, top) in [(7, 0, 6.0, snow), (4, 3, 3.0, turf)] {
+  for (column, lane, height, top) in [(8, 1, 6.0, snow), (5, 4, 3.0, turf)] {
     for depth in [-7.0, 7.0] {
-      expect color_now(player, ground(column, lane).raised(height).moved(0.0, depth)) == top
+      expect color_now(player, middle_of(at(column, lane)).raised(height).moved(0.0, depth)) == top
     }
   }
 }
@@ -148,14 +149,14 @@ test "a tile is painted where it's laid, and a rock is as tall as its sign says"
 test "a plume is painted at its height until the chick catches it" {
   set_time_limit(60s)
   player = start_still()
-  plume = ground(3, 2).raised(5.0)
-  player.touch(3, 2)
+  plume = middle_of(at(4, 3)).raised(5.0)
+  player.click(at(4, 3))
   expect shows_plume(player, plume)
   expect not shows_plume(player, plume.raised(-1.0)) and not shows_plume(player, plume.raised(1.0))
   player.tab.click("Leap")
   wait(2250ms)
   expect player.advice() == "Gliding…" and not shows_plume(player, plume)
-  expect shows_plume(player, ground(6, 5).raised(5.0))
+  expect shows_plume(player, middle_of(at(7, 6)).raised(5.0))
 }
 
 fn shows_plume(player: Player, middle: Point) -> Bool {
@@ -166,9 +167,9 @@ fn shows_plume(player: Player, middle: Point) -> Bool {
 test "a hint marks its own cell, and the mist is lit where the held tile would help" {
   set_time_limit(60s)
   player = start_still()
-  expect color_at(player, ground(3, 6)).r > color_now(player, ground(5, 6)).r + 10
+  expect color_at(player, middle_of(at(4, 7))).r > color_now(player, middle_of(at(6, 7))).r + 10
   red = TestColor { r: 214, g: 69, b: 93, a: 255 }
-  rim = ground(3, 2).moved(50.0, 0.0)
+  rim = middle_of(at(4, 3)).moved(50.0, 0.0)
   expect color_now(player, rim) != red
   player.tab.click("Hint")
   expect color_at(player, rim) == red
@@ -184,25 +185,25 @@ fn shows_chick(player: Player, feet: Point) -> Bool {
 test "the chick is painted on its nest, then at each spot of its route, and then on the ledge" {
   set_time_limit(120s)
   player = start_still()
-  (nest, ledge) = (ground(0, 3).raised(4.0), ground(4, 3).raised(3.0))
-  player.touch(3, 2)
+  (nest, ledge) = (middle_of(at(1, 4)).raised(4.0), middle_of(at(5, 4)).raised(3.0))
+  player.click(at(4, 3))
   expect shows_chick(player, nest) and not shows_chick(player, ledge)
 
   // At this rate, it's over the middle of a tile in every fifth frame.
   player.tab.set_frame_rate(12)
   player.tab.click("Leap")
-  route = [(1, 2, 4), (2, 1, 3), (3, 2, 5), (4, 3, 5)]
+  route = [(2, 3, 4), (3, 2, 3), (4, 3, 5), (5, 4, 5)]
   var seen = List<(Int, Int, Int)>()
   var frames_out_of_step = 0
   for _ in 0..33 {
     wait(1s / 12)
     for spot in route {
-      feet = ground(spot.0, spot.1).raised(F64(spot.2))
+      feet = middle_of(at(spot.0, spot.1)).raised(F64(spot.2))
       if seen.last() != spot and shows_chick(player, feet) { seen.push(spot) }
     }
 
     // The plume is counted as the chick is seen to get to it.
-    if seen.has((3, 2, 5)) != (player.tallies()[1] == "1 of 3 plumes") { frames_out_of_step += 1 }
+    if seen.has((4, 3, 5)) != (player.tallies()[1] == "1 of 3 plumes") { frames_out_of_step += 1 }
   }
 
   expect seen == route and frames_out_of_step <= 2
@@ -235,13 +236,13 @@ test "a loose tile takes a click wherever it's painted, and nowhere that it isn'
 
   player = start(7)
   player.tab.set_reduced_motion(true)
-  cell = Cell { column: 18, lane: 5 }
+  cell = at(19, 6)
   bare = Game(level_of(7))
   laid = Game.replay(bare.level, [:lay(kind, cell)])
 
   // These are over the cells behind it.
   points = List
-    .filled_by(80, i => ground(18, 5).moved(F64(i % 10 * 9 - 40), F64(-9 - i / 10 * 10)))
+    .filled_by(80, i => middle_of(at(19, 6)).moved(F64(i % 10 * 9 - 40), F64(-9 - i / 10 * 10)))
     .filter(point => cell_at(bare, point) != cell)
   _ = color_at(player, points[0])
   before = points.map(point => color_now(player, point))
