@@ -1,6 +1,7 @@
 import test_tabs { becomes_true, css, open_tab, wait }
 import ./helpers { canvas, start }
 import ./rules/move_helpers { at, two_ways }
+import ./screen_helpers { window_shapes }
 
 with test_tabs
 
@@ -164,7 +165,7 @@ test "a move outlasts a crash of the browser" {
 
   // A test can't kill the browser, so this does what that would: it takes the last minute of
   // :local.
-  player.tab.store(:local, "journey", none, is_heard: false)
+  player.store_older_text(none, is_heard: false)
   player.tab.reload()
   expect player.hand() == "1 0 0 0 0 0"
 }
@@ -173,14 +174,14 @@ test "a game that an earlier version saved is carried on, with its other valleys
   player = start(1)
   older =
     `{"visits":[[1,{"moves":[{"lay":["field",{"column":3,"lane":2}]}]}],[2,{"most_plumes":2}]]}`
-  player.tab.store(:unsent, "journey", none)
-  player.tab.store(:local, "journey", older)
+  player.store_text(none)
+  player.store_older_text(older)
   player.tab.reload()
   wait(1s)
   expect player.hand() == "1 0 0 0 0 0"
   player.click(at(4, 5))
   player.tab.reload()
-  expect player.hand() == "0 0 0 0 0 0" and player.tab.stored(:local, "journey") == older
+  expect player.hand() == "0 0 0 0 0 0" and player.older_text() == older
   player.tab.click("Choose a valley")
   expect player.tab.name_of(css(".atlas .plumes")) == "Crossed with 2 plumes"
 }
@@ -202,14 +203,12 @@ test "the advice can be read on a small phone that's on its side" {
 test "in a window of any shape, the advice and every control are in view below the valley" {
   set_time_limit(120s)
   tab = start(1).tab
-  for width in [320, 568, 700, 720, 1000] {
-    for height in [320, 375, 500, 520, 800] {
-      tab.resize(width, height)
-      valley = tab.bounding_box(canvas)
-      for box in tab.bounding_boxes(css(".advice, .forecast, .dock button")) {
-        expect box.y >= valley.y + valley.height and box.y + box.height <= F64(height)
-        expect box.x >= 0.0 and box.x + box.width <= F64(width) and box.width >= 32.0
-      }
+  for (width, height) in window_shapes {
+    tab.resize(width, height)
+    valley = tab.bounding_box(canvas)
+    for box in tab.bounding_boxes(css(".advice, .forecast, .dock button")) {
+      expect box.y >= valley.y + valley.height and box.y + box.height <= F64(height)
+      expect box.x >= 0.0 and box.x + box.width <= F64(width) and box.width >= 32.0
     }
   }
 }

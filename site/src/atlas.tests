@@ -1,4 +1,3 @@
-import json
 import test_tabs { css, open_tab, wait }
 import ./helpers { canvas, start }
 import ./rules/advice { advice_for }
@@ -56,7 +55,7 @@ test "a yes to starting again clears nothing if another tab has gone to a differ
 test "a tab that was asleep catches up with the save before it's played in" {
   player = start(1)
   player.tab.hide()
-  player.tab.store(:unsent, "journey", `{"current":2}`, is_heard: false)
+  player.store_text(`{"current":2}`, is_heard: false)
   player.tab.show()
   expect player.tab.texts(css("h2")) == ["2. Cool Water"] and player.hand() == "1 0 0 2 0 0"
 }
@@ -67,10 +66,10 @@ test "an undo in a tab that was asleep takes back one move, and not all that it 
   player.tab.hide()
   var elsewhere = Journey {}
   for move in known_crossing(level_of(1)) { elsewhere.play(move) }
-  player.tab.store(:unsent, "journey", json.encode(elsewhere), is_heard: false)
+  player.store_journey(elsewhere, is_heard: false)
   player.tab.show()
   player.tab.click("Undo")
-  saved = json.decode<Journey>(player.tab.stored(:unsent, "journey") else "")
+  saved = player.saved_journey()
   expect saved.moves().size == elsewhere.moves().size - 1
 }
 
@@ -92,9 +91,9 @@ test "an undo doesn't clear a valley that another tab has just gone to" {
   player.click(at(4, 3))
   var elsewhere = Journey { current: 2 }
   for move in known_crossing(level_of(2)) { elsewhere.play(move) }
-  player.tab.store(:unsent, "journey", json.encode(elsewhere), is_heard: false)
+  player.store_journey(elsewhere, is_heard: false)
   player.tab.click("Undo")
-  expect json.decode<Journey>(player.tab.stored(:unsent, "journey") else "") == elsewhere
+  expect player.saved_journey() == elsewhere
 }
 
 test "whatever is done to a game that's out of date, the tab only catches up with the save" {
@@ -103,7 +102,7 @@ test "whatever is done to a game that's out of date, the tab only catches up wit
   player.click(at(4, 3))
   var elsewhere = Journey { current: each(1, 2) }
   for move in known_crossing(level_of(elsewhere.current))[..2] { elsewhere.play(move) }
-  player.tab.store(:unsent, "journey", json.encode(elsewhere), is_heard: false)
+  player.store_journey(elsewhere, is_heard: false)
   match each("lay", "pick up", "start again", "Leap", "Undo") {
     "lay" => player.click(at(4, 5))
     "pick up" => player.click(at(4, 3))
@@ -111,17 +110,17 @@ test "whatever is done to a game that's out of date, the tab only catches up wit
     button => player.tab.click(button)
   }
 
-  expect json.decode<Journey>(player.tab.stored(:unsent, "journey") else "") == elsewhere
+  expect player.saved_journey() == elsewhere
   expect player.advice() == advice_for(elsewhere.game())
 }
 
 test "the list has each valley's own plumes, and ends at the next wild valley" {
-  tab = start(1).tab
-  tab.store(:unsent, "journey", `{"visits":[[1,{"most_plumes":0}],[10,{"most_plumes":2}]]}`)
-  tab.click("Choose a valley")
-  expect tab.count(css(".atlas li")) == 1 + 11
-  expect tab.count(css(".atlas li:nth-child(2) .missed")) == 3
-  expect tab.count(css(".atlas li:nth-child(11) .missed")) == 1
+  player = start(1)
+  player.store_text(`{"visits":[[1,{"most_plumes":0}],[10,{"most_plumes":2}]]}`)
+  player.tab.click("Choose a valley")
+  expect player.tab.count(css(".atlas li")) == 1 + 11
+  expect player.tab.count(css(".atlas li:nth-child(2) .missed")) == 3
+  expect player.tab.count(css(".atlas li:nth-child(11) .missed")) == 1
 }
 
 test "the last valley can be crossed by its hints and the keyboard, and has none after it" {

@@ -1,14 +1,13 @@
 // Laying tiles in flight.
 import json
-import test_tabs { becomes_true, css, open_tab, role, wait }
+import test_tabs { css, open_tab, role, wait }
 import ./draw/pen { Lettering }
 import ./draw/space { middle_of }
 import ./helpers { Player, canvas, start, start_run }
+import ./lettering_helpers { BlankLettering, next_signs }
 import ./rules/game { Refusal }
 import ./rules/journey { Endless, Journey }
 import ./rules/move_helpers { at, lay, through_the_plume, under_the_plume }
-import ./saves { notice }
-import ./signs { BlankLettering, next_signs }
 
 with test_tabs, Lettering = BlankLettering {}
 
@@ -20,10 +19,6 @@ fn take_off() -> Player {
   player.tab.click("Leap")
   wait(500ms)
   player
-}
-
-fn land(player: Player) {
-  expect becomes_true(10s, () => player.advice() != "Gliding…")
 }
 
 fn frames_to_land(player: Player) -> Int {
@@ -46,7 +41,7 @@ test "a tile that's laid in flight shows at once, and the trip's news comes with
   expect player.tallies()[2..] == ["Distance 0", "No record yet"]
   signs = next_signs()
   expect signs.starts_with("land 4–5 [4], ") and signs.contains("+2 [6], −1 [5], −1 [4], −3 (1), ")
-  land(player)
+  player.land()
   expect player.hand() == "2 2 0 0 0 1" and player.advice().starts_with(news)
   expect player.tallies() == ["3 feathers · leap +1", "1 plume", "Distance 4", "Record 4, run 1"]
 
@@ -77,7 +72,7 @@ test "in flight, a tile can be picked up again unless it was laid before the lea
   player.click(at(2, 3))
   expect player.tab.is_visible(Refusal.rooted.message)
   expect player.hand() == "0 0 0 1 0 0" and player.advice() == "Gliding…"
-  land(player)
+  player.land()
   expect player.hand() == "2 2 0 1 0 1" and player.advice().starts_with(news)
 }
 
@@ -90,7 +85,7 @@ test "in flight, a refusal gives its reason and costs nothing" {
     expect player.hand() == "0 0 0 1 0 0" and player.advice() == "Gliding…"
   }
 
-  land(player)
+  player.land()
   expect player.hand() == "2 2 0 1 0 1"
 }
 
@@ -103,7 +98,7 @@ test "a lake can't cool a field on the route until the chick has passed it" {
   wait(500ms)
   player.click(at(3, 4))
   expect player.hand() == "0 0 0 0 0 0" and next_signs().contains(", +1, −1, −1 [4], −3, ")
-  land(player)
+  player.land()
   expect player.hand() == "2 2 0 0 0 1" and player.advice().starts_with(news)
 }
 
@@ -111,11 +106,11 @@ test "a reload in flight gives the game that waiting would, and an undo takes th
   set_time_limit(120s)
   player = take_off()
   player.click(at(6, 5))
-  if each(true, false) { player.tab.reload() } else { land(player) }
+  if each(true, false) { player.tab.reload() } else { player.land() }
   wait(1s)
-  expect player.hand() == "2 2 0 0 0 1" and notice(player) == ""
+  expect player.hand() == "2 2 0 0 0 1" and player.notice() == ""
   expect player.tallies() == ["3 feathers · leap +1", "1 plume", "Distance 4", "Record 4, run 1"]
-  for key in ["right", "down"] { player.tab.press(key) }
+  player.press_all("right down")
   expect player.cursor() == "Column 6, lane 5. Lake, −3. Reached at height 1."
   player.tab.click("Undo")
   expect player.hand() == "2 2 0 1 0 1" and player.tallies()[2] == "Distance 4"
@@ -126,12 +121,12 @@ test "a reload in flight gives the game that waiting would, and an undo takes th
 test "a tile is laid in flight by keyboard, and none on the flight to the eyrie" {
   set_time_limit(120s)
   player = start(1)
-  for key in ["right", "right", "right", "enter", "l"] { player.tab.press(key) }
+  player.press_all("right right right enter l")
   wait(500ms)
-  for key in ["right", "right", "down", "enter", "l", "h", "ctrl+z"] { player.tab.press(key) }
+  player.press_all("right right down enter l h ctrl+z")
   expect player.cursor() == "Column 6, lane 5. Meadow, −1. Reached at height 4."
   expect player.advice() == "Gliding…" and player.hand() == "0 0 0 0 0 0"
-  land(player)
+  player.land()
   expect player.cursor() == "Column 6, lane 5. Meadow, −1. Reached at height 3."
   expect player.hand() == "3 2 0 0 0 0" and player.advice().starts_with("That earned 5 tiles")
 
@@ -140,7 +135,7 @@ test "a tile is laid in flight by keyboard, and none on the flight to the eyrie"
   wait(500ms)
   player.click(at(6, 3))
   expect player.tab.is_visible(Refusal.last_trip.message) and player.hand() == "2 0 0 0 0 0"
-  land(player)
+  player.land()
   expect player.tab.is_visible(role(:img, "Crossed with 3 plumes"))
 }
 
@@ -148,11 +143,9 @@ test "a tap lays a tile in flight, even when nothing can be saved" {
   set_time_limit(120s)
   player = take_off()
   player.tab.set_storage_full(true)
-  place = player.locate(middle_of(at(6, 5)))
-  player.tab.finger_down(canvas, place.x, place.y)
-  player.tab.finger_up()
+  player.tap(at(6, 5))
   expect player.hand() == "0 0 0 0 0 0" and player.advice() == "Gliding…"
-  land(player)
+  player.land()
   expect player.hand() == "2 2 0 0 0 1"
 }
 
@@ -173,10 +166,9 @@ test "a flight that hasn't heard of another tab's move lays nothing" {
     endless: Endless { is_open: true, moves: through_the_plume + [:leap, lay(:lake, 6, 3)] },
   }
 
-  player.tab.store(:unsent, "journey", json.encode(newer), is_heard: false)
+  player.store_journey(newer, is_heard: false)
   player.click(at(6, 5))
-  expect player.hand() == "2 2 0 0 0 1"
-    and player.tab.stored(:unsent, "journey") == json.encode(newer)
+  expect player.hand() == "2 2 0 0 0 1" and player.saved_text() == json.encode(newer)
 }
 
 // The column that the mouse finds halfway across the canvas, in the nest's lane.
@@ -199,7 +191,7 @@ test "on a phone, the view follows the chick until it's dragged, and again in th
   ahead = in_the_middle(player)
   wait(2s)
   expect ahead == "Column 10" and in_the_middle(player) == ahead and player.advice() == "Gliding…"
-  land(player)
+  player.land()
   wait(1s)
   expect in_the_middle(player) == "Column 9"
   player.tab.click("Undo")
@@ -213,10 +205,10 @@ test "on a phone, the view follows the chick until it's dragged, and again in th
 test "a landing clears the cursor, unless the arrows have moved it in flight" {
   set_time_limit(120s)
   player = start_run(1, through_the_plume)
-  for key in ["right", "l"] { player.tab.press(key) }
+  player.press_all("right l")
   is_moved = each(true, false)
   if is_moved { player.tab.press("right") }
-  land(player)
+  player.land()
   expect player.cursor() == if is_moved { "Column 3, lane 4. Mist. Out of reach." } else { "" }
   player.tab.press("ctrl+z")
   expect player.cursor() == ""
@@ -232,13 +224,13 @@ test "a plume is spoken until it's caught in flight, and again after an undo" {
   set_time_limit(120s)
   player = start_run(1, through_the_plume)
   player.tab.click("Leap")
-  for key in ["right", "right", "up"] { player.tab.press(key) }
+  player.press_all("right right up")
   expect player.tallies()[1] == "0 plumes" and player.cursor().ends_with(" Plume at height 5.")
   wait(1500ms)
   expect player.tallies()[1] == "1 plume" and player.advice() == "Gliding…"
   expect player.cursor() == "Column 3, lane 2. Meadow, −1. Out of reach."
-  land(player)
-  for key in ["ctrl+z", "right", "right", "up"] { player.tab.press(key) }
+  player.land()
+  player.press_all("ctrl+z right right up")
   expect player.cursor().starts_with("Column 3, lane 2.")
   expect player.cursor().ends_with(" Plume at height 5.")
 }
@@ -249,7 +241,7 @@ test "in flight, the line under the advice says what this trip earns" {
   expect player.forecast() == "Next trip earns 2 meadows, 2 dark fields and 1 ledge."
   player.tab.click("Leap")
   expect player.forecast() == "This trip earns 2 meadows, 2 dark fields and 1 ledge."
-  land(player)
+  player.land()
   expect player.forecast() == "Next trip earns 3 dark fields and 1 lake."
 }
 
@@ -268,7 +260,7 @@ test "in every frame of a flight, what's said of a plume and the earnings agrees
   player.tab.set_frame_rate(8)
   player.tab.click("Leap")
   keys = if is_run { "right right up" } else { "right right right" }
-  for key in keys.words() { player.tab.press(key) }
+  player.press_all(keys)
   while player.advice() == "Gliding…" {
     expect player.cursor().ends_with(" Plume at height 5.") == player.tallies()[1].starts_with("0 ")
     expect player.forecast() == "This trip earns {earnings}"

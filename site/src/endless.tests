@@ -1,14 +1,12 @@
 // The Endless Valley, as it's played on the page.
 import test_tabs { TestColor, css, wait }
-import ./draw/layout { some_crowded_slope, tie_of }
+import ./draw/sign_helpers { some_crowded_slope, tie_of }
 import ./draw/space { Point, middle_of }
-import ./helpers { Player, canvas, start, start_run }
+import ./helpers { Player, in_the_cloud, start, start_run }
 import ./rules/game { Game }
 import ./rules/move_helpers { at, through_the_plume, under_the_plume }
 
 with test_tabs
-
-const in_the_cloud = "Nothing can be laid in the cloud. It draws back as the chick gets further."
 
 // What's said of the furthest cell that the right arrow gets to.
 fn furthest_cell(player: Player) -> Text {
@@ -63,8 +61,8 @@ test "the cloud is painted white over its own columns, and the mist isn't" {
   player = start_run(1, [])
   white = TestColor { r: 253, g: 251, b: 255, a: 255 }
   for (column, lane) in [(4, 7), (10, 7), (11, 4), (11, 6)] {
-    place = player.locate(middle_of(at(column, lane)).moved(10.0, 15.0))
-    expect (player.tab.color_at(canvas, place.x, place.y) == white) == (column == 11)
+    color = player.color_at(middle_of(at(column, lane)).moved(10.0, 15.0))
+    expect (color == white) == (column == 11)
   }
 }
 
@@ -118,8 +116,7 @@ test "a sign that has left its tile is joined to it by a solid line, which ends 
   tie = tie_of(Game.replay(player.level, moves), slope)
   along = List.filled_by(10, i => tie.pin.toward(tie.from, F64(i) / 12.0))
   for point in along + [tie.pin.moved(-3.0, 0.0), tie.pin.moved(3.0, 0.0)] {
-    place = player.locate(middle_of(slope) + point)
-    color = player.tab.color_at(canvas, place.x, place.y)
+    color = player.color_at(middle_of(slope) + point)
 
     // It's the sign's orange. Where the pin's rim is blended over the line, that rounds down by
     // one.
@@ -128,8 +125,5 @@ test "a sign that has left its tile is joined to it by a solid line, which ends 
 }
 
 fn colors_across(player: Player, middle: Point) -> List<TestColor> {
-  List.filled_by(15, x => {
-    place = player.locate(middle.moved(F64(x - 7), 0.0))
-    player.tab.color_at(canvas, place.x, place.y)
-  })
+  List.filled_by(15, x => player.color_at(middle.moved(F64(x - 7), 0.0)))
 }

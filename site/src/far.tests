@@ -1,19 +1,11 @@
 // The page at the hundredth flag of the Endless Valley.
-import json
 import test_tabs { TestColor, wait }
 import ./draw/space { Point, middle_of }
-import ./helpers { Player, canvas, start_run }
+import ./helpers { start_run }
 import ./rules/flags { RunNumber, flag_of }
-import ./rules/journey { Journey }
 import ./rules/move_helpers { way_to_flag }
-import ./saves { notice }
 
 with test_tabs
-
-fn color_at(player: Player, point: Point) -> TestColor {
-  place = player.locate(point)
-  player.tab.color_at(canvas, place.x, place.y)
-}
 
 test "a reload shows the chick on its flag with the forest in front, and play goes on" {
   set_time_limit(120s)
@@ -25,25 +17,25 @@ test "a reload shows the chick on its flag with the forest in front, and play go
   flag = flag_of(run, 100)
   top = middle_of(flag.cell, height: flag.height)
   head = top.moved(7.0, -33.0)
-  expect color_at(player, head) == TestColor { r: 255, g: 250, b: 240, a: 255 }
-  expect color_at(player, Point(top.x, 298.0)).r < 130
+  expect player.color_at(head) == TestColor { r: 255, g: 250, b: 240, a: 255 }
+  expect player.color_at(Point(top.x, 298.0)).r < 130
   hand = player.hand()
   player.play([way_to_flag(run, 101)[moves.size]])
   expect player.hand() != hand
   player.tab.click("Undo")
-  expect player.hand() == hand and notice(player) == ""
+  expect player.hand() == hand and player.notice() == ""
 }
 
 test "if the second move is refused, the notice counts the rest and the record stays" {
   set_time_limit(120s)
   player = start_run(1, way_to_flag(1, 100))
-  var journey = json.decode<Journey>(player.tab.stored(:unsent, "journey") else "")
+  var journey = player.saved_journey()
   journey.endless.moves[1] = :leap
-  player.tab.store(:unsent, "journey", json.encode(journey))
+  player.store_journey(journey)
   if each(true, false) { player.tab.reload() }
   wait(500ms)
-  expect notice(player).ends_with("so {journey.moves().size - 1} moves were left out.")
+  expect player.notice().ends_with("so {journey.moves().size - 1} moves were left out.")
   expect player.tallies()[2..] == ["Distance 0", "Record 1164, run 1"]
   player.tab.click("Undo")
-  expect notice(player) == "" and player.tallies()[3] == "Record 1164, run 1"
+  expect player.notice() == "" and player.tallies()[3] == "Record 1164, run 1"
 }

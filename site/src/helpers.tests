@@ -1,9 +1,9 @@
-// Steps and questions that the page tests share. A test names a cell by `at`, which is in
-// rules/move_helpers.tests and counts from 1.
+// Steps and questions that the page tests share. The others that are shared are in the files whose
+// names end in _helpers. A test names a cell by `at`, which counts from 1.
 import json
-import test_tabs { BrowserTab, becomes_true, css, open_blank_tab, wait }
+import test_tabs { BrowserTab, TestColor, becomes_true, css, open_blank_tab, wait }
 import ./draw/camera { framing }
-import ./draw/space { Point, middle_of }
+import ./draw/space { Point, half_width, middle_of }
 import ./rules/cell { Cell }
 import ./rules/flags { RunNumber }
 import ./rules/game { Game, Move }
@@ -12,6 +12,9 @@ import ./rules/level { Level }
 
 pub const canvas = css("#valley")
 
+pub const in_the_cloud =
+  "Nothing can be laid in the cloud. It draws back as the chick gets further."
+
 pub data Player { tab: BrowserTab, level: Level, focus: Point = Point {} }
 
 pub fn start(number: ValleyNumber, by_touch: Bool = false) -> Player {
@@ -19,9 +22,10 @@ pub fn start(number: ValleyNumber, by_touch: Bool = false) -> Player {
   if by_touch { tab.add_touch_screen() }
   tab.set_frame_rate(4)
   tab.visit("/")
-  tab.store(:unsent, "journey", "\{\"current\":{number}}")
+  player = Player { tab, level: level_of(number) }
+  player.store_text("\{\"current\":{number}}")
   wait(1s)
-  Player { tab, level: level_of(number) }
+  player
 }
 
 // The Endless Valley, opened from a save in which these moves have been made.
@@ -35,12 +39,31 @@ pub fn start_run(run: RunNumber, moves: [Move], by_touch: Bool = false) -> Playe
 
   distance = game.distance()
   record = if distance > 0 { some(Record { distance, run }) } else { none }
-  journey = Journey { endless: Endless { is_open: true, run, moves, record } }
-  player.tab.store(:unsent, "journey", json.encode(journey))
+  player.store_journey(Journey { endless: Endless { is_open: true, run, moves, record } })
   player.tab.reload()
   wait(1s)
   player
 }
+
+// Writes the save as another tab would. A tab that's asleep doesn't hear of that.
+pub fn Player.store_text(self, text: Str?, is_heard: Bool = true) {
+  @tab.store(:unsent, "journey", text, is_heard: is_heard)
+}
+
+pub fn Player.store_journey(self, journey: Journey, is_heard: Bool = true) {
+  @store_text(json.encode(journey), is_heard: is_heard)
+}
+
+pub fn Player.saved_text(self) -> Text? { @tab.stored(:unsent, "journey") }
+
+pub fn Player.saved_journey(self) -> Journey { json.decode<Journey>(@saved_text() else "") }
+
+// The save that an earlier version of the game kept.
+pub fn Player.store_older_text(self, text: Str?, is_heard: Bool = true) {
+  @tab.store(:local, "journey", text, is_heard: is_heard)
+}
+
+pub fn Player.older_text(self) -> Text? { @tab.stored(:local, "journey") }
 
 // Where a point of the picture is on the canvas, while the view is as it was at the start.
 pub fn Player.locate(self, point: Point) -> Point {
@@ -52,13 +75,29 @@ pub fn Player.locate(self, point: Point) -> Point {
   (point * camera.scale).moved(camera.x, camera.y)
 }
 
+pub fn Player.color_at(self, point: Point) -> TestColor {
+  place = @locate(point)
+  @tab.color_at(canvas, place.x, place.y)
+}
+
 pub fn Player.point_at(self, cell: Cell) {
   place = @locate(middle_of(cell))
   @tab.point_at(canvas, place.x, place.y)
 }
 
-pub fn Player.click(self, cell: Cell) {
-  @point_at(cell)
+// What the mouse finds this far right of the canvas's middle, in columns as they are with no zoom.
+pub fn Player.right_of_middle(self, columns: F64) -> Text {
+  box = @tab.bounding_box(canvas)
+  column = @locate(Point(half_width, 0.0)) - @locate(Point {})
+  @tab.point_at(canvas, box.width / 2.0 + columns * column.x, box.height / 2.0)
+  @cursor()
+}
+
+pub fn Player.click(self, cell: Cell) { @click_at(middle_of(cell)) }
+
+pub fn Player.click_at(self, point: Point) {
+  place = @locate(point)
+  @tab.point_at(canvas, place.x, place.y)
   @tab.pointer_down()
   @tab.pointer_up()
 }
@@ -67,6 +106,11 @@ pub fn Player.tap(self, cell: Cell) {
   place = @locate(middle_of(cell))
   @tab.finger_down(canvas, place.x, place.y)
   @tab.finger_up()
+}
+
+// The keys have spaces between them.
+pub fn Player.press_all(self, keys: Str) {
+  for key in keys.words() { @tab.press(key) }
 }
 
 // The picture takes a frame to fit the new window.
@@ -78,6 +122,10 @@ pub fn Player.resize(self, width: Int, height: Int) {
 // How many meadows, fields, slopes, lakes, cliffs and ledges the cards show.
 pub fn Player.hand(self) -> Text { @tab.texts(css(".tile .count")).join(" ") }
 
+pub fn Player.chosen_card(self) -> Text {
+  @tab.texts(css(".tile[aria-pressed=true] strong")).join("")
+}
+
 pub fn Player.advice(self) -> Text { @tab.texts(css(".advice")).join("") }
 
 pub fn Player.forecast(self) -> Text { @tab.texts(css(".forecast")).join("") }
@@ -86,10 +134,19 @@ pub fn Player.cursor(self) -> Text { @tab.texts(css("#cursor")).join("") }
 
 pub fn Player.tallies(self) -> List<Text> { @tab.texts(css(".tally")) }
 
+// What's showing in the region that a screen reader announces, less the buttons and their shortcut.
+pub fn Player.notice(self) -> Text {
+  shown = @tab.texts(css(".toasts [aria-live], .toasts[aria-live]")).join("")
+  shown.replace(" F8", "").replace(" OK ×", "")
+}
+
 pub fn Player.leap(self) {
   @tab.click("Leap")
-  expect becomes_true(10s, () => @advice() != "Gliding…")
+  @land()
 }
+
+// Waits for the flight to end.
+pub fn Player.land(self) { expect becomes_true(10s, () => @advice() != "Gliding…") }
 
 pub fn Player.play(self, moves: [Move]) {
   for move in moves {

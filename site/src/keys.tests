@@ -1,17 +1,12 @@
-import test_tabs { TestColor, becomes_true, css, wait }
+import test_tabs { TestColor, css, wait }
 import ./draw/space { Point }
 import ./helpers { Player, canvas, start, start_run }
-import ./pointing { right_of_middle }
 import ./rules/move_helpers { at, through_the_plume }
 
 with test_tabs
 
 // A US keyboard's + is on the = key.
 const plus = "shift+="
-
-fn press_all(player: Player, keys: Str) {
-  for key in keys.words() { player.tab.press(key) }
-}
 
 // `press` would hold Shift to type a +, which the number pad doesn't need.
 fn press_pad_plus(player: Player) {
@@ -23,7 +18,7 @@ fn press_pad_plus(player: Player) {
 // size. The next cell in a lane ends three columns away. This leaves the mouse in the middle.
 fn is_zoomed_on(player: Player, column: Int, lane: Int, scale: F64) -> Bool {
   [(3.06, 4), (2.94, 2), (0.0, 0)].all(
-    ((away, columns)) => right_of_middle(player, away * scale)
+    ((away, columns)) => player.right_of_middle(away * scale)
       .starts_with("Column {column + columns}, lane {lane}.")
   )
 }
@@ -75,7 +70,7 @@ test "either +, or two and a −, paints just what = does" {
   reload_still(player)
   player.tab.press(plus)
   expect picture(player) == zoomed
-  press_all(player, "{plus} -")
+  player.press_all("{plus} -")
   expect picture(player) == zoomed
 
   reload_still(player)
@@ -86,7 +81,7 @@ test "either +, or two and a −, paints just what = does" {
 test "+ zooms in on the cursor, and Enter then lays a tile there" {
   set_time_limit(120s)
   player = start(1)
-  press_all(player, "right right right {plus} enter")
+  player.press_all("right right right {plus} enter")
   expect player.cursor().starts_with("Column 4, lane 3. Dark field")
   expect player.advice()
     == "Ready to leap: 5 → 4 → 3 → 5 → 5, with 3 steps of clearance and 1 plume."
@@ -101,7 +96,7 @@ test "+ zooms in during a flight, and the trip ends as it would have" {
   player.tab.press(plus)
   wait(250ms)
   expect is_zoomed_on(player, 1, 4, 1.5) and player.advice() == "Gliding…"
-  expect becomes_true(10s, () => player.advice() != "Gliding…")
+  player.land()
   expect player.tallies()[1..3] == ["1 plume", "Distance 4"] and player.hand() == "2 2 0 1 0 1"
 }
 
@@ -126,16 +121,12 @@ test "a + in the run's number is typed there, and refused" {
   set_time_limit(120s)
   player = start_run(1, [])
   player.tab.click("Run 1")
-  press_all(player, "{plus} 7 enter")
+  player.press_all("{plus} 7 enter")
   expect player.tab.value("Run number") == "+7"
   expect player.tab.texts(css("dialog [role=alert]"))
     == ["A run's number has to be a whole number from 1 to 9999."]
   player.tab.click("Cancel")
   expect is_unzoomed(player)
-}
-
-fn chosen_card(player: Player) -> Text {
-  player.tab.texts(css(".tile[aria-pressed=true] strong")).join("")
 }
 
 // Types the key that the help shows on this cap, and checks that it does what the help says.
@@ -153,10 +144,10 @@ fn try_key(cap: Str) {
     }
     "1" | "6" => for i, card in ["Meadow", "Dark field", "Slope", "Lake", "Cliff", "Ledge"] {
       player.tab.press("{i + 1}")
-      expect chosen_card(player) == card
+      expect player.chosen_card() == card
     }
     "Enter" => {
-      press_all(player, "right right right enter")
+      player.press_all("right right right enter")
       expect player.cursor().starts_with("Column 4, lane 3. Dark field")
     }
     "L" => {
@@ -200,8 +191,8 @@ test "each arrow moves the cursor its own way" {
 
 // All that the page says of the game, and its save.
 fn game_of(player: Player) -> List<Text> {
-  save = player.tab.stored(:unsent, "journey") else panic("the game began from a save")
-  [save, player.hand(), chosen_card(player), player.advice()] + player.tallies()
+  save = player.saved_text() else panic("the game began from a save")
+  [save, player.hand(), player.chosen_card(), player.advice()] + player.tallies()
 }
 
 test "any key that zooms in goes step by step to the limit, and no zoom changes the game" {
@@ -214,7 +205,7 @@ test "any key that zooms in goes step by step to the limit, and no zoom changes 
   }
 
   // The cursor is on a cell where Enter would lay the lake.
-  press_all(player, "right right right right right down")
+  player.press_all("right right right right right down")
   game = game_of(player)
 
   // The picture is never drawn at more than three times its own size.

@@ -1,6 +1,7 @@
 import test_tabs { css, wait }
 import ./helpers { Player, canvas, start, start_run }
 import ./rules/move_helpers { way_to_flag }
+import ./screen_helpers { window_shapes }
 
 with test_tabs
 
@@ -48,15 +49,13 @@ test "the next flag is counted from the perch, and its marker is at whichever ed
 test "in a window of any shape, the marker is over the valley and covers no button" {
   set_time_limit(120s)
   tab = if each(true, false) { start(6).tab } else { start_run(1, way_to_flag(1, 9)).tab }
-  for width in [320, 568, 1000] {
-    for height in [320, 520, 800] {
-      tab.resize(width, height)
-      wait(250ms)
-      for _ in 0..3 { tab.press("=") }
-      (box, valley) = (tab.bounding_box(css(".marker")), tab.bounding_box(canvas))
-      expect box.x >= 0.0 and box.x + box.width <= valley.width
-      expect box.y >= 0.0 and box.y + box.height <= valley.height
-      expect not tab.bounding_boxes(css(".corner > *")).any(other => other.overlaps(box))
-    }
+  for (width, height) in window_shapes {
+    tab.resize(width, height)
+    wait(250ms)
+    for _ in 0..3 { tab.press("=") }
+    (box, valley) = (tab.bounding_box(css(".marker")), tab.bounding_box(canvas))
+    expect box.x >= 0.0 and box.x + box.width <= valley.width
+    expect box.y >= 0.0 and box.y + box.height <= valley.height
+    expect not tab.bounding_boxes(css(".corner > *")).any(other => other.overlaps(box))
   }
 }

@@ -1,32 +1,15 @@
 // The page on small screens, by touch.
-import json
 import test_tabs { BoundingBox, css, wait }
 import ./draw/motion { resting_chick }
 import ./draw/space { Point, half_depth, middle_of }
 import ./helpers { Player, canvas, start, start_run }
 import ./rules/cell { Cell, lane_count }
-import ./rules/game { Game, known_crossing }
+import ./rules/game { known_crossing }
 import ./rules/journey { Journey, ValleyNumber, lesson_of, level_of }
 import ./rules/move_helpers { at, way_to_flag }
+import ./screen_helpers { is_on_screen, screens, upright_screens }
 
 with test_tabs
-
-// The smallest screens, and those on either side of each size at which the layout changes.
-pub const upright_screens = [
-  (320, 553), (375, 553), (552, 553), (560, 561), (360, 640), (320, 769), (390, 800), (704, 705),
-  (705, 706), (704, 769), (768, 1024),
-]
-
-pub const other_screens = [
-  (320, 320), (320, 480), (559, 320), (568, 250), (667, 320), (720, 513), (1280, 800),
-]
-
-pub fn is_on_screen(box: BoundingBox, width: Int, height: Int) -> Bool {
-  box.x >= 0.0
-    and box.y >= 0.0
-    and box.x + box.width <= F64(width)
-    and box.y + box.height <= F64(height)
-}
 
 test "on a small phone, a tap on the first hint's cell lays a dark field" {
   player = start(1, by_touch: true)
@@ -86,11 +69,11 @@ test "on any screen, every button is wholly in view, during a game and at its en
   if each(false, true) {
     var journey = Journey {}
     for move in known_crossing(level_of(1)) { journey.play(move) }
-    player.tab.store(:unsent, "journey", json.encode(journey))
+    player.store_journey(journey)
     expect player.tab.is_visible("Next valley")
   }
 
-  for (width, height) in upright_screens[..] + other_screens {
+  for (width, height) in screens {
     player.resize(width, height)
     for box in player.tab.bounding_boxes(css("button")) { expect is_on_screen(box, width, height) }
   }
@@ -130,7 +113,7 @@ const chick_height = 55.0
 
 fn expect_clear_view(player: Player, journey: Journey) {
   game = journey.game()
-  player.tab.store(:unsent, "journey", json.encode(journey))
+  player.store_journey(journey)
 
   // A chick that's across hovers up and down.
   feet = List.filled_by(20, i => resting_chick(game, false, F64(i) / 4.0).place.y).min() else 0.0
@@ -176,5 +159,5 @@ test "on an upright screen, the heading is clear of the chick and the lanes in a
   // Run 3's second flag is as tall and as far back as any, and run 9999 has the longest figures.
   (run, flag) = each((1, 0), (3, 2), (9999, 100))
   player = start_run(run, way_to_flag(run, flag), by_touch: true)
-  expect_clear_view(player, json.decode<Journey>(player.tab.stored(:unsent, "journey") else ""))
+  expect_clear_view(player, player.saved_journey())
 }

@@ -1,19 +1,19 @@
 import test_tabs { css, wait }
 import ./draw/space { middle_of }
-import ./helpers { Player, canvas, start }
+import ./helpers { canvas, start }
 import ./rules/move_helpers { at, over_the_lake }
 
 with test_tabs
 
 test "a trip can be made by the keyboard alone" {
   player = start(1)
-  for key in ["right", "right", "right", "1", "2", "6"] { player.tab.press(key) }
+  player.press_all("right right right 1 2 6")
   expect player.tab.texts(css("#cursor"))
     == ["Column 4, lane 3. Mist. Out of reach. Plume at height 5."]
-  for key in ["l", "enter"] { player.tab.press(key) }
+  player.press_all("l enter")
   expect player.tab.texts(css("#cursor"))
     == ["Column 4, lane 3. Dark field, +2. Reached at height 5 on the route. Plume at height 5."]
-  for key in ["l", "l", "ctrl+z", "h", "enter"] { player.tab.press(key) }
+  player.press_all("l l ctrl+z h enter")
   wait(4s)
   expect player.tallies() == ["3 feathers · leap +1", "1 of 3 plumes"]
   player.tab.press("ctrl+z")
@@ -37,10 +37,7 @@ test "a cliff is picked up by a click on its face" {
   player.tab.click("Cliff")
   player.click(at(3, 4))
   expect player.hand() == "3 3 1 2 0 2"
-  face = player.locate(middle_of(at(3, 4), height: 3))
-  player.tab.point_at(canvas, face.x, face.y)
-  player.tab.pointer_down()
-  player.tab.pointer_up()
+  player.click_at(middle_of(at(3, 4), height: 3))
   expect player.hand() == "3 3 1 2 1 2"
 }
 
@@ -92,21 +89,19 @@ test "a pinch zooms in and lays nothing, and a tap then finds the cell where it 
   expect player.hand() == "1 1 0 0 0 0"
 
   // Everything is now twice as far from the middle, so (4, 3) is where (3, 2) was.
-  place = player.locate(middle_of(at(3, 2)))
-  player.tab.finger_down(canvas, place.x, place.y)
-  player.tab.finger_up()
+  player.tap(at(3, 2))
   expect player.advice().ends_with("with 3 steps of clearance and 1 plume.")
 }
 
 test "H and then Enter lays the hinted tile" {
   player = start(1)
-  for key in ["h", "enter"] { player.tab.press(key) }
+  player.press_all("h enter")
   expect player.advice().ends_with("with 3 steps of clearance and 1 plume.")
 }
 
 test "asking for the same hint again goes back to its cell" {
   player = start(1)
-  for key in ["h", "down", "h"] { player.tab.press(key) }
+  player.press_all("h down h")
   expect player.cursor().starts_with("Column 4, lane 3.")
 }
 
@@ -116,7 +111,7 @@ test "wherever the focus and the cursor were, Enter follows a hint" {
   player.tab.click("Lake")
   player.click(at(4, 3))
   for focused in [canvas, "Undo", "Meadow", "Start again", "Hint"] {
-    for key in ["h", "down"] { player.tab.press(key) }
+    player.press_all("h down")
     player.tab.press_in(focused, if focused == "Hint" { "enter" } else { "h" })
     player.tab.press("enter")
     expect player.cursor().starts_with("Column 5, lane 4. Lake")
@@ -151,38 +146,27 @@ test "whatever changes under a mouse that's still, the cursor is where a nudge w
   expect shown == player.cursor() and not shown.starts_with("Column 3, lane 4.")
 }
 
-// What the mouse finds this far right of the canvas's middle, in columns as they are with no zoom.
-pub fn right_of_middle(player: Player, columns: F64) -> Text {
-  box = player.tab.bounding_box(canvas)
-  column = player.locate(middle_of(at(2, 1))) - player.locate(Point {})
-  player.tab.point_at(canvas, box.width / 2.0 + columns * column.x, box.height / 2.0)
-  player.cursor()
-}
-
 test "the keyboard zooms in on the chick" {
   player = start(1)
   player.tab.press("=")
-  expect right_of_middle(player, 6.0).starts_with("Column 5, lane 4.")
+  expect player.right_of_middle(6.0).starts_with("Column 5, lane 4.")
 }
 
 test "at any zoom, the arrows and a hint keep that zoom, and bring their cell to the middle" {
   set_time_limit(120s)
   player = start(1)
   (zooming, scale) = each(("=", 1.5), ("= =", 2.25), ("= - -", 1.0 / 1.5))
-  for key in zooming.words() { player.tab.press(key) }
+  player.press_all(zooming)
   for _ in 0..2 { player.tab.press("right") }
-  expect right_of_middle(player, 4.0 * scale).starts_with("Column 7, lane 4.")
+  expect player.right_of_middle(4.0 * scale).starts_with("Column 7, lane 4.")
   player.tab.press("h")
-  expect right_of_middle(player, 4.0 * scale).starts_with("Column 8, lane 3.")
+  expect player.right_of_middle(4.0 * scale).starts_with("Column 8, lane 3.")
 }
 
 test "a ledge is picked up by a click on the back of its top" {
   player = start(7)
   player.tab.click("Ledge")
   player.click(at(3, 6))
-  top = player.locate(middle_of(at(3, 6), height: 2).moved(0.0, -9.0))
-  player.tab.point_at(canvas, top.x, top.y)
-  player.tab.pointer_down()
-  player.tab.pointer_up()
+  player.click_at(middle_of(at(3, 6), height: 2).moved(0.0, -9.0))
   expect player.hand() == "3 3 1 2 1 2"
 }

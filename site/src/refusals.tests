@@ -1,13 +1,12 @@
 // Where a refusal's reason is shown.
 import test_tabs { css, wait }
-import ./helpers { Player, canvas, start, start_run }
-import ./phones { is_on_screen, other_screens, upright_screens }
+import ./helpers { Player, canvas, in_the_cloud, start, start_run }
 import ./rules/move_helpers { at }
+import ./screen_helpers { is_on_screen, screens }
 
 with test_tabs
 
 const rooted = "You can only pick up tiles that you've laid since the last leap."
-const in_the_cloud = "Nothing can be laid in the cloud. It draws back as the chick gets further."
 
 fn expect_in_view(player: Player, reason: Str, width: Int, height: Int) {
   toast = css(".toast", showing: reason)
@@ -37,17 +36,17 @@ test "on any screen, the newest reason is in view, whatever other messages are u
   // These two saves give a notice that's as long as any.
   has_notice = each(false, true)
   if has_notice {
-    player.tab.store(:local, "journey", `{"endless":{"is_open":true,"moves":["leap","leap"]}}`)
-    player.tab.store(:unsent, "journey", "[")
+    player.store_older_text(`{"endless":{"is_open":true,"moves":["leap","leap"]}}`)
+    player.store_text("[")
     player.tab.reload()
     wait(500ms)
   }
 
   player.tab.focus(canvas)
-  for key in ["right", "left", "enter", "enter", "enter"] { player.tab.press(key) }
+  player.press_all("right left enter enter enter")
   for _ in 0..10 { player.tab.press("right") }
   player.tab.press("enter")
-  for (width, height) in upright_screens[..] + other_screens {
+  for (width, height) in screens {
     player.tab.resize(width, height)
     expect_in_view(player, in_the_cloud, width, height)
     expect player.tab.is_visible("OK") == has_notice

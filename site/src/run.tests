@@ -4,6 +4,7 @@ import ./draw/space { Point }
 import ./helpers { Player, canvas, start_run }
 import ./rules/journey { Journey }
 import ./rules/move_helpers { through_the_plume, way_to_flag }
+import ./screen_helpers { window_shapes }
 
 with test_tabs
 
@@ -41,21 +42,21 @@ test "the distance and the record change on landing, and only the distance goes 
 
 test "a number that's refused, declined or the present one leaves the game as it was" {
   set_time_limit(120s)
-  tab = start_run(1, way_to_flag(1, 1)).tab
-  save = tab.stored(:unsent, "journey")
+  player = start_run(1, way_to_flag(1, 1))
+  save = player.saved_text()
   for entry in ["0", "10000", "2.5", "abc", ""] {
-    enter_run(tab, entry)
-    expect tab.texts(css("dialog [role=alert]"))
+    enter_run(player.tab, entry)
+    expect player.tab.texts(css("dialog [role=alert]"))
       == ["A run's number has to be a whole number from 1 to 9999."]
-    tab.click("Cancel")
+    player.tab.click("Cancel")
   }
 
-  enter_run(tab, "9999")
-  expect tab.is_visible("Leave run 1 for run 9999?")
-  tab.click("Cancel")
-  expect tab.is_focused("Run 1")
-  enter_run(tab, "1")
-  expect tab.count(css("dialog")) == 0 and tab.stored(:unsent, "journey") == save
+  enter_run(player.tab, "9999")
+  expect player.tab.is_visible("Leave run 1 for run 9999?")
+  player.tab.click("Cancel")
+  expect player.tab.is_focused("Run 1")
+  enter_run(player.tab, "1")
+  expect player.tab.count(css("dialog")) == 0 and player.saved_text() == save
 }
 
 test "another run keeps the record, is saved, and keeps its number when it's started again" {
@@ -86,15 +87,15 @@ test "another run keeps the record, is saved, and keeps its number when it's sta
 
 test "a yes clears nothing if another tab has gone on to a different run" {
   set_time_limit(120s)
-  tab = start_run(1, through_the_plume).tab
-  if each(true, false) { tab.click("Start again") } else { enter_run(tab, "3") }
+  player = start_run(1, through_the_plume)
+  if each(true, false) { player.tab.click("Start again") } else { enter_run(player.tab, "3") }
   var elsewhere = Journey {}
   elsewhere.open(:endless)
   elsewhere.start_run(2)
   for move in way_to_flag(2, 2) { elsewhere.play(move) }
-  tab.store(:unsent, "journey", json.encode(elsewhere), is_heard: each(true, false))
-  tab.click("Clear it")
-  expect tab.stored(:unsent, "journey") == json.encode(elsewhere) and tab.is_visible("Distance 9")
+  player.store_journey(elsewhere, is_heard: each(true, false))
+  player.tab.click("Clear it")
+  expect player.saved_text() == json.encode(elsewhere) and player.tab.is_visible("Distance 9")
 }
 
 test "two tabs share a run, and an undo in one during the other's flight keeps the record" {
@@ -110,15 +111,13 @@ test "two tabs share a run, and an undo in one during the other's flight keeps t
 test "in a window of any shape, the figures and the buttons are in view and apart" {
   set_time_limit(120s)
   tab = start_run(9999, way_to_flag(9999, 12)).tab
-  for width in [320, 568, 720, 1000] {
-    for height in [320, 500, 520, 800] {
-      tab.resize(width, height)
-      boxes = tab.bounding_boxes(css(".corner > *"))
-      for box in boxes {
-        expect box.x >= 0.0 and box.x + box.width <= F64(width)
-        expect box.y + box.height <= tab.bounding_box(canvas).height
-        expect boxes.count(other => other.overlaps(box)) == 1
-      }
+  for (width, height) in window_shapes {
+    tab.resize(width, height)
+    boxes = tab.bounding_boxes(css(".corner > *"))
+    for box in boxes {
+      expect box.x >= 0.0 and box.x + box.width <= F64(width)
+      expect box.y + box.height <= tab.bounding_box(canvas).height
+      expect boxes.count(other => other.overlaps(box)) == 1
     }
   }
 }

@@ -6,6 +6,7 @@ import ./rules/cell { Cell }
 import ./rules/game { Move }
 import ./rules/journey { Endless, Journey, ValleyNumber, Visit, level_of }
 import ./rules/move_helpers { at, lay }
+import ./screen_helpers { window_shapes }
 
 with test_tabs
 
@@ -35,38 +36,32 @@ fn broken_save() -> Text { sound_save().first_bytes(sound_save().size - 1) }
 
 fn start_with(save: Str?, older: Str? = none) -> Player {
   player = start(1)
-  player.tab.store(:unsent, "journey", save)
-  player.tab.store(:local, "journey", older)
+  player.store_text(save)
+  player.store_older_text(older)
   player.tab.reload()
   wait(500ms)
   player
-}
-
-// What's showing in the region that a screen reader announces, less the buttons and their shortcut.
-pub fn notice(player: Player) -> Text {
-  shown = player.tab.texts(css(".toasts [aria-live], .toasts[aria-live]")).join("")
-  shown.replace(" F8", "").replace(" OK ×", "")
 }
 
 test "a save that can't be read gives a new game, and says so until a tile is laid" {
   set_time_limit(120s)
   player = start_with(broken_save())
   expect player.tab.texts(css("h2")) == ["1. First Leap"] and player.hand() == "1 1 0 0 0 0"
-  expect notice(player) == new_game
+  expect player.notice() == new_game
   player.tab.set_frame_rate(1)
   wait(1m)
-  expect notice(player) == new_game
+  expect player.notice() == new_game
   player.click(at(4, 3))
-  expect notice(player) == "" and player.tab.stored(:unsent, "journey.unread") == broken_save()
+  expect player.notice() == "" and player.tab.stored(:unsent, "journey.unread") == broken_save()
   player.tab.reload()
-  expect notice(player) == "" and player.hand() == "1 0 0 0 0 0"
+  expect player.notice() == "" and player.hand() == "1 0 0 0 0 0"
 }
 
 test "a valley that's cut short says by how many moves, and keeps its best crossing" {
   player = start_with(save_of(refused_third))
-  expect player.tallies()[0] == "3 feathers · leap +1" and notice(player) == two_left_out
+  expect player.tallies()[0] == "3 feathers · leap +1" and player.notice() == two_left_out
   player.tab.reload()
-  expect notice(player) == two_left_out
+  expect player.notice() == two_left_out
   player.tab.click("Choose a valley")
   expect player.tab.name_of(css(".atlas .plumes")) == "Crossed with 3 plumes"
 }
@@ -93,19 +88,19 @@ test "however a save is damaged, and whichever version wrote it, the player is t
   set_time_limit(120s)
   damaged = some_damaged_save()
   player = if each(true, false) { start_with(damaged) } else { start_with(none, older: damaged) }
-  expect notice(player) != ""
+  expect player.notice() != ""
 }
 
 test "a tab that hasn't heard of the damage tells the player, and doesn't write over it" {
   set_time_limit(120s)
   damaged = some_damaged_save()
   player = start_with(sound_save())
-  player.tab.store(:unsent, "journey", damaged, is_heard: false)
+  player.store_text(damaged, is_heard: false)
   for button in each("Undo", "Choose a valley, First Leap").split_text(", ") {
     player.tab.click(button)
   }
 
-  expect notice(player) != "" and player.tab.stored(:unsent, "journey") == damaged
+  expect player.notice() != "" and player.saved_text() == damaged
 }
 
 test "the notice says what's played in place of a save that can't be read" {
@@ -122,24 +117,24 @@ test "the notice says what's played in place of a save that can't be read" {
 
   (save, older, expected, feathers) = cases[each(0..cases.size)]
   player = start_with(save, older: older)
-  expect notice(player) == expected and player.tallies()[0] == "{feathers} feathers · leap +1"
+  expect player.notice() == expected and player.tallies()[0] == "{feathers} feathers · leap +1"
   for button in ["Choose a valley", "First Leap"] { player.tab.click(button) }
-  expect notice(player) == expected
+  expect player.notice() == expected
   for button in ["Choose a valley", "Cool Water"] { player.tab.click(button) }
-  expect notice(player) == "" and player.tab.stored(:local, "journey") == older
+  expect player.notice() == "" and player.older_text() == older
   aside = if expected == the_rest { "journey.replaced" } else { "journey.unread" }
   expect player.tab.stored(:unsent, aside) == save
 }
 
 test "a tab goes on from its own copy of a save that's damaged while it's open" {
   player = start_with(sound_save())
-  player.tab.store(:unsent, "journey", broken_save())
-  expect notice(player)
+  player.store_text(broken_save())
+  expect player.notice()
     == "Your save couldn't be read, so this is the game as this tab last had it."
   other = Player { ..player, tab: open_tab("/") }
-  expect notice(other) == new_game
+  expect other.notice() == new_game
   player.tab.click("Undo")
-  expect notice(player) == "" and notice(other) == "" and other.hand() == "1 0 0 0 0 0"
+  expect player.notice() == "" and other.notice() == "" and other.hand() == "1 0 0 0 0 0"
 }
 
 test "a first visit and a sound save get no notice, whichever version wrote it" {
@@ -148,14 +143,14 @@ test "a first visit and a sound save get no notice, whichever version wrote it" 
     (none, none), (sound_save(), none), (none, sound_save()), (sound_save(), broken_save()),
   ]
   (save, older) = cases[each(0..cases.size)]
-  expect notice(start_with(save, older: older)) == ""
+  expect start_with(save, older: older).notice() == ""
 }
 
 test "a valley that's cut short keeps its moves, and has no notice until it's opened" {
   player = Player { ..start_with(save_of(refused_third, current: 2)), level: level_of(2) }
-  expect notice(player) == ""
+  expect player.notice() == ""
   player.click(at(4, 3))
-  saved = json.decode<Journey>(player.tab.stored(:unsent, "journey") else "")
+  saved = player.saved_journey()
   expect saved.moves().size == 1 and saved.visits[1].moves == refused_third
   for (name, expected) in [
     ("First Leap", two_left_out),
@@ -163,7 +158,7 @@ test "a valley that's cut short keeps its moves, and has no notice until it's op
     ("First Leap", two_left_out),
   ] {
     for button in ["Choose a valley", name] { player.tab.click(button) }
-    expect notice(player) == expected
+    expect player.notice() == expected
   }
 }
 
@@ -175,15 +170,15 @@ test "a notice and its save outlast whatever doesn't change the game, until it's
 
   // Each of these is refused, with a toast of its own.
   for cell in [at(1, 4), at(2, 3), at(3, 2), at(3, 4)] { player.click(cell) }
-  for key in ["h", "l", "1"] { player.tab.press(key) }
+  player.press_all("h l 1")
   player.tab.hide()
   player.tab.show()
   wait(4s)
-  expect notice(player) == expected
+  expect player.notice() == expected
   player.tab.click(button)
   player.tab.hide()
   player.tab.show()
-  expect notice(player) == "" and player.tab.stored(:unsent, "journey") == save
+  expect player.notice() == "" and player.saved_text() == save
 }
 
 test "a move, an undo or starting again ends the notice, and only they overwrite the moves" {
@@ -196,34 +191,32 @@ test "a move, an undo or starting again ends the notice, and only they overwrite
     else => for button in ["Start again", "Clear it"] { player.tab.click(button) }
   }
 
-  expect notice(player) == "" and player.tab.stored(:unsent, "journey") == save_of(kept)
+  expect player.notice() == "" and player.saved_text() == save_of(kept)
 }
 
 test "a valley whose first move is refused can be started again" {
   player = start_with(save_of([:leap]))
-  expect notice(player).ends_with("so 1 move was left out.")
+  expect player.notice().ends_with("so 1 move was left out.")
   for button in ["Start again", "Clear it"] { player.tab.click(button) }
-  expect notice(player) == "" and player.tab.stored(:unsent, "journey") == save_of([])
+  expect player.notice() == "" and player.saved_text() == save_of([])
 }
 
 test "a move ends the notice even if it can't be saved" {
   player = start_with(broken_save())
   player.tab.set_storage_full(true)
   player.click(at(4, 3))
-  expect notice(player) == "" and player.hand() == "1 0 0 0 0 0"
+  expect player.notice() == "" and player.hand() == "1 0 0 0 0 0"
 }
 
 test "in a window of any shape, the longest notice is in view and covers no control" {
   set_time_limit(120s)
   tab = start_with(broken_save(), older: save_of(refused_third)).tab
-  for width in [320, 568, 720, 1000] {
-    for height in [320, 500, 520, 800] {
-      tab.resize(width, height)
-      box = tab.bounding_box(css(".toasts [data-kind]"))
-      expect box.x >= 0.0 and box.y >= 0.0 and box.x + box.width <= F64(width)
-      for control in tab.bounding_boxes(css(".corner button, .dock button")) {
-        expect not box.overlaps(control)
-      }
+  for (width, height) in window_shapes {
+    tab.resize(width, height)
+    box = tab.bounding_box(css(".toasts [data-kind]"))
+    expect box.x >= 0.0 and box.y >= 0.0 and box.x + box.width <= F64(width)
+    for control in tab.bounding_boxes(css(".corner button, .dock button")) {
+      expect not box.overlaps(control)
     }
   }
 }
@@ -234,12 +227,12 @@ test "a run's move in the last column that a number can name is left out, like a
     `{"endless":{"is_open":true,"moves":[{"lay":["meadow",{"column":9223372036854775807,"lane":2}]}]}}`
   )
 
-  expect notice(player)
+  expect player.notice()
     == "This valley's save has a move that the rules refuse, so 1 move was left out."
   expect player.tab.is_visible("Run 1") and player.tab.is_visible("Distance 0")
   expect player.hand() == "2 1 0 1 0 0"
   for button in ["Choose a valley", "First Leap"] { player.tab.click(button) }
-  expect player.tab.texts(css("h2")) == ["1. First Leap"] and notice(player) == ""
+  expect player.tab.texts(css("h2")) == ["1. First Leap"] and player.notice() == ""
 }
 
 test "whatever numbers a saved move holds, a run or a valley opens just before that move" {
@@ -262,9 +255,9 @@ test "whatever numbers a saved move holds, a run or a valley opens just before t
     "9223372036854775807", "-9223372036854775808", "9007199254740993", "9223372036854775808",
     "-1e400", "2.5",
   ] {
-    player.tab.store(:unsent, "journey", json.encode(journey).replace("777", number))
+    player.store_text(json.encode(journey).replace("777", number))
     player.tab.reload()
-    expect notice(player) == two_left_out
+    expect player.notice() == two_left_out
     expect player.hand() == if is_run { "2 0 0 1 0 0" } else { "1 0 0 0 0 0" }
   }
 }

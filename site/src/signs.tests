@@ -1,40 +1,11 @@
-// Reads back the words that the page paints. stage.tests checks where they're painted.
-import browser
+// The words that the page paints. stage.tests checks where they're painted.
 import test_tabs { wait }
 import ./draw/pen { Lettering }
 import ./helpers { start }
+import ./lettering_helpers { BlankLettering, next_signs }
 import ./rules/move_helpers { at, over_the_lake }
 
-pub data BlankLettering {}
-
-pub BlankLettering is Lettering {
-  fn write(self, _context: CanvasRenderingContext2D, _words: Str, _x: F64, _y: F64) {}
-}
-
 with test_tabs, Lettering = BlankLettering {}
-
-// The signs a moment later: the valley's own tiles from back to front, then those that were laid,
-// and then the plumes, which end a frame. A white number is painted to one side of its sign, and is
-// given in (). The route's tag is painted above that, and is given in [].
-pub fn next_signs() -> Text {
-  first = Lettering.write.calls.size
-  wait(250ms)
-  var signs = List<Text>()
-  for call in Lettering.write.calls[first..] {
-    words = call.args.words
-    if call.args.x > 0.0 {
-      signs[signs.size - 1] += if call.args.y < 0.0 { " [{words}]" } else { " ({words})" }
-      continue
-    }
-
-    if signs.last() is some(last) and is_plume(last) and not is_plume(words) { signs.clear() }
-    signs.push(words)
-  }
-
-  signs.join(", ")
-}
-
-fn is_plume(sign: Str) -> Bool { sign[0].is_digit() }
 
 // The signs that have heights, each time that they change in this many frames.
 fn heights_over(frames: Int) -> List<Text> {

@@ -1,7 +1,7 @@
 import test_tabs { TestColor, wait }
 import ./draw/camera { cell_at }
 import ./draw/space { middle_of }
-import ./helpers { Player, canvas, start }
+import ./helpers { Player, start }
 import ./rules/game { Game }
 import ./rules/journey { level_of }
 import ./rules/move_helpers { at }
@@ -16,29 +16,24 @@ fn start_still() -> Player {
   player
 }
 
-fn color_now(player: Player, point: Point) -> TestColor {
-  place = player.locate(point)
-  player.tab.color_at(canvas, place.x, place.y)
-}
-
 // The color at a point of the picture, once the pointer has left and everything has settled.
-fn color_at(player: Player, point: Point) -> TestColor {
+fn settled_color(player: Player, point: Point) -> TestColor {
   player.tab.hover("Hint")
   wait(1500ms)
-  color_now(player, point)
+  player.color_at(point)
 }
 
 test "the canopy is painted over a meadow only while the chick can reach it" {
   set_time_limit(60s)
   player = start_still()
   meadow = middle_of(at(6, 1)).moved(-20.0, -4.0)
-  bare = color_at(player, meadow)
+  bare = settled_color(player, meadow)
   player.click(at(5, 2))
-  expect color_at(player, meadow) == bare
+  expect settled_color(player, meadow) == bare
   player.click(at(4, 1))
-  expect color_at(player, meadow).r > bare.r + 10
+  expect settled_color(player, meadow).r > bare.r + 10
   player.tab.click("Undo")
-  expect color_at(player, meadow) == bare
+  expect settled_color(player, meadow) == bare
 }
 
 test "the canopy's roof is painted up to the chick's height, and no higher" {
@@ -50,10 +45,10 @@ test "the canopy's roof is painted up to the chick's height, and no higher" {
   (under, over) = (back_corner.raised(2.5).moved(4.0, 0.0), back_corner.raised(3.5).moved(4.0, 0.0))
   player.tab.click("Meadow")
   player.click(at(5, 2))
-  (bare_under, bare_over) = (color_at(player, under), color_now(player, over))
+  (bare_under, bare_over) = (settled_color(player, under), player.color_at(over))
   player.click(at(4, 1))
-  expect color_at(player, under).r > bare_under.r + 10
-  expect color_now(player, over) == bare_over
+  expect settled_color(player, under).r > bare_under.r + 10
+  expect player.color_at(over) == bare_over
 }
 
 test "in flight, the canopy is no longer painted over ground that the chick has passed" {
@@ -61,13 +56,13 @@ test "in flight, the canopy is no longer painted over ground that the chick has 
   player = start_still()
   meadow = middle_of(at(3, 6)).moved(20.0, -4.0)
   player.click(at(4, 3))
-  covered = color_at(player, meadow)
+  covered = settled_color(player, meadow)
   player.tab.click("Leap")
   wait(1500ms)
-  passed = color_now(player, meadow)
+  passed = player.color_at(meadow)
   expect player.advice() == "Gliding…" and covered.r > passed.r + 10
   wait(2s)
-  expect player.advice() != "Gliding…" and color_now(player, meadow) == passed
+  expect player.advice() != "Gliding…" and player.color_at(meadow) == passed
 }
 
 test "the route is painted over the tiles that it crosses, at its height" {
@@ -76,10 +71,10 @@ test "the route is painted over the tiles that it crosses, at its height" {
   red = TestColor { r: 214, g: 69, b: 93, a: 255 }
   white = TestColor { r: 255, g: 255, b: 255, a: 255 }
   player.click(at(4, 5))
-  expect color_at(player, middle_of(at(4, 5))) == red
-  expect color_at(player, middle_of(at(3, 2))) != red
-  expect color_at(player, middle_of(at(5, 4)).raised(5.0)) == white
-  expect color_at(player, middle_of(at(5, 4)).raised(4.0)) != white
+  expect settled_color(player, middle_of(at(4, 5))) == red
+  expect settled_color(player, middle_of(at(3, 2))) != red
+  expect settled_color(player, middle_of(at(5, 4)).raised(5.0)) == white
+  expect settled_color(player, middle_of(at(5, 4)).raised(4.0)) != white
 }
 
 test "a tag is tied to the red line, and a plume's sign makes room for it" {
@@ -88,12 +83,12 @@ test "a tag is tied to the red line, and a plume's sign makes room for it" {
   red = TestColor { r: 214, g: 69, b: 93, a: 255 }
   gold = TestColor { r: 255, g: 201, b: 51, a: 255 }
   top_of_sign = middle_of(at(4, 3)).moved(0.0, -13.5)
-  expect color_at(player, top_of_sign) == gold
+  expect settled_color(player, top_of_sign) == gold
   player.click(at(4, 3))
-  expect color_at(player, top_of_sign) == red
-  expect color_now(player, top_of_sign.moved(-21.0, 0.0)) == gold
+  expect settled_color(player, top_of_sign) == red
+  expect player.color_at(top_of_sign.moved(-21.0, 0.0)) == gold
   expect every steps in 1..=4 {
-    color_now(player, middle_of(at(5, 4)).raised(F64(steps))) == red
+    player.color_at(middle_of(at(5, 4)).raised(F64(steps))) == red
   }
 }
 
@@ -101,19 +96,19 @@ test "while a tile is being tried, the route that it would make is painted faint
   set_time_limit(60s)
   player = start_still()
   thread = middle_of(at(5, 4)).raised(4.0)
-  bare = color_at(player, thread)
+  bare = settled_color(player, thread)
   player.point_at(at(4, 3))
   wait(250ms)
-  tried = color_now(player, thread)
+  tried = player.color_at(thread)
   player.click(at(4, 3))
-  expect color_at(player, thread).g + 20 < tried.g < bare.g - 20
+  expect settled_color(player, thread).g + 20 < tried.g < bare.g - 20
 }
 
 test "a tile's sign has a height beside it only if the chick can get there" {
   set_time_limit(60s)
   player = start_still()
   for (column, lane, is_reached) in [(2, 3, true), (3, 2, true), (2, 7, false)] {
-    color = color_at(player, middle_of(at(column, lane)).moved(12.0, 4.0))
+    color = settled_color(player, middle_of(at(column, lane)).moved(12.0, 4.0))
     expect (color.b > 230) == is_reached
   }
 }
@@ -123,10 +118,10 @@ test "a tile that's laid gets a sign with writing on it, on its own cell" {
   player = start_still()
   orange = TestColor { r: 201, g: 80, b: 28, a: 255 }
   sign = middle_of(at(6, 5)).moved(0.0, 10.0)
-  expect color_at(player, sign.moved(0.0, 6.5)) != orange
+  expect settled_color(player, sign.moved(0.0, 6.5)) != orange
   player.click(at(6, 5))
-  expect color_at(player, sign.moved(0.0, 6.5)) == orange
-  expect any x in -6..=6 { color_now(player, sign.moved(F64(x), 0.0)).b > 150 }
+  expect settled_color(player, sign.moved(0.0, 6.5)) == orange
+  expect any x in -6..=6 { player.color_at(sign.moved(F64(x), 0.0)).b > 150 }
 }
 
 test "a tile is painted where it's laid, and a rock is as tall as its sign says" {
@@ -136,12 +131,12 @@ test "a tile is painted where it's laid, and a rock is as tall as its sign says"
   snow = TestColor { r: 244, g: 243, b: 251, a: 255 }
   turf = TestColor { r: 181, g: 207, b: 124, a: 255 }
   corner = middle_of(at(6, 5)).moved(51.0, 0.0)
-  expect color_at(player, corner) != earth
+  expect settled_color(player, corner) != earth
   player.click(at(6, 5))
-  expect color_at(player, corner) == earth
+  expect settled_color(player, corner) == earth
   for (column, lane, height, top) in [(8, 1, 6.0, snow), (5, 4, 3.0, turf)] {
     for depth in [-7.0, 7.0] {
-      expect color_now(player, middle_of(at(column, lane)).raised(height).moved(0.0, depth)) == top
+      expect player.color_at(middle_of(at(column, lane)).raised(height).moved(0.0, depth)) == top
     }
   }
 }
@@ -161,25 +156,25 @@ test "a plume is painted at its height until the chick catches it" {
 
 fn shows_plume(player: Player, middle: Point) -> Bool {
   gold = TestColor { r: 255, g: 201, b: 51, a: 255 }
-  any x in -4..=4 { color_now(player, middle.moved(F64(x), 0.0)) == gold }
+  any x in -4..=4 { player.color_at(middle.moved(F64(x), 0.0)) == gold }
 }
 
 test "a hint marks its own cell, and the mist is lit where the held tile would help" {
   set_time_limit(60s)
   player = start_still()
-  expect color_at(player, middle_of(at(4, 7))).r > color_now(player, middle_of(at(6, 7))).r + 10
+  expect settled_color(player, middle_of(at(4, 7))).r > player.color_at(middle_of(at(6, 7))).r + 10
   red = TestColor { r: 214, g: 69, b: 93, a: 255 }
   rim = middle_of(at(4, 3)).moved(50.0, 0.0)
-  expect color_now(player, rim) != red
+  expect player.color_at(rim) != red
   player.tab.click("Hint")
-  expect color_at(player, rim) == red
+  expect settled_color(player, rim) == red
 }
 
 // Whether there's fur just above this point, as there is when the chick's feet are at it. It tilts
 // as it flies, so this looks in three places.
 fn shows_chick(player: Player, feet: Point) -> Bool {
   fur = TestColor { r: 217, g: 145, b: 63, a: 255 }
-  [-12.0, -9.0, -6.0].any(x => color_now(player, feet.moved(x, -12.0)) == fur)
+  [-12.0, -9.0, -6.0].any(x => player.color_at(feet.moved(x, -12.0)) == fur)
 }
 
 test "the chick is painted on its nest, then at each spot of its route, and then on the ledge" {
@@ -212,11 +207,7 @@ test "the chick is painted on its nest, then at each spot of its route, and then
 
 test "a damaged save gives a new game" {
   player = start(3)
-  player.tab.store(
-    :unsent,
-    "journey",
-    each(`{"current":0}`, "[", `{"visits":[[1,{"moves":["leap"]}]]}`),
-  )
+  player.store_text(each(`{"current":0}`, "[", `{"visits":[[1,{"moves":["leap"]}]]}`))
   player.tab.reload()
   expect player.hand() == "1 1 0 0 0 0"
 }
@@ -244,13 +235,13 @@ test "a loose tile takes a click wherever it's painted, and nowhere that it isn'
   points = List
     .filled_by(80, i => middle_of(at(19, 6)).moved(F64(i % 10 * 9 - 40), F64(-9 - i / 10 * 10)))
     .filter(point => cell_at(bare, point) != cell)
-  _ = color_at(player, points[0])
-  before = points.map(point => color_now(player, point))
+  _ = settled_color(player, points[0])
+  before = points.map(point => player.color_at(point))
   player.play(laid.moves)
-  _ = color_at(player, points[0])
+  _ = settled_color(player, points[0])
   var painted = 0
   for i, point in points {
-    color = color_now(player, point)
+    color = player.color_at(point)
     if color == before[i] { expect cell_at(laid, point) == cell_at(bare, point) }
     if paints.contains("{color.r.hex(2)}{color.g.hex(2)}{color.b.hex(2)}") {
       expect cell_at(laid, point) == cell

@@ -6,6 +6,7 @@ import ../rules/level { Level }
 import ../rules/move_helpers { at, way_to_flag }
 import ../rules/preview { heights_to_show }
 import ../rules/valley { Kind, Tile }
+import ./sign_helpers { signs_in, some_crowded_slope, tie_of }
 
 // The tile that's painted at a point of the picture. This asks where the rocks are really painted,
 // and doesn't use the layout's own guess.
@@ -52,16 +53,6 @@ fn expect_owned_signs(valley: Valley, heights: Map<Cell, Heights>, signs: Map<Ce
       }
     }
   }
-}
-
-fn signs_in(game: Game) -> Map<Cell, MovedSign> {
-  ahead = cells_within(game.column_count(), from_column: game.perch.column + 1)
-  heights = heights_to_show(game.canopy(), game.route())
-  moved_signs(game.valley, game.perch, ahead, heights, game.valley.plumes)
-}
-
-pub fn tie_of(game: Game, cell: Cell) -> Tie {
-  signs_in(game)[cell].tie else panic("the sign isn't tied")
 }
 
 fn expect_plain_signs(game: Game) {
@@ -135,14 +126,6 @@ test "a sign moves back, or to a corner if the rock is taller, and stays behind 
 test "a sign finds room beside a neighbor's, and where rocks stand on three sides of it" {
   run: RunNumber = each(958, 3254, 3514)
   expect_plain_signs_along(Level.endless(run), way_to_flag(run, 6))
-}
-
-// Each of these has a slope behind a tall rock, with other tiles' signs close around it.
-pub fn some_crowded_slope() -> (RunNumber, List<Move>, Cell) {
-  (run, flag, is_ready, slope) =
-    each((5, 3, true, at(15, 4)), (4, 5, true, at(31, 4)), (1, 100, false, at(1177, 4)))
-  moves = way_to_flag(run, flag)
-  (run, moves[..moves.size - if is_ready { 1 } else { 0 }], slope)
 }
 
 test "a slope's sign and its white number aren't left on a neighbor" {
