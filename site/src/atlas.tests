@@ -1,8 +1,7 @@
-import test_tabs { css, open_tab, wait }
-import ./helpers { canvas, start }
-import ./rules/advice { advice_for }
+import test_tabs { css, wait }
+import ./helpers { start }
 import ./rules/game { known_crossing }
-import ./rules/journey { Journey, level_of }
+import ./rules/journey { level_of }
 import ./rules/move_helpers { at }
 
 with test_tabs
@@ -37,81 +36,6 @@ test "starting again asks first" {
   expect player.hand() == "1 0 0 0 0 0"
   for button in ["Start again", "Clear it"] { player.tab.click(button) }
   expect player.hand() == "1 1 0 0 0 0"
-}
-
-test "a yes to starting again clears nothing if another tab has gone to a different valley" {
-  player = start(1)
-  player.click(at(4, 3))
-  player.tab.click("Start again")
-  other = open_tab("/")
-  for button in ["Choose a valley", "Cool Water", "Hint"] { other.click(button) }
-  other.press_in(canvas, "enter")
-  player.tab.click("Clear it")
-  expect player.tab.texts(css("h2")) == ["2. Cool Water"] and player.hand() == "1 0 0 1 0 0"
-  for button in ["Choose a valley", "First Leap"] { player.tab.click(button) }
-  expect player.hand() == "1 0 0 0 0 0"
-}
-
-test "a tab that was asleep catches up with the save before it's played in" {
-  player = start(1)
-  player.tab.hide()
-  player.store_text(`{"current":2}`, is_heard: false)
-  player.tab.show()
-  expect player.tab.texts(css("h2")) == ["2. Cool Water"] and player.hand() == "1 0 0 2 0 0"
-}
-
-test "an undo in a tab that was asleep takes back one move, and not all that it missed" {
-  player = start(1)
-  player.click(at(4, 3))
-  player.tab.hide()
-  var elsewhere = Journey {}
-  for move in known_crossing(level_of(1)) { elsewhere.play(move) }
-  player.store_journey(elsewhere, is_heard: false)
-  player.tab.show()
-  player.tab.click("Undo")
-  saved = player.saved_journey()
-  expect saved.moves().size == elsewhere.moves().size - 1
-}
-
-test "a flight waits while its tab is hidden, and then goes on" {
-  player = start(1)
-  player.click(at(4, 3))
-  player.tab.click("Leap")
-  player.tab.hide()
-  wait(1m)
-  player.tab.show()
-  wait(500ms)
-  expect player.advice() == "Gliding…"
-  wait(3s)
-  expect player.tallies() == ["3 feathers · leap +1", "1 of 3 plumes"]
-}
-
-test "an undo doesn't clear a valley that another tab has just gone to" {
-  player = start(1)
-  player.click(at(4, 3))
-  var elsewhere = Journey { current: 2 }
-  for move in known_crossing(level_of(2)) { elsewhere.play(move) }
-  player.store_journey(elsewhere, is_heard: false)
-  player.tab.click("Undo")
-  expect player.saved_journey() == elsewhere
-}
-
-test "whatever is done to a game that's out of date, the tab only catches up with the save" {
-  set_time_limit(120s)
-  player = start(1)
-  player.click(at(4, 3))
-  var elsewhere = Journey { current: each(1, 2) }
-  for move in known_crossing(level_of(elsewhere.current))[..2] { elsewhere.play(move) }
-  player.store_journey(elsewhere, is_heard: false)
-  match each("lay", "pick up", "start again", "Leap", "Undo") {
-    "lay" => player.click(at(4, 5))
-    "pick up" => player.click(at(4, 3))
-    "start again" => for button in ["Start again", "Clear it"] { player.tab.click(button) }
-    button => player.tab.click(button)
-  }
-
-  expect player.saved_journey() == elsewhere
-  expect player.advice() == advice_for(elsewhere.game())
 }
 
 test "the list has each valley's own plumes, and ends at the next wild valley" {

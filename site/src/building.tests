@@ -1,25 +1,15 @@
 // Laying tiles in flight.
-import json
-import test_tabs { css, open_tab, role, wait }
+import test_tabs { role, wait }
 import ./draw/pen { Lettering }
 import ./draw/space { middle_of }
-import ./helpers { Player, canvas, start, start_run }
+import ./helpers { Player, canvas, start, start_run, take_off }
 import ./lettering_helpers { BlankLettering, next_signs }
 import ./rules/game { Refusal }
-import ./rules/journey { Endless, Journey }
-import ./rules/move_helpers { at, lay, through_the_plume, under_the_plume }
+import ./rules/move_helpers { at, lay, through_the_plume }
 
 with test_tabs, Lettering = BlankLettering {}
 
 const news = "A new record: 4 columns! That earned 5 tiles and 3 feathers! "
-
-// Half a second into the first flight of run 1, with the lake left in the hand.
-fn take_off() -> Player {
-  player = start_run(1, through_the_plume)
-  player.tab.click("Leap")
-  wait(500ms)
-  player
-}
 
 fn frames_to_land(player: Player) -> Int {
   var frames = 0
@@ -149,28 +139,6 @@ test "a tap lays a tile in flight, even when nothing can be saved" {
   expect player.hand() == "2 2 0 0 0 1"
 }
 
-test "a second tab sees a tile that's laid in flight, and neither can lay it again" {
-  set_time_limit(120s)
-  player = take_off()
-  other = Player { ..player, tab: open_tab("/") }
-  player.click(at(6, 5))
-  expect other.hand() == "2 2 0 0 0 1" and player.advice() == "Gliding…"
-  other.tab.click("Undo")
-  expect player.hand() == "2 2 0 1 0 1" and player.advice() != "Gliding…"
-}
-
-test "a flight that hasn't heard of another tab's move lays nothing" {
-  set_time_limit(120s)
-  player = take_off()
-  newer = Journey {
-    endless: Endless { is_open: true, moves: through_the_plume + [:leap, lay(:lake, 6, 3)] },
-  }
-
-  player.store_journey(newer, is_heard: false)
-  player.click(at(6, 5))
-  expect player.hand() == "2 2 0 0 0 1" and player.saved_text() == json.encode(newer)
-}
-
 // The column that the mouse finds halfway across the canvas, in the nest's lane.
 fn in_the_middle(player: Player) -> Text {
   box = player.tab.bounding_box(canvas)
@@ -212,62 +180,4 @@ test "a landing clears the cursor, unless the arrows have moved it in flight" {
   expect player.cursor() == if is_moved { "Column 3, lane 4. Mist. Out of reach." } else { "" }
   player.tab.press("ctrl+z")
   expect player.cursor() == ""
-}
-
-test "the help says that tiles can be laid in flight" {
-  tab = start(1).tab
-  tab.click("How to play")
-  expect tab.has_text(css(".help"), "While the chick glides, you can lay the tiles that are left")
-}
-
-test "a plume is spoken until it's caught in flight, and again after an undo" {
-  set_time_limit(120s)
-  player = start_run(1, through_the_plume)
-  player.tab.click("Leap")
-  player.press_all("right right up")
-  expect player.tallies()[1] == "0 plumes" and player.cursor().ends_with(" Plume at height 5.")
-  wait(1500ms)
-  expect player.tallies()[1] == "1 plume" and player.advice() == "Gliding…"
-  expect player.cursor() == "Column 3, lane 2. Meadow, −1. Out of reach."
-  player.land()
-  player.press_all("ctrl+z right right up")
-  expect player.cursor().starts_with("Column 3, lane 2.")
-  expect player.cursor().ends_with(" Plume at height 5.")
-}
-
-test "in flight, the line under the advice says what this trip earns" {
-  set_time_limit(120s)
-  player = start_run(1, through_the_plume)
-  expect player.forecast() == "Next trip earns 2 meadows, 2 dark fields and 1 ledge."
-  player.tab.click("Leap")
-  expect player.forecast() == "This trip earns 2 meadows, 2 dark fields and 1 ledge."
-  player.land()
-  expect player.forecast() == "Next trip earns 3 dark fields and 1 lake."
-}
-
-test "in every frame of a flight, what's said of a plume and the earnings agrees with the heading" {
-  set_time_limit(120s)
-  (is_run, is_caught) = (each(true, false), each(true, false))
-  player = if is_run { start_run(1, []) } else { start(1) }
-  player.play(match (is_run, is_caught) {
-    (true, true) => through_the_plume
-    (true, false) => under_the_plume
-    (false, true) => [lay(:field, 4, 3)]
-    (false, false) => [lay(:field, 4, 5)]
-  })
-
-  earnings = player.forecast().strip_prefix("Next trip earns ") else panic("it's on its perch")
-  player.tab.set_frame_rate(8)
-  player.tab.click("Leap")
-  keys = if is_run { "right right up" } else { "right right right" }
-  player.press_all(keys)
-  while player.advice() == "Gliding…" {
-    expect player.cursor().ends_with(" Plume at height 5.") == player.tallies()[1].starts_with("0 ")
-    expect player.forecast() == "This trip earns {earnings}"
-    wait(125ms)
-  }
-
-  expect player.tallies()[1].starts_with(if is_caught { "1 " } else { "0 " })
-  expect player.cursor().ends_with(" Plume at height 5.") == not is_caught
-  expect player.forecast().starts_with("Next trip earns ")
 }

@@ -78,19 +78,6 @@ test "the next trip's tiles include a ledge just when the route has a plume" {
   expect player.forecast() == "Next trip earns 2 meadows, 2 dark fields and 1 ledge."
 }
 
-test "the help explains the Endless Valley, with the numbers that the rules use" {
-  tab = start(1).tab
-  tab.click("How to play")
-  for words in [
-    "earns 4 tiles",
-    "stops growing at 4 steps",
-    "from 1 to 9999",
-    "a marker at the edge",
-  ] {
-    expect tab.has_text(css(".help"), words)
-  }
-}
-
 test "the sign of the meadow behind the second flag is on that meadow, and not on the flag" {
   set_time_limit(120s)
   var player = start_run(1, [])

@@ -9,6 +9,7 @@ import ./rules/flags { RunNumber }
 import ./rules/game { Game, Move }
 import ./rules/journey { Endless, Journey, Record, ValleyNumber, level_of }
 import ./rules/level { Level }
+import ./rules/move_helpers { through_the_plume }
 
 pub const canvas = css("#valley")
 
@@ -42,6 +43,14 @@ pub fn start_run(run: RunNumber, moves: [Move], by_touch: Bool = false) -> Playe
   player.store_journey(Journey { endless: Endless { is_open: true, run, moves, record } })
   player.tab.reload()
   wait(1s)
+  player
+}
+
+// Half a second into the first flight of run 1, with the lake left in the hand.
+pub fn take_off() -> Player {
+  player = start_run(1, through_the_plume)
+  player.tab.click("Leap")
+  wait(500ms)
   player
 }
 
@@ -113,6 +122,12 @@ pub fn Player.press_all(self, keys: Str) {
   for key in keys.words() { @tab.press(key) }
 }
 
+pub fn Player.enter_run(self, entry: Str) {
+  @tab.click(css(".run button"))
+  @tab.type("Run number", entry)
+  @tab.press("enter")
+}
+
 // The picture takes a frame to fit the new window.
 pub fn Player.resize(self, width: Int, height: Int) {
   @tab.resize(width, height)
@@ -133,6 +148,9 @@ pub fn Player.forecast(self) -> Text { @tab.texts(css(".forecast")).join("") }
 pub fn Player.cursor(self) -> Text { @tab.texts(css("#cursor")).join("") }
 
 pub fn Player.tallies(self) -> List<Text> { @tab.texts(css(".tally")) }
+
+// The Endless Valley's distance, record and run.
+pub fn Player.figures(self) -> Text { @tab.texts(css(".run > *")).join(" | ") }
 
 // What's showing in the region that a screen reader announces, less the buttons and their shortcut.
 pub fn Player.notice(self) -> Text {

@@ -1,4 +1,4 @@
-// What the player is told about a save that can't all be used.
+// Saving, and what the player is told about a save that can't all be used.
 import json
 import test_tabs { css, open_tab, wait }
 import ./helpers { Player, start }
@@ -260,4 +260,56 @@ test "whatever numbers a saved move holds, a run or a valley opens just before t
     expect player.notice() == two_left_out
     expect player.hand() == if is_run { "2 0 0 1 0 0" } else { "1 0 0 0 0 0" }
   }
+}
+
+test "a damaged save gives a new game" {
+  player = start(3)
+  player.store_text(each(`{"current":0}`, "[", `{"visits":[[1,{"moves":["leap"]}]]}`))
+  player.tab.reload()
+  expect player.hand() == "1 1 0 0 0 0"
+}
+
+test "a move can be undone after a reload" {
+  player = start(1)
+  player.tab.click("Meadow")
+  player.click(at(4, 5))
+  player.tab.reload()
+  expect player.hand() == "0 1 0 0 0 0"
+  player.tab.click("Undo")
+  expect player.hand() == "1 1 0 0 0 0"
+}
+
+test "the game can be played when nothing can be saved" {
+  player = start(1)
+  player.tab.set_storage_full(true)
+  player.click(at(4, 3))
+  player.click(at(4, 5))
+  expect player.hand() == "0 0 0 0 0 0"
+}
+
+test "a move outlasts a crash of the browser" {
+  player = start(1)
+  player.click(at(4, 3))
+
+  // A test can't kill the browser, so this does what that would: it takes the last minute of
+  // :local.
+  player.store_older_text(none, is_heard: false)
+  player.tab.reload()
+  expect player.hand() == "1 0 0 0 0 0"
+}
+
+test "a game that an earlier version saved is carried on, with its other valleys" {
+  player = start(1)
+  older =
+    `{"visits":[[1,{"moves":[{"lay":["field",{"column":3,"lane":2}]}]}],[2,{"most_plumes":2}]]}`
+  player.store_text(none)
+  player.store_older_text(older)
+  player.tab.reload()
+  wait(1s)
+  expect player.hand() == "1 0 0 0 0 0"
+  player.click(at(4, 5))
+  player.tab.reload()
+  expect player.hand() == "0 0 0 0 0 0" and player.older_text() == older
+  player.tab.click("Choose a valley")
+  expect player.tab.name_of(css(".atlas .plumes")) == "Crossed with 2 plumes"
 }

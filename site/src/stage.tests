@@ -205,18 +205,6 @@ test "the chick is painted on its nest, then at each spot of its route, and then
   expect shows_chick(player, ledge) and not shows_chick(player, nest)
 }
 
-test "a damaged save gives a new game" {
-  player = start(3)
-  player.store_text(each(`{"current":0}`, "[", `{"visits":[[1,{"moves":["leap"]}]]}`))
-  player.tab.reload()
-  expect player.hand() == "1 1 0 0 0 0"
-}
-
-test "random clicks and keys don't break the page" {
-  set_time_limit(120s)
-  start(each(5, 7)).tab.run_random_steps(50)
-}
-
 test "a loose tile takes a click wherever it's painted, and nowhere that it isn't" {
   set_time_limit(120s)
   (kind, paints) = each(

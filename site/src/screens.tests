@@ -1,4 +1,4 @@
-// The page on small screens, by touch.
+// The page in windows of every shape, and on small screens by touch.
 import test_tabs { BoundingBox, css, wait }
 import ./draw/motion { resting_chick }
 import ./draw/space { Point, half_depth, middle_of }
@@ -7,7 +7,7 @@ import ./rules/cell { Cell, lane_count }
 import ./rules/game { known_crossing }
 import ./rules/journey { Journey, ValleyNumber, lesson_of, level_of }
 import ./rules/move_helpers { at, way_to_flag }
-import ./screen_helpers { is_on_screen, screens, upright_screens }
+import ./screen_helpers { is_on_screen, screens, upright_screens, window_shapes }
 
 with test_tabs
 
@@ -160,4 +160,48 @@ test "on an upright screen, the heading is clear of the chick and the lanes in a
   (run, flag) = each((1, 0), (3, 2), (9999, 100))
   player = start_run(run, way_to_flag(run, flag), by_touch: true)
   expect_clear_view(player, player.saved_journey())
+}
+
+test "the advice can be read on a small phone that's on its side" {
+  tab = start(1).tab
+  tab.resize(640, 360)
+  expect not tab.bounding_box(css(".advice")).overlaps(tab.bounding_box(canvas))
+}
+
+test "in a window of any shape, the advice and every control are in view below the valley" {
+  set_time_limit(120s)
+  tab = start(1).tab
+  for (width, height) in window_shapes {
+    tab.resize(width, height)
+    valley = tab.bounding_box(canvas)
+    for box in tab.bounding_boxes(css(".advice, .forecast, .dock button")) {
+      expect box.y >= valley.y + valley.height and box.y + box.height <= F64(height)
+      expect box.x >= 0.0 and box.x + box.width <= F64(width) and box.width >= 32.0
+    }
+  }
+}
+
+test "in a window of any shape, the figures and the buttons are in view and apart" {
+  set_time_limit(120s)
+  tab = start_run(9999, way_to_flag(9999, 12)).tab
+  for (width, height) in window_shapes {
+    tab.resize(width, height)
+    boxes = tab.bounding_boxes(css(".corner > *"))
+    for box in boxes {
+      expect box.x >= 0.0 and box.x + box.width <= F64(width)
+      expect box.y + box.height <= tab.bounding_box(canvas).height
+      expect boxes.count(other => other.overlaps(box)) == 1
+    }
+  }
+}
+
+test "on a small phone, the figures stay above the middle of the back lane" {
+  set_time_limit(120s)
+  player = start_run(9999, way_to_flag(9999, 100))
+  for (width, height) in [(320, 568), (375, 667), (390, 800), (640, 360)] {
+    player.tab.resize(width, height)
+    box = player.tab.bounding_box(css(".run"))
+    expect box.y + box.height < player.locate(Point {}).y
+    expect not player.tab.overflows_horizontally("Undo")
+  }
 }
