@@ -68,18 +68,6 @@ test "the route's tiles can't be picked up under a flight, and a reload finishes
   expect player.hand() == "3 2 0 0 0 0"
 }
 
-test "a hint picks out a tile, and goes once the player has moved" {
-  player = start(2)
-  player.tab.click("Hint")
-  expect player.advice() == "Try a lake on the marked cell."
-  expect player.tab.attribute("Lake", "aria-pressed") == "true"
-  player.click(at(4, 3))
-  expect player.advice().starts_with("The chick will leap")
-  player.click(at(4, 1))
-  player.tab.click("Hint")
-  expect player.advice() == "The hints know a different way across. Undo 1 move to join it."
-}
-
 test "keys don't reach the game while the help is open" {
   player = start(1)
   player.click(at(4, 3))

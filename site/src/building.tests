@@ -181,3 +181,16 @@ test "a landing clears the cursor, unless the arrows have moved it in flight" {
   player.tab.press("ctrl+z")
   expect player.cursor() == ""
 }
+
+test "on a flight to the eyrie with an empty hand, the reason is the eyrie and not the hand" {
+  set_time_limit(120s)
+  player = start(1)
+  player.play([lay(:field, 4, 3), :leap, lay(:field, 7, 6), lay(:field, 9, 4)])
+  player.play([lay(:meadow, 6, 5), lay(:meadow, 8, 5), lay(:meadow, 4, 1), lay(:meadow, 4, 7)])
+  expect player.hand() == "0 0 0 0 0 0"
+  player.tab.click("Leap")
+  player.click(at(6, 3))
+  expect player.tab.is_visible("Nothing can be laid on a flight to the eyrie.")
+  player.land()
+  expect player.tab.is_visible(role(:img, "Crossed with 3 plumes"))
+}

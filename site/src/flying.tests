@@ -1,6 +1,6 @@
 // What the page shows during a flight. building.tests lays tiles in one.
 import test_tabs { becomes_true, css, wait }
-import ./helpers { start, start_run }
+import ./helpers { start, start_run, take_off }
 import ./rules/move_helpers { at, lay, through_the_plume, two_ways, under_the_plume }
 
 with test_tabs
@@ -111,4 +111,32 @@ test "in every frame of a flight, what's said of a plume and the earnings agrees
   expect player.tallies()[1].starts_with(if is_caught { "1 " } else { "0 " })
   expect player.cursor().ends_with(" Plume at height 5.") == not is_caught
   expect player.forecast().starts_with("Next trip earns ")
+}
+
+test "a landing goes back to the card that had run out, unless another was chosen in flight" {
+  set_time_limit(120s)
+  player = start_run(1, [])
+  for cell in [at(2, 3), at(3, 2), at(4, 3)] { player.click(cell) }
+  player.tab.click("Leap")
+  expect player.chosen_card() == "Lake"
+  is_chosen = each(false, true)
+  if is_chosen { player.tab.press("4") }
+  player.land()
+  expect player.chosen_card() == if is_chosen { "Lake" } else { "Dark field" }
+}
+
+test "a trip is still news after a look at another valley, but not after a move from the perch" {
+  set_time_limit(120s)
+  player = take_off()
+  player.click(at(6, 5))
+  for name in ["First Leap", "The Endless Valley"] {
+    for button in ["Choose a valley", name] { player.tab.click(button) }
+  }
+
+  expect player.advice().starts_with("A new record: 4 columns! That earned 5 tiles")
+
+  // These two leave the save just as the trip did.
+  player.press_all("ctrl+z 4 right down enter")
+  expect player.saved_journey().moves() == through_the_plume + [:leap, lay(:lake, 6, 5)]
+  expect player.advice().starts_with("The chick will leap")
 }

@@ -59,3 +59,11 @@ test "in a window of any shape, the marker is over the valley and covers no butt
     expect not tab.bounding_boxes(css(".corner > *")).any(other => other.overlaps(box))
   }
 }
+
+test "the marker points down to an eyrie that's below the view" {
+  player = start(1)
+  player.resize(1280, 800)
+  player.press_all("= = =")
+  player.tab.scroll_by(canvas, 1500.0, -2000.0)
+  expect marker(player) == "Eyrie: 9 columns away. Land from 5 or 6. Beyond the bottom edge"
+}

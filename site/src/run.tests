@@ -73,3 +73,10 @@ test "another run keeps the record, is saved, and keeps its number when it's sta
   player.enter_run("2")
   expect player.figures() == "Distance 0 | Record 4, run 1 | Run 2"
 }
+
+test "a run's number can have spaces around it and zeros in front" {
+  player = start_run(1, [])
+  player.enter_run(" 0042 ")
+  expect player.figures() == "Distance 0 | No record yet | Run 42"
+  expect player.tab.count(css("dialog")) == 0
+}

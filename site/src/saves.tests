@@ -12,6 +12,8 @@ with test_tabs
 
 const new_game = "Your save couldn't be read, so this is a new game."
 
+const the_rest = "Part of your save couldn't be read, so some moves or crossings may be missing."
+
 const two_left_out =
   "This valley's save has a move that the rules refuse, so 2 moves were left out."
 
@@ -106,7 +108,6 @@ test "a tab that hasn't heard of the damage tells the player, and doesn't write 
 test "the notice says what's played in place of a save that can't be read" {
   set_time_limit(120s)
   older_save = "Your save couldn't be read, so this is an earlier version's save."
-  the_rest = "Part of your save couldn't be read, so some moves or crossings may be missing."
   cases: List<(Text?, Text?, Text, Int)> = [
     (broken_save(), sound_save(), older_save, 3),
     (broken_save(), save_of(refused_third), "{older_save} {two_left_out}", 3),
@@ -260,6 +261,12 @@ test "whatever numbers a saved move holds, a run or a valley opens just before t
     expect player.notice() == two_left_out
     expect player.hand() == if is_run { "2 0 0 1 0 0" } else { "1 0 0 0 0 0" }
   }
+}
+
+test "a save with an unknown name and a lane that isn't whole gets both notices" {
+  moves = `[{"lay":["field",{"column":3,"lane":2}]},"leap",{"lay":["meadow",{"column":5,"lane":2.5}]},"leap"]`
+  player = start_with(`{"colour":1,"visits":[[1,{"moves":` + moves + `}]]}`)
+  expect player.hand() == "4 2 0 0 0 0" and player.notice() == "{the_rest} {two_left_out}"
 }
 
 test "a damaged save gives a new game" {

@@ -137,3 +137,15 @@ test "a flight that hasn't heard of another tab's move lays nothing" {
   player.click(at(6, 5))
   expect player.hand() == "2 2 0 0 0 1" and player.saved_text() == json.encode(newer)
 }
+
+test "a trip that another tab calls off is news only while the save is as the trip left it" {
+  set_time_limit(120s)
+  player = take_off()
+  landed = player.saved_journey()
+  var further = copy landed
+  further.play(lay(:lake, 6, 5))
+  player.store_journey(further)
+  expect player.advice().starts_with("The chick will leap")
+  player.store_journey(landed)
+  expect player.advice().starts_with("A new record: 4 columns! That earned 5 tiles")
+}

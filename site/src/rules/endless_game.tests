@@ -130,3 +130,10 @@ test "a ledge needn't lead anywhere" {
   expect game.level.has_flag(at(16, 1)) and game.column_count() == 16
   expect game.refusal_to_lay(:ledge, at(15, 6)) is none
 }
+
+test "at the 150th flag, a run's own way has earned 885 feathers and caught every plume" {
+  set_time_limit(120s)
+  run: RunNumber = each(1, 2, 9999)
+  game = played(run, way_to_flag(run, 150))
+  expect game.distance() == 1764 and game.feathers == 885 and game.plumes_caught() == 150
+}

@@ -159,3 +159,10 @@ test "whatever cell a saved move names, the game stops just before it if it's re
     }
   }
 }
+
+test "the wild valleys have names of their own, and share a lesson" {
+  expect title_of(:valley(8)) == "8. Tansy Gap" and title_of(:valley(9)) == "9. Merlin Reach"
+  expect title_of(:valley(84)) == "84. Foxglove Dale"
+  expect lesson_of(:valley(8))
+    == "A wild valley. You're dealt enough tiles to cross it with all three plumes."
+}
