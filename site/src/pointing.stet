@@ -3,6 +3,7 @@ import extra/gestures { Motion, Placement, Pointers }
 import ./draw/camera { cell_at, centered_on, framing, kept_in_view }
 import ./draw/easing { ease }
 import ./draw/space { Point, half_width }
+import ./flying
 import ./rules/cell { Cell, lane_count }
 import ./session
 
@@ -82,7 +83,7 @@ pub fn advance(canvas_size: Point, heading_height: F64, seconds: F64) {
   @heading = heading_height
   @is_sized = true
   if session.is_flying and not @has_looked_away {
-    aim_at(F64(session.game.perch.column) + session.progress - 2.0)
+    aim_at(F64(session.game.perch.column) + flying.progress - 2.0)
   }
 
   @shown_column = ease(@shown_column, @aimed_column, seconds)

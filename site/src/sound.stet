@@ -14,10 +14,28 @@ var audio: AudioContext? = none
 
 pub fn toggle() { @muted.set(@is_on) }
 
-pub fn read_setting_again() { @muted.read_again() }
+// A tab that the browser has frozen doesn't hear what the others save.
+task catch_up {
+  loop {
+    await Window.wait_for(["visibilitychange", "pageshow"])
+    @muted.read_again()
+  }
+}
+
+// The more lift that a new tile gives, the higher its note.
+pub fn chime_tile(lift: Int) { chime([3 + lift]) }
+
+pub fn chime_spot(height: Int, has_plume: Bool) {
+  chime([height])
+  if has_plume { chime([13, 15]) }
+}
+
+pub fn chime_landing(is_across: Bool) {
+  if is_across { chime([5, 7, 8, 10, 12, 13, 15]) } else { chime([5, 8, 10]) }
+}
 
 // Plays the notes for these heights, one after another.
-pub fn chime(heights: [Int]) {
+fn chime(heights: [Int]) {
   if not @is_on { return }
   if @audio is none and window.supports("AudioContext") { @audio = AudioContext() }
   context = @audio else return

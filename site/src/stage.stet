@@ -8,6 +8,7 @@ import ./draw/motion { flying_chick, resting_chick }
 import ./draw/pen { Pen }
 import ./draw/scene { Scene, draw_scene }
 import ./draw/space { Point }
+import ./flying
 import ./pointing
 import ./rules/cell { Cell, cells_within }
 import ./rules/preview { heights_to_show, openings_for, preview_of }
@@ -76,8 +77,8 @@ fn heading_to_clear() -> F64 {
 
 fn paint(pen: Pen, easing: Easing, seconds: F64) {
   game = session.game
-  chick = if session.is_flying and session.route is some(route) {
-    flying_chick(game, route, session.progress)
+  chick = if flying.trip is some(trip) {
+    flying_chick(game, trip.route, flying.progress)
   } else {
     resting_chick(game, session.can_leap, seconds)
   }
