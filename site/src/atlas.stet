@@ -3,6 +3,7 @@ import icons { Icon }
 import widgets/dialog
 import ./rules/journey { Place, name_of, title_of }
 import ./rules/words { describe_record }
+import ./save
 import ./session
 
 pub view Atlas(on.close) {
@@ -10,7 +11,7 @@ pub view Atlas(on.close) {
     <h2>"Valleys"</h2>
     <ol class="atlas">
       <Entry place={:endless} on.open={on.close()}/>
-      for number in 1..=session.journey.last_listed() {
+      for number in 1..=save.journey.last_listed() {
         <Entry place={:valley(number)} on.open={on.close()}/>
       }
     </ol>
@@ -23,7 +24,7 @@ view Entry(place: Place, on.open) {
     <button
       class="ghost"
       aria-label={name_of(place)}
-      aria-current={place == session.place}
+      aria-current={place == save.place}
       on.click={
         session.open(place)
         on.open()
@@ -32,7 +33,7 @@ view Entry(place: Place, on.open) {
       {title_of(place)}
     </button>
     if place is :valley(number) {
-      if session.journey.visits.get(number)?.most_plumes is some(count) {
+      if save.journey.visits.get(number)?.most_plumes is some(count) {
         <Plumes count={count}/>
       } else {
         <small>"Not crossed yet"</small>

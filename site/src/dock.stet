@@ -9,6 +9,7 @@ import ./pointing
 import ./rules/advice { advice_for, forecast_for }
 import ./rules/valley { Kind }
 import ./rules/words { kind_summary }
+import ./save
 import ./session
 import ./rules/journey { ValleyNumber }
 
@@ -36,14 +37,14 @@ view Controls() {
     <div class="hand" role="group" aria-label="Your tiles">
       for kind in Kind.all { <Card kind={kind}/> }
     </div>
-    <div class="actions" class.without-hint={session.place == :endless}>
+    <div class="actions" class.without-hint={save.place == :endless}>
       <button class="go" disabled={not session.can_leap} on.click={session.leap()}>
         <Icon name={icons.wind}/>"Leap"
       </button>
       <button disabled={not session.can_undo} on.click={session.undo()}>
         <Icon name={icons.undo_2}/>"Undo"
       </button>
-      if session.place != :endless {
+      if save.place != :endless {
         <button disabled={session.is_flying} on.click={pointing.show_hint()}>
           <Icon name={icons.lightbulb}/>"Hint"
         </button>
@@ -56,7 +57,7 @@ view Ending() {
   <div class="ending">
     <Plumes count={session.plumes_caught}/>
     <div class="actions">
-      if ValleyNumber.of(session.journey.current + 1) is some(next) {
+      if ValleyNumber.of(save.journey.current + 1) is some(next) {
         <button class="go" autofocus on.click={session.open(:valley(next))}>"Next valley"</button>
       }
       <button on.click={session.undo()}><Icon name={icons.undo_2}/>"Undo"</button>

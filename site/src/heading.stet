@@ -6,6 +6,7 @@ import ./rules/game { feathers_per_spring }
 import ./rules/journey { lesson_of, title_of }
 import ./rules/stretch { highest_spring }
 import ./run { RunChooser, RunFigures }
+import ./save
 import ./session
 import ./sound
 
@@ -13,13 +14,13 @@ pub view Heading() {
   var shows_atlas = false
   var shows_help = false
   var shows_runs = false
-  live limit: Text = if session.place == :endless { ", up to {highest_spring}" } else { "" }
+  live limit: Text = if save.place == :endless { ", up to {highest_spring}" } else { "" }
 
   <header>
     <hgroup>
       <h1>"A Valley for Fledglings"</h1>
-      <h2>{title_of(session.place)}</h2>
-      <p>{lesson_of(session.place)}</p>
+      <h2>{title_of(save.place)}</h2>
+      <p>{lesson_of(save.place)}</p>
     </hgroup>
     <div class="corner">
       <span
@@ -35,7 +36,7 @@ pub view Heading() {
       <span class="tally plumes" data-tip="Glide through a plume, at just its height, to catch it.">
         <Icon name={icons.feather}/>
         <span>
-          if session.place == :endless {
+          if save.place == :endless {
             {session.plumes_caught.with_noun("plume", "plumes")}
           } else {
             "{session.plumes_caught} of {session.game.level.valley.plumes.size}"
@@ -47,7 +48,7 @@ pub view Heading() {
         class="icon"
         aria-label="Start again"
         data-tip="Start again"
-        disabled={session.journey.moves().is_empty()}
+        disabled={save.journey.moves().is_empty()}
         on.click={session.start_again()}
       >
         <Icon name={icons.rotate_ccw}/>
@@ -78,7 +79,7 @@ pub view Heading() {
         "?"
       </button>
     </div>
-    if session.place == :endless { <RunFigures on.choose={@shows_runs = true}/> }
+    if save.place == :endless { <RunFigures on.choose={@shows_runs = true}/> }
   </header>
   if @shows_runs { <RunChooser on.close={@shows_runs = false}/> }
   if @shows_help { <Help on.close={@shows_help = false}/> }

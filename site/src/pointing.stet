@@ -5,6 +5,7 @@ import ./draw/easing { ease }
 import ./draw/space { Point, half_width }
 import ./flying
 import ./rules/cell { Cell, lane_count }
+import ./save
 import ./session
 
 // A mouse points at a place on the canvas, whichever cell comes to be there.
@@ -57,7 +58,7 @@ fn put_cursor(cell: Cell) {
 }
 
 task follow_chick {
-  restart on session.place, session.run, session.game.perch
+  restart on save.place, save.run, session.game.perch
 
   aim_at(F64(session.game.perch.column))
 

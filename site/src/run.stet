@@ -3,6 +3,7 @@ import icons { Icon }
 import widgets/dialog
 import ./rules/flags { last_run, read_run_number }
 import ./rules/words { describe_record }
+import ./save
 import ./session
 
 pub view RunFigures(on.choose) {
@@ -12,7 +13,7 @@ pub view RunFigures(on.choose) {
     </span>
     <span class="tally">{describe_record(session.record)}</span>
     <button data-tip="Choose another run" on.click={on.choose()}>
-      "Run {session.run}"<Icon name={icons.pencil}/>
+      "Run {save.run}"<Icon name={icons.pencil}/>
     </button>
   </div>
 }
@@ -30,9 +31,7 @@ pub view RunChooser(on.close) {
   <dialog.Dialog aria-label="Choose another run" on.close={on.close()}>
     <h2>"Choose another run"</h2>
     <form on.submit={submit()}>
-      <p>
-        "This is run {session.run}. Each number from 1 to {last_run} has its own land and tiles."
-      </p>
+      <p>"This is run {save.run}. Each number from 1 to {last_run} has its own land and tiles."</p>
       <label>
         "Run number"
         <input

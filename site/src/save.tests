@@ -27,9 +27,9 @@ const refused_third: List<Move> = [
 
 // A save in which valley 1 has these moves, and a best crossing of three plumes.
 fn save_of(moves: [Move], current: ValleyNumber = 1) -> Text {
-  var journey = Journey { current }
-  journey.visits[1] = Visit { moves, most_plumes: 3 }
-  json.encode(journey)
+  var written = Journey { current }
+  written.visits[1] = Visit { moves, most_plumes: 3 }
+  json.encode(written)
 }
 
 fn sound_save() -> Text { save_of(refused_third[..2]) }
@@ -107,10 +107,10 @@ test "a tab that hasn't heard of the damage tells the player, and doesn't write 
 
 test "the notice says what's played in place of a save that can't be read" {
   set_time_limit(120s)
-  older_save = "Your save couldn't be read, so this is an earlier version's save."
+  from_older = "Your save couldn't be read, so this is an earlier version's save."
   cases: List<(Text?, Text?, Text, Int)> = [
-    (broken_save(), sound_save(), older_save, 3),
-    (broken_save(), save_of(refused_third), "{older_save} {two_left_out}", 3),
+    (broken_save(), sound_save(), from_older, 3),
+    (broken_save(), save_of(refused_third), "{from_older} {two_left_out}", 3),
     (broken_save(), broken_save(), new_game, 0),
     (none, broken_save(), new_game, 0),
     (sound_save().replace("most_plumes", "most"), none, the_rest, 3),
@@ -151,8 +151,8 @@ test "a valley that's cut short keeps its moves, and has no notice until it's op
   player = Player { ..start_with(save_of(refused_third, current: 2)), level: level_of(2) }
   expect player.notice() == ""
   player.click(at(4, 3))
-  saved = player.saved_journey()
-  expect saved.moves().size == 1 and saved.visits[1].moves == refused_third
+  after = player.saved_journey()
+  expect after.moves().size == 1 and after.visits[1].moves == refused_third
   for (name, expected) in [
     ("First Leap", two_left_out),
     ("Cool Water", ""),
@@ -249,14 +249,14 @@ test "whatever numbers a saved move holds, a run or a valley opens just before t
     :pick_up(Cell { column: 777, lane: 777 }),
   ]
 
-  var journey = Journey {}
-  journey.visits[1] = Visit { moves, most_plumes: 3 }
-  journey.endless = Endless { is_open: is_run, moves }
+  var written = Journey {}
+  written.visits[1] = Visit { moves, most_plumes: 3 }
+  written.endless = Endless { is_open: is_run, moves }
   for number in [
     "9223372036854775807", "-9223372036854775808", "9007199254740993", "9223372036854775808",
     "-1e400", "2.5",
   ] {
-    player.store_text(json.encode(journey).replace("777", number))
+    player.store_text(json.encode(written).replace("777", number))
     player.tab.reload()
     expect player.notice() == two_left_out
     expect player.hand() == if is_run { "2 0 0 1 0 0" } else { "1 0 0 0 0 0" }
