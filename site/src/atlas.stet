@@ -1,6 +1,7 @@
 // The list of valleys, with how well each has been crossed.
 import icons { Icon }
 import widgets/dialog
+import ./news
 import ./rules/journey { Place, name_of, title_of }
 import ./rules/words { describe_record }
 import ./save
@@ -39,7 +40,7 @@ view Entry(place: Place, on.open) {
         <small>"Not crossed yet"</small>
       }
     } else {
-      <small>{describe_record(session.record)}</small>
+      <small>{describe_record(news.record)}</small>
     }
   </li>
 }

@@ -5,6 +5,8 @@ import ./atlas { Plumes }
 import ./draw/pen { Pen }
 import ./draw/space { Point }
 import ./draw/tiles { draw_sample }
+import ./hints
+import ./news
 import ./pointing
 import ./rules/advice { advice_for, forecast_for }
 import ./rules/valley { Kind }
@@ -18,11 +20,11 @@ pub view Dock() {
     <p class="advice" role="status">
       if session.is_flying {
         "Gliding…"
-      } else if session.hint is some(hint) {
+      } else if hints.shown is some(hint) {
         {hint.message()}
       } else {
-        if session.has_beaten_record { "A new record: {session.game.distance()} columns! " }
-        {advice_for(session.game, has_just_landed: session.has_just_landed)}
+        if news.has_beaten_record { "A new record: {session.game.distance()} columns! " }
+        {advice_for(session.game, has_just_landed: news.has_just_landed)}
       }
     </p>
     if session.game.is_crossed() { <Ending/> } else { <Controls/> }

@@ -4,6 +4,8 @@ import ./draw/camera { cell_at, centered_on, framing, kept_in_view }
 import ./draw/easing { ease }
 import ./draw/space { Point, half_width }
 import ./flying
+import ./hints
+import ./news
 import ./rules/cell { Cell, lane_count }
 import ./save
 import ./session
@@ -63,7 +65,7 @@ task follow_chick {
   aim_at(F64(session.game.perch.column))
 
   // A landing can come between two keys, and mustn't move the tile that they were about to lay.
-  if not (@has_looked_away and session.has_just_landed) { @target = none }
+  if not (@has_looked_away and news.has_just_landed) { @target = none }
 }
 
 task watch_flight {
@@ -75,7 +77,7 @@ task watch_flight {
 // If the hint is to lay a tile, this goes to its cell, so that Enter will lay it.
 pub fn show_hint() {
   session.ask_for_hint()
-  if session.hinted_cell is some(cell) { put_cursor(cell) }
+  if hints.cell is some(cell) { put_cursor(cell) }
 }
 
 pub fn advance(canvas_size: Point, heading_height: F64, seconds: F64) {

@@ -1,6 +1,7 @@
 // The Endless Valley's figures, and the choice of a run.
 import icons { Icon }
 import widgets/dialog
+import ./news
 import ./rules/flags { last_run, read_run_number }
 import ./rules/words { describe_record }
 import ./save
@@ -11,7 +12,7 @@ pub view RunFigures(on.choose) {
     <span class="tally" data-tip="The number of columns from the nest to the perch.">
       "Distance {session.game.distance()}"
     </span>
-    <span class="tally">{describe_record(session.record)}</span>
+    <span class="tally">{describe_record(news.record)}</span>
     <button data-tip="Choose another run" on.click={on.choose()}>
       "Run {save.run}"<Icon name={icons.pencil}/>
     </button>

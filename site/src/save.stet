@@ -26,6 +26,7 @@ live whole_older_save = storage.slot("journey", Journey {}, from_text: read_whol
 live whole_save = storage.slot("journey", Journey {}, from_text: read_whole, area: :unsent)
 
 var last_trail = Trail()
+var last_played: Journey? = none
 
 pub live journey = @saved.value
 pub live place = @journey.place()
@@ -34,6 +35,9 @@ live level = level_at(@place, @run)
 
 // `game` is what the open valley's moves lead to, so during a flight it has landed already.
 pub live (trail, game) = @last_trail.followed(@level, @journey.moves())
+
+// Whether the save is just as this tab's last move left it.
+pub live is_as_last_played = @last_played == @journey
 
 live is_unreadable = @saved.is_unreadable or (@saved.found is none and @older_save.is_unreadable)
 
@@ -69,6 +73,7 @@ pub fn is_up_to_date() -> Bool {
 pub fn play(move: Move) {
   recent = @trail
   @saved.change(it => it.play(move, trail: recent))
+  @last_played = @journey
 }
 
 pub fn rewind_to(count: Size) { @saved.change(it => it.rewind_to(count)) }

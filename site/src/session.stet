@@ -1,32 +1,25 @@
-// What the page knows, and everything that the player can do to it.
+// The game as the page shows it, and everything that the player can do to it.
 import widgets/dialog
 import widgets/toasts
 import ./flying
+import ./hints
+import ./news
 import ./rules/cell { Cell }
 import ./rules/flags { RunNumber }
 import ./rules/game { Game, Move, Refusal }
-import ./rules/hint { Hint, hint_for }
-import ./rules/journey { Journey, Place, Record }
+import ./rules/journey { Place }
 import ./rules/trip { Trip }
 import ./rules/valley { Kind }
 import ./save
 import ./sound
 
 var chosen = Kind.field
-var journey_at_hint: Journey? = none
-var journey_at_landing: Journey? = none
-var record_at_leap: Record? = none
 
 // A leap is saved at once, but the game is shown without it until the chick has landed.
 pub live game: Game = flying.trip?.game else save.game
 pub live is_flying = flying.trip is not none
 pub live route = if flying.trip is some(trip) { some(trip.route) } else { @game.route() }
 pub live canopy = flying.canopy else @game.canopy()
-pub live record = if @is_flying { @record_at_leap } else { save.journey.endless.record }
-
-// A trip is news until the next move from the perch, whatever was laid on the way.
-pub live has_just_landed = @journey_at_landing == save.journey
-pub live has_beaten_record = @has_just_landed and save.journey.endless.record != @record_at_leap
 
 pub live plumes_left = @game.valley.plumes.filter(plume => not flying.flown.has(plume))
 pub live plumes_caught = @game.plumes_caught() + @game.valley.plumes.size - @plumes_left.size
@@ -52,14 +45,10 @@ pub live held: Kind? = if @game.hand.has(@chosen) {
 pub live can_undo = not @is_flying and not @game.moves.is_empty()
 pub live can_leap = not @is_flying and @route is not none
 
-// A hint is about the game as it was when the player asked.
-pub live hint: Hint? = if @journey_at_hint == save.journey { hint_for(@game) } else { none }
-pub live hinted_cell: Cell? = if @hint is some(:play(:lay(_, cell))) { cell } else { none }
-
 pub fn ask_for_hint() {
   if @is_flying or @game.is_crossed() or save.place == :endless { return }
-  @journey_at_hint = save.journey
-  if @hint is some(:play(:lay(kind, _))) { @chosen = kind }
+  hints.ask()
+  if hints.shown is some(:play(:lay(kind, _))) { @chosen = kind }
 }
 
 pub fn choose(kind: Kind) {
@@ -134,24 +123,27 @@ pub fn open(place: Place) {
 pub fn leap() {
   if not @can_leap { return }
   trip = Trip.begin(@game) else panic("the chick has a route")
-  record_before = @record
+  record_before = news.record
   if not play(:leap) { return }
   flying.begin(trip)
-  @record_at_leap = record_before
-  @journey_at_landing = save.journey
+  news.note_leap(record_before)
 }
 
 // Returns whether the move was made. If the rules refuse it, the player is told why.
 fn play(move: Move) -> Bool {
   if not save.is_up_to_date() { return false }
   {
-    if @is_flying { flying.play(move, () => save.play(move)) } else { save.play(move) }
+    if @is_flying {
+      flying.play(move, () => save.play(move))
+    } else {
+      save.play(move)
+      news.forget()
+    }
   } catch refusal {
     toasts.show(refusal.message, duration: 3s)
     return false
   }
 
-  @journey_at_hint = none
-  @journey_at_landing = if @is_flying { save.journey } else { none }
+  hints.forget()
   true
 }

@@ -9,6 +9,7 @@ import ./draw/pen { Pen }
 import ./draw/scene { Scene, draw_scene }
 import ./draw/space { Point }
 import ./flying
+import ./hints
 import ./pointing
 import ./rules/cell { Cell, cells_within }
 import ./rules/preview { heights_to_show, openings_for, preview_of }
@@ -90,7 +91,7 @@ fn paint(pen: Pen, easing: Easing, seconds: F64) {
     moved_signs: @sign_places,
     openings: @openings,
     cursor: pointing.cursor,
-    hinted: session.hinted_cell,
+    hinted: hints.cell,
     preview: @preview,
     route: session.route,
     plumes: @plumes,
