@@ -2,7 +2,7 @@
 import icons { Icon }
 import widgets/dialog
 import ./news
-import ./rules/journey { Place, name_of, title_of }
+import ./rules/places { Place, name_of, title_of }
 import ./rules/words { describe_record }
 import ./save
 import ./session

@@ -1,8 +1,8 @@
 import test_tabs { css, wait }
 import ./helpers { start }
 import ./rules/game { known_crossing }
-import ./rules/journey { level_of }
 import ./rules/move_helpers { at }
+import ./rules/places { level_of }
 
 with test_tabs
 

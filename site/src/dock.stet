@@ -9,11 +9,11 @@ import ./hints
 import ./news
 import ./pointing
 import ./rules/advice { advice_for, forecast_for }
+import ./rules/places { ValleyNumber }
 import ./rules/valley { Kind }
 import ./rules/words { kind_summary }
 import ./save
 import ./session
-import ./rules/journey { ValleyNumber }
 
 pub view Dock() {
   <footer class="dock">

@@ -3,7 +3,7 @@ import icons { Icon }
 import ./atlas { Atlas }
 import ./help { Help }
 import ./rules/game { feathers_per_spring }
-import ./rules/journey { lesson_of, title_of }
+import ./rules/places { lesson_of, title_of }
 import ./rules/stretch { highest_spring }
 import ./run { RunChooser, RunFigures }
 import ./save

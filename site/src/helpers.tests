@@ -7,9 +7,10 @@ import ./draw/space { Point, half_width, middle_of }
 import ./rules/cell { Cell }
 import ./rules/flags { RunNumber }
 import ./rules/game { Game, Move }
-import ./rules/journey { Endless, Journey, Record, ValleyNumber, level_of }
+import ./rules/journey { Endless, Journey, Record }
 import ./rules/level { Level }
 import ./rules/move_helpers { through_the_plume }
+import ./rules/places { ValleyNumber, level_of }
 
 pub const canvas = css("#valley")
 

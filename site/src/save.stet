@@ -4,8 +4,10 @@ import widgets/toasts
 import ./flying
 import ./rules/flags { RunNumber }
 import ./rules/game { Move }
-import ./rules/journey { Journey, Place, level_at, read_save, read_whole }
+import ./rules/journey { Journey }
 import ./rules/notice { StandIn, notice_for }
+import ./rules/places { Place, level_at }
+import ./rules/save_text { read_save, read_whole }
 import ./rules/trail { Trail }
 
 // Only the area :unsent outlasts a crash of the browser. Earlier versions saved in :local, so that

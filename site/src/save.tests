@@ -4,8 +4,9 @@ import test_tabs { css, open_tab, wait }
 import ./helpers { Player, start }
 import ./rules/cell { Cell }
 import ./rules/game { Move }
-import ./rules/journey { Endless, Journey, ValleyNumber, Visit, level_of }
+import ./rules/journey { Endless, Journey, Visit }
 import ./rules/move_helpers { at, lay }
+import ./rules/places { ValleyNumber, level_of }
 import ./screen_helpers { window_shapes }
 
 with test_tabs

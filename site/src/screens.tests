@@ -5,8 +5,9 @@ import ./draw/space { Point, half_depth, middle_of }
 import ./helpers { Player, canvas, start, start_run }
 import ./rules/cell { Cell, lane_count }
 import ./rules/game { known_crossing }
-import ./rules/journey { Journey, ValleyNumber, lesson_of, level_of }
+import ./rules/journey { Journey }
 import ./rules/move_helpers { at, way_to_flag }
+import ./rules/places { ValleyNumber, lesson_of, level_of }
 import ./screen_helpers { is_on_screen, screens, upright_screens, window_shapes }
 
 with test_tabs

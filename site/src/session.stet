@@ -7,7 +7,7 @@ import ./news
 import ./rules/cell { Cell }
 import ./rules/flags { RunNumber }
 import ./rules/game { Game, Move, Refusal }
-import ./rules/journey { Place }
+import ./rules/places { Place }
 import ./rules/trip { Trip }
 import ./rules/valley { Kind }
 import ./save

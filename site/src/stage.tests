@@ -3,8 +3,8 @@ import ./draw/camera { cell_at }
 import ./draw/space { middle_of }
 import ./helpers { Player, start }
 import ./rules/game { Game }
-import ./rules/journey { level_of }
 import ./rules/move_helpers { at }
+import ./rules/places { level_of }
 import ./rules/valley { Kind }
 
 with test_tabs

@@ -4,8 +4,9 @@ import test_tabs { css, open_tab }
 import ./helpers { Player, canvas, start, start_run, take_off }
 import ./rules/advice { advice_for }
 import ./rules/game { known_crossing }
-import ./rules/journey { Endless, Journey, level_of }
+import ./rules/journey { Endless, Journey }
 import ./rules/move_helpers { at, lay, through_the_plume, way_to_flag }
+import ./rules/places { level_of }
 
 with test_tabs
 

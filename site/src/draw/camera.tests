@@ -1,4 +1,4 @@
-import ../rules/journey { ValleyNumber, level_of }
+import ../rules/places { ValleyNumber, level_of }
 import ./space { diamond }
 
 test "all of a cell's diamond belongs to it, and nothing beyond the valley belongs to any" {

@@ -1,9 +1,9 @@
 import random
 import ../rules/flags { RunNumber }
 import ../rules/game { Game, Move, known_crossing }
-import ../rules/journey { level_of }
 import ../rules/level { Level }
 import ../rules/move_helpers { at, way_to_flag }
+import ../rules/places { level_of }
 import ../rules/preview { heights_to_show }
 import ../rules/valley { Kind, Tile }
 import ./sign_helpers { signs_in, some_crowded_slope, tie_of }

@@ -1,5 +1,5 @@
 import ../rules/game { known_crossing }
-import ../rules/journey { ValleyNumber, level_of }
+import ../rules/places { ValleyNumber, level_of }
 
 fn is_near(place: Point, expected: Point, margin: F64 = 0.01) -> Bool {
   (place.x - expected.x).abs() <= margin and (place.y - expected.y).abs() <= margin

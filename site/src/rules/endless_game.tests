@@ -2,9 +2,9 @@
 import ./cell { Cell, Spot }
 import ./flags { RunNumber, flag_of }
 import ./game { Game, Move, Refusal }
-import ./journey { level_of }
 import ./level { Level }
 import ./move_helpers { at, lay, through_the_plume, under_the_plume, way_to_flag }
+import ./places { level_of }
 import ./valley { Kind, Tile }
 import ./words { tile_sign }
 

@@ -1,6 +1,6 @@
 import ./chart { Chart }
-import ./journey { level_of }
 import ./move_helpers { at, lay, over_the_lake, two_ways }
+import ./places { level_of }
 
 const drawing = """
     m   f   m   .

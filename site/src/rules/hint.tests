@@ -1,5 +1,5 @@
 import random
-import ./journey { ValleyNumber, level_of }
+import ./places { ValleyNumber, level_of }
 import ./preview { openings_for }
 
 test "after any wandering, the hints lead across with every plume" (

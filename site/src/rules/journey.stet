@@ -1,20 +1,9 @@
-// The valleys by number, and how far the player has got in each. This is what's saved.
+// How far the player has got in each valley. This is what's saved.
 import json { Json }
-import ./chapters { chapters }
-import ./chart { Chart }
 import ./flags { RunNumber }
 import ./game { Game, Move }
-import ./level { Level }
+import ./places { Place, ValleyNumber, first_wild, last_valley, level_at }
 import ./trail { Trail }
-import ./wild { wild_level, wild_name }
-
-// The wild valleys follow the chapters, and there's one for each of their 77 names.
-pub const first_wild = chapters.size + 1
-pub const last_valley = 84
-
-pub type ValleyNumber = Int where 1 <= it <= last_valley
-
-pub type Place = valley(ValleyNumber) | endless
 
 // `most_plumes` is none until the valley has been crossed, and outlasts starting it again.
 pub data Visit { moves: List<Move> = [], most_plumes: Int? = none }
@@ -41,66 +30,6 @@ pub data Journey {
 }
 
 pub Journey is Json
-
-// Reads a save, and skips any name that the game doesn't know.
-pub fn read_save(text: Str) -> Journey? {
-  json.try_decode<Journey>(text) else json.try_decode<Journey>(try with_readable_cells(text))
-}
-
-// Reads a save only if nothing in it has to be skipped.
-pub fn read_whole(text: Str) -> Journey? {
-  json.decode_saved<Journey>(text) catch _ {
-    json.decode_saved<Journey>(try with_readable_cells(text)) catch _ { return none }
-  }
-}
-
-// A column or a lane that no Int can hold, such as 2.5, becomes -1. That's outside every valley
-// too, so the rules refuse that one move, and the rest of the save can be read.
-fn with_readable_cells(text: Str) -> Text? {
-  var save = json.parse(text).tree() catch _ { return none }
-  mend_cells(edit save)
-  save.json()
-}
-
-fn mend_cells(edit tree: json.Tree) {
-  match edit tree {
-    :list(items) => for edit item in items { mend_cells(edit item) }
-    :object(fields) => fields.edit_each((name, value) => {
-      if name is "column" | "lane" and value is :number(number) and number.int() is none {
-        value = :number(json.Number.from_int(-1))
-      }
-
-      mend_cells(edit value)
-    })
-    else => {}
-  }
-}
-
-pub fn level_of(number: ValleyNumber) -> Level {
-  chapter = chapters.get(number - 1) else return wild_level(number)
-  Level(Chart.read(chapter.drawing), chapter.spares)
-}
-
-pub fn level_at(place: Place, run: RunNumber) -> Level {
-  if place is :valley(number) { level_of(number) } else { Level.endless(run) }
-}
-
-pub fn name_of(place: Place) -> Text {
-  :valley(number) = place else return "The Endless Valley"
-  chapter = chapters.get(number - 1) else return wild_name(number)
-  chapter.name
-}
-
-pub fn title_of(place: Place) -> Text {
-  if place is :valley(number) { "{number}. {name_of(place)}" } else { name_of(place) }
-}
-
-pub fn lesson_of(place: Place) -> Text {
-  :valley(number) = place
-    else return "Get as far as you can. A plume earns a ledge to rest on, and a rest earns more tiles."
-  chapters.get(number - 1)?.lesson
-    else "A wild valley. You're dealt enough tiles to cross it with all three plumes."
-}
 
 // The chapters, the wild valleys that have been visited, and the next wild one.
 pub fn Journey.last_listed(self) -> ValleyNumber {

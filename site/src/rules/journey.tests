@@ -1,10 +1,11 @@
-import crc
 import json
 import random { Rng }
-import ./cell { Cell, cells_within }
+import ./cell { Cell }
 import ./game { known_crossing }
 import ./move_helpers { through_the_plume, way_to_flag }
+import ./places { ValleyNumber, level_of }
 import ./preview { openings_for }
+import ./save_text { read_whole }
 import ./valley { Kind }
 
 test "a valley's best crossing is remembered after it's started again" {
@@ -70,36 +71,6 @@ test "a save gives back the game that was played, and an undo the one before" (
   expect json.decode<Journey>(json.encode(journey)).game() == game
 }
 
-// All of a valley that a saved game depends on.
-fn outline(level: Level) -> Text {
-  var text = ""
-  for cell in cells_within(level.columns_seen_from(level.nest)) {
-    text += if level.valley.tiles.get(cell) is some(tile) {
-      "{tile.kind.name}{tile.height} "
-    } else {
-      ". "
-    }
-  }
-
-  for plume in level.valley.plumes {
-    text += "*{plume.cell.column},{plume.cell.lane},{plume.height} "
-  }
-
-  for trips in 0..=level.stages().size {
-    text += level.deal(trips).map(kind => kind.name).join(",") + ";"
-  }
-
-  text
-}
-
-// A save is only moves, so if this fails, someone's saved game may be about to be cut short.
-test "all the valleys are as they were when games were first saved" {
-  set_time_limit(120s)
-  var checksum: u32 = 0
-  for number in 1..=last_valley { checksum = crc.crc32(checksum, outline(level_of(number))) }
-  expect checksum == 3421006231
-}
-
 test "the record outlasts an undo and another run, and a tie doesn't take it" {
   var journey = Journey {}
   journey.open(:endless)
@@ -117,13 +88,6 @@ test "the record outlasts an undo and another run, and a tie doesn't take it" {
 
   expect journey.endless.record == Record { distance: 9, run: 9999 } and journey.visits.is_empty()
   expect read_whole(json.encode(journey)) == journey
-}
-
-test "a save from before the Endless Valley is read whole, and has run 1 still to begin" {
-  save = `{"current":2,"visits":[[2,{"moves":["leap"],"most_plumes":1}]]}`
-  journey = read_whole(save) else panic("nothing is skipped")
-  expect journey.place() == :valley(2) and journey.moves() == [Move.leap]
-  expect journey.endless == Endless { is_open: false, run: 1, moves: [], record: none }
 }
 
 // Numbers at which a sum or a conversion could go wrong, and none of which is in a valley.
@@ -158,11 +122,4 @@ test "whatever cell a saved move names, the game stops just before it if it's re
       expect Trail().followed(before.level, moves).1 == before
     }
   }
-}
-
-test "the wild valleys have names of their own, and share a lesson" {
-  expect title_of(:valley(8)) == "8. Tansy Gap" and title_of(:valley(9)) == "9. Merlin Reach"
-  expect title_of(:valley(84)) == "84. Foxglove Dale"
-  expect lesson_of(:valley(8))
-    == "A wild valley. You're dealt enough tiles to cross it with all three plumes."
 }

@@ -1,6 +1,6 @@
 import ./chart { Chart }
-import ./journey { level_of }
 import ./level { Level }
+import ./places { level_of }
 
 test "the openings are the cells at the canopy's edge that the chick could fly over" {
   game = Game(level_of(1))

@@ -1,4 +1,4 @@
-import ./journey { first_wild, last_valley }
+import ./places { first_wild, last_valley }
 
 test "every wild valley can be crossed with three plumes, and none without laying a tile" {
   set_time_limit(120s)

@@ -1,5 +1,5 @@
 import ./chart { Chart }
-import ./journey { level_of }
+import ./places { level_of }
 import ./valley { lift_of }
 
 test "each tile's sign has the lift that it gives where it stands" {
