@@ -105,25 +105,25 @@ pub fn Journey.play(edit self, move: Move, trail: Trail = Trail()) {
 
   var game = @game(trail: trail)
   game.play(move)
-  if @endless.is_open { @endless.keep(game) } else { @record(game) }
+  if @endless.is_open { @keep_run(game) } else { @keep_valley(game) }
 }
 
-fn Endless.keep(edit self, game: Game) {
+fn Journey.keep_run(edit self, game: Game) {
   // The record changes only if the chick is perched further out, and is then just how far that is.
   spec reached = game.perch.column - game.level.nest.column
-  claim if reached > (old @record?.distance else 0) {
-    @record is some(record) and record.distance == reached and record.run == @run
+  claim if reached > (old @endless.record?.distance else 0) {
+    @endless.record is some(record) and record.distance == reached and record.run == @endless.run
   } else {
-    @record == old @record
+    @endless.record == old @endless.record
   }
 
-  @moves = game.moves
-  if game.distance() > (@record?.distance else 0) {
-    @record = Record { distance: game.distance(), run: @run }
+  @endless.moves = game.moves
+  if game.distance() > (@endless.record?.distance else 0) {
+    @endless.record = Record { distance: game.distance(), run: @endless.run }
   }
 }
 
-fn Journey.record(edit self, game: Game) {
+fn Journey.keep_valley(edit self, game: Game) {
   // Only a crossing counts toward the valley's best, and only with the plumes that it caught.
   spec best = old @visits.get(@current)?.most_plumes
   spec caught = game.level.valley.plumes.size - game.valley.plumes.size
