@@ -2,9 +2,8 @@
 import icons { Icon }
 import ./atlas { Atlas }
 import ./help { Help }
-import ./rules/game { feathers_per_spring }
 import ./rules/places { lesson_of, title_of }
-import ./rules/stretch { highest_spring }
+import ./rules/spring { feathers_per_spring, highest_spring }
 import ./run { RunChooser, RunFigures }
 import ./save
 import ./session

@@ -3,8 +3,8 @@ import widgets/dialog
 import widgets/shortcuts { KeyCaps }
 import ./dock { Sample }
 import ./rules/flags { last_run }
-import ./rules/game { feathers_per_spring, feathers_per_trip }
-import ./rules/stretch { highest_spring, tiles_per_trip }
+import ./rules/spring { feathers_per_spring, feathers_per_trip, highest_spring }
+import ./rules/stretch { tiles_per_trip }
 import ./rules/valley { Kind }
 
 table explanation(kind: Kind) -> Str {

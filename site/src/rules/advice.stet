@@ -1,7 +1,8 @@
 // Sentences that say where the chick would go or why it's staying put, and what a trip would earn.
-import ./game { Game, Move, feathers_per_trip }
+import ./game { Game, Move }
 import ./route { Route, longest_drop }
 import ./search { glides_from }
+import ./spring { feathers_per_trip }
 import ./valley { Kind }
 
 // After tiles have been laid in flight, the moves alone don't show that the chick has just landed.

@@ -4,12 +4,9 @@ import ./canopy { canopy_from, is_under }
 import ./cell { Cell, Spot }
 import ./flight { clears_on_the_way, is_flight, is_trip, plumes_are_caught_or_left }
 import ./level { Level, only_adds_from }
-import ./stretch { highest_spring }
 import ./route { Route, best_route, has_true_figures, is_unbeaten }
+import ./spring { feathers_per_trip, spring_with }
 import ./valley { Kind, Tile, Valley }
-
-pub const feathers_per_trip = 3
-pub const feathers_per_spring = 6
 
 pub type Move = lay(kind: Kind, cell: Cell) | pick_up(cell: Cell) | leap
 pub Move is Json
@@ -205,13 +202,7 @@ pub fn Game.earnings_with(self, plumes: Int) -> List<Kind> {
   @level.deal(@trips + 1) + List.filled(ledges, Kind.ledge)
 }
 
-// How many steps above its perch the chick gets by jumping.
-pub fn spring_with(feathers: Int) -> Int { 1 + feathers / feathers_per_spring }
-
-pub fn Game.spring(self) -> Int {
-  steps = spring_with(@feathers)
-  if @level.is_endless() { min(steps, highest_spring) } else { steps }
-}
+pub fn Game.spring(self) -> Int { spring_with(@feathers, is_endless: @level.is_endless()) }
 
 pub fn Game.launch(self) -> Spot {
   // The chick jumps one step above its perch, and one more for every six feathers. In the

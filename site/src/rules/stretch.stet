@@ -5,13 +5,12 @@ import random { Rng }
 import ./cell { Cell, Side, Spot, cells_within, lane_count }
 import ./chart { Chart, Placement }
 import ./flags { RunNumber, flag_column, flag_of }
-import ./game { feathers_per_trip, spring_with }
 import ./route { best_route, longest_drop }
+import ./sketch { glide_along, lay_at_random }
+import ./spring { feathers_per_trip, spring_with }
 import ./valley { Kind, Tile, Valley }
-import ./wild { glide_along, lay_at_random }
 
 pub const tiles_per_trip = 4
-pub const highest_spring = 4
 
 // One trip's tiles are enough for each of these. The rest have a second trip, from a laid ledge.
 const short_stretches = 5
@@ -91,7 +90,7 @@ fn propose(edit rng: Rng, number: Int, from: Spot, to: Spot) -> Stretch? {
   var land = Valley {}, legs = List<Leg>(), flights = List<List<Spot>>()
   for i in 1..ledges.size {
     (perch, ledge) = (ledges[i - 1], ledges[i])
-    spring = min(highest_spring, spring_with((trips_before(number) + i - 1) * feathers_per_trip))
+    spring = spring_with((trips_before(number) + i - 1) * feathers_per_trip, is_endless: true)
     cells = way[perch.cell.column - from.cell.column..ledge.cell.column - from.cell.column]
     path = add_flight(edit rng, edit land, perch.height + spring, cells, ledge.height)
     flights.push([Spot { ..perch, height: perch.height + spring }] + path)

@@ -3,12 +3,13 @@
 import random { Rng }
 import ./cell { Cell, Side, Spot, cells_within, lane_count }
 import ./chart { Chart, Placement }
-import ./game { Game, feathers_per_trip, known_crossing, spring_with }
+import ./game { Game, known_crossing }
 import ./level { Level }
-import ./valley { Kind, Tile, Valley }
+import ./sketch { glide_along, lay_at_random }
+import ./spring { feathers_per_trip, spring_with }
+import ./valley { Tile, Valley }
 
 const trip_count = 3
-const common_kinds: List<Kind> = [:meadow, :field, :field, :slope, :slope, :lake, :lake]
 
 pub fn wild_level(number: Int) -> Level {
   var rng = random.new(number)
@@ -77,26 +78,6 @@ fn wander(edit rng: Rng, from: Cell, length: Int) -> List<Cell> {
   }
 
   cells
-}
-
-pub fn lay_at_random(edit rng: Rng, edit land: Valley, cells: [Cell]) {
-  var kind = Kind.ledge
-  for cell in cells {
-    kind = if kind == :slope { :cliff } else { common_kinds[rng.below(common_kinds.size)] }
-    extra = if kind == :cliff and rng.chance(0.3) { 2 } else { 0 }
-    land.tiles[cell] = Tile { kind, height: kind.height + extra }
-  }
-}
-
-pub fn glide_along(land: Valley, from_height: Int, cells: [Cell]) -> List<Spot>? {
-  var path = List<Spot>(), height = from_height
-  for cell in cells {
-    height += land.lift(cell)
-    if not (land.tiles.get(cell)?.height else 0) < height <= 10 { return none }
-    path.push(Spot { cell, height })
-  }
-
-  path
 }
 
 // Scenery keeps away from the flight. Its cliffs stand at the back, where they hide nothing.
