@@ -12,7 +12,7 @@ import ./flying
 import ./hints
 import ./pointing
 import ./rules/cell { Cell, cells_within }
-import ./rules/preview { heights_to_show, openings_for, preview_of }
+import ./rules/preview { Prospect, heights_to_show, openings_for, preview_of }
 import ./rules/words { describe_cell }
 import ./session
 
@@ -41,10 +41,10 @@ live preview = if (@to_lay, pointing.cursor) is (some(kind), some(cell)) {
 live cells_ahead =
   cells_within(session.game.column_count(), from_column: session.game.perch.column + 1)
 
-live sign_places = if @preview is some(preview) {
-  moved_signs(preview.valley, session.game.perch, @cells_ahead, preview.heights, @plumes)
-} else {
-  moved_signs(session.game.valley, session.game.perch, @cells_ahead, @heights, @plumes)
+live sign_places = {
+  present = Prospect { valley: session.game.valley, route: session.route, heights: @heights }
+  prospect = present.or_preview(@preview)
+  moved_signs(prospect.valley, session.game.perch, @cells_ahead, prospect.heights, @plumes)
 }
 
 fn animate(canvas: HTMLCanvasElement) {

@@ -36,8 +36,7 @@ pub fn draw_tie(pen: Pen, kind: Kind, cell: Cell, tie: Tie) {
   })
 }
 
-// A tile's lift. Beside it, on white, is the most height that the chick could have there, unless
-// the route's tag above it already says the same.
+// A tile's lift, with its white number beside it and the route's tag above it.
 pub fn draw_sign(pen: Pen, valley: Valley, cell: Cell, heights: Heights?, moved: MovedSign?) {
   claim Pen.label(words: tile_sign(valley, cell)) called
   claim if heights is some(known) and known.on_route != known.most {
@@ -52,7 +51,7 @@ pub fn draw_sign(pen: Pen, valley: Valley, cell: Cell, heights: Heights?, moved:
     Pen.tag never called
   }
 
-  height = if heights?.most == heights?.on_route { none } else { heights?.most }
+  height = heights?.white_number()
   paper = paper_for(valley.tiles[cell].kind)
   words = tile_sign(valley, cell)
   place = middle_of(cell) + (moved?.place else sign_place)

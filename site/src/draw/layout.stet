@@ -90,9 +90,8 @@ fn width_of(words: Str) -> F64 { 12.0 + 7.6 * F64(words.char_count()) }
 // A sign at the origin, with its white number if it has one.
 fn sign_of(valley: Valley, cell: Cell, heights: Heights?) -> Patch {
   sign = patch_at(Point {}, width_of(tile_sign(valley, cell)))
-  white = heights else return sign
-  if white.most == white.on_route { return sign }
-  Patch { ..sign, right: sign.right + width_of("{white.most}") }.moved(Point(-white_shift, 0.0))
+  white = heights?.white_number() else return sign
+  Patch { ..sign, right: sign.right + width_of("{white}") }.moved(Point(-white_shift, 0.0))
 }
 
 fn has_rock(valley: Valley, cell: Cell) -> Bool {

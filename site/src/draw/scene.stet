@@ -2,7 +2,7 @@
 import extra/gestures { Placement }
 import ../rules/cell { Cell, Spot, cells_within }
 import ../rules/game { Game }
-import ../rules/preview { Heights, Preview }
+import ../rules/preview { Heights, Preview, Prospect }
 import ../rules/route { Route }
 import ../rules/valley { Valley }
 import ./air { draw_canopy, draw_footprint, draw_route }
@@ -136,30 +136,30 @@ fn draw_standing(pen: Pen, scene: Scene, cell: Cell) {
 }
 
 fn draw_air(pen: Pen, scene: Scene) {
+  present = Prospect { valley: scene.game.valley, route: scene.route, heights: scene.heights }
+  prospect = present.or_preview(scene.preview)
   draw_canopy(pen, scene.easing.roof, scene.seconds)
   if scene.cursor is some(cell) { pen.outline(diamond(middle_of(cell)), "#ffffff", 2.5) }
-  draw_red_line(pen, scene)
+  draw_red_line(pen, scene, prospect)
   for plume in scene.plumes {
     draw_plumb_line(pen, scene.game.valley, plume, "#b36b05")
     draw_plume(pen, middle_of(plume.cell, height: plume.height), scene.seconds)
   }
 
-  draw_signs(pen, scene)
+  draw_signs(pen, scene, prospect)
   if scene.hinted is some(cell) { draw_marker(pen, cell, scene.seconds) }
 }
 
 // The tags hang from this line, so it follows a preview as they do. It's faint until it's real.
-fn draw_red_line(pen: Pen, scene: Scene) {
-  route = (if scene.preview is some(preview) { preview.route } else { scene.route }) else return
+fn draw_red_line(pen: Pen, scene: Scene, prospect: Prospect) {
+  route = prospect.route else return
   pen.at(Point {}, opacity: if route.path == scene.route?.path { 1.0 } else { 0.6 }, () => {
-    draw_route(pen, scene.preview?.valley else scene.game.valley, route, scene.seconds)
+    draw_route(pen, prospect.valley, route, scene.seconds)
   })
 }
 
-// A tile can change its neighbors, so while one is being tried, every sign shows what would be.
-fn draw_signs(pen: Pen, scene: Scene) {
-  valley = scene.preview?.valley else scene.game.valley
-  heights = scene.preview?.heights else scene.heights
+fn draw_signs(pen: Pen, scene: Scene, prospect: Prospect) {
+  Prospect { valley, heights, .. } = prospect
   for cell, moved in scene.moved_signs {
     draw_hidden_edges(pen, valley.tiles[cell].kind, cell, moved)
   }

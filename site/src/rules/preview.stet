@@ -8,6 +8,11 @@ import ./valley { Kind, Valley }
 // there.
 pub data Heights { most: Int, on_route: Int? }
 
+// The height that's shown on white. There's none if the route's tag already says the same.
+pub fn Heights.white_number(self) -> Int? {
+  if @on_route == @most { none } else { @most }
+}
+
 pub data Preview { cell: Cell, valley: Valley, route: Route?, heights: Map<Cell, Heights> }
 
 pub fn preview_of(game: Game, kind: Kind, cell: Cell) -> Preview? {
@@ -15,6 +20,15 @@ pub fn preview_of(game: Game, kind: Kind, cell: Cell) -> Preview? {
   after.play(:lay(kind, cell)) catch _ { return none }
   route = after.route()
   Preview { cell, valley: after.valley, route, heights: heights_to_show(after.canopy(), route) }
+}
+
+// What the signs and the red line are read from.
+pub data Prospect { valley: read Valley, route: read Route?, heights: read Map<Cell, Heights> }
+
+// A tile can change its neighbors, so while one is being tried, they all show what would be.
+pub fn Prospect.or_preview(self, preview: Preview?) -> Prospect {
+  tried = preview else return self
+  Prospect { valley: tried.valley, route: tried.route, heights: tried.heights }
 }
 
 // The heights follow the canopy, so in flight the part of the route that's behind has none.
