@@ -1,6 +1,6 @@
 // The canvas, and the loop that paints it.
 import browser
-import ./draw/bloom { land_to_draw }
+import ./draw/bloom { land_in_bloom }
 import ./draw/camera { column_at }
 import ./draw/easing { Easing }
 import ./draw/layout { moved_signs }
@@ -13,6 +13,7 @@ import ./hints
 import ./pointing
 import ./rules/cell { Cell, cells_within }
 import ./rules/preview { Prospect, heights_to_show, openings_for, preview_of }
+import ./rules/valley { Valley }
 import ./rules/words { describe_cell }
 import ./session
 
@@ -21,7 +22,16 @@ const margin = 24
 
 live from_column = column_at(pointing.camera, 0.0) - margin
 live to_column = column_at(pointing.camera, pointing.size.x) + margin
-live land = land_to_draw(session.game, @from_column, @to_column)
+
+// The Endless Valley is too long to draw whole.
+live land: Valley = if session.game.level.is_endless() {
+  session.game.valley.cropped(@from_column, @to_column)
+} else if session.game.is_crossed() {
+  land_in_bloom(session.game)
+} else {
+  session.game.valley
+}
+
 live plumes = session.plumes_left.filter(plume => @from_column <= plume.cell.column < @to_column)
 live heights = heights_to_show(session.canopy, session.route)
 live to_lay = if session.is_flying { none } else { session.held }

@@ -5,14 +5,7 @@ import ../rules/valley { Tile, Valley }
 import ./pen { Pen }
 import ./space { Point, fraction, scatter }
 
-pub fn land_to_draw(game: Game, from_column: Int, to_column: Int) -> Valley {
-  if game.level.is_endless() {
-    cells =
-      cells_within(to_column, from_column: from_column).filter(it => game.valley.tiles.has(it))
-    return Valley { tiles: Map.of(cells, cell => (cell, game.valley.tiles[cell])) }
-  }
-
-  if not game.is_crossed() { return game.valley }
+pub fn land_in_bloom(game: Game) -> Valley {
   var land = game.valley
   for cell in cells_within(game.column_count()) {
     if land.tiles.has(cell) { continue }

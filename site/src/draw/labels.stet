@@ -95,7 +95,7 @@ pub fn draw_plumb_line(pen: Pen, valley: Valley, spot: Spot, color: Str) {
 }
 
 // A bobbing arrow over the cell that a hint is about.
-pub fn draw_marker(pen: Pen, cell: Cell, seconds: F64) {
+pub fn draw_hint_arrow(pen: Pen, cell: Cell, seconds: F64) {
   pen.outline(diamond(middle_of(cell), size: 0.9), "#d6455d", 4.0)
   tip = middle_of(cell).moved(0.0, -10.0 + 4.0 * (seconds * 5.0).sin())
   arrow = [tip, tip.moved(-12.0, -20.0), tip.moved(12.0, -20.0)]

@@ -36,10 +36,19 @@ const own_places = [
   Point(-42.0, 0.0),
 ]
 
+// A tied sign stays within about two columns of its tile. It can go up far enough to clear the
+// tallest rock, which is 7 steps, and down to just below the tile's front corner.
+const tied_area = Patch { left: -130.0, top: -124.0, right: 130.0, bottom: 40.0 }
+
+// The places that are tried are this far apart. A sign is wide and low, and so are the gaps for it.
+const tied_spacing = Point(10.0, 4.0)
+
 // The places for a sign that's tied, with the nearest first.
-const tied_places: List<Point> = List
-  .filled_by(27 * 42, i => Point(F64(i % 27 * 10 - 130), F64(i / 27 * 4 - 124)))
-  .sorted_by(place => whole(place.length()))
+const tied_places: List<Point> = tied_area.grid(tied_spacing).sorted_by(it => whole(it.length()))
+
+// No part of a sign is ever this far from the back lane, or beyond either end of the view, so a
+// patch that goes on for this far might as well have no end.
+const beyond_any_sign = 400.0
 
 const floor_pins = [
   Point(42.0, 0.0), Point(-42.0, 0.0), Point(34.0, -6.0), Point(-34.0, -6.0), Point(0.0, -22.0),
@@ -64,6 +73,15 @@ fn Patch.grown(self, by: F64) -> Patch {
 fn Patch.overlap(self, other: Patch) -> F64 {
   max(0.0, min(@right, other.right) - max(@left, other.left))
     * max(0.0, min(@bottom, other.bottom) - max(@top, other.top))
+}
+
+// Points that fill the patch to its edges, a row at a time from the top.
+fn Patch.grid(self, spacing: Point) -> List<Point> {
+  across = whole((@right - @left) / spacing.x) + 1
+  down = whole((@bottom - @top) / spacing.y) + 1
+  List.filled_by(across * down, i => {
+    Point(@left + F64(i % across) * spacing.x, @top + F64(i / across) * spacing.y)
+  })
 }
 
 // Where a line from this point would meet a label, whose ends are round.
@@ -143,6 +161,8 @@ pub fn moved_signs(
   var signs = Map<Cell, MovedSign>()
   for cell in cells.filter(it => is_behind_rock(valley, it)) {
     (sign, origin) = (sign_of(valley, cell, heights.get(cell)), middle_of(cell))
+
+    // For speed, this leaves out the labels that no sign in `tied_area` could come near.
     near = labels
       .filter(it => it.overlap(patch_at(origin, 400.0, height: 300.0)) > 0.0)
       .map(it => it.moved(Point {} - origin))
@@ -159,10 +179,11 @@ pub fn moved_signs(
 fn out_of_sight(valley: Valley, perch: Cell, signed: [Cell]) -> List<Patch> {
   last = signed.map(cell => cell.column).max() else perch.column
   (left, right) = (F64(perch.column - 1) * half_width, (F64(last) + 1.5) * half_width)
+  (top, bottom) = (-beyond_any_sign, beyond_any_sign)
   [
     patch_at(middle_of(perch, height: valley.tiles[perch].height + 2), 56.0, height: 56.0),
-    Patch { left: left - 400.0, top: -400.0, right: left, bottom: 400.0 },
-    Patch { left: right, top: -400.0, right: right + 400.0, bottom: 400.0 },
+    Patch { left: left - beyond_any_sign, top, right: left, bottom },
+    Patch { left: right, top, right: right + beyond_any_sign, bottom },
   ]
 }
 

@@ -12,7 +12,7 @@ import ./chick { Chick, draw_chick, draw_nest, draw_pennant, draw_plume }
 import ./cloud { draw_cloud }
 import ./easing { Easing }
 import ./labels {
-  draw_hidden_edges, draw_marker, draw_plumb_line, draw_plume_sign, draw_sign, draw_tie,
+  draw_hidden_edges, draw_hint_arrow, draw_plumb_line, draw_plume_sign, draw_sign, draw_tie,
 }
 import ./layout { MovedSign }
 import ./pen { Pen }
@@ -147,7 +147,7 @@ fn draw_air(pen: Pen, scene: Scene) {
   }
 
   draw_signs(pen, scene, prospect)
-  if scene.hinted is some(cell) { draw_marker(pen, cell, scene.seconds) }
+  if scene.hinted is some(cell) { draw_hint_arrow(pen, cell, scene.seconds) }
 }
 
 // The tags hang from this line, so it follows a preview as they do. It's faint until it's real.

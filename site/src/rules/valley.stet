@@ -1,6 +1,6 @@
 // The land, and what it does to the air above it.
 import json { Json }
-import ./cell { Cell, Spot }
+import ./cell { Cell, Spot, cells_within }
 
 // `height` is how many steps tall a tile is when the player lays it.
 pub table Kind | title: Str   | height: Int {
@@ -52,6 +52,12 @@ pub fn Valley.add(edit self, more: Valley) {
 
   for cell, tile in more.tiles { @tiles[cell] = tile }
   @plumes.extend(more.plumes)
+}
+
+// Just the tiles from one column until another, with no plumes.
+pub fn Valley.cropped(self, from_column: Int, to_column: Int) -> Valley {
+  cells = cells_within(to_column, from_column: from_column).filter(cell => @tiles.has(cell))
+  Valley { tiles: Map.of(cells, cell => (cell, @tiles[cell])) }
 }
 
 pub fn Valley.plumes_at(self, spot: Spot) -> Int { @plumes.count(plume => plume == spot) }
