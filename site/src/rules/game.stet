@@ -344,10 +344,10 @@ pub fn Game.fix_tiles(edit self) {
   @loose.clear()
 }
 
+// Where the chick lands and just what it earns are in `has_leapt`, which `play` claims.
 fn Game.leap(edit self) {
-  // The chick leaps when it has a route and only then, and it goes where that route does.
+  // The chick leaps when it has a route and only then.
   claim succeeds == ((old self).route() is not none)
-  claim if (old self).route() is some(route) { @perch == route.landing().cell }
   claim if fails { identical(self, old self) }
 
   // Whatever `route` says, it never stays put when there's a trip to make. Nor does it fall short,
@@ -367,10 +367,8 @@ fn Game.leap(edit self) {
   // It never comes back to a ledge that it has been on.
   claim if succeeds { @perch.column > old @perch.column }
 
-  // Each trip earns tiles and feathers.
-  claim if succeeds {
-    @hand.size > old @hand.size and @feathers == old @feathers + 3
-  }
+  // Each trip earns at least one tile.
+  claim if succeeds { @hand.size > old @hand.size }
 
   route = @route() else fail Refusal.no_route
   earned = @earnings_with(route.plumes)

@@ -42,10 +42,6 @@ fn keep_better(edit best: Route?, take found: Route?) {
   best = route
 }
 
-spec fn has_clearance(best: Route?, steps: Int) -> Bool {
-  best is some(route) and route.clearance >= steps
-}
-
 // Clearance counts first, then shortness, and then plumes.
 spec fn is_no_worse_than(best: Route?, clearance: Int, length: Int, plumes: Int) -> Bool {
   route = best else return false
@@ -75,16 +71,8 @@ pub fn best_route(valley: Valley, start: Spot) -> Route? {
     is_trip(valley, start, route.path) and has_true_figures(valley, route)
   }
 
-  // If any trip is possible then a route is found, and no trip to any ledge has more clearance.
-  claim every path: List<Spot> {
-    every steps: Size {
-      if is_trip(valley, start, path) and clears_on_the_way(valley, path, steps) {
-        has_clearance(result, steps)
-      }
-    }
-  }
-
-  // Of the trips with as much clearance, none is shorter, and none as short has more plumes.
+  // If any trip is possible then a route is found, and no trip to any ledge has more clearance. Of
+  // those with as much, none is shorter, and none as short has more plumes.
   claim is_unbeaten(valley, start, result)
 
   glides = glides_from(valley, start)

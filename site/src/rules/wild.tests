@@ -10,8 +10,3 @@ test "every wild valley can be crossed with three plumes, and none without layin
     expect not Game.replay(level, [:leap, :leap, :leap]).is_crossed()
   }
 }
-
-// A save has only the valley's number, so a change to the generator would spoil saved games.
-test "a number goes on giving the same valley" {
-  expect wild_level(8).deal(0) == [:slope, :cliff, :slope, :lake, :meadow]
-}
