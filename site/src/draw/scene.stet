@@ -159,6 +159,11 @@ fn draw_red_line(pen: Pen, scene: Scene, prospect: Prospect) {
 }
 
 fn draw_signs(pen: Pen, scene: Scene, prospect: Prospect) {
+  // This is a step toward `draw_scene`'s claim, which takes ten times as long to prove without it.
+  claim every place, _ in prospect.valley.tiles {
+    place.column <= scene.game.perch.column or draw_sign(cell: place) called
+  }
+
   Prospect { valley, heights, .. } = prospect
   for cell, moved in scene.moved_signs {
     draw_hidden_edges(pen, valley.tiles[cell].kind, cell, moved)
