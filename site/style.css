@@ -1,3 +1,21 @@
+/* This file has the parts, then the trims, and then the layouts, and what comes later wins.
+   A trim shrinks or hides something in any layout. Every window has exactly one layout:
+
+                          under 35rem wide | 35rem to 44rem | over 44rem
+      over 48rem tall          phone       |     phone      |  desktop
+      32rem to 48rem        short phone    |  short phone   |  desktop
+      32rem or less          tiny strip    |     strip      |   strip
+
+   A short phone is a phone with a few changes, and a tiny strip is a strip with a few. So 320 by
+   553 takes the trims, then "Phone", and last "Short phone". A rem is usually 16 pixels.
+
+      35rem (560)  is the least width at which the cards and the buttons share a row.
+      44rem (704)  is about the least for a desktop's named cards, with its buttons beside them.
+      32rem (512)  is more than the height of a phone on its side.
+      48rem (768)  is the height above which there's sky to spare under a full heading.
+
+   No rule here puts the valley below the heading. The camera does that, by `upright_screen` in
+   src/stage.stet, and it measures the heading in whichever layout applies. */
 @import "stet/look";
 
 @palette { color: #7a3f6d; gray: warm }
@@ -14,11 +32,10 @@
 .game { display: grid; grid-template: minmax(6rem, 1fr) auto / minmax(0, 1fr); height: 100dvh; color: var(--ink) }
 .view { position: relative; display: flex; flex-direction: column; background: #aab4d8 }
 #valley { position: absolute; inset: 0; width: 100%; height: 100%; touch-action: none; outline-offset: -3px }
-.toasts { --toasts-inset: auto 1rem 13rem auto; pointer-events: none }
-.toast { pointer-events: auto }
 
-/* A notice about the save stays up, so it's wide and low, to keep off the land and the buttons. */
-.toasts:has([data-kind="warning"]) { --toasts-inset: auto 1rem var(--notice-bottom, 12rem) auto; width: max-content; max-width: calc(100vw - 2rem) }
+/* A toast is small, wide and low, to keep off the land. Each layout says how low. */
+.toasts { --toasts-inset: auto 1rem var(--toasts-bottom) auto; width: max-content; max-width: calc(100vw - 2rem); pointer-events: none }
+.toast { padding-block: .2rem; font-size: .75rem; line-height: 1.2; pointer-events: auto }
 
 /* The heading lies over the sky, and lets clicks through to the valley. */
 .view > header {
@@ -105,107 +122,135 @@ dialog h2 { font: 700 1.5rem var(--font-heading) }
 .help ul { display: grid; grid-template-columns: repeat(auto-fit, minmax(16rem, 1fr)); gap: 0 1rem; padding: 0 }
 .help li { display: grid; grid-template-columns: 4.75rem 1fr; align-items: center; gap: .6rem; margin: 0 }
 
-@media (max-width: 62rem) {
+/* ---- Trims ---- */
+
+/* A card's summary needs the card to be near its full width, which six of them are above 62rem. */
+@media (width <= 62rem) {
   .tile small { display: none }
 }
 
-@media (max-width: 44rem) {
-  .view > header { display: flex; flex-direction: column; gap: .5rem; padding: .75rem }
-  .view hgroup h2 { font-size: 1.5rem }
-  .corner { justify-content: start; gap: .25rem; font-size: .75rem }
-  .corner > .icon { width: 2.25rem }
-  .tally, .run button { gap: .2rem; padding: 0 .5rem }
-  .run { margin-top: -.25rem }
-  .dock { padding: .5rem }
-  .advice { display: grid; align-items: center; min-height: 3.6em; font-size: .85rem; line-height: 1.2 }
-  /* There's always room for two lines, so that the valley doesn't shift as a ledge is added. */
-  .forecast { display: grid; align-items: center; min-height: 2.4em; margin-block: -.7rem -.2rem; font-size: .75rem }
-  .controls { flex-direction: column; gap: .6rem }
-  .hand { gap: .3rem }
-  .tile strong { font-size: .66rem; white-space: nowrap }
-  .tile .count { top: -.4rem; right: -.1rem }
-  .controls .actions { grid-template-columns: 1fr 1fr 1.6fr }
-  .controls .go { grid-column: auto; order: 1; padding-inline: .75rem }
-  .toasts { --notice-bottom: 14.5rem }
-}
-
 /* There's room for only one refusal, and the newest comes first in the list. */
-@media (max-width: 44rem), (max-height: 48rem) {
+@media (width <= 44rem), (height <= 48rem) {
   .toast[data-kind="info"] ~ [data-kind="info"] { display: none }
 }
 
 /* There's too little sky for the marker, so it goes over the forest. */
-@media (max-height: 48rem) {
+@media (height <= 48rem) {
   .marker:not(.at-top) { margin-block: auto .25rem }
+
+  /* With the valley below the heading, there's only forest enough for one line. A strip has its own
+     small marker. */
+  @media (orientation: portrait) and (height > 32rem) {
+    .marker { padding-block: .1rem; font-size: .7rem }
+    .marker strong { display: inline }
+  }
 }
 
-/* Under an upright screen's heading, there's only forest enough for one line of it. */
-@media (orientation: portrait) and (32rem < height <= 48rem) {
-  .marker { padding-block: .1rem; font-size: .7rem }
-  .marker strong { display: inline }
+/* In a narrow window, everything is closer together. */
+@media (width <= 44rem) {
+  .view > header { gap: .5rem }
+  .corner { justify-content: start; gap: .25rem; font-size: .75rem }
+  .corner > .icon { width: 2.25rem }
+  .tally, .run button { gap: .2rem; padding: 0 .5rem }
+  .run { margin-top: -.25rem }
+  .advice, .forecast { display: grid; align-items: center; line-height: 1.2 }
+  .controls { --leap-width: 1.6fr; gap: .6rem }
+  .controls .go { padding-inline: .75rem }
+  .hand { gap: .3rem }
+  .tile strong { font-size: .66rem; white-space: nowrap }
+  .tile .count { top: -.4rem; right: -.1rem }
+
+  /* There's no height for the tallies and the buttons to wrap, so they're squeezed into one row. */
+  @media (width < 35rem) and (height <= 48rem) {
+    .view > header:has(.run) .tally svg { display: none }
+    .corner { font-size: .7rem }
+    .corner > .icon { width: 2rem; min-width: 0 }
+    .tally { padding-inline: .35rem }
+  }
 }
 
-@media (max-width: 44rem), (max-height: 32rem) {
-  /* On a phone, a refusal is as wide and as low as a notice. */
-  .toasts { --toasts-inset: auto 1rem var(--notice-bottom) auto; width: max-content; max-width: calc(100vw - 2rem) }
-  .toast { padding-block: .2rem; font-size: .75rem; line-height: 1.2 }
-  .actions.without-hint { grid-template-columns: auto auto }
+/* ---- Layouts ---- */
+
+/* Desktop. There's room for the look's own toasts, above a dock that's 11.5rem tall. */
+@media (width > 44rem) and (height > 32rem) {
+  .toast { padding-block: revert-layer; font-size: revert-layer; line-height: revert-layer }
+
+  /* A notice about the save stays up, so it's still wide, and only half a rem above the dock. */
+  .toasts { --toasts-bottom: 12rem }
+
+  /* A refusal soon goes, so it can be narrow and a rem higher. */
+  .toasts:not(:has([data-kind="warning"])) { --toasts-bottom: 13rem; width: revert-layer; max-width: revert-layer }
+}
+
+/* Phone. The tallies go under the title, and the buttons under the cards. */
+@media (width <= 44rem) and (height > 32rem) {
+  .view > header { display: flex; flex-direction: column; padding: .75rem }
+  .view hgroup h2 { font-size: 1.5rem }
   .run > * { height: 1.75rem; min-height: 0 }
+  .dock { padding: .5rem }
+
+  /* With room for three lines of advice and two of earnings, the valley doesn't shift. */
+  .advice { min-height: 3.6em; font-size: .85rem }
+  .forecast { min-height: 2.4em; margin-block: -.7rem -.2rem; font-size: .75rem }
+  .controls { flex-direction: column }
+  .controls .actions { grid-template-columns: 1fr 1fr var(--leap-width) }
+  .actions.without-hint { grid-template-columns: auto auto }
+  .controls .go { grid-column: auto; order: 1 }
+
+  /* This is just above the dock, which is about 14.4rem tall at 390 by 800. */
+  .toasts { --toasts-bottom: 14.5rem }
+
+  /* Short phone. The lesson runs on from the title, and the dock gives the valley what it can. */
+  @media (height <= 48rem) {
+    .view > header { gap: .25rem; padding: .25rem .5rem 0 }
+    .view h1 { display: none }
+    .view hgroup { font-size: .78rem; line-height: 1.2 }
+    .view hgroup h2 { display: inline; margin-right: .5rem; font-size: 1rem; line-height: 1 }
+    .view hgroup p { display: inline; font-size: inherit; line-height: inherit }
+    .corner > * { min-height: 0 }
+    .run { margin-top: 0 }
+    .dock { padding-top: .1rem }
+    .dock .go { min-height: 2.75rem }
+  }
 }
 
-/* On a small phone, the tallies and the buttons fit in one row. */
-@media (width < 35rem) and (max-height: 48rem) {
-  .view > header:has(.run) .tally svg { display: none }
-  .corner { font-size: .7rem }
-  .corner > .icon { width: 2rem; min-width: 0 }
-  .tally { padding-inline: .35rem }
-}
-
-/* If it's upright, the valley gets what's left under the heading, so the lesson runs on from the
-   title, and the dock gives up what it can. */
-@media (max-width: 44rem) and (32rem < height <= 48rem) {
-  .view > header { gap: .25rem; padding: .25rem .5rem 0 }
-  .view h1 { display: none }
-  .view hgroup { font-size: .78rem; line-height: 1.2 }
-  .view hgroup h2 { display: inline; margin-right: .5rem; font-size: 1rem; line-height: 1 }
-  .view hgroup p { display: inline; font-size: inherit; line-height: inherit }
-  .corner > * { min-height: 0 }
-  .run { margin-top: 0 }
-  .dock { padding-top: .1rem }
-  .dock .go { min-height: 2.75rem }
-}
-
-@media (max-height: 32rem) {
+/* Strip. The cards lose their names, and share one row with the buttons. */
+@media (height <= 32rem) {
   .view > header { padding: .5rem 1rem }
   .view h1, .tile strong, .tile small { display: none }
   .view hgroup h2 { font-size: 1.2rem }
   .view hgroup p, .advice { font-size: .75rem }
+  .run > * { height: 1.75rem; min-height: 0 }
   .marker { padding-block: .1rem; font-size: .7rem }
   .dock { gap: .3rem; min-height: auto; padding: .3rem .5rem }
-  .actions { grid-template-columns: 1fr 1fr 1.4fr }
+  .forecast { margin-block: -.3rem 0; font-size: .7rem }
+  .actions { grid-template-columns: 1fr 1fr var(--leap-width, 1.4fr) }
+  .actions.without-hint { grid-template-columns: auto auto }
   .dock .go { grid-column: auto; order: 1 }
   .ending { column-gap: 1rem }
   .ending .plumes svg { width: 2rem; height: 2rem }
   .ending .go { padding-inline: .5rem; font-size: 1rem }
-  .forecast { margin-block: -.3rem 0; font-size: .7rem }
-  .toasts { --notice-bottom: 7.25rem }
-}
-
-/* With so little room, the marker goes beside the title, and a run's figures replace the lesson. */
-@media (max-height: 32rem) and (width < 35rem) {
-  .view > header { padding-inline: .5rem }
-  .corner > * { min-height: 0 }
-  .dock .sample { width: 2.75rem }
-  .dock .go { min-height: 2.75rem }
-  .view > header:has(.run) hgroup p { display: none }
-  .marker { position: absolute; top: .25rem; font-size: .6rem }
-  .view > header:has(.run) h2 { font-size: .9rem; line-height: 1.5 }
-}
-
-@media (max-height: 32rem) and (min-width: 35rem) {
-  .view > header { display: grid }
   .corner { flex-wrap: nowrap; font-size: .75rem }
-  .controls { flex-direction: row }
-  .advice, .forecast { min-height: 0 }
-  .toasts { --notice-bottom: 5.25rem }
+
+  /* There's no room above the dock, so a toast lies over the advice. The row ends by 4.4rem. */
+  .toasts { --toasts-bottom: 5.25rem }
+
+  /* Tiny strip. It's stacked as a phone is, with the marker beside the title. A run's figures
+     replace the lesson. */
+  @media (width < 35rem) {
+    .view > header { display: flex; flex-direction: column; padding-inline: .5rem }
+    .view > header:has(.run) h2 { font-size: .9rem; line-height: 1.5 }
+    .view > header:has(.run) hgroup p { display: none }
+    .corner { flex-wrap: wrap; font-size: .7rem }
+    .corner > * { min-height: 0 }
+    .marker { position: absolute; top: .25rem; font-size: .6rem }
+    .advice { min-height: 3.6em }
+    .forecast { min-height: 2.4em }
+    .controls { flex-direction: column }
+    .dock .sample { width: 2.75rem }
+    .dock .go { min-height: 2.75rem }
+
+    /* The cards and the buttons are two rows here, which end at about 6.5rem. */
+    .toasts { --toasts-bottom: 7.25rem }
+  }
 }

@@ -79,6 +79,8 @@ pub fn Player.older_text(self) -> Text? { @tab.stored(:local, "journey") }
 pub fn Player.locate(self, point: Point) -> Point {
   box = @tab.bounding_box(canvas)
   page = @tab.bounding_box(css(".game"))
+
+  // This is `upright_screen`, in stage.stet.
   is_upright = page.height >= max(page.width, 480.0)
   heading = if is_upright { @tab.bounding_box(css(".view > header")).height } else { 0.0 }
   camera = framing(@level, Point(box.width, box.height), @focus, heading)

@@ -1,7 +1,8 @@
 // The sizes of window that the page tests try.
 import test_tabs { BoundingBox }
 
-// The smallest screens, and those on either side of each size at which the layout changes.
+// On these, the heading has to be clear of the chick and the lanes. With the others below, they're
+// the smallest screens, and those on either side of each size at which the layout changes.
 pub const upright_screens = [
   (320, 553), (375, 553), (552, 553), (560, 561), (360, 640), (320, 769), (390, 800), (704, 705),
   (705, 706), (704, 769), (768, 1024),

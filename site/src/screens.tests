@@ -140,6 +140,22 @@ fn expect_clear_view(player: Player, journey: Journey) {
   }
 }
 
+test "the valley is drawn below the heading from a height of 480, unless the screen is wider" {
+  set_time_limit(120s)
+  player = start(1)
+  for (width, height, is_below) in [
+    (320, 479, false), (320, 480, true), (320, 500, true), (500, 500, true), (501, 500, false),
+  ] {
+    player.resize(width, height)
+
+    // The mouse finds the front lane where `locate` has it, so that has the back lane right too.
+    player.point_at(at(4, 7))
+    expect player.cursor().starts_with("Column 4, lane 7.")
+    heading = player.tab.bounding_box(css(".view > header"))
+    expect (heading.height <= player.locate(Point(0.0, -half_depth)).y) == is_below
+  }
+}
+
 test "on an upright screen, the heading is clear of the chick and the lanes in a valley" {
   set_time_limit(120s)
 

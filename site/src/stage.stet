@@ -78,10 +78,13 @@ fn animate(canvas: HTMLCanvasElement) {
   }
 }
 
-// On an upright screen, the valley is drawn below the heading. Any other has too little height to
-// spare, so there the heading lies over the sky, wherever that ends.
+// Only on such a screen is the valley drawn below the heading. 480 is the height of the smallest
+// phones. Any lower or wider screen has too little to spare, so there the heading lies over the
+// sky. This doesn't follow the layouts in style.css, since the heading is measured in each of them.
+const upright_screen = "(orientation: portrait) and (min-height: 480px)"
+
 fn heading_to_clear() -> F64 {
-  if not Window.matches_media("(orientation: portrait) and (min-height: 480px)") { return 0.0 }
+  if not Window.matches_media(upright_screen) { return 0.0 }
   heading = document.query_selector(".view > header") else panic("the page has a heading")
   heading.get_bounding_client_rect().height
 }
