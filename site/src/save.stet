@@ -89,6 +89,14 @@ fn read_again() {
   @whole_save.read_again()
 }
 
+// This has to come before `tell_of_losses`, which reads the game. In the other order, a reload
+// replays the whole run twice.
+task keep_trail {
+  restart on @journey
+
+  @last_trail = @trail
+}
+
 // A tab that the browser has frozen doesn't hear what the others save.
 task catch_up {
   loop {
@@ -103,10 +111,4 @@ task tell_of_losses {
 
   text = @notice else return
   _ = await toasts.show_with_button(text, "OK", kind: :warning, duration: 0s)
-}
-
-task keep_trail {
-  restart on @journey
-
-  @last_trail = @trail
 }
