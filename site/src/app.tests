@@ -1,8 +1,24 @@
-import test_tabs { css }
-import ./helpers { start }
+import test_tabs { css, open_tab }
+import ./helpers { Player, start }
 import ./rules/move_helpers { at }
+import ./rules/places { level_of }
 
 with test_tabs
+
+test "a new player's first leap goes as README.md shows it" {
+  set_time_limit(120s)
+  player = Player { tab: open_tab("/"), level: level_of(1) }
+  player.tab.set_frame_rate(4)
+  expect player.tab.texts(css("h2")) == ["1. First Leap"]
+  player.tab.press("h")
+  expect player.advice() == "Try a dark field on the marked cell."
+  player.tab.press("enter")
+  expect player.advice()
+    == "Ready to leap: 5 → 4 → 3 → 5 → 5, with 3 steps of clearance and 1 plume."
+  player.tab.press("l")
+  player.land()
+  expect player.advice().starts_with("That earned 5 tiles and 3 feathers!")
+}
 
 test "a tile is laid by a click, and picked up by another" {
   player = start(1)
